@@ -1,0 +1,75 @@
+// The household's clock, and the hours in which a device may work.
+
+pub const minute = 60
+pub const hour = 60 * minute
+pub const day = 24 * hour
+
+// Seconds since the midnight that begins day 1.
+pub type Time = Size
+
+pub type TimeOfDay = Int where 0 <= it < day
+
+// Begins at `from` and ends just before `until`. If `until` is earlier, it runs past midnight.
+pub data Window { from: TimeOfDay, until: TimeOfDay } where from != until
+
+// The windows repeat every day. They may touch or overlap.
+pub type Hours = always | daily(List<Window>)
+
+fn Window.covers(self, time: TimeOfDay) -> Bool {
+  if @from < @until { @from <= time < @until } else { time >= @from or time < @until }
+}
+
+pub fn Hours.is_awake(self, now: Time) -> Bool {
+  claim result == permits(self, now)
+
+  match self {
+    :always => true
+    :daily(windows) => windows.any(window => window.covers(now % day))
+  }
+}
+
+// Whether the parent allows work at this time: less of a window has gone by than its length.
+pub spec fn permits(hours: Hours, now: Int) -> Bool {
+  :daily(windows) = hours else return true
+  any window in windows {
+    (now % day - window.from).floor_mod(day) < (window.until - window.from).floor_mod(day)
+  }
+}
+
+// Seconds until bedtime. It's 0 while asleep, and a whole day for a device that never sleeps.
+pub fn Hours.time_left(self, now: Time) -> Int {
+  if not @is_awake(now) { return 0 }
+  :daily(windows) = self else return day
+  bedtimes = windows.map(window => window.until).filter(until => not @is_awake(until))
+  bedtimes.map(bedtime => (bedtime - now).floor_mod(day)).min() else day
+}
+
+// Seconds until the device is awake. It's 0 if it's awake now, and a whole day if it never is.
+pub fn Hours.time_to_wake(self, now: Time) -> Int {
+  :daily(windows) = self else return 0
+  if @is_awake(now) { return 0 }
+  windows.map(window => (window.from - now).floor_mod(day)).min() else day
+}
+
+// Reads a time such as "7:30" or "19:05".
+pub fn parse_time_of_day(text: Str) -> TimeOfDay? {
+  (hour_digits, some(minute_digits)) = text.cut(':') else return none
+  if hour_digits.size > 2 or minute_digits.size != 2 { return none }
+  hours = try hour_digits.parse_digits(10)
+  minutes = try minute_digits.parse_digits(10)
+  if hours >= 24 or minutes >= 60 { return none }
+  hours * hour + minutes * minute
+}
+
+// Reads a window such as "16:00-19:30". It may end at "24:00".
+pub fn parse_window(text: Str) -> Window? {
+  (start, some(end)) = text.cut('-') else return none
+  from = try parse_time_of_day(start)
+  until = if end == "24:00" { 0 } else { try parse_time_of_day(end) }
+  if from == until { none } else { Window { from, until } }
+}
+
+// As in "day 2 17:05".
+pub fn time_text(time: Time) -> Text {
+  "day {time / day + 1} {(time % day / hour).zero_pad(2)}:{(time % hour / minute).zero_pad(2)}"
+}

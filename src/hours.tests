@@ -1,0 +1,45 @@
+fn daily(text: Str) -> Hours {
+  :daily(text.words().map(word => parse_window(word) else panic("not a window")))
+}
+
+test "a device is awake from the first second of its window, and not at its bedtime" {
+  hours = daily("16:00-19:00")
+  expect not hours.is_awake(16 * hour - 1) and hours.is_awake(16 * hour)
+  expect hours.is_awake(day + 19 * hour - 1) and not hours.is_awake(day + 19 * hour)
+}
+
+test "bedtime is where the last of the touching windows ends" {
+  expect daily("22:00-24:00 0:00-1:00").time_left(23 * hour) == 2 * hour
+  expect daily("22:00-2:00 7:00-8:00").time_left(23 * hour) == 3 * hour
+  expect daily("0:00-12:00 11:00-24:00").time_left(hour) == day
+  expect Hours.always.time_left(hour) == day
+}
+
+type WholeHour = Int where 0 <= it < 24
+
+test "the time to bed and to wake agree with counting the hours" (
+  spans: List<(WholeHour, WholeHour)>,
+  start: WholeHour,
+) {
+  windows = spans
+    .filter(((from, until)) => from != until)
+    .map(((from, until)) => Window { from: from * hour, until: until * hour })
+  hours = Hours.daily(windows)
+  var awake = 0, asleep = 0
+  while awake < 24 and hours.is_awake((start + awake) * hour) { awake += 1 }
+  while asleep < 24 and not hours.is_awake((start + asleep) * hour) { asleep += 1 }
+
+  expect hours.time_left(start * hour) == awake * hour
+  expect hours.time_to_wake(start * hour) == asleep * hour
+}
+
+test "a window needs two different, real times" {
+  text = each("", "7:00", "7-8", "7:00-7:00", "7:0-8:00", "24:00-1:00", "7:60-9:00", "7:00-25:00")
+  expect parse_window(text) is none
+}
+
+test time_text {
+  0                        => "day 1 00:00"
+  day + 17 * hour + 5 * 60 => "day 2 17:05"
+  day - 1                  => "day 1 23:59"
+}
