@@ -1,0 +1,133 @@
+// What the parent lists: the connection, the allowance, the devices and the files.
+import ./amounts { ByteCount, Speed, max_bytes, parse_size, parse_speed }
+import ./hours { Hours, Window, parse_window }
+
+pub type FileSize = Int where 1 <= it <= max_bytes
+
+pub data DevicePlan { name: Text, free: ByteCount, hours: Hours }
+
+// Devices and files are known by their positions in the plan.
+pub data FilePlan { name: Text, size: FileSize, wanted_by: List<Size> }
+
+pub data Plan {
+  allowance: ByteCount,
+  internet: Speed,
+  wifi: Speed,
+  devices: List<DevicePlan>,
+  files: List<FilePlan>,
+} where devices.size > 0
+
+pub data Mistake { line: Int?, message: Text }
+
+data BadLine { message: Text }
+
+fn bad(message: Str) -> BadLine { BadLine { message } }
+
+const default_wifi = 12_500_000  // 100Mbit
+
+type Draft {
+  allowance: ByteCount? = none,
+  internet: Speed? = none,
+  wifi: Speed? = none,
+  devices: List<DevicePlan> = [],
+  files: List<FilePlan> = [],
+}
+
+fn read_size(word: Str) -> ByteCount {
+  parse_size(word) else fail bad("expected a size such as 1.5GB, up to 100TB, but found {word}")
+}
+
+fn read_speed(word: Str) -> Speed {
+  parse_speed(word) else fail bad("expected a speed such as 10Mbit, but found {word}")
+}
+
+fn read_window(word: Str) -> Window {
+  parse_window(word) else fail bad("expected hours such as 16:00-19:30, but found {word}")
+}
+
+fn read_hours(words: [Str]) -> Hours {
+  if words is ["always"] { :always } else { :daily(words.map(word => read_window(word))) }
+}
+
+fn Draft.device_named(self, name: Str) -> Size {
+  found = @devices.find_where(device => device.name == name)
+  found else fail bad("no device named {name} is listed above")
+}
+
+fn Draft.add_device(edit self, words: [Str]) {
+  ["device", name, "free", free, "hours", _, ..] =
+    words else fail bad("expected: device NAME free SIZE hours FROM-UNTIL...")
+
+  if @devices.any(device => device.name == name) { fail bad("{name} is already listed") }
+  @devices.push(DevicePlan { name, free: read_size(free), hours: read_hours(words[5..]) })
+}
+
+fn Draft.add_file(edit self, words: [Str]) {
+  ["file", name, amount, "for", _, ..] =
+    words else fail bad("expected: file NAME SIZE for DEVICE...")
+
+  if @files.any(file => file.name == name) { fail bad("{name} is already listed") }
+  size = FileSize.of(read_size(amount)) else fail bad("a file can't be empty")
+  if @files.sum(file => file.size) + size > max_bytes {
+    fail bad("the files add up to more than 100TB")
+  }
+
+  var wanted_by = List<Size>()
+  for word in words[4..] {
+    device = @device_named(word)
+    if wanted_by.has(device) { fail bad("{word} is named twice") }
+    wanted_by.push(device)
+  }
+
+  @files.push(FilePlan { name, size, wanted_by })
+}
+
+// Returns the value from a line such as "allowance 20GB".
+fn only_value(words: [Str], is_set: Bool) -> Str {
+  if is_set { fail bad("{words[0]} is already set") }
+  [_, value] = words else fail bad("expected one value after {words[0]}")
+  value
+}
+
+fn Draft.add_line(edit self, words: [Str]) {
+  match words.first() else return {
+    "allowance" => @allowance = read_size(only_value(words, @allowance is not none))
+    "internet" => @internet = read_speed(only_value(words, @internet is not none))
+    "wifi" => @wifi = read_speed(only_value(words, @wifi is not none))
+    "device" => @add_device(words)
+    "file" => @add_file(words)
+    else => fail bad("expected allowance, internet, wifi, device or file, but found {words[0]}")
+  }
+}
+
+fn missing(keyword: Str) -> Mistake { Mistake { line: none, message: "there's no {keyword} line" } }
+
+pub fn parse(text: Str) -> Plan {
+  var draft = Draft {}
+  for index, line in text.trim_prefix("\u{feff}").lines() {
+    (content, _) = line.cut('#')
+    draft.add_line(content.words().list()) catch e {
+      fail Mistake { line: index + 1, message: e.message }
+    }
+  }
+
+  allowance = draft.allowance else fail missing("allowance")
+  internet = draft.internet else fail missing("internet")
+  if draft.devices.is_empty() { fail missing("device") }
+  if draft.files.is_empty() { fail missing("file") }
+  wifi = draft.wifi else default_wifi
+  Plan { allowance, internet, wifi, devices: draft.devices, files: draft.files }
+}
+
+// The files that a device will keep: those it wants, in order, skipping any that doesn't fit.
+pub fn Plan.files_kept_by(self, device: Size) -> List<Size> {
+  var kept = List<Size>(), room: Int = @devices[device].free
+  for number, file in @files {
+    if file.wanted_by.has(device) and file.size <= room {
+      kept.push(number)
+      room -= file.size
+    }
+  }
+
+  kept
+}

@@ -1,0 +1,64 @@
+import ./hours { hour }
+
+const start = "allowance 1GB\ninternet 8Mbit\ndevice ada free 5GB hours always\n"
+
+test "a plan with every kind of line" {
+  text = """
+    # A comment, and then a blank line.
+
+    allowance 20GB  # a day
+    internet 8Mbit
+    wifi 80Mbit
+    device ada free 5GB hours 7:00-8:00 22:00-1:00
+    device ben free 0B hours always
+    file game 1.5GB for ben ada
+    """
+  windows = [Window { from: 7 * hour, until: 8 * hour }, Window { from: 22 * hour, until: hour }]
+  expect parse(text) == Plan {
+    allowance: 20_000_000_000,
+    internet: 1_000_000,
+    wifi: 10_000_000,
+    devices: [
+      DevicePlan { name: "ada", free: 5_000_000_000, hours: :daily(copy windows) },
+      DevicePlan { name: "ben", free: 0, hours: :always },
+    ],
+    files: [FilePlan { name: "game", size: 1_500_000_000, wanted_by: [1, 0] }],
+  }
+}
+
+fn mistake_in(text: Str) -> Text {
+  _ = parse(text) catch e { return "{e.line else 0}: {e.message}" }
+  "none"
+}
+
+test "a mistake is reported with its line" {
+  (line, message) = each(
+    ("allowance 2GB", "allowance is already set"),
+    ("wifi", "expected one value after wifi"),
+    ("wifi fast", "expected a speed such as 10Mbit, but found fast"),
+    ("device ada free 1GB hours always", "ada is already listed"),
+    ("device ben free 1GB hours", "expected: device NAME free SIZE hours FROM-UNTIL..."),
+    ("device ben free 1GB hours late", "expected hours such as 16:00-19:30, but found late"),
+    ("file a big for ada", "expected a size such as 1.5GB, up to 100TB, but found big"),
+    ("file a 0GB for ada", "a file can't be empty"),
+    ("file a 1GB for", "expected: file NAME SIZE for DEVICE..."),
+    ("file a 1GB for ben", "no device named ben is listed above"),
+    ("file a 1GB for ada ada", "ada is named twice"),
+  )
+  expect mistake_in(start + line) == "4: {message}"
+}
+
+test "a mistake in the plan as a whole" {
+  expect mistake_in("") == "0: there's no allowance line"
+  expect mistake_in("allowance 1GB") == "0: there's no internet line"
+  expect mistake_in("allowance 1GB\ninternet 1Mbit") == "0: there's no device line"
+  expect mistake_in(start) == "0: there's no file line"
+  expect mistake_in(start + "file a 1B for ada\nfile a 1B for ada") == "5: a is already listed"
+  expect mistake_in(start + "file a 100TB for ada\nfile b 1B for ada")
+    == "5: the files add up to more than 100TB"
+}
+
+test "a device keeps the files that fit, in order" {
+  plan = parse(start + "file a 3GB for ada\nfile b 3GB for ada\nfile c 2GB for ada")
+  expect plan.files_kept_by(0) == [0, 2]
+}
