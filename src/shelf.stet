@@ -1,0 +1,137 @@
+// One device's disk. It holds pieces of the device's own files, for which room is set aside from
+// the start, and uses what's left to carry pieces for others.
+import ./catalog { Catalog, Piece }
+import ./payload { Payload }
+
+pub type Contents = empty | partial(Payload) | checked(Payload)
+
+pub data Slot { piece: Piece, is_own: Bool, contents: Contents = :empty }
+
+fn Slot.room_taken(self) -> Int {
+  if @is_own or @contents is not :empty { @piece.size } else { 0 }
+}
+
+spec fn Slot.bytes_stored(self) -> Int {
+  match @contents {
+    :empty => 0
+    :partial(payload) | :checked(payload) => payload.size
+  }
+}
+
+spec fn Slot.is_sound(self) -> Bool {
+  match @contents {
+    :empty => true
+    :partial(payload) => payload.size < @piece.size
+    :checked(payload) => payload.size == @piece.size and payload.checksum == @piece.checksum
+  }
+}
+
+pub type Shelf {
+  pub readonly catalog: Catalog,
+  pub readonly slots: List<Slot>,
+  pub readonly free: Size,
+  taken: Int,
+}
+  claim @slots.size == @catalog.pieces.size
+  claim every at, slot in @slots { slot.piece == @catalog.pieces[at] and slot.is_sound() }
+  claim @taken == @slots.sum(slot => slot.room_taken()) and @taken <= @free
+
+// No device stores more than its free space.
+pub proof fn never_overfull(shelf: Shelf) {
+  claim shelf.slots.sum(slot => slot.bytes_stored()) <= shelf.free
+
+  sum_le(shelf.slots, slot => slot.bytes_stored(), slot => slot.room_taken())
+}
+
+pub fn Shelf.new(take catalog: Catalog, own_files: [Size], free: Size) -> Shelf {
+  slots = catalog.pieces.map(piece => Slot { piece, is_own: own_files.has(piece.file) })
+  taken = slots.sum(slot => slot.room_taken())
+  if taken > free { panic("a device only keeps the files that fit") }
+  Shelf { catalog, slots, free, taken }
+}
+
+pub fn Shelf.has(self, piece: Size) -> Bool { @slots[piece].contents is :checked(_) }
+
+pub fn Shelf.is_own(self, piece: Size) -> Bool { @slots[piece].is_own }
+
+pub fn Shelf.holdings(self) -> List<Bool> { @slots.map(slot => slot.contents is :checked(_)) }
+
+pub fn Shelf.has_room_for(self, piece: Size) -> Bool {
+  slot = @slots[piece]
+  slot.room_taken() > 0 or slot.piece.size <= @free - @taken
+}
+
+// What has arrived so far of a piece that isn't whole yet.
+pub fn Shelf.partial(self, piece: Size) -> Payload {
+  if @slots[piece].contents is :partial(payload) { payload } else { Payload {} }
+}
+
+pub fn Shelf.is_ready(self, file: Size) -> Bool {
+  // Every byte of a ready file is in a piece that's here, with the right size and checksum.
+  claim if result and file < @catalog.file_sizes.size {
+    every byte in 0..@catalog.file_sizes[file] {
+      any slot in @slots {
+        slot.piece.covers(file, byte)
+          and slot.contents is :checked(payload)
+          and payload.size == slot.piece.size
+          and payload.checksum == slot.piece.checksum
+      }
+    }
+  }
+
+  claim result
+    or any slot in @slots { slot.piece.file == file and slot.contents is not :checked(_) }
+
+  @slots.all(slot => slot.piece.file != file or slot.contents is :checked(_))
+}
+
+// A checked piece of the device's own file is still there.
+pub spec fn keeps_own_pieces(before: Shelf, after: Shelf) -> Bool {
+  after.slots.size == before.slots.size and every at, slot in before.slots {
+    if slot.is_own and slot.contents is :checked(_) { after.slots[at] == slot }
+  }
+}
+
+pub type Outcome = unfinished | stored | damaged | unwanted
+
+// Takes a whole piece from another device.
+pub fn Shelf.store(edit self, piece: Size, payload: Payload) -> Outcome {
+  claim keeps_own_pieces(old self, self)
+
+  if @has(piece) or not @has_room_for(piece) { return :unwanted }
+  if not @slots[piece].piece.matches(payload) { return :damaged }
+  @put(piece, :checked(payload))
+  :stored
+}
+
+// Takes the next bytes of a piece from outside. If the whole fails its check, it's thrown away.
+pub fn Shelf.append(edit self, piece: Size, more: Payload) -> Outcome {
+  claim keeps_own_pieces(old self, self)
+
+  if @has(piece) or not @has_room_for(piece) { return :unwanted }
+  joined = @partial(piece).followed_by(more)
+  if joined.size < @slots[piece].piece.size {
+    @put(piece, :partial(joined))
+    return :unfinished
+  }
+
+  @put(piece, :empty)
+  @store(piece, joined)
+}
+
+// Frees a carried piece, or an unfinished one. A checked piece of an own file stays.
+pub fn Shelf.discard(edit self, piece: Size) {
+  claim keeps_own_pieces(old self, self)
+
+  if not (@is_own(piece) and @has(piece)) { @put(piece, :empty) }
+}
+
+fn Shelf.put(edit self, piece: Size, contents: Contents) {
+  proved require piece < @slots.size
+  proved require contents is :empty or @has_room_for(piece)
+  proved require Slot { ..@slots[piece], contents }.is_sound()
+
+  @taken -= @slots[piece].room_taken()
+  @slots[piece].contents = contents
+  @taken += @slots[piece].room_taken()
+}
