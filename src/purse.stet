@@ -1,0 +1,68 @@
+// One device's part of the daily allowance.
+//
+// Each day's allowance is split among the devices in a way that needs no messages. A device pays
+// for every byte from its own purse, and may give some of its balance to another. Gifts are sent
+// as running totals for the day, so a statement that's lost, repeated or late can't create any.
+import ./amounts { ByteCount }
+
+// The first device also gets what doesn't divide evenly.
+pub fn share_of(device: Size, device_count: Size, allowance: ByteCount) -> ByteCount {
+  require device < device_count
+
+  allowance / device_count + if device == 0 { allowance % device_count } else { 0 }
+}
+
+// `given` and `received` have the day's total for each other device.
+pub data Statement { day: Size, balance: Size, given: List<Size>, received: List<Size> }
+
+pub type Purse {
+  pub readonly me: Size,
+  pub readonly share: ByteCount,
+  pub readonly day: Size,
+  pub readonly balance: Size,
+  pub readonly spent: Size,
+  pub readonly given: List<Size>,
+  pub readonly received: List<Size>,
+}
+  claim @given.size == @received.size
+  claim @balance + @spent + @given.sum() == @share + @received.sum()
+
+pub fn Purse.new(me: Size, device_count: Size, allowance: ByteCount) -> Purse {
+  full_purse(me, device_count, share_of(me, device_count, allowance), 0)
+}
+
+fn full_purse(me: Size, device_count: Size, share: ByteCount, day: Size) -> Purse {
+  zeros = List.filled(device_count, Size(0))
+  Purse { me, share, day, balance: share, spent: 0, given: zeros, received: zeros }
+}
+
+// Nothing carries over from one day to the next.
+pub fn Purse.turn_to(edit self, day: Size) {
+  if day > @day { self = full_purse(@me, @given.size, @share, day) }
+}
+
+pub fn Purse.spend(edit self, bytes: Size) {
+  require bytes <= @balance
+
+  @balance -= bytes
+  @spent += bytes
+}
+
+pub fn Purse.give(edit self, to: Size, bytes: Size) {
+  require bytes <= @balance
+
+  @balance -= bytes
+  @given[to] += bytes
+}
+
+pub fn Purse.statement(self) -> Statement {
+  Statement { day: @day, balance: @balance, given: @given, received: @received }
+}
+
+// Collects whatever the sender has given to this device today that it hasn't collected yet.
+pub fn Purse.collect(edit self, sender: Size, statement: Statement) {
+  total = statement.given[@me]
+  if statement.day != @day or total <= @received[sender] { return }
+  @balance += total - @received[sender]
+  @received[sender] = total
+}

@@ -1,0 +1,59 @@
+fn three_purses() -> List<Purse> { List.filled_by(3, me => Purse(me, 3, 100)) }
+
+test "the shares add up to the allowance" {
+  expect three_purses().map(purse => Int(purse.balance)) == [34, 33, 33]
+}
+
+test "a gift arrives once, however its statements are lost, repeated or reordered" {
+  var giver = Purse(0, 2, 100), taker = Purse(1, 2, 100)
+  giver.give(1, 10)
+  first = giver.statement()
+  giver.give(1, 5)
+  for statement in [giver.statement(), first, giver.statement()] { taker.collect(0, statement) }
+  expect giver.balance == 35 and taker.balance == 65
+}
+
+test "yesterday's balance and gifts are worth nothing today" {
+  var giver = Purse(0, 2, 100), taker = Purse(1, 2, 100)
+  giver.give(1, 10)
+  taker.spend(20)
+  taker.turn_to(1)
+  taker.collect(0, giver.statement())
+  expect taker.balance == 50
+  taker.spend(50)
+  taker.turn_to(each(0, 1))
+  expect taker.balance == 0
+}
+
+type Who = Int where 0 <= it < 3
+type Step = spend(Who, u8) | give(Who, Who, u8) | deliver(Who, u8) | midnight
+
+test "purses never hold more than is left of the day's allowance" (steps: List<Step>) {
+  var purses = three_purses(), sent = List<(Size, Statement)>(), today = 0, spent = 0
+  for step in steps {
+    match step {
+      :spend(who, most) => {
+        purses[who].turn_to(today)
+        bytes = min(Int(most), purses[who].balance)
+        purses[who].spend(bytes)
+        spent += bytes
+      }
+      :give(who, to, most) => {
+        purses[who].turn_to(today)
+        purses[who].give(to, min(Int(most), purses[who].balance))
+        sent.push((who, purses[who].statement()))
+      }
+      :deliver(who, pick) => if sent.size > 0 {
+        (sender, statement) = sent[Int(pick) % sent.size]
+        purses[who].turn_to(today)
+        purses[who].collect(sender, statement)
+      }
+      :midnight => {
+        today += 1
+        spent = 0
+      }
+    }
+
+    expect spent + purses.sum(purse => if purse.day == today { purse.balance } else { 0 }) <= 100
+  }
+}
