@@ -66,6 +66,12 @@ pub fn Shelf.partial(self, piece: Size) -> Payload {
   if @slots[piece].contents is :partial(payload) { payload } else { Payload {} }
 }
 
+pub fn Shelf.checked_bytes(self, file: Size) -> Int {
+  @slots
+    .filter(slot => slot.piece.file == file and slot.contents is :checked(_))
+    .sum(slot => slot.piece.size)
+}
+
 pub fn Shelf.is_ready(self, file: Size) -> Bool {
   // Every byte of a ready file is in a piece that's here, with the right size and checksum.
   claim if result and file < @catalog.file_sizes.size {
