@@ -1,13 +1,22 @@
 // household PLAN
 //
-// Reads a parent's plan, and lists the files that each device has room for.
+// Reads a parent's plan, simulates the household and prints a summary. It exits with 0 if every
+// file got ready, 1 if any didn't, 2 if the plan or an option is wrong, and 3 if output was lost.
 import cli
 import io
 import system
+import ./house
 import ./plan
+import ./summary
+
+// Ten years. The total downloaded in that time still fits in an Int.
+type Days = Int where 1 <= it <= 3650
 
 // Simulates the computers in one home as they share large downloads.
-data Options { plan: cli.File }
+data Options {
+  plan: cli.File,
+  days: Days = 30,  // give up after this many days
+}
 
 Options is cli.Cli { plan as "PLAN" }
 
@@ -20,10 +29,10 @@ fn main() -> u8 {
     return refuse(if e.line is some(line) { "line {line}: {e.message}" } else { e.message })
   }
 
-  for number, device in household.devices {
-    names = household.files_kept_by(number).map(file => household.files[file].name)
-    Console.print("{device.name}: {names.join(" ")}")
+  finished = house.simulate_plan(household, options.days)
+  io.with_stdout(add => add(summary.text(finished))) catch e {
+    return io.report(3, "household: the output is incomplete: {e}")
   }
 
-  0
+  if finished.tally.deliveries.all(delivery => delivery.progress is :ready(_)) { 0 } else { 1 }
 }

@@ -1,15 +1,24 @@
 // These tests run the real main on a simulated machine.
 import server/scenarios { CommandResult, run_command }
 
-const small = """
+const apart = """
   allowance 1GB
   internet 8Mbit
-  device ada free 1GB hours 0:00-1:00
-  file game 120MB for ada
+  device ada free 1GB hours 0:00-0:05
+  device ben free 1GB hours 0:10-0:15
+  file game 100MB for ada ben
+  """
+
+const tight = """
+  allowance 60MB
+  internet 8Mbit
+  device ada free 1GB hours 0:00-0:05
+  file game 100MB for ada
+  file film 2GB for ada
   """
 
 fn with_tool(scene: fn()) {
-  files = [("small", small), ("wrong", "allowance lots"), ("empty", "")]
+  files = [("apart", apart), ("tight", tight), ("wrong", "allowance lots"), ("empty", "")]
   scenarios.run(main, autostart: false, files: files.map(x => (x.0, x.1.bytes)), scene)
 }
 
@@ -17,15 +26,42 @@ fn refusal(message: Str) -> CommandResult {
   CommandResult { exit_code: 2, stderr: "household: {message}\n" }
 }
 
-test "a plan is read" with scenarios {
+test "the summary says when each file was ready, and how much was fetched twice" with scenarios {
+  expected = """
+    For  File      Size  Ready
+    ada  game  100.0 MB  day 1 00:01
+    ben  game  100.0 MB  day 1 00:11
+
+    Delivered      200.0 MB
+    Downloaded     200.0 MB
+    Fetched twice  100.0 MB
+
+    Day  Downloaded  Allowance
+    1      200.0 MB     1.0 GB
+
+    Device  From outside
+    ada         100.0 MB
+    ben         100.0 MB
+
+    """
   with_tool(() => {
-    expect run_command("small") == CommandResult { stdout: "ada: game\n" }
+    expect run_command("apart") == CommandResult { stdout: expected }
+  })
+}
+
+test "a file that isn't ready is named, and the exit code is 1" with scenarios {
+  with_tool(() => {
+    result = run_command("tight --days 1")
+    expect result.exit_code == 1
+    expect result.stdout.contains("ada  game  100.0 MB  not ready: has 50.0 MB\n")
+    expect result.stdout.contains("ada  film    2.0 GB  not ready: no room for it\n")
   })
 }
 
 test "a plan that can't be used is refused" with scenarios {
   with_tool(() => {
     expect run_command("x") == refusal("\"x\": no such file or folder")
+    expect run_command("apart --days 0").exit_code == 2
     expect run_command("empty") == refusal("there's no allowance line")
     expect run_command("wrong")
       == refusal("line 1: expected a size such as 1.5GB, up to 100TB, but found lots")

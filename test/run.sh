@@ -21,7 +21,7 @@ expect_text() {
 examples=$(dirname "$0")/../examples
 
 expect_exit 0 "$PROGRAM" "$examples/game-night.txt"
-expect_text out 'ada: game-update film'
+expect_text out 'Fetched twice'
 
 expect_exit 2 "$PROGRAM" missing
 expect_text err 'no such file or folder'
