@@ -1,36 +1,151 @@
 // The rules that one device follows. It knows the plan and the time, and nothing of the simulation.
+//
+// In each second it's handed its messages, it acts, and then it may use the outside line.
+import ./amounts { Speed }
 import ./catalog { Catalog }
 import ./hours { Hours, Time, day }
+import ./message { Ask, Message, Report }
 import ./payload { Payload }
+import ./peer { Neighbor, Peer, report_interval }
 import ./plan { Plan }
 import ./purse { Purse }
+import ./sharing { Request }
 import ./shelf { Outcome, Shelf }
+
+// Decisions are reviewed when there's news, and this often besides, as bedtimes come nearer.
+const review_interval = 30
 
 // The bytes of a piece that a device has paid for, and asks the outside server to send.
 pub data Range { piece: Size, offset: Size, size: Size }
 
+data Upload { to: Size, piece: Size, done_at: Time }
+
+// What a device keeps only while it's on.
+data Session {
+  last_active: Time,
+  review_at: Time = 0,
+  report_at: Time = 0,
+  asking: Ask? = none,
+  upload: Upload? = none,
+}
+
 pub type Device {
+  pub readonly me: Size,
   pub readonly hours: Hours,
   pub readonly shelf: Shelf,
   pub readonly purse: Purse,
+  wifi: Speed,
+  // Every piece, in the order that this device prefers to get them.
+  order: List<Size>,
+  peers: List<Peer>,
   fetching: Size? = none,
+  session: Session = Session { last_active: 0 },
 }
 
 pub fn Device.new(plan: Plan, catalog: Catalog, me: Size) -> Device {
+  var peers = List<Peer>()
+  for number, other in plan.devices {
+    if number != me { peers.push(Peer(number, other.hours, catalog.pieces.size)) }
+  }
+
   Device {
+    me,
     hours: plan.devices[me].hours,
     shelf: Shelf(catalog, plan.files_kept_by(me), plan.devices[me].free),
     purse: Purse(me, plan.devices.size, plan.allowance),
+    wifi: plan.wifi,
+    order: List.filled_by(catalog.pieces.size, piece => Size(piece)),
+    peers,
   }
 }
 
-// Runs once a second.
-pub fn Device.act(edit self, now: Time) {
-  if not @hours.is_awake(now) { return }
+fn Device.begin_second(edit self, now: Time) {
+  if now > @session.last_active + 1 { @session = Session { last_active: now } }
+  @session.last_active = now
   @purse.turn_to(now / day)
-  if @fetching is none {
-    @fetching = @shelf.slots.find_where(slot => slot.is_own and slot.contents is not :checked(_))
+}
+
+fn Device.peer(self, number: Size) -> edit Peer {
+  @peers.first_where(peer => peer.number == number) else panic("only peers send messages")
+}
+
+// Makes the device review its decisions and tell the others, when it next acts.
+fn Device.note_change(edit self) {
+  @session.review_at = 0
+  @session.report_at = 0
+}
+
+// Returns what became of the piece, if the message had one.
+pub fn Device.hear(edit self, now: Time, message: Message) -> Outcome? {
+  if not @hours.is_awake(now) { return none }
+  @begin_second(now)
+  match message.body {
+    :report(report) => {
+      if @peer(message.from).update(now, report) { @session.review_at = 0 }
+      none
+    }
+    :piece(piece, payload) => {
+      @note_change()
+      @shelf.store(piece, payload)
+    }
   }
+}
+
+// Runs once a second, and returns the messages to send.
+pub fn Device.act(edit self, now: Time) -> List<Message> {
+  if not @hours.is_awake(now) { return [] }
+  @begin_second(now)
+  if now >= @session.review_at { @review(now) }
+
+  var messages = if now >= @session.report_at { @report(now) } else { [] }
+  if @session.upload is none { @session.upload = @choose_upload(now) }
+  if @finish_upload(now) is some(message) { messages.push(message) }
+  messages
+}
+
+fn Device.review(edit self, now: Time) {
+  @session.review_at = now + review_interval
+  neighbors = peer.neighbors(@peers, now)
+  wanted = @order.filter(piece => @shelf.is_own(piece) and not @shelf.has(piece))
+  asking = sharing.choose_ask(wanted, neighbors)
+  if asking != @session.asking { @session.report_at = now }
+  @session.asking = asking
+
+  if @fetching is some(piece) and not @shelf.has(piece) { return }
+  @fetching = wanted.first_where(piece => sharing.last_holder(piece, neighbors) is none)
+}
+
+fn Device.report(edit self, now: Time) -> List<Message> {
+  @session.report_at = now + report_interval
+  report = Frozen.of(Report { sent_at: now, holds: @shelf.holdings(), asking: @session.asking })
+  @peers
+    .filter(peer => peer.hours.is_awake(now))
+    .map(peer => Message { from: @me, to: peer.number, body: :report(report) })
+}
+
+fn Device.choose_upload(self, now: Time) -> Upload? {
+  requests = @peers.filter_map(peer => {
+    piece = try peer.asks_for(@me, now)
+    if @shelf.has(piece) {
+      Request { from: peer.number, piece, served_at: peer.served_at }
+    } else {
+      none
+    }
+  })
+
+  if requests.is_empty() { return none }
+  request = try sharing.choose_request(requests, peer.neighbors(@peers, now))
+  seconds = @shelf.slots[request.piece].piece.size.ceil_div(@wifi)
+  Upload { to: request.from, piece: request.piece, done_at: now + seconds - 1 }
+}
+
+fn Device.finish_upload(edit self, now: Time) -> Message? {
+  upload = try @session.upload
+  if now < upload.done_at { return none }
+  @session.upload = none
+  @peer(upload.to).served_at = now
+  :checked(payload) = @shelf.slots[upload.piece].contents else return none
+  Message { from: @me, to: upload.to, body: :piece(upload.piece, payload) }
 }
 
 pub fn Device.wants_line(self, now: Time) -> Bool {
@@ -50,6 +165,10 @@ pub fn Device.request(edit self, now: Time, capacity: Size) -> Range? {
 pub fn Device.receive(edit self, now: Time, range: Range, payload: Payload) -> Outcome {
   if not @hours.is_awake(now) { return :unwanted }
   outcome = @shelf.append(range.piece, payload)
-  if outcome != :unfinished { @fetching = none }
+  if outcome != :unfinished {
+    @fetching = none
+    @note_change()
+  }
+
   outcome
 }

@@ -5,8 +5,8 @@ import ./tally { Progress }
 const megabyte = 1_000_000
 
 // The line brings in a megabyte a second.
-fn run(lines: Str, days: Size = 3) -> House {
-  simulate_plan(parse("internet 8Mbit\n{lines}"), days)
+fn run(lines: Str, days: Size = 3, trouble: Trouble = Trouble {}) -> House {
+  simulate_plan(parse("internet 8Mbit\n{lines}"), trouble, days)
 }
 
 fn House.progress(self) -> List<Progress> { @tally.deliveries.map(delivery => delivery.progress) }
@@ -49,4 +49,16 @@ test "devices that are never on together each fetch the file" {
     """
   house = run(plan)
   expect house.meter == [240 * megabyte] and house.tally.fetched_twice == 120 * megabyte
+}
+
+test "a device that wakes later copies the file from one that has it" {
+  plan = """
+    allowance 1GB
+    device ada free 1GB hours 0:00-0:30
+    device ben free 1GB hours 0:10-0:30
+    file game 300MB for ada ben
+    """
+  house = run(plan)
+  expect not house.tally.is_waiting()
+  expect house.tally.traffic[1].received >= 250 * megabyte
 }

@@ -29,7 +29,7 @@ fn main() -> u8 {
     return refuse(if e.line is some(line) { "line {line}: {e.message}" } else { e.message })
   }
 
-  finished = house.simulate_plan(household, options.days)
+  finished = house.simulate_plan(household, house.Trouble {}, options.days)
   io.with_stdout(add => add(summary.text(finished))) catch e {
     return io.report(3, "household: the output is incomplete: {e}")
   }

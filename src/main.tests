@@ -39,9 +39,9 @@ test "the summary says when each file was ready, and how much was fetched twice"
     Day  Downloaded  Allowance
     1      200.0 MB     1.0 GB
 
-    Device  From outside
-    ada         100.0 MB
-    ben         100.0 MB
+    Device  From outside  From the house  Passed on
+    ada         100.0 MB             0 B        0 B
+    ben         100.0 MB             0 B        0 B
 
     """
   with_tool(() => {

@@ -24,12 +24,13 @@ fn deliveries_table(house: House) -> Text {
 }
 
 fn traffic_table(house: House) -> Text {
-  var rows: List<List<Text>> = [["Device", "From outside"]]
+  var rows: List<List<Text>> = [["Device", "From outside", "From the house", "Passed on"]]
   for number, traffic in house.tally.traffic {
-    rows.push([house.plan.devices[number].name, size_text(traffic.fetched)])
+    amounts = [traffic.fetched, traffic.received, traffic.shared].map(bytes => size_text(bytes))
+    rows.push([house.plan.devices[number].name] + amounts)
   }
 
-  unicode.format_table(rows, [:left, :right])
+  unicode.format_table(rows, [:left, :right, :right, :right])
 }
 
 fn days_table(house: House) -> Text {

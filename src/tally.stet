@@ -9,7 +9,7 @@ pub type Progress = ready(Time) | waiting(checked_bytes: Int) | no_room
 // One child's copy of one file.
 pub data Delivery { device: Size, file: Size, progress: Progress }
 
-pub data Traffic { fetched: Int = 0 }
+pub data Traffic { fetched: Int = 0, received: Int = 0, shared: Int = 0 }
 
 pub data Tally {
   deliveries: List<Delivery>,
@@ -40,6 +40,11 @@ pub fn Tally.count_fetch(edit self, device: Size, range: Range) {
   @traffic[device].fetched += range.size
   @fetched_twice += max(min(end, @farthest[range.piece]) - range.offset, 0)
   @farthest[range.piece] = max(end, @farthest[range.piece])
+}
+
+pub fn Tally.count_copy(edit self, from: Size, to: Size, bytes: Size) {
+  @traffic[from].shared += bytes
+  @traffic[to].received += bytes
 }
 
 pub fn Tally.is_waiting(self) -> Bool {

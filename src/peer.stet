@@ -1,0 +1,59 @@
+// What a device knows about one of the others: its hours from the plan, and its latest report.
+import ./hours { Hours, Time }
+import ./message { Report }
+
+// A report is due this often, and sooner if there's news.
+pub const report_interval = 5
+
+// A device that's silent for this long is taken to be off.
+const silence_limit = 6 * report_interval
+
+pub data Peer {
+  number: Size,
+  hours: Hours,
+  report: Frozen<Report>,
+  heard_at: Time? = none,
+  // When a piece was last sent to it.
+  served_at: Time = 0,
+}
+
+// A peer that's on right now.
+pub data Neighbor { number: Size, time_left: Int, report: Frozen<Report> }
+
+pub fn Neighbor.has(self, piece: Size) -> Bool { @report.holds.get(piece) == true }
+
+pub fn Peer.new(number: Size, hours: Hours, piece_count: Size) -> Peer {
+  blank = Report { sent_at: 0, holds: List.filled(piece_count, false) }
+  Peer { number, hours, report: Frozen.of(blank) }
+}
+
+pub fn Peer.is_present(self, now: Time) -> Bool {
+  @heard_at is some(heard) and now - heard <= silence_limit and @hours.is_awake(now)
+}
+
+pub fn neighbors(peers: [Peer], now: Time) -> List<Neighbor> {
+  peers.filter(peer => peer.is_present(now)).map(peer => Neighbor {
+    number: peer.number,
+    time_left: peer.hours.time_left(now),
+    report: peer.report,
+  })
+}
+
+// Keeps the report unless it has been overtaken. Returns whether it could change a decision.
+pub fn Peer.update(edit self, now: Time, report: Frozen<Report>) -> Bool {
+  if report.sent_at < @report.sent_at { return false }
+  is_news = not @is_present(now) or report.holds != @report.holds
+  @report = report
+  @heard_at = now
+  is_news
+}
+
+// The piece that it's asking device `me` for, unless that may still be on its way to it.
+pub fn Peer.asks_for(self, me: Size, now: Time) -> Size? {
+  ask = try @report.asking
+  if ask.source == me and @report.sent_at > @served_at and @is_present(now) {
+    ask.piece
+  } else {
+    none
+  }
+}

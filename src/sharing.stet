@@ -1,0 +1,66 @@
+// The order in which pieces are passed around the house. Both ends apply it: a device asks for the
+// piece that will be out of reach soonest, and sends first what only it can send.
+import ./hours { Time }
+import ./message { Ask }
+import ./peer { Neighbor }
+
+fn copies(piece: Size, neighbors: [Neighbor]) -> Int {
+  neighbors.count(neighbor => neighbor.has(piece))
+}
+
+// The neighbor with this piece that stays up longest. Asking it leaves the others free.
+pub fn last_holder(piece: Size, neighbors: [Neighbor]) -> read Neighbor? {
+  best = try neighbors.max_by(neighbor => (neighbor.has(piece), neighbor.time_left))
+  if best.has(piece) { best } else { none }
+}
+
+// One neighbor has the piece, and no other neighbor goes to sleep before that one does.
+spec fn only_soonest_has(piece: Size, neighbors: [Neighbor]) -> Bool {
+  neighbors.count(neighbor => neighbor.has(piece)) == 1 and every holder in neighbors {
+    if holder.has(piece) {
+      every other in neighbors { holder.time_left <= other.time_left }
+    }
+  }
+}
+
+data Offer { ask: Ask, time_left: Int, copies: Int }
+
+// Chooses what to ask for. Among equally urgent pieces, it follows the order of `wanted`.
+pub fn choose_ask(wanted: [Size], neighbors: [Neighbor]) -> Ask? {
+  claim if any piece in wanted { only_soonest_has(piece, neighbors) } {
+    result is some(ask) and only_soonest_has(ask.piece, neighbors)
+  }
+
+  claim match result {
+    some(ask) => wanted.has(ask.piece)
+      and any neighbor in neighbors { neighbor.number == ask.source and neighbor.has(ask.piece) }
+    none => every piece in wanted {
+      every neighbor in neighbors { not neighbor.has(piece) }
+    }
+  }
+
+  offers = wanted.filter_map(piece => {
+    holder = try last_holder(piece, neighbors)
+    ask = Ask { piece, source: holder.number }
+    Offer { ask, time_left: holder.time_left, copies: copies(piece, neighbors) }
+  })
+
+  offers.min_by(offer => (offer.time_left, offer.copies))?.ask
+}
+
+pub data Request { from: Size, piece: Size, served_at: Time }
+
+// Chooses whose request to serve. Among equally rare pieces, the askers take turns.
+pub fn choose_request(requests: [Request], neighbors: [Neighbor]) -> Request? {
+  claim if any request in requests { no_neighbor_has(request.piece, neighbors) } {
+    result is some(chosen) and no_neighbor_has(chosen.piece, neighbors)
+  }
+
+  claim if result is some(chosen) { requests.has(chosen) } else { requests.is_empty() }
+
+  requests.min_by(request => (copies(request.piece, neighbors), request.served_at))
+}
+
+spec fn no_neighbor_has(piece: Size, neighbors: [Neighbor]) -> Bool {
+  every neighbor in neighbors { not neighbor.has(piece) }
+}
