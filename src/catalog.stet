@@ -1,4 +1,5 @@
 // The list of pieces that the files are cut into. Every device has it, with each piece's checksum.
+import ./amounts { Speed }
 import ./payload { Payload }
 import ./plan { FileSize }
 
@@ -23,13 +24,15 @@ pub spec fn is_covered(pieces: [Piece], file: Int, byte: Int) -> Bool {
   any piece in pieces { piece.covers(file, byte) }
 }
 
-const smallest_piece = 50_000_000
+const usual_piece = 50_000_000
 
 // Every report lists the pieces that its sender has, so huge downloads get larger pieces.
 const usual_most_pieces = 2_000
 
-pub fn piece_size_for(file_sizes: [FileSize]) -> FileSize {
-  max(smallest_piece, file_sizes.sum().ceil_div(usual_most_pieces))
+// Slow connections get smaller pieces, so that one can be fetched and passed on before a bedtime.
+pub fn piece_size_for(total_size: Int, internet: Speed, wifi: Speed) -> FileSize {
+  quick_piece = min(usual_piece, min(60 * internet, 10 * wifi))
+  max(quick_piece, total_size.ceil_div(usual_most_pieces))
 }
 
 pub fn Catalog.new(file_sizes: [FileSize], piece_size: FileSize) -> Catalog {
@@ -67,7 +70,9 @@ test "each file is cut separately, and its last piece may be short" {
     == [(0, 0, 10), (0, 10, 10), (0, 20, 5), (1, 0, 10)]
 }
 
-test "pieces grow only for a huge download" {
-  expect piece_size_for([1]) == 50_000_000
-  expect piece_size_for([600_000_000_000, 400_000_000_000]) == 500_000_000
+test piece_size_for {
+  1, 1_000_000, 10_000_000                 => 50_000_000
+  1, 1_000, 10_000_000                     => 60_000
+  1, 1_000_000, 1_000                      => 10_000
+  1_000_000_000_000, 1_000_000, 10_000_000 => 500_000_000
 }

@@ -3,8 +3,9 @@
 // In each second it's handed its messages, it acts, and then it may use the outside line.
 import ./amounts { Speed }
 import ./catalog { Catalog }
+import ./fetching
 import ./hours { Hours, Time, day }
-import ./message { Ask, Message, Report }
+import ./message { Ask, Fetching, Message, Report }
 import ./payload { Payload }
 import ./peer { Neighbor, Peer, report_interval }
 import ./plan { Plan }
@@ -15,6 +16,12 @@ import ./shelf { Outcome, Shelf }
 // Decisions are reviewed when there's news, and this often besides, as bedtimes come nearer.
 const review_interval = 30
 
+// A device that has just come on listens for this long, before it uses the outside line.
+const listening_time = 2 * report_interval
+
+// A device announces a piece this long before it fetches it, in case another chose it too.
+const notice_time = 2
+
 // The bytes of a piece that a device has paid for, and asks the outside server to send.
 pub data Range { piece: Size, offset: Size, size: Size }
 
@@ -22,12 +29,16 @@ data Upload { to: Size, piece: Size, done_at: Time }
 
 // What a device keeps only while it's on.
 data Session {
+  began_at: Time,
   last_active: Time,
+  fetch_from: Time = 0,
   review_at: Time = 0,
   report_at: Time = 0,
   asking: Ask? = none,
   upload: Upload? = none,
 }
+
+fn Session.new(now: Time) -> Session { Session { began_at: now, last_active: now } }
 
 pub type Device {
   pub readonly me: Size,
@@ -38,8 +49,9 @@ pub type Device {
   // Every piece, in the order that this device prefers to get them.
   order: List<Size>,
   peers: List<Peer>,
-  fetching: Size? = none,
-  session: Session = Session { last_active: 0 },
+  // The piece that it's getting from outside. An unfinished one is kept overnight.
+  fetch: Size? = none,
+  session: Session = Session.new(0),
 }
 
 pub fn Device.new(plan: Plan, catalog: Catalog, me: Size) -> Device {
@@ -54,13 +66,13 @@ pub fn Device.new(plan: Plan, catalog: Catalog, me: Size) -> Device {
     shelf: Shelf(catalog, plan.files_kept_by(me), plan.devices[me].free),
     purse: Purse(me, plan.devices.size, plan.allowance),
     wifi: plan.wifi,
-    order: List.filled_by(catalog.pieces.size, piece => Size(piece)),
+    order: fetching.preferred_order(catalog, me, plan.devices.size),
     peers,
   }
 }
 
 fn Device.begin_second(edit self, now: Time) {
-  if now > @session.last_active + 1 { @session = Session { last_active: now } }
+  if now > @session.last_active + 1 { @session = Session(now) }
   @session.last_active = now
   @purse.turn_to(now / day)
 }
@@ -110,14 +122,48 @@ fn Device.review(edit self, now: Time) {
   asking = sharing.choose_ask(wanted, neighbors)
   if asking != @session.asking { @session.report_at = now }
   @session.asking = asking
+  @review_fetch(now, wanted, neighbors)
+}
 
-  if @fetching is some(piece) and not @shelf.has(piece) { return }
-  @fetching = wanted.first_where(piece => sharing.last_holder(piece, neighbors) is none)
+fn Device.progress(self) -> Fetching? {
+  piece = try @fetch
+  Fetching { piece, bytes: @shelf.partial(piece).size }
+}
+
+fn Device.review_fetch(edit self, now: Time, wanted: [Size], neighbors: [Neighbor]) {
+  if @progress() is some(mine) {
+    is_beaten = neighbors.any(neighbor => fetching.gives_way(@me, mine, neighbor))
+    if wanted.has(mine.piece) and not is_beaten { return }
+    @abandon_fetch()
+  }
+
+  listened_at = @session.began_at + listening_time
+  if now < listened_at {
+    @session.review_at = listened_at
+    return
+  }
+
+  if @purse.balance == 0 { return }
+  @fetch = fetching.choose_fetch(wanted, @shelf, @peers, @wifi, now, @hours.time_left(now))
+  if @fetch is none { return }
+  @session.report_at = now
+  @session.fetch_from = if neighbors.is_empty() { now } else { now + notice_time }
+}
+
+fn Device.abandon_fetch(edit self) {
+  if @fetch.take() is some(piece) and not @shelf.has(piece) { @shelf.discard(piece) }
+  @session.report_at = 0
 }
 
 fn Device.report(edit self, now: Time) -> List<Message> {
   @session.report_at = now + report_interval
-  report = Frozen.of(Report { sent_at: now, holds: @shelf.holdings(), asking: @session.asking })
+  report = Frozen.of(Report {
+    sent_at: now,
+    holds: @shelf.holdings(),
+    asking: @session.asking,
+    fetching: @progress(),
+  })
+
   @peers
     .filter(peer => peer.hours.is_awake(now))
     .map(peer => Message { from: @me, to: peer.number, body: :report(report) })
@@ -149,13 +195,17 @@ fn Device.finish_upload(edit self, now: Time) -> Message? {
 }
 
 pub fn Device.wants_line(self, now: Time) -> Bool {
-  @hours.is_awake(now) and @fetching is not none and @purse.day == now / day and @purse.balance > 0
+  @hours.is_awake(now)
+    and @fetch is not none
+    and now >= max(@session.fetch_from, @session.began_at + listening_time)
+    and @purse.day == now / day
+    and @purse.balance > 0
 }
 
 // Pays for as many of the bytes that the line can bring in this second as it can use.
 pub fn Device.request(edit self, now: Time, capacity: Size) -> Range? {
   if not @wants_line(now) { return none }
-  piece = try @fetching
+  piece = try @fetch
   offset = @shelf.partial(piece).size
   size = min(min(capacity, @purse.balance), @shelf.slots[piece].piece.size - offset)
   @purse.spend(size)
@@ -166,7 +216,7 @@ pub fn Device.receive(edit self, now: Time, range: Range, payload: Payload) -> O
   if not @hours.is_awake(now) { return :unwanted }
   outcome = @shelf.append(range.piece, payload)
   if outcome != :unfinished {
-    @fetching = none
+    @fetch = none
     @note_change()
   }
 

@@ -24,7 +24,7 @@ pub type House {
 
 pub fn House.new(plan: Plan, trouble: Trouble) -> House {
   sizes = plan.files.map(file => file.size)
-  catalog = Catalog(sizes, piece_size_for(sizes))
+  catalog = Catalog(sizes, piece_size_for(sizes.sum(), plan.internet, plan.wifi))
   devices = List.filled_by(plan.devices.size, me => Device(plan, catalog, me))
   network = Network(trouble.network, random.new(trouble.seed))
   House { plan, devices, network, tally: Tally(plan, catalog) }

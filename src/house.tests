@@ -11,15 +11,15 @@ fn run(lines: Str, days: Size = 3, trouble: Trouble = Trouble {}) -> House {
 
 fn House.progress(self) -> List<Progress> { @tally.deliveries.map(delivery => delivery.progress) }
 
-test "a device alone fetches at the line's speed" {
+test "a device alone listens for ten seconds, and then fetches at the line's speed" {
   house = run("allowance 1GB\ndevice ada free 1GB hours 1:00-2:00\nfile game 120MB for ada")
-  expect house.progress() == [:ready(hour + 119)]
+  expect house.progress() == [:ready(hour + 129)]
   expect house.meter == [120 * megabyte] and house.tally.fetched_twice == 0
 }
 
 test "a download stops at bedtime, and goes on from the same byte" {
-  house = run("allowance 1GB\ndevice ada free 1GB hours 0:00-0:01\nfile game 70MB for ada")
-  expect house.meter == [60 * megabyte, 10 * megabyte]
+  house = run("allowance 1GB\ndevice ada free 1GB hours 0:00-0:02\nfile game 130MB for ada")
+  expect house.meter == [110 * megabyte, 20 * megabyte]
 }
 
 test "an allowance smaller than a piece is used in full each day" {
@@ -60,5 +60,30 @@ test "a device that wakes later copies the file from one that has it" {
     """
   house = run(plan)
   expect not house.tally.is_waiting()
-  expect house.tally.traffic[1].received >= 250 * megabyte
+  expect house.tally.traffic[1].received == 300 * megabyte and house.meter == [300 * megabyte]
+}
+
+test "three devices split a file evenly, and fetch nothing twice" {
+  plan = """
+    allowance 3GB
+    device ada free 1GB hours 0:00-1:00
+    device ben free 1GB hours 0:00-1:00
+    device cleo free 1GB hours 0:00-1:00
+    file game 600MB for ada ben cleo
+    """
+  house = run(plan)
+  expect house.tally.traffic.all(traffic => traffic.fetched == 200 * megabyte)
+  expect house.progress().all(progress => progress is :ready(time) and time < 660)
+}
+
+test "devices that choose the same piece settle it before either fetches a byte" {
+  plan = """
+    allowance 3GB
+    device ada free 1GB hours 0:00-1:00
+    device ben free 1GB hours 0:00-1:00
+    file first 10MB for ada ben
+    file second 10MB for ada ben
+    """
+  house = run(plan)
+  expect not house.tally.is_waiting() and house.meter == [20 * megabyte]
 }

@@ -6,11 +6,19 @@ import ./payload { Payload }
 // A request that device `source` send this piece.
 pub data Ask { piece: Size, source: Size }
 
+// How much of a piece has come from outside so far.
+pub data Fetching { piece: Size, bytes: Size }
+
 pub data Report {
   sent_at: Time,
   // For each piece, whether the sender has it, checked.
   holds: List<Bool>,
   asking: Ask? = none,
+  fetching: Fetching? = none,
+}
+
+pub fn Report.has_or_fetches(self, piece: Size) -> Bool {
+  @holds[piece] or @fetching?.piece == piece
 }
 
 pub type Body = report(Frozen<Report>) | piece(number: Size, Payload)

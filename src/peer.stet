@@ -1,5 +1,5 @@
 // What a device knows about one of the others: its hours from the plan, and its latest report.
-import ./hours { Hours, Time }
+import ./hours { Hours, Time, day, minute }
 import ./message { Report }
 
 // A report is due this often, and sooner if there's news.
@@ -7,6 +7,9 @@ pub const report_interval = 5
 
 // A device that's silent for this long is taken to be off.
 const silence_limit = 6 * report_interval
+
+// How long to wait for a device that should be on, before taking over its pieces.
+const patience = 15 * minute
 
 pub data Peer {
   number: Size,
@@ -31,6 +34,15 @@ pub fn Peer.is_present(self, now: Time) -> Bool {
   @heard_at is some(heard) and now - heard <= silence_limit and @hours.is_awake(now)
 }
 
+// Whether this absent peer is due back for `seconds_needed` in the next `time_left` seconds.
+pub fn Peer.is_worth_waiting_for(self, now: Time, time_left: Int, seconds_needed: Int) -> Bool {
+  silence = now - (@heard_at else return false)
+  if silence >= day { return false }
+  if silence >= patience and @hours.time_left(now - patience) > patience { return false }
+  wait = @hours.time_to_wake(now)
+  min(time_left - wait, @hours.time_left(now + wait)) >= seconds_needed
+}
+
 pub fn neighbors(peers: [Peer], now: Time) -> List<Neighbor> {
   peers.filter(peer => peer.is_present(now)).map(peer => Neighbor {
     number: peer.number,
@@ -42,7 +54,9 @@ pub fn neighbors(peers: [Peer], now: Time) -> List<Neighbor> {
 // Keeps the report unless it has been overtaken. Returns whether it could change a decision.
 pub fn Peer.update(edit self, now: Time, report: Frozen<Report>) -> Bool {
   if report.sent_at < @report.sent_at { return false }
-  is_news = not @is_present(now) or report.holds != @report.holds
+  is_news = not @is_present(now)
+    or report.holds != @report.holds
+    or report.fetching?.piece != @report.fetching?.piece
   @report = report
   @heard_at = now
   is_news

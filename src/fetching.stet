@@ -1,0 +1,54 @@
+// How devices divide the fetching with nobody in charge, and take over from one that's gone.
+import ./amounts { Speed }
+import ./catalog { Catalog }
+import ./hours { Time }
+import ./message { Fetching }
+import ./peer { Neighbor, Peer }
+import ./shelf { Shelf }
+
+// Files come in the parent's order. Within one, pieces are dealt out to the devices in turn. A
+// device does its own, and then the next device's from the far end, so that even two which can't
+// hear each other fetch different pieces for as long as they can.
+pub fn preferred_order(catalog: Catalog, me: Size, device_count: Size) -> List<Size> {
+  List.filled_by(catalog.pieces.size, piece => Size(piece)).sorted_by(piece => {
+    distance = (piece - me).floor_mod(device_count)
+    (catalog.pieces[piece].file, distance, if distance == 0 { piece } else { -piece })
+  })
+}
+
+// Chooses a piece that nobody is known to have or be fetching. Only when there's none does it fetch
+// a piece again, and only one that the device needs itself and can't expect from anyone.
+pub fn choose_fetch(
+  wanted: [Size],
+  shelf: Shelf,
+  peers: [Peer],
+  wifi: Speed,
+  now: Time,
+  time_left: Int,
+) -> Size? {
+  fresh = wanted.first_where(piece => not peers.any(peer => peer.report.has_or_fetches(piece)))
+  if fresh is not none { return fresh }
+
+  own = wanted.filter(piece => shelf.is_own(piece))
+  sources = peers.filter(peer => {
+    peer.is_present(now)
+      or peer.is_worth_waiting_for(now, time_left, copy_time(own, shelf, peer, wifi))
+  })
+
+  own.first_where(piece => not sources.any(peer => peer.report.has_or_fetches(piece)))
+}
+
+// Seconds to copy those of the pieces that the peer has. Asking for each one takes two more.
+fn copy_time(pieces: [Size], shelf: Shelf, peer: Peer, wifi: Speed) -> Int {
+  pieces
+    .filter(piece => peer.report.has_or_fetches(piece))
+    .sum(piece => shelf.slots[piece].piece.size.ceil_div(wifi) + 2)
+}
+
+// Whether to leave a piece to a neighbor that has it, or is further along. The first device in the
+// plan wins a tie. A report can only understate progress, so two devices don't both give way.
+pub fn gives_way(me: Size, mine: Fetching, neighbor: Neighbor) -> Bool {
+  if neighbor.has(mine.piece) { return true }
+  theirs = neighbor.report.fetching else return false
+  theirs.piece == mine.piece and (theirs.bytes, me) > (mine.bytes, neighbor.number)
+}

@@ -1,0 +1,49 @@
+import ./hours { Hours, Window, hour, minute }
+import ./message { Report }
+
+test "each device starts with different pieces, and finishes one file before the next" {
+  catalog = Catalog([6, 2], 1)
+  expect preferred_order(catalog, 0, 3) == [0, 3, 4, 1, 5, 2, 6, 7]
+  expect preferred_order(catalog, 1, 3) == [1, 4, 5, 2, 3, 0, 7, 6]
+}
+
+fn fetcher(number: Size, mine: Fetching) -> Neighbor {
+  report = Report { sent_at: 0, holds: [false, false], fetching: mine }
+  Neighbor { number, time_left: hour, report: Frozen.of(report) }
+}
+
+test "of two devices fetching one piece, exactly one gives way" (a: u8, b: u8) {
+  (first, second) = (Fetching { piece: 0, bytes: a }, Fetching { piece: 0, bytes: b })
+  expect gives_way(0, first, fetcher(1, second)) == (a < b)
+  expect gives_way(1, second, fetcher(0, first)) == (a >= b)
+  expect not gives_way(1, Fetching { piece: 1, bytes: a }, fetcher(0, second))
+}
+
+// The peer has piece 0, is allowed on from 16:00 to 18:00, and was last heard at 17:00 on day 1.
+fn choice(wanted: [Size], now: Time, time_left: Int, wifi: Speed = 1000) -> Size? {
+  var holder = Peer(1, Hours.daily([Window { from: 16 * hour, until: 18 * hour }]), 2)
+  _ = holder.update(17 * hour, Frozen.of(Report { sent_at: 17 * hour, holds: [true, false] }))
+  choose_fetch(wanted, Shelf(Catalog([2000], 1000), [0], 2000), [holder], wifi, now, time_left)
+}
+
+test "a piece that nobody has comes before any repeat" {
+  expect choice([0, 1], 19 * hour, hour) == 1
+}
+
+test "a holder that falls silent is given a quarter of an hour" {
+  expect choice([0], 17 * hour + 14 * minute, hour) is none
+  expect choice([0], 17 * hour + 15 * minute, hour) == 0
+}
+
+test "a sleeping holder is waited for only if there will be time to copy from it" {
+  next_day = 24 * hour + 15 * hour
+  expect choice([0], next_day, 2 * hour) is none
+  expect choice([0], next_day, hour) == 0
+  expect choice([0], next_day, hour + minute, wifi: 1) == 0
+}
+
+test "a holder that misses its hours isn't waited for any more" {
+  expect choice([0], 24 * hour + 16 * hour + 14 * minute, hour) is none
+  expect choice([0], 24 * hour + 16 * hour + 15 * minute, hour) == 0
+  expect choice([0], 48 * hour + 15 * hour, 2 * hour) == 0
+}
