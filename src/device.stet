@@ -4,7 +4,8 @@
 import ./amounts { Speed }
 import ./catalog { Catalog }
 import ./fetching
-import ./hours { Hours, Time, day }
+import ./gifts { Outlook }
+import ./hours { Hours, Time, day, minute }
 import ./message { Ask, Fetching, Message, Report }
 import ./payload { Payload }
 import ./peer { Neighbor, Peer, report_interval }
@@ -22,6 +23,9 @@ const listening_time = 2 * report_interval
 // A device announces a piece this long before it fetches it, in case another chose it too.
 const notice_time = 2
 
+// If another will stay up later, a device spends its last minutes handing over what it has.
+const handover_time = 5 * minute
+
 // The bytes of a piece that a device has paid for, and asks the outside server to send.
 pub data Range { piece: Size, offset: Size, size: Size }
 
@@ -34,6 +38,7 @@ data Session {
   fetch_from: Time = 0,
   review_at: Time = 0,
   report_at: Time = 0,
+  is_hungry: Bool = false,
   asking: Ask? = none,
   upload: Upload? = none,
 }
@@ -93,6 +98,9 @@ pub fn Device.hear(edit self, now: Time, message: Message) -> Outcome? {
   @begin_second(now)
   match message.body {
     :report(report) => {
+      balance = @purse.balance
+      @purse.collect(message.from, report.statement)
+      if @purse.balance != balance { @note_change() }
       if @peer(message.from).update(now, report) { @session.review_at = 0 }
       none
     }
@@ -122,32 +130,63 @@ fn Device.review(edit self, now: Time) {
   asking = sharing.choose_ask(wanted, neighbors)
   if asking != @session.asking { @session.report_at = now }
   @session.asking = asking
-  @review_fetch(now, wanted, neighbors)
-}
 
-fn Device.progress(self) -> Fetching? {
-  piece = try @fetch
-  Fetching { piece, bytes: @shelf.partial(piece).size }
-}
-
-fn Device.review_fetch(edit self, now: Time, wanted: [Size], neighbors: [Neighbor]) {
   if @progress() is some(mine) {
     is_beaten = neighbors.any(neighbor => fetching.gives_way(@me, mine, neighbor))
-    if wanted.has(mine.piece) and not is_beaten { return }
-    @abandon_fetch()
+    if is_beaten or not wanted.has(mine.piece) { @abandon_fetch() }
   }
 
   listened_at = @session.began_at + listening_time
   if now < listened_at {
     @session.review_at = listened_at
-    return
+  } else if @is_handing_over(now, neighbors) {
+    @hand_over(now, neighbors)
+  } else {
+    @find_work(now, wanted, neighbors)
+  }
+}
+
+// A short stay keeps its first half for fetching, or the device might never get to fetch.
+fn Device.is_handing_over(self, now: Time, neighbors: [Neighbor]) -> Bool {
+  time_left = @hours.time_left(now)
+  time_left <= min(handover_time, now - @session.began_at)
+    and neighbors.any(neighbor => neighbor.time_left > time_left)
+}
+
+// Starts no new piece, so that what the device has can be copied before it sleeps.
+fn Device.hand_over(edit self, now: Time, neighbors: [Neighbor]) {
+  time_left = @hours.time_left(now)
+  wakes_at = now + time_left + @hours.time_to_wake(now + time_left)
+  outlook: Outlook = if wakes_at / day == now / day { :idle } else { :leaving }
+  @review_allowance(outlook, neighbors.filter(neighbor => neighbor.time_left > time_left))
+}
+
+fn Device.find_work(edit self, now: Time, wanted: [Size], neighbors: [Neighbor]) {
+  others = wanted.filter(piece => piece != @fetch)
+  next = fetching.choose_fetch(others, @shelf, @peers, @wifi, now, @hours.time_left(now))
+  if @fetch is none and next is not none and @purse.balance > 0 {
+    @fetch = next
+    @session.report_at = now
+    @session.fetch_from = if neighbors.is_empty() { now } else { now + notice_time }
   }
 
-  if @purse.balance == 0 { return }
-  @fetch = fetching.choose_fetch(wanted, @shelf, @peers, @wifi, now, @hours.time_left(now))
-  if @fetch is none { return }
-  @session.report_at = now
-  @session.fetch_from = if neighbors.is_empty() { now } else { now + notice_time }
+  @review_allowance(if next is none { :idle } else { :busy }, neighbors)
+}
+
+fn Device.review_allowance(edit self, outlook: Outlook, neighbors: [Neighbor]) {
+  committed = if @fetch is some(piece) { @shelf.bytes_missing(piece) } else { 0 }
+  is_hungry = outlook == :busy or @purse.balance < committed
+  if is_hungry != @session.is_hungry { @session.report_at = 0 }
+  @session.is_hungry = is_hungry
+
+  gift = gifts.choose_gift(@purse, committed, outlook, neighbors) else return
+  @purse.give(gift.to, gift.bytes)
+  @session.report_at = 0
+}
+
+fn Device.progress(self) -> Fetching? {
+  piece = try @fetch
+  Fetching { piece, bytes: @shelf.partial(piece).size }
 }
 
 fn Device.abandon_fetch(edit self) {
@@ -162,6 +201,8 @@ fn Device.report(edit self, now: Time) -> List<Message> {
     holds: @shelf.holdings(),
     asking: @session.asking,
     fetching: @progress(),
+    is_hungry: @session.is_hungry,
+    statement: @purse.statement(),
   })
 
   @peers
@@ -206,10 +247,9 @@ pub fn Device.wants_line(self, now: Time) -> Bool {
 pub fn Device.request(edit self, now: Time, capacity: Size) -> Range? {
   if not @wants_line(now) { return none }
   piece = try @fetch
-  offset = @shelf.partial(piece).size
-  size = min(min(capacity, @purse.balance), @shelf.slots[piece].piece.size - offset)
+  size = min(min(capacity, @purse.balance), @shelf.bytes_missing(piece))
   @purse.spend(size)
-  Range { piece, offset, size }
+  Range { piece, offset: @shelf.partial(piece).size, size }
 }
 
 pub fn Device.receive(edit self, now: Time, range: Range, payload: Payload) -> Outcome {

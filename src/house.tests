@@ -87,3 +87,38 @@ test "devices that choose the same piece settle it before either fetches a byte"
   house = run(plan)
   expect not house.tally.is_waiting() and house.meter == [20 * megabyte]
 }
+
+test "the whole allowance goes to the one device that needs it" {
+  plan = """
+    allowance 300MB
+    device ada free 1GB hours 0:00-1:00
+    device ben free 0B hours 0:00-1:00
+    device cleo free 0B hours 0:00-1:00
+    file game 300MB for ada
+    """
+  house = run(plan)
+  expect not house.tally.is_waiting() and house.meter == [300 * megabyte]
+}
+
+test "allowance is handed on at bedtime, to reach a device that wakes later" {
+  plan = """
+    allowance 300MB
+    device ada free 0B hours 0:00-0:10
+    device ben free 0B hours 0:00-0:30
+    device cleo free 1GB hours 0:20-1:00
+    file game 300MB for cleo
+    """
+  house = run(plan)
+  expect not house.tally.is_waiting() and house.meter == [300 * megabyte]
+}
+
+test "the last piece that a device fetches is copied before it sleeps" {
+  plan = """
+    allowance 10GB
+    device ada free 2GB hours 0:00-0:15
+    device ben free 2GB hours 0:00-1:00
+    file game 1.5GB for ada ben
+    """
+  house = run(plan, days: 1)
+  expect house.progress()[1] is :ready(_) and house.meter == [1500 * megabyte]
+}

@@ -2,6 +2,7 @@
 // position and is repeated every few seconds, so any message may be lost, repeated or late.
 import ./hours { Time }
 import ./payload { Payload }
+import ./purse { Statement }
 
 // A request that device `source` send this piece.
 pub data Ask { piece: Size, source: Size }
@@ -15,6 +16,9 @@ pub data Report {
   holds: List<Bool>,
   asking: Ask? = none,
   fetching: Fetching? = none,
+  // Whether it has a use for more allowance.
+  is_hungry: Bool = false,
+  statement: Statement = Statement {},
 }
 
 pub fn Report.has_or_fetches(self, piece: Size) -> Bool {

@@ -57,6 +57,7 @@ pub fn Peer.update(edit self, now: Time, report: Frozen<Report>) -> Bool {
   is_news = not @is_present(now)
     or report.holds != @report.holds
     or report.fetching?.piece != @report.fetching?.piece
+    or report.is_hungry != @report.is_hungry
   @report = report
   @heard_at = now
   is_news

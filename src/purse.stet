@@ -13,7 +13,12 @@ pub fn share_of(device: Size, device_count: Size, allowance: ByteCount) -> ByteC
 }
 
 // `given` and `received` have the day's total for each other device.
-pub data Statement { day: Size, balance: Size, given: List<Size>, received: List<Size> }
+pub data Statement {
+  day: Size = 0,
+  balance: Size = 0,
+  given: List<Size> = [],
+  received: List<Size> = [],
+}
 
 pub type Purse {
   pub readonly me: Size,

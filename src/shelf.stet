@@ -66,6 +66,10 @@ pub fn Shelf.partial(self, piece: Size) -> Payload {
   if @slots[piece].contents is :partial(payload) { payload } else { Payload {} }
 }
 
+pub fn Shelf.bytes_missing(self, piece: Size) -> Size {
+  if @has(piece) { 0 } else { @slots[piece].piece.size - @partial(piece).size }
+}
+
 pub fn Shelf.checked_bytes(self, file: Size) -> Int {
   @slots
     .filter(slot => slot.piece.file == file and slot.contents is :checked(_))
