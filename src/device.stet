@@ -2,6 +2,7 @@
 //
 // In each second it's handed its messages, it acts, and then it may use the outside line.
 import ./amounts { Speed }
+import ./carrying
 import ./catalog { Catalog }
 import ./fetching
 import ./gifts { Outlook }
@@ -62,7 +63,14 @@ pub type Device {
 pub fn Device.new(plan: Plan, catalog: Catalog, me: Size) -> Device {
   var peers = List<Peer>()
   for number, other in plan.devices {
-    if number != me { peers.push(Peer(number, other.hours, catalog.pieces.size)) }
+    if number == me { continue }
+    files = if other.hours.overlaps(plan.devices[me].hours) {
+      plan.files_kept_by(number)
+    } else {
+      []
+    }
+
+    peers.push(Peer(number, other.hours, catalog.pieces.map(piece => files.has(piece.file))))
   }
 
   Device {
@@ -125,24 +133,30 @@ pub fn Device.act(edit self, now: Time) -> List<Message> {
 
 fn Device.review(edit self, now: Time) {
   @session.review_at = now + review_interval
+  for piece in carrying.to_release(@order, @shelf, @peers) { @shelf.discard(piece) }
+
   neighbors = peer.neighbors(@peers, now)
-  wanted = @order.filter(piece => @shelf.is_own(piece) and not @shelf.has(piece))
-  asking = sharing.choose_ask(wanted, neighbors)
+  to_copy = carrying.to_copy(@order, @shelf, @peers, neighbors, @hours.time_left(now))
+  asking = sharing.choose_ask(to_copy, neighbors)
   if asking != @session.asking { @session.report_at = now }
   @session.asking = asking
-
-  if @progress() is some(mine) {
-    is_beaten = neighbors.any(neighbor => fetching.gives_way(@me, mine, neighbor))
-    if is_beaten or not wanted.has(mine.piece) { @abandon_fetch() }
-  }
 
   listened_at = @session.began_at + listening_time
   if now < listened_at {
     @session.review_at = listened_at
-  } else if @is_handing_over(now, neighbors) {
+    return
+  }
+
+  to_fetch = carrying.to_fetch(@order, @shelf, @peers, @session.began_at)
+  if @progress() is some(mine) {
+    is_beaten = neighbors.any(neighbor => fetching.gives_way(@me, mine, neighbor))
+    if is_beaten or not to_fetch.has(mine.piece) { @abandon_fetch() }
+  }
+
+  if @is_handing_over(now, neighbors) {
     @hand_over(now, neighbors)
   } else {
-    @find_work(now, wanted, neighbors)
+    @find_work(now, to_fetch.filter(piece => piece != @fetch), neighbors)
   }
 }
 
@@ -162,8 +176,7 @@ fn Device.hand_over(edit self, now: Time, neighbors: [Neighbor]) {
 }
 
 fn Device.find_work(edit self, now: Time, wanted: [Size], neighbors: [Neighbor]) {
-  others = wanted.filter(piece => piece != @fetch)
-  next = fetching.choose_fetch(others, @shelf, @peers, @wifi, now, @hours.time_left(now))
+  next = fetching.choose_fetch(wanted, @shelf, @peers, @wifi, now, @hours.time_left(now))
   if @fetch is none and next is not none and @purse.balance > 0 {
     @fetch = next
     @session.report_at = now

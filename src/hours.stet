@@ -51,6 +51,16 @@ pub fn Hours.time_to_wake(self, now: Time) -> Int {
   windows.map(window => (window.from - now).floor_mod(day)).min() else day
 }
 
+// Whether there's a time of day when both are awake.
+pub fn Hours.overlaps(self, other: Hours) -> Bool {
+  @starts_during(other) or other.starts_during(self)
+}
+
+fn Hours.starts_during(self, other: Hours) -> Bool {
+  :daily(windows) = self else return other.is_awake(0)
+  windows.any(window => other.is_awake(window.from))
+}
+
 // Reads a time such as "7:30" or "19:05".
 pub fn parse_time_of_day(text: Str) -> TimeOfDay? {
   (hour_digits, some(minute_digits)) = text.cut(':') else return none

@@ -33,6 +33,13 @@ test "the time to bed and to wake agree with counting the hours" (
   expect hours.time_to_wake(start * hour) == asleep * hour
 }
 
+test "hours overlap only if both are awake at some time" {
+  expect daily("22:00-2:00").overlaps(daily("1:00-3:00"))
+  expect daily("9:00-10:00").overlaps(daily("8:00-12:00"))
+  expect not daily("22:00-2:00").overlaps(daily("2:00-22:00"))
+  expect Hours.always.overlaps(daily("9:00-10:00")) and Hours.always.overlaps(:always)
+}
+
 test "a window needs two different, real times" {
   text = each("", "7:00", "7-8", "7:00-7:00", "7:0-8:00", "24:00-1:00", "7:60-9:00", "7:00-25:00")
   expect parse_window(text) is none

@@ -122,3 +122,65 @@ test "the last piece that a device fetches is copied before it sleeps" {
   house = run(plan, days: 1)
   expect house.progress()[1] is :ready(_) and house.meter == [1500 * megabyte]
 }
+
+test "a desktop rescues pieces from a laptop, for a child who comes on after it sleeps" {
+  plan = """
+    allowance 3GB
+    device ada free 1GB hours 0:00-0:15
+    device ben free 1GB hours 0:30-1:00
+    device desktop free 1GB hours 0:05-1:00
+    file game 500MB for ada ben
+    """
+  house = run(plan)
+  expect not house.tally.is_waiting() and house.meter == [500 * megabyte]
+  expect house.tally.traffic[1].received == 500 * megabyte
+}
+
+test "a desktop with little space fetches for a sleeping child, and reuses that space" {
+  plan = """
+    allowance 3GB
+    device ada free 1GB hours 0:10-1:00
+    device desktop free 100MB hours always
+    file game 500MB for ada
+    """
+  var house = House(parse("internet 8Mbit\n{plan}"), Trouble {})
+  while house.now < 600 { house.tick() }
+  expect house.meter == [100 * megabyte]
+  while house.now < 1800 { house.tick() }
+  expect not house.tally.is_waiting() and house.meter == [500 * megabyte]
+  expect house.tally.traffic[1].fetched > 100 * megabyte
+  expect not house.devices[1].shelf.holdings().has(true)
+}
+
+test "nothing is fetched for a device that may have got it meanwhile" {
+  plan = """
+    allowance 3GB
+    device ada free 1GB hours 0:00-0:01 0:30-0:50
+    device ben free 1GB hours 0:00-0:20
+    device cleo free 1GB hours 1:00-1:10
+    file game 500MB for ben
+    file note 1MB for cleo
+    """
+  house = run(plan)
+
+  // In her first minute, ada gets half a piece for ben. He has to fetch that again, and she mustn't
+  // finish it, or any other, when she comes back.
+  expect house.tally.traffic[0].fetched == 24 * megabyte
+  expect house.meter == [525 * megabyte]
+}
+
+test "with no time to save everything, the pieces of the first to sleep are saved" {
+  plan = """
+    allowance 9GB
+    wifi 40Mbit
+    device ada free 300MB hours 0:00-0:32
+    device ben free 300MB hours 0:00-0:20 0:30-1:00
+    device cleo free 1GB hours 0:30-1:00
+    file first 300MB for ben cleo
+    file second 300MB for ada cleo
+    """
+  house = run(plan)
+  [_, _, :ready(first), :ready(second)] = house.progress() else panic("cleo has both")
+  expect second <= 32 * 60 < first
+  expect house.meter == [600 * megabyte]
+}

@@ -14,6 +14,8 @@ const patience = 15 * minute
 pub data Peer {
   number: Size,
   hours: Hours,
+  // For each piece, whether the peer keeps it and is ever on when this device could pass it over.
+  can_use: Frozen<List<Bool>>,
   report: Frozen<Report>,
   heard_at: Time? = none,
   // When a piece was last sent to it.
@@ -25,10 +27,12 @@ pub data Neighbor { number: Size, time_left: Int, report: Frozen<Report> }
 
 pub fn Neighbor.has(self, piece: Size) -> Bool { @report.holds.get(piece) == true }
 
-pub fn Peer.new(number: Size, hours: Hours, piece_count: Size) -> Peer {
-  blank = Report { sent_at: 0, holds: List.filled(piece_count, false) }
-  Peer { number, hours, report: Frozen.of(blank) }
+pub fn Peer.new(number: Size, hours: Hours, take can_use: List<Bool>) -> Peer {
+  blank = Report { sent_at: 0, holds: List.filled(can_use.size, false) }
+  Peer { number, hours, can_use: Frozen.of(can_use), report: Frozen.of(blank) }
 }
+
+pub fn Peer.needs(self, piece: Size) -> Bool { @can_use.value[piece] and not @report.holds[piece] }
 
 pub fn Peer.is_present(self, now: Time) -> Bool {
   @heard_at is some(heard) and now - heard <= silence_limit and @hours.is_awake(now)

@@ -56,10 +56,12 @@ pub fn Shelf.is_own(self, piece: Size) -> Bool { @slots[piece].is_own }
 
 pub fn Shelf.holdings(self) -> List<Bool> { @slots.map(slot => slot.contents is :checked(_)) }
 
-pub fn Shelf.has_room_for(self, piece: Size) -> Bool {
+fn Shelf.has_room_for(self, piece: Size) -> Bool {
   slot = @slots[piece]
   slot.room_taken() > 0 or slot.piece.size <= @free - @taken
 }
+
+pub fn Shelf.can_take(self, piece: Size) -> Bool { not @has(piece) and @has_room_for(piece) }
 
 // What has arrived so far of a piece that isn't whole yet.
 pub fn Shelf.partial(self, piece: Size) -> Payload {
@@ -108,7 +110,7 @@ pub type Outcome = unfinished | stored | damaged | unwanted
 pub fn Shelf.store(edit self, piece: Size, payload: Payload) -> Outcome {
   claim keeps_own_pieces(old self, self)
 
-  if @has(piece) or not @has_room_for(piece) { return :unwanted }
+  if not @can_take(piece) { return :unwanted }
   if not @slots[piece].piece.matches(payload) { return :damaged }
   @put(piece, :checked(payload))
   :stored
@@ -118,7 +120,7 @@ pub fn Shelf.store(edit self, piece: Size, payload: Payload) -> Outcome {
 pub fn Shelf.append(edit self, piece: Size, more: Payload) -> Outcome {
   claim keeps_own_pieces(old self, self)
 
-  if @has(piece) or not @has_room_for(piece) { return :unwanted }
+  if not @can_take(piece) { return :unwanted }
   joined = @partial(piece).followed_by(more)
   if joined.size < @slots[piece].piece.size {
     @put(piece, :partial(joined))
