@@ -261,6 +261,7 @@ pub fn Device.request(edit self, now: Time, capacity: Size) -> Range? {
   if not @wants_line(now) { return none }
   piece = try @fetch
   size = min(min(capacity, @purse.balance), @shelf.bytes_missing(piece))
+  if size == 0 { return none }
   @purse.spend(size)
   Range { piece, offset: @shelf.partial(piece).size, size }
 }
@@ -274,4 +275,11 @@ pub fn Device.receive(edit self, now: Time, range: Range, payload: Payload) -> O
   }
 
   outcome
+}
+
+// A sudden shutdown. Checked pieces, the purse and the peers' reports are saved as they change, so
+// they survive. A piece that was still arriving doesn't.
+pub fn Device.lose_power(edit self) {
+  @abandon_fetch()
+  @session = Session(0)
 }

@@ -4,13 +4,14 @@ import ./catalog { Catalog, piece_size_for }
 import ./device { Device }
 import ./hours { Time, day }
 import ./message { Message }
-import ./network { Faults, Network }
+import ./network { Faults, Network, happens }
 import ./payload
 import ./plan { Plan }
+import ./power { Power, ShutdownRate }
 import ./tally { Tally }
 
 // What goes wrong in a run. The same seed always gives the same run.
-pub data Trouble { seed: Int = 1, network: Faults = Faults {} }
+pub data Trouble { seed: Int = 1, network: Faults = Faults {}, shutdowns: ShutdownRate = 0 }
 
 pub type House {
   pub readonly plan: Plan,
@@ -20,14 +21,18 @@ pub type House {
   // The internet provider's meter, for each day so far. It counts bytes, and never stops any.
   pub readonly meter: List<Size> = [],
   pub readonly tally: Tally,
+  pub readonly power: Power,
+  line_rng: random.Rng,
 }
 
 pub fn House.new(plan: Plan, trouble: Trouble) -> House {
   sizes = plan.files.map(file => file.size)
   catalog = Catalog(sizes, piece_size_for(sizes.sum(), plan.internet, plan.wifi))
   devices = List.filled_by(plan.devices.size, me => Device(plan, catalog, me))
-  network = Network(trouble.network, random.new(trouble.seed))
-  House { plan, devices, network, tally: Tally(plan, catalog) }
+  network = Network(trouble.network, random.stream(trouble.seed, 0))
+  power = Power(plan.closures, trouble.shutdowns, devices.size, random.stream(trouble.seed, 1))
+  line_rng = random.stream(trouble.seed, 2)
+  House { plan, devices, network, tally: Tally(plan, catalog), power, line_rng }
 }
 
 // Runs until every file that fits is ready, or the days are up.
@@ -39,29 +44,44 @@ pub fn simulate_plan(plan: Plan, trouble: Trouble, days: Size) -> House {
 
 pub fn House.tick(edit self) {
   if @now % day == 0 { @meter.push(0) }
+  for number in 0..@devices.size { @maybe_shut_down(number) }
   for packet in @network.arrivals(@now) { @deliver(packet.message) }
   for number in 0..@devices.size { @run_device(number) }
   @run_line()
   @now += 1
 }
 
-fn House.deliver(edit self, message: Message) {
-  outcome = @devices[message.to].hear(@now, message)
-  if outcome == :stored and message.body is :piece(_, payload) {
-    @tally.count_copy(message.from, message.to, payload.size)
-    note_progress(edit @tally, @devices[message.to], @now)
+fn House.maybe_shut_down(edit self, number: Size) {
+  if @devices[number].hours.is_awake(@now) and @power.fails_now(number, @now) {
+    @devices[number].lose_power()
+    @tally.shutdowns += 1
   }
 }
 
+fn House.deliver(edit self, message: Message) {
+  if not @power.is_on(message.to, @now) { return }
+  outcome = @devices[message.to].hear(@now, message) else return
+  if outcome == :stored and message.body is :piece(_, payload) {
+    @tally.count_copy(message.from, message.to, payload.size)
+  }
+
+  @tally.count_outcome(outcome, @devices[message.to], @now)
+}
+
 fn House.run_device(edit self, number: Size) {
+  if not @power.is_on(number, @now) { return }
   for message in @devices[number].act(@now) { @network.send(@now, message) }
+}
+
+fn House.is_fetching(self, device: Device) -> Bool {
+  device.wants_line(@now) and @power.is_on(device.me, @now)
 }
 
 // The devices that are fetching share the line's speed evenly.
 fn House.run_line(edit self) {
-  var sharing = @devices.count(device => device.wants_line(@now)), capacity: Int = @plan.internet
+  var sharing = @devices.count(device => @is_fetching(device)), capacity: Int = @plan.internet
   for number in 0..@devices.size {
-    if not @devices[number].wants_line(@now) { continue }
+    if not @is_fetching(@devices[number]) { continue }
     capacity -= @fetch(number, capacity.ceil_div(sharing))
     sharing -= 1
   }
@@ -70,24 +90,16 @@ fn House.run_line(edit self) {
 // Returns how many bytes came down the line.
 fn House.fetch(edit self, number: Size, capacity: Size) -> Size {
   range = @devices[number].request(@now, capacity) else return 0
-  piece = @devices[number].shelf.slots[range.piece].piece
-  contents = payload.original(piece.file, piece.start + range.offset, range.size)
-  @meter[@now / day] += contents.size
+  @meter[@now / day] += range.size
   @tally.count_fetch(number, range)
-  if @devices[number].receive(@now, range, contents) == :stored {
-    note_progress(edit @tally, @devices[number], @now)
+
+  piece = @devices[number].shelf.slots[range.piece].piece
+  var contents = payload.original(piece.file, piece.start + range.offset, range.size)
+  if range.offset == 0 and happens(edit @line_rng, @network.faults.damage) {
+    contents = contents.damaged()
   }
 
-  contents.size
-}
-
-fn note_progress(edit tally: Tally, device: Device, now: Time) {
-  for edit delivery in tally.deliveries {
-    if delivery.device != device.me or delivery.progress is not :waiting(_) { continue }
-    delivery.progress = if device.shelf.is_ready(delivery.file) {
-      :ready(now)
-    } else {
-      :waiting(device.shelf.checked_bytes(delivery.file))
-    }
-  }
+  outcome = @devices[number].receive(@now, range, contents)
+  @tally.count_outcome(outcome, @devices[number], @now)
+  range.size
 }

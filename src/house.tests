@@ -184,3 +184,50 @@ test "with no time to save everything, the pieces of the first to sleep are save
   expect second <= 32 * 60 < first
   expect house.meter == [600 * megabyte]
 }
+
+test "when a laptop closes for good, the other takes over, and fetches its pieces again last" {
+  plan = """
+    allowance 2GB
+    device ada free 1GB hours 0:00-1:00
+    device ben free 1GB hours 0:00-1:00
+    file game 400MB for ada ben
+    close ada day 1 0:03
+    """
+  house = run(plan, days: 1)
+
+  // Ada had passed on her first piece. Ben waits a quarter of an hour for her unfinished one.
+  expect house.progress()[0] == :waiting(100 * megabyte)
+  expect house.progress()[1] is :ready(time) and 18 * 60 < time < 20 * 60
+  expect house.tally.fetched_twice == house.tally.traffic[0].fetched - 50 * megabyte
+  expect house.tally.shutdowns == 1
+}
+
+test "bytes that a shutdown loses still count against the allowance" {
+  plan = """
+    allowance 150MB
+    device ada free 1GB hours 0:00-0:10
+    file game 150MB for ada
+    close ada day 1 0:02 until day 1 0:03
+    """
+  house = run(plan)
+  expect house.meter == [150 * megabyte, 10 * megabyte]
+  expect house.tally.fetched_twice == 10 * megabyte
+}
+
+test "damaged pieces are never counted, and their repeats never break the allowance" {
+  plan = "allowance 400MB\ndevice ada free 1GB hours 0:00-0:20\nfile game 100MB for ada"
+  house = run(plan, days: 1, trouble: Trouble { network: Faults { damage: 100 } })
+  expect house.progress() == [:waiting(0)] and house.tally.damaged_pieces == 8
+  expect house.meter == [400 * megabyte] and house.tally.fetched_twice == 350 * megabyte
+}
+
+test "devices that can't hear each other keep to the allowance between them" {
+  plan = """
+    allowance 300MB
+    device ada free 1GB hours 0:00-0:10
+    device ben free 1GB hours 0:00-0:10
+    file game 200MB for ada ben
+    """
+  house = run(plan, trouble: Trouble { network: Faults { drop: 100 } })
+  expect not house.tally.is_waiting() and house.meter == [300 * megabyte, 100 * megabyte]
+}

@@ -5,20 +5,30 @@
 import cli
 import io
 import system
-import ./house
-import ./plan
+import ./house { Trouble }
+import ./network { Delay, Faults, Percent }
+import ./plan { DayNumber }
+import ./power { ShutdownRate }
 import ./summary
-
-// Ten years. The total downloaded in that time still fits in an Int.
-type Days = Int where 1 <= it <= 3650
 
 // Simulates the computers in one home as they share large downloads.
 data Options {
   plan: cli.File,
-  days: Days = 30,  // give up after this many days
+  days: DayNumber = 30,         // give up after this many days
+  drop: Percent = 0,            // percent of messages that are lost
+  repeat: Percent = 0,          // percent of messages that arrive twice
+  delay: Delay = 0,             // most seconds that a message is held up
+  damage: Percent = 0,          // percent of pieces that arrive damaged
+  shutdowns: ShutdownRate = 0,  // sudden shutdowns per device, per 24 hours that it's on
+  seed: Int = 1,                // chooses the random faults
 }
 
 Options is cli.Cli { plan as "PLAN" }
+
+fn Options.trouble(self) -> Trouble {
+  network = Faults { drop: @drop, repeat: @repeat, damage: @damage, delay: @delay }
+  Trouble { seed: @seed, network, shutdowns: @shutdowns }
+}
 
 fn refuse(message: Str) -> u8 { io.report(2, "household: {system.unquoted_line(message)}") }
 
@@ -29,7 +39,7 @@ fn main() -> u8 {
     return refuse(if e.line is some(line) { "line {line}: {e.message}" } else { e.message })
   }
 
-  finished = house.simulate_plan(household, house.Trouble {}, options.days)
+  finished = house.simulate_plan(household, options.trouble(), options.days)
   io.with_stdout(add => add(summary.text(finished))) catch e {
     return io.report(3, "household: the output is incomplete: {e}")
   }

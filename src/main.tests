@@ -32,9 +32,12 @@ test "the summary says when each file was ready, and how much was fetched twice"
     ada  game  100.0 MB  day 1 00:01
     ben  game  100.0 MB  day 1 00:11
 
-    Delivered      200.0 MB
-    Downloaded     200.0 MB
-    Fetched twice  100.0 MB
+    Delivered         200.0 MB
+    Downloaded        200.0 MB
+    Fetched twice     100.0 MB
+    Messages dropped         0
+    Damaged pieces           0
+    Sudden shutdowns         0
 
     Day  Downloaded  Allowance
     1      200.0 MB     1.0 GB
@@ -62,8 +65,17 @@ test "a plan that can't be used is refused" with scenarios {
   with_tool(() => {
     expect run_command("x") == refusal("\"x\": no such file or folder")
     expect run_command("apart --days 0").exit_code == 2
+    expect run_command("apart --drop 101").exit_code == 2
     expect run_command("empty") == refusal("there's no allowance line")
     expect run_command("wrong")
       == refusal("line 1: expected a size such as 1.5GB, up to 100TB, but found lots")
+  })
+}
+
+test "a run depends on its seed, and on nothing else" with scenarios {
+  with_tool(() => {
+    command = "apart --days 1 --damage 50 --shutdowns 200 --seed"
+    expect run_command("{command} 1") == run_command("{command} 1")
+    expect run_command("{command} 1") != run_command("{command} 2")
   })
 }

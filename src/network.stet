@@ -9,7 +9,8 @@ pub type Delay = Int where 0 <= it <= hour
 pub data Faults {
   drop: Percent = 0,
   repeat: Percent = 0,
-  // Of the pieces that are sent. A damaged report would fail its packet's checksum, as a drop does.
+  // Only pieces are damaged. A damaged report would fail its packet's checksum, and count as a
+  // drop.
   damage: Percent = 0,
   // The most extra seconds that a message takes.
   delay: Delay = 0,
@@ -18,10 +19,9 @@ pub data Faults {
 pub data Packet { due: Time, message: Message }
 
 pub type Network {
-  faults: Faults,
+  pub readonly faults: Faults,
   rng: random.Rng,
   pub readonly in_flight: List<Packet> = [],
-  pub readonly sent: Int = 0,
   pub readonly dropped: Int = 0,
 }
 
@@ -30,7 +30,6 @@ pub fn Network.new(faults: Faults, rng: random.Rng) -> Network { Network { fault
 pub fn happens(edit rng: random.Rng, percent: Percent) -> Bool { rng.below(100) < percent }
 
 pub fn Network.send(edit self, now: Time, take message: Message) {
-  @sent += 1
   if happens(edit @rng, @faults.drop) {
     @dropped += 1
     return

@@ -1,6 +1,6 @@
 // What the parent lists: the connection, the allowance, the devices and the files.
 import ./amounts { ByteCount, Speed, max_bytes, parse_size, parse_speed }
-import ./hours { Hours, Window, parse_window }
+import ./hours { Hours, Time, Window, day, parse_time_of_day, parse_window }
 
 pub type FileSize = Int where 1 <= it <= max_bytes
 
@@ -9,12 +9,19 @@ pub data DevicePlan { name: Text, free: ByteCount, hours: Hours }
 // Devices and files are known by their positions in the plan.
 pub data FilePlan { name: Text, size: FileSize, wanted_by: List<Size> }
 
+// A laptop's lid that closes without warning. The devices don't know of these in advance.
+pub data Closure { device: Size, from: Time, until: Time? }
+
+// Up to ten years. The total that's downloaded in that time still fits in an Int.
+pub type DayNumber = Int where 1 <= it <= 3650
+
 pub data Plan {
   allowance: ByteCount,
   internet: Speed,
   wifi: Speed,
   devices: List<DevicePlan>,
   files: List<FilePlan>,
+  closures: List<Closure> = [],
 } where devices.size > 0
 
 pub data Mistake { line: Int?, message: Text }
@@ -31,6 +38,7 @@ type Draft {
   wifi: Speed? = none,
   devices: List<DevicePlan> = [],
   files: List<FilePlan> = [],
+  closures: List<Closure> = [],
 }
 
 fn read_size(word: Str) -> ByteCount {
@@ -47,6 +55,16 @@ fn read_window(word: Str) -> Window {
 
 fn read_hours(words: [Str]) -> Hours {
   if words is ["always"] { :always } else { :daily(words.map(word => read_window(word))) }
+}
+
+fn parse_time(day_word: Str, time_word: Str) -> Time? {
+  number = try DayNumber.of(try day_word.parse_digits(10))
+  (number - 1) * day + try parse_time_of_day(time_word)
+}
+
+fn read_time(day_word: Str, time_word: Str) -> Time {
+  time = parse_time(day_word, time_word)
+  time else fail bad("expected a time such as day 1 17:30, but found day {day_word} {time_word}")
 }
 
 fn Draft.device_named(self, name: Str) -> Size {
@@ -82,6 +100,20 @@ fn Draft.add_file(edit self, words: [Str]) {
   @files.push(FilePlan { name, size, wanted_by })
 }
 
+fn Draft.add_closure(edit self, words: [Str]) {
+  usage = "expected: close DEVICE day N HH:MM, and optionally until day N HH:MM"
+  ["close", name, "day", day_word, time_word, ..] = words else fail bad(usage)
+  from = read_time(day_word, time_word)
+  until: Time? = match words[5..] {
+    [] => none
+    ["until", "day", end_day, end_time] => read_time(end_day, end_time)
+    else => fail bad(usage)
+  }
+
+  if until is some(end) and end <= from { fail bad("it has to open after it closes") }
+  @closures.push(Closure { device: @device_named(name), from, until })
+}
+
 // Returns the value from a line such as "allowance 20GB".
 fn only_value(words: [Str], is_set: Bool) -> Str {
   if is_set { fail bad("{words[0]} is already set") }
@@ -96,7 +128,8 @@ fn Draft.add_line(edit self, words: [Str]) {
     "wifi" => @wifi = read_speed(only_value(words, @wifi is not none))
     "device" => @add_device(words)
     "file" => @add_file(words)
-    else => fail bad("expected allowance, internet, wifi, device or file, but found {words[0]}")
+    "close" => @add_closure(words)
+    else => fail bad("{words[0]} isn't allowance, internet, wifi, device, file or close")
   }
 }
 
@@ -116,7 +149,14 @@ pub fn parse(text: Str) -> Plan {
   if draft.devices.is_empty() { fail missing("device") }
   if draft.files.is_empty() { fail missing("file") }
   wifi = draft.wifi else default_wifi
-  Plan { allowance, internet, wifi, devices: draft.devices, files: draft.files }
+  Plan {
+    allowance,
+    internet,
+    wifi,
+    devices: draft.devices,
+    files: draft.files,
+    closures: draft.closures,
+  }
 }
 
 // The files that a device will keep: those it wants, in order, skipping any that doesn't fit.

@@ -12,6 +12,8 @@ test "a plan with every kind of line" {
     device ada free 5GB hours 7:00-8:00 22:00-1:00
     device ben free 0B hours always
     file game 1.5GB for ben ada
+    close ada day 1 7:30 until day 2 0:00
+    close ben day 3 1:00
     """
   windows = [Window { from: 7 * hour, until: 8 * hour }, Window { from: 22 * hour, until: hour }]
   expect parse(text) == Plan {
@@ -23,6 +25,10 @@ test "a plan with every kind of line" {
       DevicePlan { name: "ben", free: 0, hours: :always },
     ],
     files: [FilePlan { name: "game", size: 1_500_000_000, wanted_by: [1, 0] }],
+    closures: [
+      Closure { device: 0, from: 27_000, until: day },
+      Closure { device: 1, from: 2 * day + hour, until: none },
+    ],
   }
 }
 
@@ -44,6 +50,10 @@ test "a mistake is reported with its line" {
     ("file a 1GB for", "expected: file NAME SIZE for DEVICE..."),
     ("file a 1GB for ben", "no device named ben is listed above"),
     ("file a 1GB for ada ada", "ada is named twice"),
+    ("close ada", "expected: close DEVICE day N HH:MM, and optionally until day N HH:MM"),
+    ("close ada day 0 7:00", "expected a time such as day 1 17:30, but found day 0 7:00"),
+    ("close ada day 1 7:00 until day 1 7:00", "it has to open after it closes"),
+    ("bedtime 7:00", "bedtime isn't allowance, internet, wifi, device, file or close"),
   )
   expect mistake_in(start + line) == "4: {message}"
 }

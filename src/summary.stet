@@ -53,6 +53,9 @@ fn totals_table(house: House) -> Text {
     ["Delivered", size_text(delivered)],
     ["Downloaded", size_text(house.meter.sum())],
     ["Fetched twice", size_text(house.tally.fetched_twice)],
+    ["Messages dropped", house.network.dropped.with_commas()],
+    ["Damaged pieces", house.tally.damaged_pieces.with_commas()],
+    ["Sudden shutdowns", house.tally.shutdowns.with_commas()],
   ]
 
   unicode.format_table(rows, [:left, :right])

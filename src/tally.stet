@@ -1,8 +1,9 @@
 // What an onlooker sees of a run. No device can read it.
 import ./catalog { Catalog }
-import ./device { Range }
+import ./device { Device, Range }
 import ./hours { Time }
 import ./plan { Plan }
+import ./shelf { Outcome }
 
 pub type Progress = ready(Time) | waiting(checked_bytes: Int) | no_room
 
@@ -16,6 +17,8 @@ pub data Tally {
   traffic: List<Traffic>,
   // Bytes that came down the line when they had come down it before.
   fetched_twice: Int = 0,
+  damaged_pieces: Int = 0,
+  shutdowns: Int = 0,
   // For each piece, how far anyone has fetched. Each device starts a piece from its first byte.
   farthest: List<Int>,
 }
@@ -45,6 +48,20 @@ pub fn Tally.count_fetch(edit self, device: Size, range: Range) {
 pub fn Tally.count_copy(edit self, from: Size, to: Size, bytes: Size) {
   @traffic[from].shared += bytes
   @traffic[to].received += bytes
+}
+
+// Notes what became of a piece that reached the device.
+pub fn Tally.count_outcome(edit self, outcome: Outcome, device: Device, now: Time) {
+  if outcome == :damaged { @damaged_pieces += 1 }
+  if outcome != :stored { return }
+  for edit delivery in @deliveries {
+    if delivery.device != device.me or delivery.progress is not :waiting(_) { continue }
+    delivery.progress = if device.shelf.is_ready(delivery.file) {
+      :ready(now)
+    } else {
+      :waiting(device.shelf.checked_bytes(delivery.file))
+    }
+  }
 }
 
 pub fn Tally.is_waiting(self) -> Bool {

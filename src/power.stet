@@ -1,0 +1,40 @@
+// Sudden shutdowns in the simulation: those that the plan lists, and random ones.
+import random
+import ./hours { Time, day, hour, minute }
+import ./plan { Closure }
+
+// How often a device would shut down, on average, if it were on for a whole day.
+pub type ShutdownRate = Int where 0 <= it <= day
+
+pub type Power {
+  closures: List<Closure>,
+  rate: ShutdownRate,
+  rng: random.Rng,
+  // When each device comes back from its latest random shutdown.
+  back_at: List<Time>,
+}
+
+pub fn Power.new(
+  closures: [Closure],
+  rate: ShutdownRate,
+  device_count: Size,
+  rng: random.Rng,
+) -> Power {
+  Power { closures: copy closures, rate, rng, back_at: List.filled(device_count, Time(0)) }
+}
+
+pub fn Power.is_on(self, device: Size, now: Time) -> Bool {
+  now >= @back_at[device] and not @closures.any(closure => {
+    closure.device == device
+      and closure.from <= now
+      and (closure.until is not some(end) or now < end)
+  })
+}
+
+// Call this once a second for a device that's awake. It returns whether the device goes off.
+pub fn Power.fails_now(edit self, device: Size, now: Time) -> Bool {
+  if not @is_on(device, now) { return now > 0 and @is_on(device, now - 1) }
+  if @rng.below(day) >= @rate { return false }
+  @back_at[device] = now + @rng.between(minute, hour)
+  true
+}
