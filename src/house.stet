@@ -35,10 +35,14 @@ pub fn House.new(plan: Plan, trouble: Trouble) -> House {
   House { plan, devices, network, tally: Tally(plan, catalog), power, line_rng }
 }
 
-// Runs until every file that fits is ready, or the days are up.
-pub fn simulate_plan(plan: Plan, trouble: Trouble, days: Size) -> House {
+// Runs until every file that fits is ready, or the days are up. It calls `watch` every second.
+pub fn simulate_plan(plan: Plan, trouble: Trouble, days: Size, watch: fn(House)) -> House {
   var house = House(plan, trouble)
-  while house.now < days * day and house.tally.is_waiting() { house.tick() }
+  while house.now < days * day and house.tally.is_waiting() {
+    house.tick()
+    watch(house)
+  }
+
   house
 }
 

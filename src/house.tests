@@ -6,7 +6,7 @@ const megabyte = 1_000_000
 
 // The line brings in a megabyte a second.
 fn run(lines: Str, days: Size = 3, trouble: Trouble = Trouble {}) -> House {
-  simulate_plan(parse("internet 8Mbit\n{lines}"), trouble, days)
+  simulate_plan(parse("internet 8Mbit\n{lines}"), trouble, days, _ => {})
 }
 
 fn House.progress(self) -> List<Progress> { @tally.deliveries.map(delivery => delivery.progress) }

@@ -5,6 +5,7 @@
 import cli
 import io
 import system
+import ./diary { Diary }
 import ./house { Trouble }
 import ./network { Delay, Faults, Percent }
 import ./plan { DayNumber }
@@ -14,6 +15,7 @@ import ./summary
 // Simulates the computers in one home as they share large downloads.
 data Options {
   plan: cli.File,
+  story: Bool,                  // tell what happened, before the summary
   days: DayNumber = 30,         // give up after this many days
   drop: Percent = 0,            // percent of messages that are lost
   repeat: Percent = 0,          // percent of messages that arrive twice
@@ -39,8 +41,13 @@ fn main() -> u8 {
     return refuse(if e.line is some(line) { "line {line}: {e.message}" } else { e.message })
   }
 
-  finished = house.simulate_plan(household, options.trouble(), options.days)
-  io.with_stdout(add => add(summary.text(finished))) catch e {
+  var diary = Diary(household.devices.size)
+  finished = house.simulate_plan(household, options.trouble(), options.days, so_far => {
+    if options.story { diary.observe(so_far) }
+  })
+
+  story = if options.story { "{diary.text}\n" } else { "" }
+  io.with_stdout(add => add(story + summary.text(finished))) catch e {
     return io.report(3, "household: the output is incomplete: {e}")
   }
 

@@ -17,8 +17,23 @@ const tight = """
   file film 2GB for ada
   """
 
+const eventful = """
+  allowance 200MB
+  internet 8Mbit
+  device ada free 1GB hours 0:00-0:03
+  device ben free 1GB hours 0:00-0:30
+  file game 200MB for ada ben
+  close ben day 1 0:02 until day 1 0:10
+  """
+
 fn with_tool(scene: fn()) {
-  files = [("apart", apart), ("tight", tight), ("wrong", "allowance lots"), ("empty", "")]
+  files = [
+    ("apart", apart),
+    ("tight", tight),
+    ("eventful", eventful),
+    ("wrong", "allowance lots"),
+    ("empty", ""),
+  ]
   scenarios.run(main, autostart: false, files: files.map(x => (x.0, x.1.bytes)), scene)
 }
 
@@ -77,5 +92,24 @@ test "a run depends on its seed, and on nothing else" with scenarios {
     command = "apart --days 1 --damage 50 --shutdowns 200 --seed"
     expect run_command("{command} 1") == run_command("{command} 1")
     expect run_command("{command} 1") != run_command("{command} 2")
+  })
+}
+
+test "the story comes before the same summary" with scenarios {
+  story = """
+    day 1 00:00  ada comes on
+    day 1 00:00  ben comes on
+    day 1 00:02  ben shuts down with 100.0 MB
+    day 1 00:03  ada goes to bed with 100.0 MB
+    day 1 00:10  ben is back
+    day 1 00:11  today's allowance is used up
+    day 1 00:30  ben goes to bed with 150.0 MB, of which 50.0 MB is on no other device
+    day 2 00:00  ada comes on
+    day 2 00:00  ben comes on
+    day 2 00:00  game is ready for ben
+    day 2 00:00  game is ready for ada
+    """
+  with_tool(() => {
+    expect run_command("eventful --story").stdout == "{story}\n\n" + run_command("eventful").stdout
   })
 }
