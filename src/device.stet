@@ -6,7 +6,7 @@ import ./carrying
 import ./catalog { Catalog }
 import ./fetching
 import ./gifts { Outlook }
-import ./hours { Hours, Time, day, minute }
+import ./hours { Hours, Time, day, minute, permits }
 import ./message { Ask, Fetching, Message, Report }
 import ./payload { Payload }
 import ./peer { Neighbor, Peer, report_interval }
@@ -102,6 +102,8 @@ fn Device.note_change(edit self) {
 
 // Returns what became of the piece, if the message had one.
 pub fn Device.hear(edit self, now: Time, message: Message) -> Outcome? {
+  claim if not permits(@hours, now) { result is none and identical(self, old self) }
+
   if not @hours.is_awake(now) { return none }
   @begin_second(now)
   match message.body {
@@ -121,6 +123,8 @@ pub fn Device.hear(edit self, now: Time, message: Message) -> Outcome? {
 
 // Runs once a second, and returns the messages to send.
 pub fn Device.act(edit self, now: Time) -> List<Message> {
+  claim if not permits(@hours, now) { result.is_empty() and identical(self, old self) }
+
   if not @hours.is_awake(now) { return [] }
   @begin_second(now)
   if now >= @session.review_at { @review(now) }
@@ -258,6 +262,8 @@ pub fn Device.wants_line(self, now: Time) -> Bool {
 
 // Pays for as many of the bytes that the line can bring in this second as it can use.
 pub fn Device.request(edit self, now: Time, capacity: Size) -> Range? {
+  claim if not permits(@hours, now) { result is none and identical(self, old self) }
+
   if not @wants_line(now) { return none }
   piece = try @fetch
   size = min(min(capacity, @purse.balance), @shelf.bytes_missing(piece))
@@ -267,6 +273,8 @@ pub fn Device.request(edit self, now: Time, capacity: Size) -> Range? {
 }
 
 pub fn Device.receive(edit self, now: Time, range: Range, payload: Payload) -> Outcome {
+  claim if not permits(@hours, now) { result == :unwanted and identical(self, old self) }
+
   if not @hours.is_awake(now) { return :unwanted }
   outcome = @shelf.append(range.piece, payload)
   if outcome != :unfinished {
