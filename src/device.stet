@@ -2,6 +2,7 @@
 //
 // In each second it's handed its messages, it acts, and then it may use the outside line.
 import ./amounts { Speed }
+import ./audit { follows, follows_alone, is_honest, is_issued, received_on, spent_on }
 import ./carrying
 import ./catalog { Catalog }
 import ./fetching
@@ -59,8 +60,12 @@ pub type Device {
   fetch: Size? = none,
   session: Session = Session.new(0),
 }
+  claim @purse.me == @me
 
 pub fn Device.new(plan: Plan, catalog: Catalog, me: Size) -> Device {
+  claim is_issued(result.purse, me, plan.devices.size, plan.allowance)
+  claim result.purse.day == 0 and every total in result.purse.received { total == 0 }
+
   var peers = List<Peer>()
   for number, other in plan.devices {
     if number == me { continue }
@@ -103,6 +108,18 @@ fn Device.note_change(edit self) {
 // Returns what became of the piece, if the message had one.
 pub fn Device.hear(edit self, now: Time, message: Message) -> Outcome? {
   claim if not permits(@hours, now) { result is none and identical(self, old self) }
+  claim follows(old @purse, @purse, now / day)
+
+  // It collects only what the sender says that it gave.
+  claim if old @purse.day <= now / day {
+    every from: Int {
+      received_on(@purse, now / day, from) <= received_on(old @purse, now / day, from)
+        or (from == message.from
+          and message.body is :report(report)
+          and report.statement.day == now / day
+          and report.statement.given.get(@purse.me) == received_on(@purse, now / day, from))
+    }
+  }
 
   if not @hours.is_awake(now) { return none }
   @begin_second(now)
@@ -124,6 +141,12 @@ pub fn Device.hear(edit self, now: Time, message: Message) -> Outcome? {
 // Runs once a second, and returns the messages to send.
 pub fn Device.act(edit self, now: Time) -> List<Message> {
   claim if not permits(@hours, now) { result.is_empty() and identical(self, old self) }
+  claim follows_alone(old @purse, @purse, now / day)
+  claim if old @purse.day <= now / day {
+    every message in result {
+      message.from == @me and is_honest(message, @purse, now / day)
+    }
+  }
 
   if not @hours.is_awake(now) { return [] }
   @begin_second(now)
@@ -136,6 +159,8 @@ pub fn Device.act(edit self, now: Time) -> List<Message> {
 }
 
 fn Device.review(edit self, now: Time) {
+  claim follows_alone(old @purse, @purse, now / day)
+
   @session.review_at = now + review_interval
   for piece in carrying.to_release(@order, @shelf, @peers) { @shelf.discard(piece) }
 
@@ -191,6 +216,8 @@ fn Device.find_work(edit self, now: Time, wanted: [Size], neighbors: [Neighbor])
 }
 
 fn Device.review_allowance(edit self, outlook: Outlook, neighbors: [Neighbor]) {
+  claim every today: Int { follows_alone(old @purse, @purse, today) }
+
   committed = if @fetch is some(piece) { @shelf.bytes_missing(piece) } else { 0 }
   is_hungry = outlook == :busy or @purse.balance < committed
   if is_hungry != @session.is_hungry { @session.report_at = 0 }
@@ -263,6 +290,13 @@ pub fn Device.wants_line(self, now: Time) -> Bool {
 // Pays for as many of the bytes that the line can bring in this second as it can use.
 pub fn Device.request(edit self, now: Time, capacity: Size) -> Range? {
   claim if not permits(@hours, now) { result is none and identical(self, old self) }
+
+  claim follows_alone(old @purse, @purse, now / day)
+
+  // Every byte that it asks for has been paid for today.
+  claim if result is some(range) {
+    spent_on(@purse, now / day) == spent_on(old @purse, now / day) + range.size
+  }
 
   if not @wants_line(now) { return none }
   piece = try @fetch

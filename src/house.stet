@@ -1,5 +1,6 @@
 // The simulated home: its devices, their network and the one slow line. Time moves in seconds.
 import random
+import ./audit { follows, given_on, is_honest, is_issued, received_on, spent_on }
 import ./catalog { Catalog, piece_size_for }
 import ./device { Device }
 import ./hours { Time, day }
@@ -24,6 +25,37 @@ pub type House {
   pub readonly power: Power,
   line_rng: random.Rng,
 }
+  // No day's downloads exceed the allowance, counting repeats.
+  claim every bytes in @meter { bytes <= @plan.allowance }
+  // The rest say why. Whatever the meter has counted today was paid for from some purse.
+  claim @meter.size <= @now / day + 1
+  claim (@meter.get(@now / day) else 0)
+    <= @devices.sum(device => spent_on(device.purse, @now / day))
+  claim books_agree(@devices, @now / day, @plan.allowance)
+  claim every packet in @network.in_flight { is_genuine(packet.message, @devices, @now / day) }
+
+// Each purse started from its share, and has collected no more from another than that one gave it.
+spec fn books_agree(devices: [Device], today: Int, allowance: Int) -> Bool {
+  every to, taker in devices {
+    is_issued(taker.purse, to, devices.size, allowance)
+      and taker.purse.day <= today
+      and every from, giver in devices {
+        received_on(taker.purse, today, from) <= given_on(giver.purse, today, to)
+      }
+  }
+}
+
+spec fn is_genuine(message: Message, devices: [Device], today: Int) -> Bool {
+  message.body is :piece(_, _)
+    or (devices.get(message.from) is some(sender) and is_honest(message, sender.purse, today))
+}
+
+proof fn spending_is_allowed(devices: [Device], today: Int, allowance: Size) {
+  require books_agree(devices, today, allowance)
+  claim devices.sum(device => spent_on(device.purse, today)) <= allowance
+
+  audit.within_allowance(devices.map(device => device.purse), today, allowance)
+}
 
 pub fn House.new(plan: Plan, trouble: Trouble) -> House {
   sizes = plan.files.map(file => file.size)
@@ -37,6 +69,8 @@ pub fn House.new(plan: Plan, trouble: Trouble) -> House {
 
 // Runs until every file that fits is ready, or the days are up. It calls `watch` every second.
 pub fn simulate_plan(plan: Plan, trouble: Trouble, days: Size, watch: fn(House)) -> House {
+  claim every bytes in result.meter { bytes <= plan.allowance }
+
   var house = House(plan, trouble)
   while house.now < days * day and house.tally.is_waiting() {
     house.tick()
@@ -47,9 +81,15 @@ pub fn simulate_plan(plan: Plan, trouble: Trouble, days: Size, watch: fn(House))
 }
 
 pub fn House.tick(edit self) {
-  if @now % day == 0 { @meter.push(0) }
+  @meter.grow_to(@now / day + 1, 0)
   for number in 0..@devices.size { @maybe_shut_down(number) }
-  for packet in @network.arrivals(@now) { @deliver(packet.message) }
+  arrivals = @network.arrivals(@now)
+  for packet in arrivals {
+    invariant every arrival in arrivals { is_genuine(arrival.message, @devices, @now / day) }
+
+    @deliver(packet.message)
+  }
+
   for number in 0..@devices.size { @run_device(number) }
   @run_line()
   @now += 1
@@ -63,6 +103,12 @@ fn House.maybe_shut_down(edit self, number: Size) {
 }
 
 fn House.deliver(edit self, message: Message) {
+  proved require is_genuine(message, @devices, @now / day)
+  claim @now == old @now and @devices.size == old @devices.size
+  claim every number, device in @devices {
+    follows(old @devices[number].purse, device.purse, @now / day)
+  }
+
   if not @power.is_on(message.to, @now) { return }
   outcome = @devices[message.to].hear(@now, message) else return
   if outcome == :stored and message.body is :piece(_, payload) {
@@ -74,7 +120,13 @@ fn House.deliver(edit self, message: Message) {
 
 fn House.run_device(edit self, number: Size) {
   if not @power.is_on(number, @now) { return }
-  for message in @devices[number].act(@now) { @network.send(@now, message) }
+  for message in @devices[number].act(@now) {
+    invariant every packet in @network.in_flight {
+      is_genuine(packet.message, @devices, @now / day)
+    }
+
+    @network.send(@now, message)
+  }
 }
 
 fn House.is_fetching(self, device: Device) -> Bool {
@@ -95,6 +147,7 @@ fn House.run_line(edit self) {
 fn House.fetch(edit self, number: Size, capacity: Size) -> Size {
   range = @devices[number].request(@now, capacity) else return 0
   @meter[@now / day] += range.size
+  proof spending_is_allowed(@devices, @now / day, @plan.allowance)
   @tally.count_fetch(number, range)
 
   piece = @devices[number].shelf.slots[range.piece].piece

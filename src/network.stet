@@ -30,6 +30,13 @@ pub fn Network.new(faults: Faults, rng: random.Rng) -> Network { Network { fault
 pub fn happens(edit rng: random.Rng, percent: Percent) -> Bool { rng.below(100) < percent }
 
 pub fn Network.send(edit self, now: Time, take message: Message) {
+  // The network never forges a report.
+  claim every packet in @in_flight {
+    (old @in_flight).has(packet)
+      or packet.message == old message
+      or packet.message.body is :piece(_, _)
+  }
+
   if happens(edit @rng, @faults.drop) {
     @dropped += 1
     return
