@@ -79,6 +79,7 @@ pub proof fn within_allowance(purses: [Purse], today: Int, allowance: Size) {
     one_purse(purses, today, number)
   }
 
+  // The gifts come to the same total, whether they're added up by giver or by taker.
   sum_by_rows_or_columns(
     numbers,
     numbers,
@@ -114,6 +115,7 @@ spec fn gifts_to(purses: [Purse], today: Int, to: Int) -> Int {
   range_list(0, purses.size).sum(from => gift(purses, today, from, to))
 }
 
+// One purse's own accounts, with what it received replaced by what the others gave it.
 proof fn one_purse(purses: [Purse], today: Int, number: Int) {
   require 0 <= number < purses.size and purses[number].given.size == purses.size
   require every from, giver in purses {
@@ -122,20 +124,9 @@ proof fn one_purse(purses: [Purse], today: Int, number: Int) {
 
   claim spent_on(purses[number], today) + gifts_from(purses, today, number)
     <= purses[number].share + gifts_to(purses, today, number)
-
-  purse = purses[number]
-  numbers = range_list(0, purses.size)
-  sum_le(
-    numbers,
-    from => received_on(purse, today, from),
-    from => gift(purses, today, from, number),
-  )
-  if purse.day == today {
-    list_total(purse.given, total => total, to => gift(purses, today, number, to))
-    list_total(purse.received, total => total, from => received_on(purse, today, from))
-  }
 }
 
+// A sum over a list's positions is the sum over its items.
 proof fn list_total<T: Exact>(items: [T], value: fn(T) -> Int, value_at: fn(Int) -> Int) {
   require every at, item in items { value_at(at) == value(item) }
   claim range_list(0, items.size).sum(value_at) == items.sum(value)
@@ -143,6 +134,7 @@ proof fn list_total<T: Exact>(items: [T], value: fn(T) -> Int, value_at: fn(Int)
   if items.size > 0 { list_total(items[..items.size - 1], value, value_at) }
 }
 
+// The total of the first few shares. With all of them, it's the allowance.
 proof fn shares_add_up(first: Int, count: Int, allowance: Size) {
   require 0 <= first <= count
   claim range_list(0, first).sum(n => fair_share(n, count, allowance))

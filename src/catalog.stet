@@ -39,13 +39,7 @@ pub fn Catalog.new(file_sizes: [FileSize], piece_size: FileSize) -> Catalog {
   claim result.file_sizes == file_sizes
 
   var pieces = List<Piece>()
-  for file, file_size in file_sizes {
-    invariant every done in 0..file {
-      every byte in 0..file_sizes[done] { is_covered(pieces, done, byte) }
-    }
-
-    pieces.append(cut(file, file_size, piece_size))
-  }
+  for file, file_size in file_sizes { pieces.append(cut(file, file_size, piece_size)) }
 
   Catalog { file_sizes: copy file_sizes, pieces }
 }
@@ -55,8 +49,6 @@ fn cut(file: Size, file_size: FileSize, piece_size: FileSize) -> List<Piece> {
 
   var pieces = List<Piece>(), start = 0
   while start < file_size {
-    invariant every byte in 0..start { is_covered(pieces, file, byte) }
-
     size = min(piece_size, file_size - start)
     pieces.push(Piece { file, start, size, checksum: payload.original(file, start, size).checksum })
     start += size

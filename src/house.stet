@@ -120,13 +120,7 @@ fn House.deliver(edit self, message: Message) {
 
 fn House.run_device(edit self, number: Size) {
   if not @power.is_on(number, @now) { return }
-  for message in @devices[number].act(@now) {
-    invariant every packet in @network.in_flight {
-      is_genuine(packet.message, @devices, @now / day)
-    }
-
-    @network.send(@now, message)
-  }
+  for message in @devices[number].act(@now) { @network.send(@now, message) }
 }
 
 fn House.is_fetching(self, device: Device) -> Bool {

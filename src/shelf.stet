@@ -39,8 +39,6 @@ pub type Shelf {
 // No device stores more than its free space.
 pub proof fn never_overfull(shelf: Shelf) {
   claim shelf.slots.sum(slot => slot.bytes_stored()) <= shelf.free
-
-  sum_le(shelf.slots, slot => slot.bytes_stored(), slot => slot.room_taken())
 }
 
 pub fn Shelf.new(take catalog: Catalog, own_files: [Size], free: Size) -> Shelf {
