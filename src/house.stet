@@ -111,11 +111,9 @@ fn House.deliver(edit self, message: Message) {
 
   if not @power.is_on(message.to, @now) { return }
   outcome = @devices[message.to].hear(@now, message) else return
-  if outcome == :stored and message.body is :piece(_, payload) {
-    @tally.count_copy(message.from, message.to, payload.size)
-  }
-
-  @tally.count_outcome(outcome, @devices[message.to], @now)
+  :piece(piece, payload) = message.body else return
+  if outcome == :stored { @tally.count_copy(message.from, message.to, payload.size) }
+  @tally.count_outcome(outcome, @devices[message.to], piece, @now)
 }
 
 fn House.run_device(edit self, number: Size) {
@@ -151,6 +149,6 @@ fn House.fetch(edit self, number: Size, capacity: Size) -> Size {
   }
 
   outcome = @devices[number].receive(@now, range, contents)
-  @tally.count_outcome(outcome, @devices[number], @now)
+  @tally.count_outcome(outcome, @devices[number], range.piece, @now)
   range.size
 }

@@ -51,16 +51,16 @@ pub fn Tally.count_copy(edit self, from: Size, to: Size, bytes: Size) {
 }
 
 // Notes what became of a piece that reached the device.
-pub fn Tally.count_outcome(edit self, outcome: Outcome, device: Device, now: Time) {
+pub fn Tally.count_outcome(edit self, outcome: Outcome, device: Device, piece: Size, now: Time) {
   if outcome == :damaged { @damaged_pieces += 1 }
-  if outcome != :stored { return }
-  for edit delivery in @deliveries {
-    if delivery.device != device.me or delivery.progress is not :waiting(_) { continue }
-    delivery.progress = if device.shelf.is_ready(delivery.file) {
-      :ready(now)
-    } else {
-      :waiting(device.shelf.checked_bytes(delivery.file))
-    }
+  if outcome != :stored or not device.shelf.is_own(piece) { return }
+  file = device.shelf.slots[piece].piece.file
+  at = @deliveries.find_where(delivery => delivery.device == device.me and delivery.file == file)
+  edit delivery = @deliveries[at else panic("a device only owns files that are listed for it")]
+  delivery.progress = if device.shelf.is_ready(file) {
+    :ready(now)
+  } else {
+    :waiting(device.shelf.checked_bytes(file))
   }
 }
 
