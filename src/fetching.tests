@@ -19,6 +19,15 @@ test "of two devices fetching one piece, exactly one gives way" (a: u8, b: u8) {
   expect not gives_way(1, Fetching { piece: 1, bytes: a }, fetcher(0, second))
 }
 
+test "a device stops fetching a piece that a neighbor has" {
+  report = Frozen.of(Report { sent_at: 0, holds: [true] })
+  expect gives_way(
+    0,
+    Fetching { piece: 0, bytes: 99 },
+    Neighbor { number: 1, time_left: hour, report },
+  )
+}
+
 // The peer has piece 0, is allowed on from 16:00 to 18:00, and was last heard at 17:00 on day 1.
 fn choice(wanted: [Size], now: Time, time_left: Int, wifi: Speed = 1000) -> Size? {
   var holder = Peer(1, Hours.daily([Window { from: 16 * hour, until: 18 * hour }]), [true, true])

@@ -95,6 +95,13 @@ fn watch_one_second(edit house: House, household: Household) {
     })
   }
 
+  // A carrier never lets go of the last copy of a piece.
+  for piece in 0..house.devices[0].shelf.slots.size {
+    if before.devices.any(device => device.shelf.has(piece)) {
+      expect house.devices.any(device => device.shelf.has(piece))
+    }
+  }
+
   for delivery in house.tally.deliveries {
     if delivery.progress is :no_room { continue }
     size = household.file_bytes(delivery.file)

@@ -18,10 +18,52 @@ expect_text() {
   grep -qF -- "$2" "$1" || { echo "expected '$2' in $1, but got: $(cat "$1")"; exit 1; }
 }
 
+expect_line() {
+  grep -qE -- "$1" out || { echo "expected a line like '$1', but got: $(cat out)"; exit 1; }
+}
+
 examples=$(dirname "$0")/../examples
 
+# On a calm network, each byte comes down the line once.
 expect_exit 0 "$PROGRAM" "$examples/game-night.txt"
-expect_text out 'Fetched twice'
+expect_line '^Delivered +143.0 GB$'
+expect_line '^Downloaded +49.0 GB$'
+expect_line '^Fetched twice +0 B$'
+
+# With every kind of fault, all five files still get ready, and under 3 GB is fetched twice.
+for seed in 1 2 3 4 5; do
+  expect_exit 0 "$PROGRAM" "$examples/game-night.txt" --seed $seed \
+    --drop 20 --repeat 5 --delay 3 --damage 2 --shutdowns 6
+  expect_line '^Fetched twice +([0-2]\.[0-9] GB|[0-9.]+ MB)$'
+done
+
+# Ben's laptop never comes back, and the others finish without it.
+expect_exit 1 "$PROGRAM" "$examples/closed-laptop.txt" --days 5 --story
+expect_line '^day 2 07:45  ben shuts down'
+expect_line '^day 2 16:00  ben stays off$'
+expect_line '^ada +game-update +45.0 GB +day '
+expect_line '^ben +game-update +45.0 GB +not ready'
+expect_line '^cleo +game-update +45.0 GB +day '
+
+# The largest download that a plan can list.
+cat > largest <<PLAN
+allowance 100TB
+internet 10Gbit
+wifi 100Gbit
+device ada free 100TB hours 15:00-20:00
+device ben free 100TB hours 16:00-21:00
+device desktop free 100TB hours always
+file everything 100TB for ada ben
+PLAN
+expect_exit 0 "$PROGRAM" largest
+expect_line '^Delivered +200.0 TB$'
+
+# A thousand small files.
+printf 'allowance 20GB\ninternet 20Mbit\n' > many
+printf 'device %s free 20GB hours 16:00-20:00\n' ada ben cleo >> many
+printf 'file photo-%s 10MB for ada ben cleo\n' $(seq 1000) >> many
+expect_exit 0 "$PROGRAM" many
+expect_line '^Downloaded +10.0 GB$'
 
 expect_exit 2 "$PROGRAM" missing
 expect_text err 'no such file or folder'
