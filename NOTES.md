@@ -2,10 +2,13 @@
 
 ## Open questions
 - **Does "never exceed the allowance" hold even when the devices can't hear each other?** Taken as
-  yes, with no help from the router. The price is that a laptop which closes without warning takes
-  its unspent part of today's allowance with it, until it opens again or the day ends.
+  yes, with no help from the router. So each device starts the day with an equal part, which only it
+  can spend or pass on. The price is that some may go unused: a laptop that closes without warning
+  takes its part with it until it opens again or the day ends, and a device can't use the part of
+  one that it never meets.
 - **Is it better to wait for a sleeping device, or to fetch its pieces again?** A device waits if
-  the holder is due back before its own bedtime. Otherwise it fetches them again, last of all.
+  the holder is due back in time to copy them before either sleeps. Otherwise it fetches them again,
+  last of all. It can only wait for pieces that it has heard of.
 - **What if a child's files don't all fit?** The device takes them in the order listed, and skips
   any that doesn't fit. The summary says so.
 
@@ -15,4 +18,24 @@
 3. Pieces held only by the device that sleeps soonest are shared first.
 4. A file is ready only when every byte is present and checked.
 5. No device uses more than its free space, or throws away a piece of its own child's file.
-6. Every file that fits gets ready in the end, despite dropped messages and sudden shutdowns.
+6. Every file that fits gets ready in the end, despite dropped messages and sudden shutdowns, as
+   long as its device keeps coming back.
+
+## Other rules
+- A run starts at midnight, and ends when every file that fits is ready or `--days` are up.
+- Unused allowance doesn't carry over. Traffic inside the house is free.
+- "Fetched twice" counts every byte that came down the line when it had come down before, so a third
+  fetch counts again. Amounts are printed rounded down.
+- Pieces are 50 MB. They're smaller on slow connections, and larger when there would be over 2,000.
+- An unfinished piece is kept over a bedtime, and lost in a sudden shutdown. Checked pieces survive.
+- A damaged piece is thrown away and got again. `--damage` applies inside and outside the house.
+- A random shutdown lasts from a minute to an hour.
+- A device that has just come on listens for ten seconds before it fetches.
+- A device starts no new piece in its last five minutes (or the second half of a shorter stay) if
+  another is staying up later. It passes on its allowance and its pieces instead.
+- A device that falls silent in its hours is given 15 minutes before its pieces are fetched again.
+  One that hasn't been heard for a day isn't waited for at all.
+- A device fetches for another only if it has heard from it since coming on, or has itself been on
+  since the run began. It never knowingly repeats a piece for another.
+- A carried piece is kept until everyone it could be passed to has it, so a laptop that's gone for
+  good ties up that spare space.
