@@ -36,6 +36,7 @@
 - A device that falls silent in its hours is given 15 minutes before its pieces are fetched again.
   One that hasn't been heard for a day isn't waited for at all.
 - A device fetches for another only if it has heard from it since coming on, or has itself been on
-  since the run began. It never knowingly repeats a piece for another.
-- A carried piece is kept until everyone it could be passed to has it, so a laptop that's gone for
-  good ties up that spare space.
+  since the run began. Until then it keeps an unfinished piece, and doesn't go on with it. It never
+  knowingly repeats a piece for another.
+- A carried piece, whole or unfinished, is kept until everyone it could be passed to has it, so a
+  laptop that's gone for good ties up that spare space.

@@ -34,9 +34,11 @@ pub fn to_fetch(pieces: [Size], shelf: Shelf, peers: [Peer], on_since: Time) -> 
   pieces.filter(piece => shelf.can_take(piece) and (shelf.is_own(piece) or is_needed(piece, known)))
 }
 
-// Carried pieces that have reached everyone who wants them.
+// Carried pieces, whole or unfinished, that have reached everyone who wants them.
 pub fn to_release(pieces: [Size], shelf: Shelf, peers: [Peer]) -> List<Size> {
   pieces.filter(
-    piece => shelf.has(piece) and not shelf.is_own(piece) and not is_needed(piece, peers)
+    piece => not shelf.is_empty_at(piece)
+      and not shelf.is_own(piece)
+      and not is_needed(piece, peers)
   )
 }

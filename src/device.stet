@@ -178,8 +178,11 @@ fn Device.review(edit self, now: Time) {
 
   to_fetch = carrying.to_fetch(@order, @shelf, @peers, @session.began_at)
   if @progress() is some(mine) {
-    is_beaten = neighbors.any(neighbor => fetching.gives_way(@me, mine, neighbor))
-    if is_beaten or not to_fetch.has(mine.piece) { @abandon_fetch() }
+    if neighbors.any(neighbor => fetching.gives_way(@me, mine, neighbor)) {
+      @abandon_fetch()
+    } else if not to_fetch.has(mine.piece) {
+      @set_fetch_aside()
+    }
   }
 
   if @is_handing_over(now, neighbors) {
@@ -235,6 +238,13 @@ fn Device.progress(self) -> Fetching? {
 
 fn Device.abandon_fetch(edit self) {
   if @fetch.take() is some(piece) and not @shelf.has(piece) { @shelf.discard(piece) }
+  @session.report_at = 0
+}
+
+// Keeps what has arrived. A piece for another may take days, and is set aside each time that the
+// device comes on, until it hears that the piece is still needed.
+fn Device.set_fetch_aside(edit self) {
+  @fetch = none
   @session.report_at = 0
 }
 
@@ -320,8 +330,9 @@ pub fn Device.receive(edit self, now: Time, range: Range, payload: Payload) -> O
 }
 
 // A sudden shutdown. Checked pieces, the purse and the peers' reports are saved as they change, so
-// they survive. A piece that was still arriving doesn't.
+// they survive. Unfinished pieces don't.
 pub fn Device.lose_power(edit self) {
-  @abandon_fetch()
+  @shelf.discard_unfinished()
+  @fetch = none
   @session = Session(0)
 }

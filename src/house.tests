@@ -169,6 +169,46 @@ test "nothing is fetched for a device that may have got it meanwhile" {
   expect house.meter == [525 * megabyte]
 }
 
+test "a piece that takes days to fetch for another isn't started again each day" {
+  plan = """
+    allowance 20MB
+    device ada free 1GB hours 19:05-19:15
+    device desktop free 1GB hours 19:00-19:20
+    file game 50MB for ada
+    """
+  house = run(plan, days: 10)
+
+  // The desktop comes on first each day, and has to hear from ada before it goes on.
+  expect not house.tally.is_waiting()
+  expect house.meter == [20 * megabyte, 20 * megabyte, 10 * megabyte]
+}
+
+test "a piece that was set aside is lost in a shutdown" {
+  plan = """
+    allowance 20MB
+    device ada free 1GB hours 19:05-19:15
+    device desktop free 1GB hours 19:00-19:20
+    file game 50MB for ada
+    close desktop day 2 19:01 until day 2 19:02
+    """
+  house = run(plan, days: 10)
+  expect not house.tally.is_waiting() and house.tally.fetched_twice == 20 * megabyte
+}
+
+test "a piece that was set aside is let go once the child has it" {
+  plan = """
+    allowance 1GB
+    device ada free 1GB hours 0:00-0:01 0:30-0:40
+    device ben free 1GB hours 0:00-0:20 0:35-0:40
+    file game 500MB for ben
+    """
+  var house = House(parse("internet 8Mbit\n{plan}"), Trouble {})
+  while house.now < 35 * 60 { house.tick() }
+  expect house.devices[0].shelf.partial(0).size == 24 * megabyte
+  while house.now < 36 * 60 { house.tick() }
+  expect house.devices[0].shelf.is_empty_at(0)
+}
+
 test "with no time to save everything, the pieces of the first to sleep are saved" {
   plan = """
     allowance 9GB

@@ -50,6 +50,8 @@ pub fn Shelf.new(take catalog: Catalog, own_files: [Size], free: Size) -> Shelf 
 
 pub fn Shelf.has(self, piece: Size) -> Bool { @slots[piece].contents is :checked(_) }
 
+pub fn Shelf.is_empty_at(self, piece: Size) -> Bool { @slots[piece].contents is :empty }
+
 pub fn Shelf.is_own(self, piece: Size) -> Bool { @slots[piece].is_own }
 
 pub fn Shelf.holdings(self) -> List<Bool> { @slots.map(slot => slot.contents is :checked(_)) }
@@ -134,6 +136,14 @@ pub fn Shelf.discard(edit self, piece: Size) {
   claim keeps_own_pieces(old self, self)
 
   if not (@is_own(piece) and @has(piece)) { @put(piece, :empty) }
+}
+
+pub fn Shelf.discard_unfinished(edit self) {
+  claim keeps_own_pieces(old self, self)
+
+  for piece in 0..@slots.size {
+    if @slots[piece].contents is :partial(_) { @put(piece, :empty) }
+  }
 }
 
 fn Shelf.put(edit self, piece: Size, contents: Contents) {
