@@ -26,7 +26,8 @@
 - Unused allowance doesn't carry over. Traffic inside the house is free.
 - "Fetched twice" counts every byte that came down the line when it had come down before, so a third
   fetch counts again. Amounts are printed rounded down.
-- Pieces are 50 MB. They're smaller on slow connections, and larger when there would be over 2,000.
+- Pieces are 50 MB. They're smaller on slow connections, or if a device's part of the allowance is
+  less than that, and larger when there would be over 2,000.
 - An unfinished piece is kept over a bedtime, and lost in a sudden shutdown. Checked pieces survive.
 - A damaged piece is thrown away and got again. `--damage` applies inside and outside the house.
 - A random shutdown lasts from a minute to an hour.

@@ -30,8 +30,9 @@ const usual_piece = 50_000_000
 const usual_most_pieces = 2_000
 
 // Slow connections get smaller pieces, so that one can be fetched and passed on before a bedtime.
-pub fn piece_size_for(total_size: Int, internet: Speed, wifi: Speed) -> FileSize {
-  quick_piece = min(usual_piece, min(60 * internet, 10 * wifi))
+// So do small allowances: a piece that took days to pay for would be lost in any day's shutdown.
+pub fn piece_size_for(total_size: Int, internet: Speed, wifi: Speed, daily_share: Int) -> FileSize {
+  quick_piece = min(min(usual_piece, daily_share), min(60 * internet, 10 * wifi))
   max(quick_piece, total_size.ceil_div(usual_most_pieces))
 }
 
@@ -63,8 +64,10 @@ test "each file is cut separately, and its last piece may be short" {
 }
 
 test piece_size_for {
-  1, 1_000_000, 10_000_000                 => 50_000_000
-  1, 1_000, 10_000_000                     => 60_000
-  1, 1_000_000, 1_000                      => 10_000
-  1_000_000_000_000, 1_000_000, 10_000_000 => 500_000_000
+  1, 1_000_000, 10_000_000, 99_000_000                 => 50_000_000
+  1, 1_000, 10_000_000, 99_000_000                     => 60_000
+  1, 1_000_000, 1_000, 99_000_000                      => 10_000
+  1, 1_000_000, 10_000_000, 7_000                      => 7_000
+  1, 1_000_000, 10_000_000, 0                          => 1
+  1_000_000_000_000, 1_000_000, 10_000_000, 99_000_000 => 500_000_000
 }

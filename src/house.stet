@@ -59,7 +59,8 @@ proof fn spending_is_allowed(devices: [Device], today: Int, allowance: Size) {
 
 pub fn House.new(plan: Plan, trouble: Trouble) -> House {
   sizes = plan.files.map(file => file.size)
-  catalog = Catalog(sizes, piece_size_for(sizes.sum(), plan.internet, plan.wifi))
+  daily_share = plan.allowance / plan.devices.size
+  catalog = Catalog(sizes, piece_size_for(sizes.sum(), plan.internet, plan.wifi, daily_share))
   devices = List.filled_by(plan.devices.size, me => Device(plan, catalog, me))
   network = Network(trouble.network, random.stream(trouble.seed, 0))
   power = Power(plan.closures, trouble.shutdowns, devices.size, random.stream(trouble.seed, 1))

@@ -9,6 +9,9 @@ fn run(lines: Str, days: Size = 3, trouble: Trouble = Trouble {}) -> House {
   simulate_plan(parse("internet 8Mbit\n{lines}"), trouble, days, _ => {})
 }
 
+// No device has room for this. Beside a 50 MB file, it makes pieces 50 MB whatever the allowance.
+const huge_file = "file huge 99.95GB for ada"
+
 fn House.progress(self) -> List<Progress> { @tally.deliveries.map(delivery => delivery.progress) }
 
 test "a device alone listens for ten seconds, and then fetches at the line's speed" {
@@ -23,9 +26,23 @@ test "a download stops at bedtime, and goes on from the same byte" {
 }
 
 test "an allowance smaller than a piece is used in full each day" {
-  house = run("allowance 20MB\ndevice ada free 1GB hours 0:00-0:05\nfile game 50MB for ada")
+  plan = "allowance 20MB\ndevice ada free 1GB hours 0:00-0:05\nfile game 50MB for ada"
+  house = run("{plan}\n{huge_file}")
   expect house.meter == [20 * megabyte, 20 * megabyte, 10 * megabyte]
   expect not house.tally.is_waiting()
+}
+
+test "daily shutdowns don't stop a download on a small allowance" {
+  plan = """
+    allowance 20MB
+    device ada free 1GB hours 19:00-19:10
+    file game 50MB for ada
+    close ada day 1 19:05 until day 1 19:06
+    close ada day 2 19:05 until day 2 19:06
+    """
+  house = run(plan)
+  expect not house.tally.is_waiting() and house.tally.shutdowns == 2
+  expect house.meter == [20 * megabyte, 20 * megabyte, 10 * megabyte]
 }
 
 test "a file that doesn't fit isn't fetched, and one that's unfinished isn't ready" {
@@ -175,6 +192,7 @@ test "a piece that takes days to fetch for another isn't started again each day"
     device ada free 1GB hours 19:05-19:15
     device desktop free 1GB hours 19:00-19:20
     file game 50MB for ada
+    {huge_file}
     """
   house = run(plan, days: 10)
 
@@ -189,6 +207,7 @@ test "a piece that was set aside is lost in a shutdown" {
     device ada free 1GB hours 19:05-19:15
     device desktop free 1GB hours 19:00-19:20
     file game 50MB for ada
+    {huge_file}
     close desktop day 2 19:01 until day 2 19:02
     """
   house = run(plan, days: 10)
