@@ -1,7 +1,7 @@
-// Generated households, with an onlooker who checks the rules after every second. It works out
-// bedtimes, room and contents from the generated numbers, and not with the devices' code.
+// Generated households, with an onlooker who checks the rules as they run. It works out bedtimes,
+// closed lids, room and contents from the generated numbers, and not with the devices' code.
 import ./device { Device }
-import ./hours { day }
+import ./hours { day, hour, minute }
 import ./house { House, Trouble }
 import ./network { Faults }
 import ./payload { original }
@@ -9,18 +9,36 @@ import ./plan { parse }
 
 const megabyte = 1_000_000
 
-// Everyone's hours fall in the first half hour of the day, so that they often overlap.
+// Every stay falls in the half hour after one of these times, so that stays often overlap.
+table PartOfDay | begins: Int {
+  midnight      | 0
+  late          | 23 * hour + 50 * minute
+  evening       | 19 * hour
+  noon          | 11 * hour + 50 * minute
+}
+
+const busy_time = 33 * minute
+
 type Minutes = Int where 0 <= it < 15
 type Megabytes = Int where 1 <= it <= 120
 type Chance = Int where 0 <= it <= 60
 
-data Child { wakes: Minutes, extra: Minutes, clutter: u8, wants: [Bool; 2], closes: Minutes? }
+data Stay { wakes: Minutes, extra: Minutes }
+
+// A first stay is in the household's usual part of the day.
+type Schedule = once(Stay) | twice(Stay, PartOfDay, Stay) | always
+
+data Lid { closes: Minutes, is_brief: Bool }
+data Child { schedule: Schedule, clutter: u8, wants: [Bool; 2], lid: Lid? }
 
 data Household {
+  usual: PartOfDay,
   first: Child,
   others: [Child?; 3],
   sizes: [Megabytes; 2],
   allowance: Megabytes,
+  // A tight allowance is at most 50 MB, which is one piece of the usual size.
+  is_tight: Bool,
   drop: Chance,
   repeat: Chance,
   damage: Chance,
@@ -29,27 +47,65 @@ data Household {
   seed: u8,
 }
 
-fn Child.sleeps(self) -> Int { @wakes + 3 + @extra }
+// In seconds from the start of the run.
+data Span { from: Int, until: Int }
+
+fn Stay.span(self, part: PartOfDay) -> Span {
+  from = part.begins + @wakes * minute
+  Span { from, until: from + (3 + @extra) * minute }
+}
+
+fn Lid.span(self, part: PartOfDay) -> Span {
+  from = part.begins + @closes * minute
+  Span { from, until: if @is_brief { from + 2 * minute } else { part.begins + day } }
+}
+
+fn Child.stays(self, usual: PartOfDay) -> List<Span> {
+  match @schedule {
+    :once(stay) => [stay.span(usual)]
+    :twice(stay, part, other) => [stay.span(usual), other.span(part)]
+    :always => [Span { from: 0, until: day }]
+  }
+}
+
+fn Child.is_allowed_on(self, usual: PartOfDay, now: Int) -> Bool {
+  @stays(usual).any(stay => {
+    stay.from <= now % day < stay.until or stay.from <= now % day + day < stay.until
+  })
+}
 
 // Generated numbers tend to be small, and that should mean several pieces with room to spare.
 fn Child.free_bytes(self) -> Int { 3 * (255 - Int(@clutter)) * megabyte }
 
-fn Household.file_bytes(self, file: Size) -> Int { (51 + 2 * @sizes[file]) * megabyte }
+fn Household.file_bytes(self, file: Size) -> Int {
+  (51 + 2 * @sizes[file]) * megabyte / if @is_tight { 5 } else { 1 }
+}
 
 fn Household.children(self) -> List<Child> {
   [Child { ..@first, wants: [true, true] }] + @others.filter_map(child => child)
 }
 
-fn Household.allowed_bytes(self) -> Int { (100 + 4 * @allowance) * megabyte }
+fn Household.allowed_bytes(self) -> Int {
+  megabyte * if @is_tight { 20 + @allowance / 4 } else { 100 + 4 * @allowance }
+}
+
+fn clock(time: Int) -> Text { "{time % day / hour}:{(time % hour / minute).zero_pad(2)}" }
+
+fn date(time: Int) -> Text { "day {time / day + 1} {clock(time)}" }
+
+fn Child.hours_text(self, usual: PartOfDay) -> Text {
+  if @schedule is :always { return "always" }
+  @stays(usual).map(stay => "{clock(stay.from)}-{clock(stay.until)}").join(" ")
+}
 
 fn Household.start(self) -> House {
   var text = "allowance {@allowed_bytes()}B\ninternet 16Mbit\n"
   var wanted_by = ["", ""].map(names => copy names)
   for number, child in @children() {
-    hours = "0:{child.wakes.zero_pad(2)}-0:{child.sleeps().zero_pad(2)}"
-    text += "device d{number} free {child.free_bytes()}B hours {hours}\n"
-    if child.closes is some(minute) {
-      text += "close d{number} day 1 0:{minute.zero_pad(2)} until day 2 0:00\n"
+    text += "device d{number} free {child.free_bytes()}B hours {child.hours_text(@usual)}\n"
+    if child.lid is some(lid) {
+      closed = lid.span(@usual)
+      text += "close d{number} {date(closed.from)} until {date(closed.until)}\n"
     }
 
     for file, is_wanted in child.wants {
@@ -60,6 +116,17 @@ fn Household.start(self) -> House {
   for file, names in wanted_by { text += "file f{file} {@file_bytes(file)}B for{names}\n" }
   network = Faults { drop: @drop, repeat: @repeat, damage: @damage / 3, delay: @delay / 3 }
   House(parse(text), Trouble { seed: @seed, network, shutdowns: Int(@shutdowns) / 10 })
+}
+
+// The onlooker looks every second while any stay may be under way. Between those times, when only
+// a device that's always on may work, it looks every ten minutes.
+fn Household.seconds_to_next_look(self, now: Int) -> Int {
+  parts = [@usual] + @children().filter_map(child => {
+    if child.schedule is :twice(_, part, _) { part } else { none }
+  })
+
+  if parts.any(part => (now - part.begins).floor_mod(day) < busy_time) { return 1 }
+  10 * minute - now % (10 * minute)
 }
 
 fn bytes_stored(device: Device) -> Int {
@@ -80,46 +147,78 @@ fn has_whole_file(device: Device, file: Size, size: Size) -> Bool {
   whole == original(file, 0, size)
 }
 
-fn watch_one_second(edit house: House, household: Household) {
-  before = copy house
-  house.tick()
-  minute = before.now % day / 60
-  for number, child in household.children() {
-    device = house.devices[number]
-    expect bytes_stored(device) <= child.free_bytes()
-    if child.wakes <= minute < child.sleeps() { continue }
-    expect device.shelf.slots == before.devices[number].shelf.slots
-    expect house.tally.traffic[number].fetched == before.tally.traffic[number].fetched
-    expect house.network.in_flight.all(packet => {
-      packet.message.from != number or before.network.in_flight.has(packet)
-    })
-  }
+fn expect_no_traffic(before: House, after: House, number: Size) {
+  expect after.tally.traffic[number].fetched == before.tally.traffic[number].fetched
+  expect after.tally.traffic[number].received == before.tally.traffic[number].received
+  expect after.network.in_flight.all(packet => {
+    packet.message.from != number or before.network.in_flight.has(packet)
+  })
+}
 
-  // A carrier never lets go of the last copy of a piece.
-  for piece in 0..house.devices[0].shelf.slots.size {
-    if before.devices.any(device => device.shelf.has(piece)) {
-      expect house.devices.any(device => device.shelf.has(piece))
+fn expect_rules_kept(household: Household, before: House, after: House) {
+  for number, child in household.children() {
+    expect bytes_stored(after.devices[number]) <= child.free_bytes()
+    if not child.is_allowed_on(household.usual, before.now) {
+      expect after.devices[number] == before.devices[number]
+      expect_no_traffic(before, after, number)
     }
   }
 
-  for delivery in house.tally.deliveries {
+  // A carrier never lets go of the last copy of a piece.
+  for piece in 0..after.devices[0].shelf.slots.size {
+    if before.devices.any(device => device.shelf.has(piece)) {
+      expect after.devices.any(device => device.shelf.has(piece))
+    }
+  }
+
+  for delivery in after.tally.deliveries {
     if delivery.progress is :no_room { continue }
     size = household.file_bytes(delivery.file)
-    expect has_whole_file(house.devices[delivery.device], delivery.file, size)
+    expect has_whole_file(after.devices[delivery.device], delivery.file, size)
       == (delivery.progress is :ready(_))
   }
 
-  expect house.meter.sum() - before.meter.sum() <= 2 * megabyte
-  expect house.meter.all(bytes => bytes <= household.allowed_bytes())
+  expect after.meter.sum() - before.meter.sum() <= 2 * megabyte * (after.now - before.now)
+  expect after.meter.all(bytes => bytes <= household.allowed_bytes())
 }
 
-test "whatever fails, the rules hold and every file that fits gets ready" (household: Household) {
-  set_time_limit(120s)
+fn watch(household: Household) {
   var house = household.start()
   while house.tally.is_waiting() and house.now < 40 * day {
-    if house.now % day < 33 * 60 { watch_one_second(edit house, household) } else { house.tick() }
+    before = copy house
+    for _ in 0..household.seconds_to_next_look(house.now) { house.tick() }
+    expect_rules_kept(household, before, house)
   }
 
   expect not house.tally.is_waiting()
   expect house.meter.sum() == house.tally.traffic.sum(traffic => traffic.fetched)
+}
+
+test "whatever fails, the rules hold and every file that fits gets ready" (household: Household) {
+  set_time_limit(120s)
+  watch(household)
+}
+
+test "a house with every kind of device keeps the rules, in each part of the day" {
+  set_time_limit(120s)
+  (early, long) = (Stay { wakes: 0, extra: 2 }, Stay { wakes: 4, extra: 14 })
+  child = Child { schedule: :once(long), clutter: 0, wants: [true, true], lid: none }
+  watch(Household {
+    usual: each(PartOfDay.all),
+    first: Child { ..child, lid: Lid { closes: 5, is_brief: true } },
+    others: [
+      Child { ..child, schedule: :twice(early, :evening, long) },
+      Child { ..child, schedule: :once(early), lid: Lid { closes: 1, is_brief: false } },
+      Child { schedule: :always, clutter: 220, wants: [false, false], lid: none },
+    ],
+    sizes: [120, 60],
+    allowance: 120,
+    is_tight: each(false, true),
+    drop: 20,
+    repeat: 20,
+    damage: 20,
+    delay: 9,
+    shutdowns: 60,
+    seed: 1,
+  })
 }
