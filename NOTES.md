@@ -29,6 +29,7 @@
 - Pieces are 50 MB. They're smaller on slow connections, or if a device's part of the allowance is
   less than that, and larger when there would be over 2,000.
 - An unfinished piece is kept over a bedtime, and lost in a sudden shutdown. Checked pieces survive.
+  Closing a laptop that's asleep isn't a sudden shutdown.
 - A damaged piece is thrown away and got again. `--damage` applies inside and outside the house.
 - A random shutdown lasts from a minute to an hour.
 - A device that has just come on listens for ten seconds before it fetches.

@@ -261,6 +261,38 @@ test "when a laptop closes for good, the other takes over, and fetches its piece
   expect house.tally.shutdowns == 1
 }
 
+test "a piece that's on its way to a laptop when it closes doesn't arrive" {
+  plan = """
+    allowance 1GB
+    wifi 40Mbit
+    device ada free 1GB hours 0:00-0:30
+    device ben free 1GB hours 0:10-0:30
+    file game 300MB for ada ben
+    close ben day 1 0:11 until day 1 0:20
+    """
+  var house = House(parse("internet 8Mbit\n{plan}"), Trouble {})
+  while house.now < 11 * 60 { house.tick() }
+  var closed = copy house.devices[1]
+  closed.lose_power()
+  expect closed.shelf.checked_bytes(0) == 250 * megabyte
+
+  var pieces_sent = 0
+  while house.now < 20 * 60 {
+    pieces_sent += house.network.in_flight.count(packet => packet.message.body is :piece(_, _))
+    house.tick()
+  }
+
+  expect pieces_sent > 0 and house.devices[1] == closed
+  while house.now < 21 * 60 { house.tick() }
+  expect not house.tally.is_waiting() and house.meter == [300 * megabyte]
+}
+
+test "hours that run past midnight end at the bedtime after it" {
+  house = run("allowance 1GB\ndevice ada free 1GB hours 23:58-0:01\nfile game 250MB for ada")
+  expect house.meter == [(50 + 110) * megabyte, (60 + 30) * megabyte]
+  expect house.progress() == [:ready(2 * day - 2 * 60 + 39)]
+}
+
 test "bytes that a shutdown loses still count against the allowance" {
   plan = """
     allowance 150MB

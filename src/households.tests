@@ -1,7 +1,7 @@
 // Generated households, with an onlooker who checks the rules as they run. It works out bedtimes,
 // closed lids, room and contents from the generated numbers, and not with the devices' code.
 import ./device { Device }
-import ./hours { day, hour, minute }
+import ./hours { Time, day, hour, minute }
 import ./house { House, Trouble }
 import ./network { Faults }
 import ./payload { original }
@@ -72,6 +72,11 @@ fn Child.is_allowed_on(self, usual: PartOfDay, now: Int) -> Bool {
   @stays(usual).any(stay => {
     stay.from <= now % day < stay.until or stay.from <= now % day + day < stay.until
   })
+}
+
+fn Child.is_closed(self, usual: PartOfDay, now: Int) -> Bool {
+  closed = (@lid else return false).span(usual)
+  closed.from <= now < closed.until
 }
 
 // Generated numbers tend to be small, and that should mean several pieces with room to spare.
@@ -155,11 +160,28 @@ fn expect_no_traffic(before: House, after: House, number: Size) {
   })
 }
 
+// Whether the device has been off since `start`. Only the simulation knows of random shutdowns.
+fn is_off(household: Household, number: Size, start: Time, house: House) -> Bool {
+  child = household.children()[number]
+  if house.now == start + 1 and not house.power.is_on(number, start) { return true }
+  child.is_closed(household.usual, start) and child.is_closed(household.usual, house.now - 1)
+}
+
 fn expect_rules_kept(household: Household, before: House, after: House) {
   for number, child in household.children() {
+    var untouched = copy before.devices[number]
     expect bytes_stored(after.devices[number]) <= child.free_bytes()
     if not child.is_allowed_on(household.usual, before.now) {
-      expect after.devices[number] == before.devices[number]
+      expect after.devices[number] == untouched
+      expect_no_traffic(before, after, number)
+    } else if is_off(household, number, before.now, after) {
+      // It loses its unfinished work as it goes off, unless it was asleep then.
+      last_second = max(before.now - 1, 0)
+      if [last_second, before.now].any(time => before.power.is_on(number, time)) {
+        untouched.lose_power()
+      }
+
+      expect after.devices[number] == untouched
       expect_no_traffic(before, after, number)
     }
   }
