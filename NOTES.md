@@ -35,6 +35,8 @@
 - A device that has just come on listens for ten seconds before it fetches.
 - A device starts no new piece in its last five minutes (or the second half of a shorter stay) if
   another is staying up later. It passes on its allowance and its pieces instead.
+- A device that no other goes to bed before sends nothing that others have, while a child is copying
+  the pieces that only it has. Whoever asked it for something else has to wait.
 - A device that falls silent in its hours is given 15 minutes before its pieces are fetched again.
   One that hasn't been heard for a day isn't waited for at all.
 - A device fetches for another only if it has heard from it since coming on, or has itself been on

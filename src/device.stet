@@ -275,7 +275,13 @@ fn Device.choose_upload(self, now: Time) -> Upload? {
   })
 
   if requests.is_empty() { return none }
-  request = try sharing.choose_request(requests, peer.neighbors(@peers, now))
+  neighbors = peer.neighbors(@peers, now)
+  request = try sharing.choose_request(requests, neighbors)
+  just_sent = @peers.filter_map(peer => peer.just_sent(@me, now))
+  if sharing.should_hold_back(request.piece, just_sent, @hours.time_left(now), neighbors) {
+    return none
+  }
+
   seconds = @shelf.slots[request.piece].piece.size.ceil_div(@wifi)
   Upload { to: request.from, piece: request.piece, done_at: now + seconds - 1 }
 }

@@ -1,4 +1,4 @@
-import ./hours { hour }
+import ./hours { hour, minute }
 import ./plan { parse }
 import ./tally { Progress }
 
@@ -242,6 +242,37 @@ test "with no time to save everything, the pieces of the first to sleep are save
   [_, _, :ready(first), :ready(second)] = house.progress() else panic("cleo has both")
   expect second <= 32 * 60 < first
   expect house.meter == [600 * megabyte]
+}
+
+// A window that's given in minutes from `start`, which may take it past noon or midnight.
+fn window(start: Int, from: Int, until: Int) -> Text {
+  [from, until]
+    .map(minutes => {
+      time = (start + minutes * minute) % day
+      "{time / hour}:{(time % hour / minute).zero_pad(2)}"
+    })
+    .join("-")
+}
+
+const starts = [0, 11 * hour + 20 * minute, 19 * hour, 23 * hour + 20 * minute]
+
+test "of two with the same bedtime, one doesn't take turns between its own pieces and shared ones" {
+  start = each(starts)
+  plan = """
+    allowance 9GB
+    wifi 40Mbit
+    device ada free 500MB hours {window(start, 0, 31)}
+    device ben free 300MB hours {window(start, 0, 31)}
+    device cleo free 300MB hours {window(start, 30, 39)}
+    device dan free 200MB hours {window(start, 30, 39)}
+    file common 300MB for ada ben cleo
+    file rare 200MB for ada dan
+    """
+  house = run(plan)
+
+  // Cleo and dan both ask ada, who has time to send five pieces. Only she has the four for dan.
+  expect house.progress()[4] is :ready(time) and time < start + 31 * minute
+  expect house.tally.traffic[3].fetched == 0
 }
 
 test "when a laptop closes for good, the other takes over, and fetches its pieces again last" {

@@ -67,12 +67,18 @@ pub fn Peer.update(edit self, now: Time, report: Frozen<Report>) -> Bool {
   is_news
 }
 
+// The piece that it last asked device `me` for, if it's still on.
+fn Peer.latest_request(self, me: Size, now: Time) -> Size? {
+  ask = try @report.asking
+  if ask.source == me and @is_present(now) { ask.piece } else { none }
+}
+
 // The piece that it's asking device `me` for, unless that may still be on its way to it.
 pub fn Peer.asks_for(self, me: Size, now: Time) -> Size? {
-  ask = try @report.asking
-  if ask.source == me and @report.sent_at > @served_at and @is_present(now) {
-    ask.piece
-  } else {
-    none
-  }
+  if @report.sent_at > @served_at { @latest_request(me, now) } else { none }
+}
+
+// The piece that device `me` has just sent it, until it has had time to ask for another.
+pub fn Peer.just_sent(self, me: Size, now: Time) -> Size? {
+  if @report.sent_at <= @served_at { @latest_request(me, now) } else { none }
 }

@@ -61,6 +61,19 @@ pub fn choose_request(requests: [Request], neighbors: [Neighbor]) -> Request? {
   requests.min_by(request => (copies(request.piece, neighbors), request.served_at))
 }
 
+// Asking for the next piece takes a couple of seconds. If the device that sleeps soonest filled
+// each of those gaps with a piece that others have, its own pieces would only get every other turn.
+pub fn should_hold_back(
+  piece: Size,
+  just_sent: [Size],
+  time_left: Int,
+  neighbors: [Neighbor],
+) -> Bool {
+  copies(piece, neighbors) > 0
+    and just_sent.any(sent => copies(sent, neighbors) == 0)
+    and neighbors.all(neighbor => neighbor.time_left >= time_left)
+}
+
 spec fn no_neighbor_has(piece: Size, neighbors: [Neighbor]) -> Bool {
   every neighbor in neighbors { not neighbor.has(piece) }
 }
