@@ -14,6 +14,16 @@ const huge_file = "file huge 99.95GB for ada"
 
 fn House.progress(self) -> List<Progress> { @tally.deliveries.map(delivery => delivery.progress) }
 
+fn clock(time: Int) -> Text { "{time % day / hour}:{(time % hour / minute).zero_pad(2)}" }
+
+// A window that's given in minutes from `start`, which may take it past noon or midnight.
+fn window(start: Int, from: Int, until: Int) -> Text {
+  "{clock(start + from * minute)}-{clock(start + until * minute)}"
+}
+
+// Scenes begin at midnight, before noon, in the evening and before midnight.
+const starts = [0, 11 * hour + 20 * minute, 19 * hour, 23 * hour + 20 * minute]
+
 test "a device alone listens for ten seconds, and then fetches at the line's speed" {
   house = run("allowance 1GB\ndevice ada free 1GB hours 1:00-2:00\nfile game 120MB for ada")
   expect house.progress() == [:ready(hour + 129)]
@@ -244,17 +254,24 @@ test "with no time to save everything, the pieces of the first to sleep are save
   expect house.meter == [600 * megabyte]
 }
 
-// A window that's given in minutes from `start`, which may take it past noon or midnight.
-fn window(start: Int, from: Int, until: Int) -> Text {
-  [from, until]
-    .map(minutes => {
-      time = (start + minutes * minute) % day
-      "{time / hour}:{(time % hour / minute).zero_pad(2)}"
-    })
-    .join("-")
+test "at any time of day, the pieces of the first to sleep are copied first" {
+  start = each(starts)
+  (early, late) = each(("ada", "ben"), ("ben", "ada"))
+  plan = """
+    allowance 9GB
+    wifi 40Mbit
+    device ada free 300MB hours {window(start, 0, if early == "ada" { 32 } else { 60 })}
+    device ben free 300MB hours {window(start, 0, if early == "ben" { 32 } else { 60 })}
+    device cleo free 1GB hours {window(start, 30, 60)}
+    file first 300MB for {late} cleo
+    file second 300MB for {early} cleo
+    close cleo day 1 0:00 until day 1 {clock(start + 30 * minute)}
+    """
+  var house = House(parse("internet 8Mbit\n{plan}"), Trouble {})
+  while house.now < start + 32 * minute { house.tick() }
+  expect house.devices[2].shelf.is_ready(1) and not house.devices[2].shelf.is_ready(0)
+  expect house.meter.sum() == 600 * megabyte
 }
-
-const starts = [0, 11 * hour + 20 * minute, 19 * hour, 23 * hour + 20 * minute]
 
 test "of two with the same bedtime, one doesn't take turns between its own pieces and shared ones" {
   start = each(starts)

@@ -1,0 +1,138 @@
+// One device among three others, at any time of day. What it should ask for and send is worked out
+// from the generated numbers, and not with the device's code.
+import ./hours { Window, hour }
+import ./payload { original }
+import ./plan { DevicePlan, FilePlan }
+
+type WholeHour = Int where 0 <= it < 24
+type HoursLeft = Int where 1 <= it <= 23
+type PieceNumber = Int where 0 <= it < 4
+
+// `is_silent` means that it was last heard a minute ago.
+data Other { hours_left: HoursLeft, has: [Bool; 4], asks: PieceNumber?, is_silent: Bool }
+
+// The device wants pieces 0 and 1. The others want those, and also 2 and 3.
+data Scene { starts: WholeHour, hours_left: HoursLeft, has: [Bool; 4], others: [Other; 3] }
+
+fn Scene.now(self) -> Time { day + @starts * hour + 10 * minute }
+
+fn Scene.device_plan(self, hours_left: HoursLeft) -> DevicePlan {
+  window = Window { from: @starts * hour, until: (@starts + hours_left) % 24 * hour }
+  DevicePlan { name: "", free: 4, hours: :daily([window]) }
+}
+
+fn report_of(other: Other, number: Size, sent_at: Time) -> Message {
+  report = Report {
+    sent_at,
+    holds: copy other.has,
+    asking: other.asks.map(piece => Ask { piece, source: 0 }),
+    statement: Purse(number, 4, 0).statement(),
+  }
+
+  Message { from: number, to: 0, body: :report(Frozen.of(report)) }
+}
+
+fn Scene.device(self) -> Device {
+  devices = [@device_plan(@hours_left)] + @others.map(other => @device_plan(other.hours_left))
+  files = [
+    FilePlan { name: "ours", size: 2, wanted_by: [0, 1, 2, 3] },
+    FilePlan { name: "theirs", size: 2, wanted_by: [1, 2, 3] },
+  ]
+
+  plan = Plan { allowance: 0, internet: 1, wifi: 1, devices, files: copy files }
+  var device = Device(plan, Catalog([2, 2], 1), 0)
+  for piece, is_held in @has {
+    if is_held {
+      _ = device.shelf.store(piece, original(piece / 2, piece % 2, 1))
+    }
+  }
+
+  for is_silent in [true, false] {
+    heard_at = @now() - if is_silent { minute } else { 0 }
+    for at, other in @others {
+      if other.is_silent == is_silent {
+        _ = device.hear(heard_at, report_of(other, at + 1, heard_at))
+      }
+    }
+  }
+
+  device
+}
+
+fn Scene.holders(self, piece: Size) -> List<Other> {
+  @others.filter(other => not other.is_silent and other.has[piece])
+}
+
+fn Scene.is_missing_somewhere(self, piece: Size) -> Bool {
+  @others.any(other => not other.has[piece])
+}
+
+// How soon the piece goes out of reach, and then how rare it is. It's none if the device wouldn't
+// ask for it: it only rescues a piece that someone lacks, from holders that all sleep before it.
+fn Scene.urgency(self, piece: Size) -> (Int, Int)? {
+  holders = @holders(piece)
+  hours_left = try holders.map(holder => Int(holder.hours_left)).max()
+  is_wanted = piece < 2 or (@is_missing_somewhere(piece) and hours_left < @hours_left)
+  if is_wanted and not @has[piece] { (hours_left, holders.size) } else { none }
+}
+
+test "a device asks for the piece that goes out of reach soonest" (scene: Scene) {
+  var device = scene.device()
+  :report(report) = device.act(scene.now())[0].body else panic("reports come first")
+  most_urgent = [0, 1, 2, 3].filter_map(piece => scene.urgency(piece)).min()
+  expect (report.asking is none) == (most_urgent is none)
+  if report.asking is some(ask) {
+    source = scene.others[ask.source - 1]
+    expect scene.urgency(ask.piece) == most_urgent
+    expect scene.holders(ask.piece).has(source) and source.hours_left == most_urgent?.0
+  }
+}
+
+fn pieces_in(messages: [Message]) -> List<(Size, Size)> {
+  messages.filter_map(message => {
+    if message.body is :piece(piece, _) { (message.to, piece) } else { none }
+  })
+}
+
+test "a device sends the rarest piece that it's asked for" (scene: Scene) {
+  var device = scene.device()
+  sent = pieces_in(device.act(scene.now()))
+  requested = scene.others
+    .filter(other => not other.is_silent)
+    .filter_map(other => other.asks)
+    .filter(piece => scene.has[piece] and (piece < 2 or scene.is_missing_somewhere(piece)))
+
+  expect sent.map(((_, piece)) => scene.holders(piece).size).first()
+    == requested.map(piece => scene.holders(piece).size).min()
+  expect sent.size <= 1 and sent.all(((to, piece)) => scene.others[to - 1].asks == piece)
+}
+
+// Device 1 asks for piece 0, which device 3 has too. Device 2 asks for piece 1, which nobody has.
+fn two_requests(starts: WholeHour, hours_left: HoursLeft) -> Scene {
+  other = Other { hours_left: 2, has: [false; 4], asks: none, is_silent: false }
+  others = [
+    Other { ..other, asks: 0 },
+    Other { ..other, asks: 1 },
+    Other { ..other, has: [true, false, false, false] },
+  ]
+
+  Scene { starts, hours_left, has: [true, true, false, false], others }
+}
+
+test "the first to sleep waits for the next request for its own pieces, until the asker is done" {
+  scene = two_requests(each(0, 11, 19, 23), hours_left: each(1, 2))
+  var device = scene.device()
+  expect pieces_in(device.act(scene.now())) == [(2, 1)]
+  expect pieces_in(device.act(scene.now() + 1)).is_empty()
+
+  done = Other { ..scene.others[1], has: [false, true, false, false], asks: none }
+  _ = device.hear(scene.now() + 2, report_of(done, 2, scene.now() + 1))
+  expect pieces_in(device.act(scene.now() + 2)) == [(1, 0)]
+}
+
+test "a device that stays up later doesn't wait" {
+  scene = two_requests(each(0, 11, 19, 23), hours_left: 3)
+  var device = scene.device()
+  expect pieces_in(device.act(scene.now())) == [(2, 1)]
+  expect pieces_in(device.act(scene.now() + 1)) == [(1, 0)]
+}
