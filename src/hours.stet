@@ -38,10 +38,32 @@ pub spec fn permits(hours: Hours, now: Int) -> Bool {
 
 // Seconds until bedtime. It's 0 while asleep, and a whole day for a device that never sleeps.
 pub fn Hours.time_left(self, now: Time) -> Int {
+  claim 0 <= result <= day
+  claim every seconds in 0..result { permits(self, now + seconds) }
+  claim result == day or not permits(self, now + result)
+
   if not @is_awake(now) { return 0 }
   :daily(windows) = self else return day
   bedtimes = windows.map(window => window.until).filter(until => not @is_awake(until))
-  bedtimes.map(bedtime => (bedtime - now).floor_mod(day)).min() else day
+  time_left = bedtimes.map(bedtime => (bedtime - now).floor_mod(day)).min() else day
+  prove every seconds in 0..time_left { permits(self, now + seconds) } by {
+    awake_until_bedtime(self, windows, now, seconds)
+  }
+
+  time_left
+}
+
+// A device can only fall asleep at the end of a window that no other window covers.
+proof fn awake_until_bedtime(hours: Hours, windows: [Window], now: Int, seconds: Int) {
+  require hours is :daily(listed) and listed == windows
+  require now >= 0 and seconds >= 0 and permits(hours, now)
+  require every window in windows {
+    permits(hours, window.until) or seconds < (window.until - now).floor_mod(day)
+  }
+
+  claim permits(hours, now + seconds)
+
+  if seconds > 0 { awake_until_bedtime(hours, windows, now, seconds - 1) }
 }
 
 // Seconds until the device is awake. It's 0 if it's awake now, and a whole day if it never is.
