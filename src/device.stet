@@ -13,7 +13,7 @@ import ./payload { Payload }
 import ./peer { Neighbor, Peer, report_interval }
 import ./plan { Plan }
 import ./purse { Purse }
-import ./sharing { Request }
+import ./sharing { Request, nobody_offers, only_soonest_offers, sleeps_soonest }
 import ./shelf { Outcome, Shelf }
 
 // Decisions are reviewed when there's news, and this often besides, as bedtimes come nearer.
@@ -61,6 +61,7 @@ pub type Device {
   session: Session = Session.new(0),
 }
   claim @purse.me == @me
+  claim every piece in 0..@shelf.slots.size { @order.has(piece) }
 
 pub fn Device.new(plan: Plan, catalog: Catalog, me: Size) -> Device {
   claim is_issued(result.purse, me, plan.devices.size, plan.allowance)
@@ -158,15 +159,50 @@ pub fn Device.act(edit self, now: Time) -> List<Message> {
   messages
 }
 
+// It lacks the piece, and either it's for its own child or it has to be rescued: there's room for
+// it, a peer needs it, and all who offer it go to bed first.
+spec fn Device.should_copy(self, piece: Size, now: Time) -> Bool {
+  if @shelf.is_own(piece) { return not @shelf.has(piece) }
+  @shelf.can_take(piece) and (any peer in @peers { peer.needs(piece) }) and every holder in @peers {
+    if holder.offers(piece, now) { holder.hours.time_left(now) < @hours.time_left(now) }
+  }
+}
+
+fn Device.choose_ask(self, now: Time) -> Ask? {
+  // If it should copy a piece that only the first to sleep has, it asks for such a piece.
+  claim every piece in 0..@shelf.slots.size {
+    if @should_copy(piece, now) and only_soonest_offers(piece, @peers, now) {
+      result is some(ask) and only_soonest_offers(ask.piece, @peers, now)
+    }
+  }
+
+  claim if result is some(ask) {
+    @should_copy(ask.piece, now)
+      and any peer in @peers { peer.number == ask.source and peer.offers(ask.piece, now) }
+  }
+
+  neighbors = peer.neighbors(@peers, now)
+  to_copy = carrying.to_copy(@order, @shelf, @peers, neighbors, @hours.time_left(now))
+  prove every piece in 0..@shelf.slots.size {
+    if @should_copy(piece, now) and only_soonest_offers(piece, @peers, now) { to_copy.has(piece) }
+  }
+
+  prove every piece in to_copy {
+    sharing.only_soonest_has(piece, neighbors) == only_soonest_offers(piece, @peers, now)
+  } by {
+    sharing.same_rule(piece, neighbors, @peers, now)
+  }
+
+  sharing.choose_ask(to_copy, neighbors)
+}
+
 fn Device.review(edit self, now: Time) {
   claim follows_alone(old @purse, @purse, now / day)
 
   @session.review_at = now + review_interval
   for piece in carrying.to_release(@order, @shelf, @peers) { @shelf.discard(piece) }
 
-  neighbors = peer.neighbors(@peers, now)
-  to_copy = carrying.to_copy(@order, @shelf, @peers, neighbors, @hours.time_left(now))
-  asking = sharing.choose_ask(to_copy, neighbors)
+  asking = @choose_ask(now)
   if asking != @session.asking { @session.report_at = now }
   @session.asking = asking
 
@@ -176,6 +212,7 @@ fn Device.review(edit self, now: Time) {
     return
   }
 
+  neighbors = peer.neighbors(@peers, now)
   to_fetch = carrying.to_fetch(@order, @shelf, @peers, @session.began_at)
   if @progress() is some(mine) {
     if neighbors.any(neighbor => fetching.gives_way(@me, mine, neighbor)) {
@@ -265,6 +302,28 @@ fn Device.report(edit self, now: Time) -> List<Message> {
 }
 
 fn Device.choose_upload(self, now: Time) -> Upload? {
+  claim if result is some(upload) {
+    any peer in @peers {
+      peer.number == upload.to and peer.asks_for(@me, now) == upload.piece
+    }
+  }
+
+  // If it's asked for a piece that only it has, it sends such a piece.
+  claim every peer in @peers {
+    if peer.asks_for(@me, now) is some(piece)
+        and @shelf.has(piece)
+        and nobody_offers(piece, @peers, now) {
+      result is some(upload) and nobody_offers(upload.piece, @peers, now)
+    }
+  }
+
+  // If it sleeps soonest, it doesn't slip another kind in between two of those.
+  claim if result is some(upload) and sleeps_soonest(@hours, @peers, now) {
+    nobody_offers(upload.piece, @peers, now) or every peer in @peers {
+      if peer.just_sent(@me, now) is some(piece) { not nobody_offers(piece, @peers, now) }
+    }
+  }
+
   requests = @peers.filter_map(peer => {
     piece = try peer.asks_for(@me, now)
     if @shelf.has(piece) {

@@ -10,6 +10,8 @@ import ./shelf { Shelf }
 // device does its own, and then the next device's from the far end, so that even two which can't
 // hear each other fetch different pieces for as long as they can.
 pub fn preferred_order(catalog: Catalog, me: Size, device_count: Size) -> List<Size> {
+  claim every piece in 0..catalog.pieces.size { result.has(piece) }
+
   List.filled_by(catalog.pieces.size, piece => Size(piece)).sorted_by(piece => {
     distance = (piece - me).floor_mod(device_count)
     (catalog.pieces[piece].file, distance, if distance == 0 { piece } else { -piece })

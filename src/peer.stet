@@ -1,5 +1,5 @@
 // What a device knows about one of the others: its hours from the plan, and its latest report.
-import ./hours { Hours, Time, day, minute }
+import ./hours { Hours, Time, day, minute, permits }
 import ./message { Report }
 
 // A report is due this often, and sooner if there's news.
@@ -35,7 +35,19 @@ pub fn Peer.new(number: Size, hours: Hours, take can_use: List<Bool>) -> Peer {
 pub fn Peer.needs(self, piece: Size) -> Bool { @can_use.value[piece] and not @report.holds[piece] }
 
 pub fn Peer.is_present(self, now: Time) -> Bool {
+  claim result == @is_on(now)
+
   @heard_at is some(heard) and now - heard <= silence_limit and @hours.is_awake(now)
+}
+
+// As far as a device can tell, the peer is on: it's in its hours, and was heard in the last 30 s.
+pub spec fn Peer.is_on(self, now: Int) -> Bool {
+  permits(@hours, now) and @heard_at is some(heard) and now <= heard + 30
+}
+
+// The peer is on, and has said that it has the piece.
+pub spec fn Peer.offers(self, piece: Int, now: Int) -> Bool {
+  @is_on(now) and @report.holds.get(piece) == true
 }
 
 // Whether this absent peer is due back for `seconds_needed` in the next `time_left` seconds.
@@ -47,7 +59,28 @@ pub fn Peer.is_worth_waiting_for(self, now: Time, time_left: Int, seconds_needed
   min(time_left - wait, @hours.time_left(now + wait)) >= seconds_needed
 }
 
+// The neighbors are the peers that are on, each with its own bedtime and its latest report.
+pub spec fn are_neighbors(neighbors: [Neighbor], peers: [Peer], now: Time) -> Bool {
+  (every neighbor in neighbors {
+    any peer in peers { peer.is_on(now) and neighbor.describes(peer, now) }
+  })
+    and every peer in peers {
+      if peer.is_on(now) {
+        any neighbor in neighbors { neighbor.describes(peer, now) }
+      }
+    }
+}
+
+pub spec fn Neighbor.describes(self, peer: Peer, now: Time) -> Bool {
+  @number == peer.number and @report == peer.report and @time_left == peer.hours.time_left(now)
+}
+
 pub fn neighbors(peers: [Peer], now: Time) -> List<Neighbor> {
+  claim are_neighbors(result, peers, now)
+  claim every piece: Size {
+    result.count(neighbor => neighbor.has(piece)) == peers.count(peer => peer.offers(piece, now))
+  }
+
   peers.filter(peer => peer.is_present(now)).map(peer => Neighbor {
     number: peer.number,
     time_left: peer.hours.time_left(now),
@@ -67,6 +100,10 @@ pub fn Peer.update(edit self, now: Time, report: Frozen<Report>) -> Bool {
   is_news
 }
 
+spec fn Peer.has_asked(self, source: Size, piece: Size, now: Time) -> Bool {
+  @is_on(now) and @report.asking is some(ask) and ask.source == source and ask.piece == piece
+}
+
 // The piece that it last asked device `me` for, if it's still on.
 fn Peer.latest_request(self, me: Size, now: Time) -> Size? {
   ask = try @report.asking
@@ -75,10 +112,18 @@ fn Peer.latest_request(self, me: Size, now: Time) -> Size? {
 
 // The piece that it's asking device `me` for, unless that may still be on its way to it.
 pub fn Peer.asks_for(self, me: Size, now: Time) -> Size? {
+  claim every piece: Size {
+    (result == piece) == (@has_asked(me, piece, now) and @report.sent_at > @served_at)
+  }
+
   if @report.sent_at > @served_at { @latest_request(me, now) } else { none }
 }
 
 // The piece that device `me` has just sent it, until it has had time to ask for another.
 pub fn Peer.just_sent(self, me: Size, now: Time) -> Size? {
+  claim every piece: Size {
+    (result == piece) == (@has_asked(me, piece, now) and @report.sent_at <= @served_at)
+  }
+
   if @report.sent_at <= @served_at { @latest_request(me, now) } else { none }
 }

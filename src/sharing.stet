@@ -1,8 +1,25 @@
 // The order in which pieces are passed around the house. Both ends apply it: a device asks for the
 // piece that will be out of reach soonest, and sends first what only it can send.
-import ./hours { Time }
+import ./hours { Hours, Time }
 import ./message { Ask }
-import ./peer { Neighbor }
+import ./peer { Neighbor, Peer, are_neighbors }
+
+// The rule's terms, in what a device has heard from its peers. Device's claims are stated in these.
+pub spec fn nobody_offers(piece: Int, peers: [Peer], now: Time) -> Bool {
+  every peer in peers { not peer.offers(piece, now) }
+}
+
+pub spec fn sleeps_soonest(hours: Hours, peers: [Peer], now: Time) -> Bool {
+  every peer in peers {
+    if peer.is_on(now) { hours.time_left(now) <= peer.hours.time_left(now) }
+  }
+}
+
+pub spec fn only_soonest_offers(piece: Int, peers: [Peer], now: Time) -> Bool {
+  peers.count(peer => peer.offers(piece, now)) == 1 and every holder in peers {
+    if holder.offers(piece, now) { sleeps_soonest(holder.hours, peers, now) }
+  }
+}
 
 fn copies(piece: Size, neighbors: [Neighbor]) -> Int {
   neighbors.count(neighbor => neighbor.has(piece))
@@ -15,12 +32,21 @@ pub fn last_holder(piece: Size, neighbors: [Neighbor]) -> read Neighbor? {
 }
 
 // One neighbor has the piece, and no other neighbor goes to sleep before that one does.
-spec fn only_soonest_has(piece: Size, neighbors: [Neighbor]) -> Bool {
+pub spec fn only_soonest_has(piece: Size, neighbors: [Neighbor]) -> Bool {
   neighbors.count(neighbor => neighbor.has(piece)) == 1 and every holder in neighbors {
     if holder.has(piece) {
       every other in neighbors { holder.time_left <= other.time_left }
     }
   }
+}
+
+// The rule means the same whether it's said of the neighbors or of the peers that they stand for.
+pub proof fn same_rule(piece: Size, neighbors: [Neighbor], peers: [Peer], now: Time) {
+  require are_neighbors(neighbors, peers, now)
+  require neighbors.count(neighbor => neighbor.has(piece))
+    == peers.count(peer => peer.offers(piece, now))
+  claim if only_soonest_has(piece, neighbors) { only_soonest_offers(piece, peers, now) }
+  claim if only_soonest_offers(piece, peers, now) { only_soonest_has(piece, neighbors) }
 }
 
 data Offer { ask: Ask, time_left: Int, copies: Int }
@@ -69,6 +95,11 @@ pub fn should_hold_back(
   time_left: Int,
   neighbors: [Neighbor],
 ) -> Bool {
+  claim result
+    == (not no_neighbor_has(piece, neighbors)
+      and (any sent in just_sent { no_neighbor_has(sent, neighbors) })
+      and every neighbor in neighbors { time_left <= neighbor.time_left })
+
   copies(piece, neighbors) > 0
     and just_sent.any(sent => copies(sent, neighbors) == 0)
     and neighbors.all(neighbor => neighbor.time_left >= time_left)
