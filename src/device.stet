@@ -14,7 +14,7 @@ import ./peer { Neighbor, Peer, report_interval }
 import ./plan { Plan }
 import ./purse { Purse }
 import ./sharing { Request, nobody_offers, only_soonest_offers, sleeps_soonest }
-import ./shelf { Outcome, Shelf }
+import ./shelf { Outcome, Shelf, keeps_own_pieces }
 
 // Decisions are reviewed when there's news, and this often besides, as bedtimes come nearer.
 const review_interval = 30
@@ -62,8 +62,30 @@ pub type Device {
 }
   claim @purse.me == @me
   claim every piece in 0..@shelf.slots.size { @order.has(piece) }
+  claim every method except [peer] { keeps_settings(old self, self) }
+  claim every method except [peer] { keeps_own_pieces(old @shelf, @shelf) }
+
+// Its hours, its free space, and its idea of the others' hours are all the parent's.
+pub spec fn Device.obeys(self, plan: Plan) -> Bool {
+  plan.devices.get(@me) is some(listed)
+    and @hours == listed.hours
+    and @shelf.free == listed.free
+    and every peer in @peers { plan.devices.get(peer.number)?.hours == peer.hours }
+}
+
+pub spec fn keeps_settings(before: Device, after: Device) -> Bool {
+  after.me == before.me
+    and after.hours == before.hours
+    and after.shelf.free == before.shelf.free
+    and after.shelf.catalog == before.shelf.catalog
+    and after.peers.size == before.peers.size
+    and every at, peer in after.peers {
+      peer.number == before.peers[at].number and peer.hours == before.peers[at].hours
+    }
+}
 
 pub fn Device.new(plan: Plan, catalog: Catalog, me: Size) -> Device {
+  claim result.obeys(plan) and result.shelf.catalog == catalog
   claim is_issued(result.purse, me, plan.devices.size, plan.allowance)
   claim result.purse.day == 0 and every total in result.purse.received { total == 0 }
 

@@ -25,6 +25,10 @@ pub type House {
   pub readonly power: Power,
   line_rng: random.Rng,
 }
+  // The devices are the plan's, with its hours and free space.
+  claim @devices.size == @plan.devices.size
+  claim every number, device in @devices { device.me == number and device.obeys(@plan) }
+  claim every method { @plan == old @plan }
   // No day's downloads exceed the allowance, counting repeats.
   claim every bytes in @meter { bytes <= @plan.allowance }
   // The rest say why. Whatever the meter has counted today was paid for from some purse.
@@ -58,6 +62,8 @@ proof fn spending_is_allowed(devices: [Device], today: Int, allowance: Size) {
 }
 
 pub fn House.new(plan: Plan, trouble: Trouble) -> House {
+  claim result.plan == plan
+
   sizes = plan.files.map(file => file.size)
   daily_share = plan.allowance / plan.devices.size
   catalog = Catalog(sizes, piece_size_for(sizes.sum(), plan.internet, plan.wifi, daily_share))
@@ -70,6 +76,7 @@ pub fn House.new(plan: Plan, trouble: Trouble) -> House {
 
 // Runs until every file that fits is ready, or the days are up. It calls `watch` every second.
 pub fn simulate_plan(plan: Plan, trouble: Trouble, days: Size, watch: fn(House)) -> House {
+  claim result.plan == plan
   claim every bytes in result.meter { bytes <= plan.allowance }
 
   var house = House(plan, trouble)
