@@ -14,7 +14,7 @@ import ./peer { Neighbor, Peer, report_interval }
 import ./plan { Plan }
 import ./purse { Purse }
 import ./sharing { Request, nobody_offers, only_soonest_offers, sleeps_soonest }
-import ./shelf { Outcome, Shelf, keeps_own_pieces }
+import ./shelf { Outcome, Shelf, keeps_own_pieces, only_loses_unfinished }
 
 // Decisions are reviewed when there's news, and this often besides, as bedtimes come nearer.
 const review_interval = 30
@@ -416,9 +416,18 @@ pub fn Device.receive(edit self, now: Time, range: Range, payload: Payload) -> O
   outcome
 }
 
+// The device has heard nothing, stored nothing, and neither spent nor given any allowance.
+pub spec fn does_nothing(before: Device, after: Device) -> Bool {
+  after.peers == before.peers
+    and after.purse == before.purse
+    and only_loses_unfinished(before.shelf, after.shelf)
+}
+
 // A sudden shutdown. Checked pieces, the purse and the peers' reports are saved as they change, so
 // they survive. Unfinished pieces don't.
 pub fn Device.lose_power(edit self) {
+  claim does_nothing(old self, self)
+
   @shelf.discard_unfinished()
   @fetch = none
   @session = Session(0)

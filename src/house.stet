@@ -2,8 +2,8 @@
 import random
 import ./audit { follows, given_on, is_honest, is_issued, received_on, spent_on }
 import ./catalog { Catalog, piece_size_for }
-import ./device { Device }
-import ./hours { Time, day }
+import ./device { Device, does_nothing }
+import ./hours { Time, day, permits }
 import ./message { Message }
 import ./network { Faults, Network, happens }
 import ./payload
@@ -25,9 +25,10 @@ pub type House {
   pub readonly power: Power,
   line_rng: random.Rng,
 }
-  // The devices are the plan's, with its hours and free space.
+  // The devices are the plan's, with its hours, free space and closed lids.
   claim @devices.size == @plan.devices.size
   claim every number, device in @devices { device.me == number and device.obeys(@plan) }
+  claim @power.closures == @plan.closures
   claim every method { @plan == old @plan }
   // No day's downloads exceed the allowance, counting repeats.
   claim every bytes in @meter { bytes <= @plan.allowance }
@@ -88,31 +89,80 @@ pub fn simulate_plan(plan: Plan, trouble: Trouble, days: Size, watch: fn(House))
   house
 }
 
-pub fn House.tick(edit self) {
-  @meter.grow_to(@now / day + 1, 0)
-  for number in 0..@devices.size { @maybe_shut_down(number) }
-  arrivals = @network.arrivals(@now)
-  for packet in arrivals {
-    invariant every arrival in arrivals { is_genuine(arrival.message, @devices, @now / day) }
+// The plan allows the device to be on, and it isn't closed or shut down.
+spec fn House.may_work(self, number: Int, now: Int) -> Bool {
+  @plan.devices.get(number) is some(listed)
+    and permits(listed.hours, now)
+    and not @power.is_off(number, now)
+}
 
-    @deliver(packet.message)
+// Within one second, no device has changed or sent anything unless it may work.
+spec fn only_workers_act(before: House, after: House) -> Bool {
+  after.now == before.now
+    and identical(after.power, before.power)
+    and after.plan == before.plan
+    and after.devices.size == before.devices.size
+    and (every number, device in before.devices {
+      before.may_work(number, before.now) or identical(after.devices[number], device)
+    })
+    and every packet in after.network.in_flight {
+      before.network.in_flight.has(packet) or before.may_work(packet.message.from, before.now)
+    }
+}
+
+pub fn House.tick(edit self) {
+  // Outside the hours that the plan gives it, a device doesn't change at all.
+  claim every number, listed in @plan.devices {
+    permits(listed.hours, old @now) or identical(@devices[number], old @devices[number])
   }
 
-  for number in 0..@devices.size { @run_device(number) }
+  // One that's closed or shut down does nothing either, and neither kind sends anything.
+  claim every number, device in @devices {
+    @may_work(number, old @now) or does_nothing(old @devices[number], device)
+  }
+
+  claim every packet in @network.in_flight {
+    (old @network.in_flight).has(packet) or @may_work(packet.message.from, old @now)
+  }
+
+  @meter.grow_to(@now / day + 1, 0)
+  @shut_some_down()
+  @deliver_arrivals()
+  @run_devices()
   @run_line()
   @now += 1
 }
 
-fn House.maybe_shut_down(edit self, number: Size) {
-  if @devices[number].hours.is_awake(@now) and @power.fails_now(number, @now) {
-    @devices[number].lose_power()
-    @tally.shutdowns += 1
+fn House.shut_some_down(edit self) {
+  claim @now == old @now and identical(@network, old @network)
+  claim every number, device in @devices {
+    does_nothing(old @devices[number], device)
+      and (permits(device.hours, @now) or identical(device, old @devices[number]))
+  }
+
+  for number in 0..@devices.size {
+    if @devices[number].hours.is_awake(@now) and @power.fails_now(number, @now) {
+      @devices[number].lose_power()
+      @tally.shutdowns += 1
+    }
+  }
+}
+
+fn House.deliver_arrivals(edit self) {
+  claim only_workers_act(old self, self)
+
+  arrivals = @network.arrivals(@now)
+  for packet in arrivals {
+    invariant every arrival in arrivals { is_genuine(arrival.message, @devices, @now / day) }
+    invariant only_workers_act(old self, self)
+
+    @deliver(packet.message)
   }
 }
 
 fn House.deliver(edit self, message: Message) {
   proved require is_genuine(message, @devices, @now / day)
-  claim @now == old @now and @devices.size == old @devices.size
+  claim only_workers_act(old self, self)
   claim every number, device in @devices {
     follows(old @devices[number].purse, device.purse, @now / day)
   }
@@ -124,7 +174,19 @@ fn House.deliver(edit self, message: Message) {
   @tally.count_outcome(outcome, @devices[message.to], piece, @now)
 }
 
+fn House.run_devices(edit self) {
+  claim only_workers_act(old self, self)
+
+  for number in 0..@devices.size {
+    invariant only_workers_act(old self, self)
+
+    @run_device(number)
+  }
+}
+
 fn House.run_device(edit self, number: Size) {
+  claim only_workers_act(old self, self)
+
   if not @power.is_on(number, @now) { return }
   for message in @devices[number].act(@now) { @network.send(@now, message) }
 }
@@ -135,8 +197,12 @@ fn House.is_fetching(self, device: Device) -> Bool {
 
 // The devices that are fetching share the line's speed evenly.
 fn House.run_line(edit self) {
+  claim only_workers_act(old self, self)
+
   var sharing = @devices.count(device => @is_fetching(device)), capacity: Int = @plan.internet
   for number in 0..@devices.size {
+    invariant only_workers_act(old self, self)
+
     if not @is_fetching(@devices[number]) { continue }
     capacity -= @fetch(number, capacity.ceil_div(sharing))
     sharing -= 1
@@ -145,6 +211,9 @@ fn House.run_line(edit self) {
 
 // Returns how many bytes came down the line.
 fn House.fetch(edit self, number: Size, capacity: Size) -> Size {
+  proved require not @power.is_off(number, @now)
+  claim only_workers_act(old self, self)
+
   range = @devices[number].request(@now, capacity) else return 0
   @meter[@now / day] += range.size
   proof spending_is_allowed(@devices, @now / day, @plan.allowance)

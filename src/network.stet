@@ -37,6 +37,10 @@ pub fn Network.send(edit self, now: Time, take message: Message) {
       or packet.message.body is :piece(_, _)
   }
 
+  claim every packet in @in_flight {
+    (old @in_flight).has(packet) or packet.message.from == old message.from
+  }
+
   if happens(edit @rng, @faults.drop) {
     @dropped += 1
     return

@@ -7,7 +7,7 @@ import ./plan { Closure }
 pub type ShutdownRate = Int where 0 <= it <= day
 
 pub type Power {
-  closures: List<Closure>,
+  pub readonly closures: List<Closure>,
   rate: ShutdownRate,
   rng: random.Rng,
   // When each device comes back from its latest random shutdown.
@@ -23,7 +23,16 @@ pub fn Power.new(
   Power { closures: copy closures, rate, rng, back_at: List.filled(device_count, Time(0)) }
 }
 
+// The device's lid is closed, or it hasn't come back from a random shutdown.
+pub spec fn Power.is_off(self, device: Int, now: Int) -> Bool {
+  now < (@back_at.get(device) else 0) or any closure in @closures {
+    closure.device == device and closure.from <= now < (closure.until else now + 1)
+  }
+}
+
 pub fn Power.is_on(self, device: Size, now: Time) -> Bool {
+  claim result == not @is_off(device, now)
+
   now >= @back_at[device] and not @closures.any(closure => {
     closure.device == device
       and closure.from <= now

@@ -138,7 +138,15 @@ pub fn Shelf.discard(edit self, piece: Size) {
   if not (@is_own(piece) and @has(piece)) { @put(piece, :empty) }
 }
 
+// Each slot is as it was, unless it had an unfinished piece and is now empty.
+pub spec fn only_loses_unfinished(before: Shelf, after: Shelf) -> Bool {
+  after.slots.size == before.slots.size and every at, slot in before.slots {
+    after.slots[at] == slot or (slot.contents is :partial(_) and after.slots[at].contents is :empty)
+  }
+}
+
 pub fn Shelf.discard_unfinished(edit self) {
+  claim only_loses_unfinished(old self, self)
   claim keeps_own_pieces(old self, self)
 
   for piece in 0..@slots.size {
