@@ -65,11 +65,12 @@ pub type Device {
   claim every method except [peer] { keeps_settings(old self, self) }
   claim every method except [peer] { keeps_own_pieces(old @shelf, @shelf) }
 
-// Its hours, its free space, and its idea of the others' hours are all the parent's.
+// Its hours, its free space, the files' sizes and its idea of the others' hours are the parent's.
 pub spec fn Device.obeys(self, plan: Plan) -> Bool {
   plan.devices.get(@me) is some(listed)
     and @hours == listed.hours
     and @shelf.free == listed.free
+    and @shelf.catalog.file_sizes == plan.files.map(file => file.size)
     and every peer in @peers { plan.devices.get(peer.number)?.hours == peer.hours }
 }
 
@@ -85,7 +86,8 @@ pub spec fn keeps_settings(before: Device, after: Device) -> Bool {
 }
 
 pub fn Device.new(plan: Plan, catalog: Catalog, me: Size) -> Device {
-  claim result.obeys(plan) and result.shelf.catalog == catalog
+  proved require catalog.file_sizes == plan.files.map(file => file.size)
+  claim result.obeys(plan)
   claim is_issued(result.purse, me, plan.devices.size, plan.allowance)
   claim result.purse.day == 0 and every total in result.purse.received { total == 0 }
 

@@ -9,7 +9,8 @@ import ./network { Faults, Network, happens }
 import ./payload
 import ./plan { Plan }
 import ./power { Power, ShutdownRate }
-import ./tally { Tally }
+import ./shelf
+import ./tally { Delivery, Tally }
 
 // What goes wrong in a run. The same seed always gives the same run.
 pub data Trouble { seed: Int = 1, network: Faults = Faults {}, shutdowns: ShutdownRate = 0 }
@@ -30,6 +31,12 @@ pub type House {
   claim every number, device in @devices { device.me == number and device.obeys(@plan) }
   claim @power.closures == @plan.closures
   claim every method { @plan == old @plan }
+  // A file that the tally calls ready is whole on that child's device, and stays so.
+  claim every delivery in @tally.deliveries {
+    if delivery.progress is :ready(_) {
+      @devices.get(delivery.device) is some(device) and device.shelf.keeps_whole(delivery.file)
+    }
+  }
   // No day's downloads exceed the allowance, counting repeats.
   claim every bytes in @meter { bytes <= @plan.allowance }
   // The rest say why. Whatever the meter has counted today was paid for from some purse.
@@ -60,6 +67,24 @@ proof fn spending_is_allowed(devices: [Device], today: Int, allowance: Size) {
   claim devices.sum(device => spent_on(device.purse, today)) <= allowance
 
   audit.within_allowance(devices.map(device => device.purse), today, allowance)
+}
+
+// If the summary calls a file ready, the child's device has checked every byte that the plan lists.
+pub proof fn ready_means_every_byte(house: House, delivery: Delivery) {
+  require house.tally.deliveries.has(delivery) and delivery.progress is :ready(_)
+  claim if house.plan.files.get(delivery.file) is some(file) {
+    every byte in 0..file.size {
+      house.devices[delivery.device].shelf.has_checked_byte(delivery.file, byte)
+    }
+  }
+}
+
+// No device stores more than the free space that the plan gives it.
+pub proof fn disks_never_overfill(house: House, number: Size) {
+  require number < house.devices.size
+  claim house.devices[number].shelf.bytes_stored() <= house.plan.devices[number].free
+
+  shelf.never_overfull(house.devices[number].shelf)
 }
 
 pub fn House.new(plan: Plan, trouble: Trouble) -> House {

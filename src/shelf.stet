@@ -34,12 +34,17 @@ pub type Shelf {
 }
   claim @slots.size == @catalog.pieces.size
   claim every at, slot in @slots { slot.piece == @catalog.pieces[at] and slot.is_sound() }
+  claim every slot in @slots {
+    every other in @slots {
+      slot.piece.file != other.piece.file or slot.is_own == other.is_own
+    }
+  }
   claim @taken == @slots.sum(slot => slot.room_taken()) and @taken <= @free
 
+pub spec fn Shelf.bytes_stored(self) -> Int { @slots.sum(slot => slot.bytes_stored()) }
+
 // No device stores more than its free space.
-pub proof fn never_overfull(shelf: Shelf) {
-  claim shelf.slots.sum(slot => slot.bytes_stored()) <= shelf.free
-}
+pub proof fn never_overfull(shelf: Shelf) { claim shelf.bytes_stored() <= shelf.free }
 
 pub fn Shelf.new(take catalog: Catalog, own_files: [Size], free: Size) -> Shelf {
   slots = catalog.pieces.map(piece => Slot { piece, is_own: own_files.has(piece.file) })
@@ -78,17 +83,26 @@ pub fn Shelf.checked_bytes(self, file: Size) -> Int {
     .sum(slot => slot.piece.size)
 }
 
+// The file is the device's own, and all of its pieces are here.
+pub spec fn Shelf.keeps_whole(self, file: Int) -> Bool {
+  every slot in @slots {
+    if slot.piece.file == file { slot.is_own and slot.contents is :checked(_) }
+  }
+}
+
+// The byte is in a piece that's here, with the right size and checksum.
+pub spec fn Shelf.has_checked_byte(self, file: Int, byte: Int) -> Bool {
+  any slot in @slots {
+    slot.piece.covers(file, byte)
+      and slot.contents is :checked(payload)
+      and payload.size == slot.piece.size
+      and payload.checksum == slot.piece.checksum
+  }
+}
+
 pub fn Shelf.is_ready(self, file: Size) -> Bool {
-  // Every byte of a ready file is in a piece that's here, with the right size and checksum.
   claim if result and file < @catalog.file_sizes.size {
-    every byte in 0..@catalog.file_sizes[file] {
-      any slot in @slots {
-        slot.piece.covers(file, byte)
-          and slot.contents is :checked(payload)
-          and payload.size == slot.piece.size
-          and payload.checksum == slot.piece.checksum
-      }
-    }
+    every byte in 0..@catalog.file_sizes[file] { @has_checked_byte(file, byte) }
   }
 
   claim result

@@ -24,6 +24,8 @@ pub data Tally {
 }
 
 pub fn Tally.new(plan: Plan, catalog: Catalog) -> Tally {
+  claim every delivery in result.deliveries { delivery.progress is not :ready(_) }
+
   var deliveries = List<Delivery>()
   for device in 0..plan.devices.size {
     kept = plan.files_kept_by(device)
@@ -52,6 +54,12 @@ pub fn Tally.count_copy(edit self, from: Size, to: Size, bytes: Size) {
 
 // Notes what became of a piece that reached the device.
 pub fn Tally.count_outcome(edit self, outcome: Outcome, device: Device, piece: Size, now: Time) {
+  claim every delivery in @deliveries {
+    if delivery.progress is :ready(_) and not (old @deliveries).has(delivery) {
+      delivery.device == device.me and device.shelf.keeps_whole(delivery.file)
+    }
+  }
+
   if outcome == :damaged { @damaged_pieces += 1 }
   if outcome != :stored or not device.shelf.is_own(piece) { return }
   file = device.shelf.slots[piece].piece.file
