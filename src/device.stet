@@ -89,7 +89,8 @@ pub fn Device.new(plan: Plan, catalog: Catalog, me: Size) -> Device {
   proved require catalog.file_sizes == plan.files.map(file => file.size)
   claim result.obeys(plan)
   claim is_issued(result.purse, me, plan.devices.size, plan.allowance)
-  claim result.purse.day == 0 and every total in result.purse.received { total == 0 }
+  claim result.purse.day == 0 and result.purse.spent == 0
+  claim every total in result.purse.received { total == 0 }
 
   var peers = List<Peer>()
   for number, other in plan.devices {
@@ -134,6 +135,7 @@ fn Device.note_change(edit self) {
 pub fn Device.hear(edit self, now: Time, message: Message) -> Outcome? {
   claim if not permits(@hours, now) { result is none and identical(self, old self) }
   claim follows(old @purse, @purse, now / day)
+  claim spent_on(@purse, now / day) == spent_on(old @purse, now / day)
 
   // It collects only what the sender says that it gave.
   claim if old @purse.day <= now / day {
@@ -167,6 +169,7 @@ pub fn Device.hear(edit self, now: Time, message: Message) -> Outcome? {
 pub fn Device.act(edit self, now: Time) -> List<Message> {
   claim if not permits(@hours, now) { result.is_empty() and identical(self, old self) }
   claim follows_alone(old @purse, @purse, now / day)
+  claim spent_on(@purse, now / day) == spent_on(old @purse, now / day)
   claim if old @purse.day <= now / day {
     every message in result {
       message.from == @me and is_honest(message, @purse, now / day)
@@ -392,10 +395,8 @@ pub fn Device.request(edit self, now: Time, capacity: Size) -> Range? {
 
   claim follows_alone(old @purse, @purse, now / day)
 
-  // Every byte that it asks for has been paid for today.
-  claim if result is some(range) {
-    spent_on(@purse, now / day) == spent_on(old @purse, now / day) + range.size
-  }
+  // It pays today for exactly the bytes that it asks for.
+  claim spent_on(@purse, now / day) == spent_on(old @purse, now / day) + (result?.size else 0)
 
   if not @wants_line(now) { return none }
   piece = try @fetch

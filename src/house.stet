@@ -39,10 +39,10 @@ pub type House {
   }
   // No day's downloads exceed the allowance, counting repeats.
   claim every bytes in @meter { bytes <= @plan.allowance }
-  // The rest say why. Whatever the meter has counted today was paid for from some purse.
+  // The rest say why. The meter has counted exactly what was paid for today from the purses.
   claim @meter.size <= @now / day + 1
   claim (@meter.get(@now / day) else 0)
-    <= @devices.sum(device => spent_on(device.purse, @now / day))
+    == @devices.sum(device => spent_on(device.purse, @now / day))
   claim books_agree(@devices, @now / day, @plan.allowance)
   claim every packet in @network.in_flight { is_genuine(packet.message, @devices, @now / day) }
 
@@ -136,6 +136,8 @@ spec fn only_workers_act(before: House, after: House) -> Bool {
 }
 
 pub fn House.tick(edit self) {
+  claim never uses Device.receive except [House.fetch]
+
   // Outside the hours that the plan gives it, a device doesn't change at all.
   claim every number, listed in @plan.devices {
     permits(listed.hours, old @now) or identical(@devices[number], old @devices[number])
@@ -238,6 +240,12 @@ fn House.run_line(edit self) {
 fn House.fetch(edit self, number: Size, capacity: Size) -> Size {
   proved require not @power.is_off(number, @now)
   claim only_workers_act(old self, self)
+
+  // What comes down the line is what the device has just paid for, and so what the meter counts.
+  claim Device.receive.calls.size <= 1
+  claim before Device.receive(_, _, _, contents) {
+    last Device.request returned some(paid) and contents.size == paid.size
+  }
 
   range = @devices[number].request(@now, capacity) else return 0
   @meter[@now / day] += range.size
