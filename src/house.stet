@@ -83,8 +83,6 @@ pub proof fn ready_means_every_byte(house: House, delivery: Delivery) {
 pub proof fn disks_never_overfill(house: House, number: Size) {
   require number < house.devices.size
   claim house.devices[number].shelf.bytes_stored() <= house.plan.devices[number].free
-
-  shelf.never_overfull(house.devices[number].shelf)
 }
 
 pub fn House.new(plan: Plan, trouble: Trouble) -> House {
@@ -181,7 +179,6 @@ fn House.deliver_arrivals(edit self) {
   arrivals = @network.arrivals(@now)
   for packet in arrivals {
     invariant every arrival in arrivals { is_genuine(arrival.message, @devices, @now / day) }
-    invariant only_workers_act(old self, self)
 
     @deliver(packet.message)
   }
@@ -204,11 +201,7 @@ fn House.deliver(edit self, message: Message) {
 fn House.run_devices(edit self) {
   claim only_workers_act(old self, self)
 
-  for number in 0..@devices.size {
-    invariant only_workers_act(old self, self)
-
-    @run_device(number)
-  }
+  for number in 0..@devices.size { @run_device(number) }
 }
 
 fn House.run_device(edit self, number: Size) {
@@ -228,8 +221,6 @@ fn House.run_line(edit self) {
 
   var sharing = @devices.count(device => @is_fetching(device)), capacity: Int = @plan.internet
   for number in 0..@devices.size {
-    invariant only_workers_act(old self, self)
-
     if not @is_fetching(@devices[number]) { continue }
     capacity -= @fetch(number, capacity.ceil_div(sharing))
     sharing -= 1
