@@ -76,16 +76,43 @@ fn Scene.urgency(self, piece: Size) -> (Int, Int)? {
   if is_wanted and not @has[piece] { (hours_left, holders.size) } else { none }
 }
 
+// What the device asks for in the reports that it sends now.
+fn ask_of(edit device: Device, now: Time) -> Ask? {
+  :report(report) = device.act(now)[0].body else panic("reports come first")
+  report.asking
+}
+
 test "a device asks for the piece that goes out of reach soonest" (scene: Scene) {
   var device = scene.device()
-  :report(report) = device.act(scene.now())[0].body else panic("reports come first")
+  asking = ask_of(edit device, scene.now())
   most_urgent = [0, 1, 2, 3].filter_map(piece => scene.urgency(piece)).min()
-  expect (report.asking is none) == (most_urgent is none)
-  if report.asking is some(ask) {
+  expect (asking is none) == (most_urgent is none)
+  if asking is some(ask) {
     source = scene.others[ask.source - 1]
     expect scene.urgency(ask.piece) == most_urgent
     expect scene.holders(ask.piece).has(source) and source.hours_left == most_urgent?.0
   }
+}
+
+test "a device changes its request as soon as it hears of a more urgent piece" {
+  early = Other { hours_left: 1, has: [false; 4], asks: none, is_silent: false }
+  late = Other { ..early, hours_left: 2, has: [true, false, false, false] }
+  scene = Scene { starts: 19, hours_left: 3, has: [false; 4], others: [early, late, late] }
+  now = scene.now()
+  var device = scene.device()
+  expect ask_of(edit device, now)?.piece == 0
+  expect device.act(now + 1).is_empty()
+
+  _ = device.hear(
+    now + 2,
+    report_of(Other { ..early, has: [false, true, false, false] }, 1, now + 1),
+  )
+  expect ask_of(edit device, now + 2) == Ask { piece: 1, source: 1 }
+
+  // An older report that arrives late doesn't undo that.
+  _ = device.hear(now + 3, report_of(early, 1, now))
+  for second in 3..7 { _ = device.act(now + second) }
+  expect ask_of(edit device, now + 7) == Ask { piece: 1, source: 1 }
 }
 
 fn pieces_in(messages: [Message]) -> List<(Size, Size)> {

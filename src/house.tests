@@ -139,11 +139,37 @@ test "allowance is handed on at bedtime, to reach a device that wakes later" {
   expect not house.tally.is_waiting() and house.meter == [300 * megabyte]
 }
 
+test "a device that will be back this evening keeps its allowance" {
+  plan = """
+    allowance 800MB
+    device ada free 1GB hours 7:00-7:10 19:00-19:20
+    device ben free 0B hours 7:00-7:20
+    file game 800MB for ada
+    """
+  house = run(plan)
+  expect not house.tally.is_waiting() and house.meter == [800 * megabyte]
+}
+
+test "a device waits for a holder who is due back before its own bedtime" {
+  start = each(0, 11 * hour + 20 * minute, 19 * hour)
+  plan = """
+    allowance 3GB
+    device ada free 1GB hours {window(start, 0, 20)} {window(start, 35, 45)}
+    device ben free 1GB hours {window(start, 19, 45)}
+    wifi 40Mbit
+    file game 900MB for ada ben
+    """
+  house = run(plan)
+  expect not house.tally.is_waiting() and house.meter == [900 * megabyte]
+  expect house.progress()[1] is :ready(time) and time > start + 35 * minute
+}
+
 test "the last piece that a device fetches is copied before it sleeps" {
+  start = each(0, 11 * hour + 50 * minute, 19 * hour)
   plan = """
     allowance 10GB
-    device ada free 2GB hours 0:00-0:15
-    device ben free 2GB hours 0:00-1:00
+    device ada free 2GB hours {window(start, 0, 15)}
+    device ben free 2GB hours {window(start, 0, 60)}
     file game 1.5GB for ada ben
     """
   house = run(plan, days: 1)

@@ -9,6 +9,14 @@ const apart = """
   file game 100MB for ada ben
   """
 
+const together = """
+  allowance 3GB
+  internet 8Mbit
+  device ada free 1GB hours 0:00-0:30
+  device ben free 1GB hours 0:00-0:30
+  file game 300MB for ada ben
+  """
+
 const tight = """
   allowance 60MB
   internet 8Mbit
@@ -29,6 +37,7 @@ const eventful = """
 fn with_tool(scene: fn()) {
   files = [
     ("apart", apart),
+    ("together", together),
     ("tight", tight),
     ("eventful", eventful),
     ("wrong", "allowance lots"),
@@ -92,6 +101,17 @@ test "a run depends on its seed, and on nothing else" with scenarios {
     command = "apart --days 1 --damage 50 --shutdowns 200 --seed"
     expect run_command("{command} 1") == run_command("{command} 1")
     expect run_command("{command} 1") != run_command("{command} 2")
+  })
+}
+
+test "each option for a fault changes the run" with scenarios {
+  option = each("--drop 50", "--repeat 100", "--delay 60", "--shutdowns 200")
+  with_tool(() => {
+    // A repeat only shows when it's of a damaged piece.
+    command = "together --days 1 --damage 50"
+    faulty = run_command("{command} {option}")
+    expect faulty.stderr == "" and faulty.stdout != run_command(command).stdout
+    expect run_command("together --days 1").stdout != run_command(command).stdout
   })
 }
 
