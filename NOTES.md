@@ -35,6 +35,8 @@
 - A device that has just come on listens for ten seconds before it fetches.
 - A device starts no new piece in its last five minutes (or the second half of a shorter stay) if
   another is staying up later. It passes on its allowance and its pieces instead.
+- Two devices that are never on together for long enough to copy a piece don't wait or carry for
+  each other.
 - A device that no other goes to bed before sends nothing that others have, while a child is copying
   the pieces that only it has. Whoever asked it for something else has to wait.
 - A device that falls silent in its hours is given 15 minutes before its pieces are fetched again.

@@ -92,16 +92,15 @@ pub fn Device.new(plan: Plan, catalog: Catalog, me: Size) -> Device {
   claim result.purse.day == 0 and result.purse.spent == 0
   claim every total in result.purse.received { total == 0 }
 
+  largest_piece = catalog.pieces.map(piece => Int(piece.size)).max() else 0
+  time_to_copy = listening_time + largest_piece.ceil_div(plan.wifi)
   var peers = List<Peer>()
   for number, other in plan.devices {
     if number == me { continue }
-    files = if other.hours.overlaps(plan.devices[me].hours) {
-      plan.files_kept_by(number)
-    } else {
-      []
-    }
-
-    peers.push(Peer(number, other.hours, catalog.pieces.map(piece => files.has(piece.file))))
+    is_in_reach = other.hours.time_together(plan.devices[me].hours) >= time_to_copy
+    files = if is_in_reach { plan.files_kept_by(number) } else { [] }
+    can_use = catalog.pieces.map(piece => files.has(piece.file))
+    peers.push(Peer(number, other.hours, is_in_reach, can_use))
   }
 
   Device {
@@ -242,7 +241,8 @@ fn Device.review(edit self, now: Time) {
   neighbors = peer.neighbors(@peers, now)
   to_fetch = carrying.to_fetch(@order, @shelf, @peers, @session.began_at)
   if @progress() is some(mine) {
-    if neighbors.any(neighbor => fetching.gives_way(@me, mine, neighbor)) {
+    sources = neighbors.filter(neighbor => @peer(neighbor.number).is_in_reach)
+    if sources.any(neighbor => fetching.gives_way(@me, mine, neighbor)) {
       @abandon_fetch()
     } else if not to_fetch.has(mine.piece) {
       @set_fetch_aside()

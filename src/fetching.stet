@@ -33,6 +33,7 @@ pub fn choose_fetch(
 
   own = wanted.filter(piece => shelf.is_own(piece))
   sources = peers.filter(peer => {
+    if not peer.is_in_reach { return false }
     peer.is_present(now)
       or peer.is_worth_waiting_for(now, time_left, copy_time(own, shelf, peer, wifi))
   })

@@ -30,7 +30,8 @@ test "a device stops fetching a piece that a neighbor has" {
 
 // The peer has piece 0, is allowed on from 16:00 to 18:00, and was last heard at 17:00 on day 1.
 fn choice(wanted: [Size], now: Time, time_left: Int, wifi: Speed = 1000) -> Size? {
-  var holder = Peer(1, Hours.daily([Window { from: 16 * hour, until: 18 * hour }]), [true, true])
+  var holder =
+    Peer(1, Hours.daily([Window { from: 16 * hour, until: 18 * hour }]), true, [true, true])
   _ = holder.update(17 * hour, Frozen.of(Report { sent_at: 17 * hour, holds: [true, false] }))
   choose_fetch(wanted, Shelf(Catalog([2000], 1000), [0], 2000), [holder], wifi, now, time_left)
 }

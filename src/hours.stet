@@ -73,14 +73,15 @@ pub fn Hours.time_to_wake(self, now: Time) -> Int {
   windows.map(window => (window.from - now).floor_mod(day)).min() else day
 }
 
-// Whether there's a time of day when both are awake.
-pub fn Hours.overlaps(self, other: Hours) -> Bool {
-  @starts_during(other) or other.starts_during(self)
+// The longest stretch for which both are awake, in seconds. It's at most a day.
+pub fn Hours.time_together(self, other: Hours) -> Int {
+  starts = @waking_times() + other.waking_times()
+  starts.map(start => min(@time_left(start), other.time_left(start))).max() else 0
 }
 
-fn Hours.starts_during(self, other: Hours) -> Bool {
-  :daily(windows) = self else return other.is_awake(0)
-  windows.any(window => other.is_awake(window.from))
+fn Hours.waking_times(self) -> List<Time> {
+  :daily(windows) = self else return [0]
+  windows.map(window => Time(window.from))
 }
 
 // Reads a time such as "7:30" or "19:05".

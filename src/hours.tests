@@ -33,11 +33,13 @@ test "the time to bed and to wake agree with counting the hours" (
   expect hours.time_to_wake(start * hour) == asleep * hour
 }
 
-test "hours overlap only if both are awake at some time" {
-  expect daily("22:00-2:00").overlaps(daily("1:00-3:00"))
-  expect daily("9:00-10:00").overlaps(daily("8:00-12:00"))
-  expect not daily("22:00-2:00").overlaps(daily("2:00-22:00"))
-  expect Hours.always.overlaps(daily("9:00-10:00")) and Hours.always.overlaps(:always)
+test "the time together is the longest stretch for which both are awake" {
+  expect daily("22:00-2:00").time_together(daily("1:00-3:00")) == hour
+  expect daily("9:00-10:00").time_together(daily("8:00-12:00")) == hour
+  expect daily("22:00-2:00").time_together(daily("2:00-22:00")) == 0
+  expect daily("7:00-8:00 23:00-1:00").time_together(daily("20:00-9:00")) == 2 * hour
+  expect Hours.always.time_together(daily("9:00-10:00")) == hour
+  expect Hours.always.time_together(:always) == day
 }
 
 test "a window needs two different, real times" {

@@ -237,6 +237,33 @@ test "a piece that takes days to fetch for another isn't started again each day"
   expect house.meter == [20 * megabyte, 20 * megabyte, 10 * megabyte]
 }
 
+test "a device fetches a piece again if it's never on for long enough to copy it" {
+  plan = """
+    allowance 1GB
+    wifi 1Mbit
+    device ada free 1GB hours 19:00-19:02
+    device desktop free 1GB hours 18:00-20:00
+    file game 50MB for ada desktop
+    {huge_file}
+    """
+  house = run(plan)
+  expect not house.tally.is_waiting() and house.meter == [100 * megabyte]
+}
+
+test "a holder that's never on for long enough doesn't make another drop its unfinished piece" {
+  plan = """
+    allowance 40MB
+    wifi 1Mbit
+    device ada free 1GB hours 19:00-19:02
+    device ben free 1GB hours 18:00-20:00
+    file game 50MB for ada ben
+    {huge_file}
+    close ben day 1 0:00 until day 4 0:00
+    """
+  house = run(plan, days: 10)
+  expect not house.tally.is_waiting() and house.meter.sum() == 100 * megabyte
+}
+
 test "a piece that was set aside is lost in a shutdown" {
   plan = """
     allowance 20MB

@@ -14,7 +14,10 @@ const patience = 15 * minute
 pub data Peer {
   number: Size,
   hours: Hours,
-  // For each piece, whether the peer keeps it and is ever on when this device could pass it over.
+  // Whether the two are ever on together for long enough to copy a piece. A copy can't be carried
+  // over a bedtime, as a fetch can.
+  is_in_reach: Bool,
+  // For each piece, whether the peer keeps it and is in reach.
   can_use: Frozen<List<Bool>>,
   report: Frozen<Report>,
   heard_at: Time? = none,
@@ -27,9 +30,9 @@ pub data Neighbor { number: Size, time_left: Int, report: Frozen<Report> }
 
 pub fn Neighbor.has(self, piece: Size) -> Bool { @report.holds.get(piece) == true }
 
-pub fn Peer.new(number: Size, hours: Hours, take can_use: List<Bool>) -> Peer {
+pub fn Peer.new(number: Size, hours: Hours, is_in_reach: Bool, take can_use: List<Bool>) -> Peer {
   blank = Report { sent_at: 0, holds: List.filled(can_use.size, false) }
-  Peer { number, hours, can_use: Frozen.of(can_use), report: Frozen.of(blank) }
+  Peer { number, hours, is_in_reach, can_use: Frozen.of(can_use), report: Frozen.of(blank) }
 }
 
 pub fn Peer.needs(self, piece: Size) -> Bool { @can_use.value[piece] and not @report.holds[piece] }

@@ -29,7 +29,7 @@ print_window() {
 print_plan() {
   pick 10 20 49 50 51 100 300 1000; echo "allowance ${choice}MB"
   pick 1 8 16 100; echo "internet ${choice}Mbit"
-  pick 10 40 100; echo "wifi ${choice}Mbit"
+  pick 1 10 40 100; echo "wifi ${choice}Mbit"
   pick 0 420 710 1140 1425; times=$choice
   pick 0 420 710 1140 1425; times="$times $times $choice"
 
