@@ -10,7 +10,7 @@ import ./gifts { Outlook }
 import ./hours { Hours, Time, day, minute, permits }
 import ./message { Ask, Fetching, Message, Report }
 import ./payload { Payload }
-import ./peer { Neighbor, Peer, report_interval }
+import ./peer { Neighbor, Peer, are_neighbors, have_same_copies, report_interval }
 import ./plan { Plan }
 import ./purse { Purse }
 import ./sharing { Request, nobody_offers, only_soonest_offers, sleeps_soonest }
@@ -194,7 +194,9 @@ spec fn Device.should_copy(self, piece: Size, now: Time) -> Bool {
   }
 }
 
-fn Device.choose_ask(self, now: Time) -> Ask? {
+fn Device.choose_ask(self, now: Time, neighbors: [Neighbor]) -> Ask? {
+  proved require are_neighbors(neighbors, @peers, now) and have_same_copies(neighbors, @peers, now)
+
   // If it should copy a piece that only the first to sleep has, it asks for such a piece.
   claim every piece in 0..@shelf.slots.size {
     if @should_copy(piece, now) and only_soonest_offers(piece, @peers, now) {
@@ -207,7 +209,6 @@ fn Device.choose_ask(self, now: Time) -> Ask? {
       and any peer in @peers { peer.number == ask.source and peer.offers(ask.piece, now) }
   }
 
-  neighbors = peer.neighbors(@peers, now)
   to_copy = carrying.to_copy(@order, @shelf, @peers, neighbors, @hours.time_left(now))
   prove every piece in 0..@shelf.slots.size {
     if @should_copy(piece, now) and only_soonest_offers(piece, @peers, now) { to_copy.has(piece) }
@@ -228,7 +229,8 @@ fn Device.review(edit self, now: Time) {
   @session.review_at = now + review_interval
   for piece in carrying.to_release(@order, @shelf, @peers) { @shelf.discard(piece) }
 
-  asking = @choose_ask(now)
+  neighbors = peer.neighbors(@peers, now)
+  asking = @choose_ask(now, neighbors)
   if asking != @session.asking { @session.report_at = now }
   @session.asking = asking
 
@@ -238,15 +240,12 @@ fn Device.review(edit self, now: Time) {
     return
   }
 
-  neighbors = peer.neighbors(@peers, now)
   to_fetch = carrying.to_fetch(@order, @shelf, @peers, @session.began_at)
   if @progress() is some(mine) {
-    sources = neighbors.filter(neighbor => @peer(neighbor.number).is_in_reach)
-    if sources.any(neighbor => fetching.gives_way(@me, mine, neighbor)) {
-      @abandon_fetch()
-    } else if not to_fetch.has(mine.piece) {
-      @set_fetch_aside()
-    }
+    is_beaten = neighbors.any(
+      neighbor => fetching.gives_way(@me, mine, neighbor) and @peer(neighbor.number).is_in_reach
+    )
+    if is_beaten { @abandon_fetch() } else if not to_fetch.has(mine.piece) { @set_fetch_aside() }
   }
 
   if @is_handing_over(now, neighbors) {

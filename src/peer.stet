@@ -74,15 +74,19 @@ pub spec fn are_neighbors(neighbors: [Neighbor], peers: [Peer], now: Time) -> Bo
     }
 }
 
+pub spec fn have_same_copies(neighbors: [Neighbor], peers: [Peer], now: Time) -> Bool {
+  every piece: Size {
+    neighbors.count(neighbor => neighbor.has(piece)) == peers.count(peer => peer.offers(piece, now))
+  }
+}
+
 pub spec fn Neighbor.describes(self, peer: Peer, now: Time) -> Bool {
   @number == peer.number and @report == peer.report and @time_left == peer.hours.time_left(now)
 }
 
 pub fn neighbors(peers: [Peer], now: Time) -> List<Neighbor> {
   claim are_neighbors(result, peers, now)
-  claim every piece: Size {
-    result.count(neighbor => neighbor.has(piece)) == peers.count(peer => peer.offers(piece, now))
-  }
+  claim have_same_copies(result, peers, now)
 
   peers.filter(peer => peer.is_present(now)).map(peer => Neighbor {
     number: peer.number,

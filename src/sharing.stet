@@ -2,7 +2,7 @@
 // piece that will be out of reach soonest, and sends first what only it can send.
 import ./hours { Hours, Time }
 import ./message { Ask }
-import ./peer { Neighbor, Peer, are_neighbors }
+import ./peer { Neighbor, Peer, are_neighbors, have_same_copies }
 
 // The rule's terms, in what a device has heard from its peers. Device's claims are stated in these.
 pub spec fn nobody_offers(piece: Int, peers: [Peer], now: Time) -> Bool {
@@ -42,9 +42,7 @@ pub spec fn only_soonest_has(piece: Size, neighbors: [Neighbor]) -> Bool {
 
 // The rule means the same whether it's said of the neighbors or of the peers that they stand for.
 pub proof fn same_rule(piece: Size, neighbors: [Neighbor], peers: [Peer], now: Time) {
-  require are_neighbors(neighbors, peers, now)
-  require neighbors.count(neighbor => neighbor.has(piece))
-    == peers.count(peer => peer.offers(piece, now))
+  require are_neighbors(neighbors, peers, now) and have_same_copies(neighbors, peers, now)
   claim if only_soonest_has(piece, neighbors) { only_soonest_offers(piece, peers, now) }
   claim if only_soonest_offers(piece, peers, now) { only_soonest_has(piece, neighbors) }
 }
