@@ -9,6 +9,13 @@
 - **Is it better to wait for a sleeping device, or to fetch its pieces again?** A device waits if
   the holder is due back in time to copy them before either sleeps. Otherwise it fetches them again,
   last of all. It can only wait for pieces that it has heard of.
+- **Should an unfinished piece survive a sudden shutdown?** Taken as no. If the files listed come to
+  over 2,000 times a device's part of the allowance, a piece takes it days to pay for. If it also
+  shuts down on most days, its file may never get ready in practice, against rule 6. That rule also
+  needs an allowance of at least a byte for each device.
+- **Who sleeps soonest when bedtimes tie?** Taken as all of them. A device that no other goes to bed
+  before sends nothing that others have, while a child is copying the pieces that only it has.
+  Whoever asked it for something else has to wait, even if another could have sent that.
 - **What if a child's files don't all fit?** The device takes them in the order listed, and skips
   any that doesn't fit. The summary says so.
 
@@ -37,8 +44,6 @@
   another is staying up later. It passes on its allowance and its pieces instead.
 - Two devices that are never on together for long enough to copy a piece don't wait or carry for
   each other.
-- A device that no other goes to bed before sends nothing that others have, while a child is copying
-  the pieces that only it has. Whoever asked it for something else has to wait.
 - A device that falls silent in its hours is given 15 minutes before its pieces are fetched again.
   One that hasn't been heard for a day isn't waited for at all.
 - A device fetches for another only if it has heard from it since coming on, or has itself been on
