@@ -7,7 +7,7 @@ import ./hours { Time, day, permits }
 import ./message { Message }
 import ./network { Faults, Network, happens }
 import ./payload
-import ./plan { Plan }
+import ./plan { FileSize, Plan }
 import ./power { Power, ShutdownRate }
 import ./shelf
 import ./tally { Delivery, Tally }
@@ -88,9 +88,16 @@ pub proof fn disks_never_overfill(house: House, number: Size) {
 pub fn House.new(plan: Plan, trouble: Trouble) -> House {
   claim result.plan == plan
 
-  sizes = plan.files.map(file => file.size)
+  total_size = plan.files.sum(file => file.size)
   daily_share = plan.allowance / plan.devices.size
-  catalog = Catalog(sizes, piece_size_for(sizes.sum(), plan.internet, plan.wifi, daily_share))
+  piece_size = piece_size_for(total_size, plan.internet, plan.wifi, daily_share)
+  House.with_piece_size(plan, trouble, piece_size)
+}
+
+pub fn House.with_piece_size(plan: Plan, trouble: Trouble, piece_size: FileSize) -> House {
+  claim result.plan == plan
+
+  catalog = Catalog(plan.files.map(file => file.size), piece_size)
   devices = List.filled_by(plan.devices.size, me => Device(plan, catalog, me))
   network = Network(trouble.network, random.stream(trouble.seed, 0))
   power = Power(plan.closures, trouble.shutdowns, devices.size, random.stream(trouble.seed, 1))

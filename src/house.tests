@@ -9,8 +9,12 @@ fn run(lines: Str, days: Size = 3, trouble: Trouble = Trouble {}) -> House {
   simulate_plan(parse("internet 8Mbit\n{lines}"), trouble, days, _ => {})
 }
 
-// No device has room for this. Beside a 50 MB file, it makes pieces 50 MB whatever the allowance.
-const huge_file = "file huge 99.95GB for ada"
+// Pieces are 50 MB whatever the allowance and the wifi, as they are in a download of 100 GB.
+fn run_with_large_pieces(lines: Str, days: Size = 3) -> House {
+  var house = House.with_piece_size(parse("internet 8Mbit\n{lines}"), Trouble {}, 50 * megabyte)
+  while house.now < days * day and house.tally.is_waiting() { house.tick() }
+  house
+}
 
 fn House.progress(self) -> List<Progress> { @tally.deliveries.map(delivery => delivery.progress) }
 
@@ -37,7 +41,7 @@ test "a download stops at bedtime, and goes on from the same byte" {
 
 test "an allowance smaller than a piece is used in full each day" {
   plan = "allowance 20MB\ndevice ada free 1GB hours 0:00-0:05\nfile game 50MB for ada"
-  house = run("{plan}\n{huge_file}")
+  house = run_with_large_pieces(plan)
   expect house.meter == [20 * megabyte, 20 * megabyte, 10 * megabyte]
   expect not house.tally.is_waiting()
 }
@@ -228,9 +232,8 @@ test "a piece that takes days to fetch for another isn't started again each day"
     device ada free 1GB hours 19:05-19:15
     device desktop free 1GB hours 19:00-19:20
     file game 50MB for ada
-    {huge_file}
     """
-  house = run(plan, days: 10)
+  house = run_with_large_pieces(plan, days: 10)
 
   // The desktop comes on first each day, and has to hear from ada before it goes on.
   expect not house.tally.is_waiting()
@@ -244,9 +247,8 @@ test "a device fetches a piece again if it's never on for long enough to copy it
     device ada free 1GB hours 19:00-19:02
     device desktop free 1GB hours 18:00-20:00
     file game 50MB for ada desktop
-    {huge_file}
     """
-  house = run(plan)
+  house = run_with_large_pieces(plan)
   expect not house.tally.is_waiting() and house.meter == [100 * megabyte]
 }
 
@@ -257,10 +259,9 @@ test "a holder that's never on for long enough doesn't make another drop its unf
     device ada free 1GB hours 19:00-19:02
     device ben free 1GB hours 18:00-20:00
     file game 50MB for ada ben
-    {huge_file}
     close ben day 1 0:00 until day 4 0:00
     """
-  house = run(plan, days: 10)
+  house = run_with_large_pieces(plan, days: 10)
   expect not house.tally.is_waiting() and house.meter.sum() == 100 * megabyte
 }
 
@@ -270,10 +271,9 @@ test "a piece that was set aside is lost in a shutdown" {
     device ada free 1GB hours 19:05-19:15
     device desktop free 1GB hours 19:00-19:20
     file game 50MB for ada
-    {huge_file}
     close desktop day 2 19:01 until day 2 19:02
     """
-  house = run(plan, days: 10)
+  house = run_with_large_pieces(plan, days: 10)
   expect not house.tally.is_waiting() and house.tally.fetched_twice == 20 * megabyte
 }
 
