@@ -423,3 +423,19 @@ test "devices that can't hear each other keep to the allowance between them" {
   house = run(plan, trouble: Trouble { network: Faults { drop: 100 } })
   expect not house.tally.is_waiting() and house.meter == [300 * megabyte, 100 * megabyte]
 }
+
+test "a device doesn't get a piece that was sent while it was asleep or closed" {
+  away = each("19:00-19:01 19:06-20:00", "19:00-20:00\nclose ada day 1 19:01 until day 1 19:06")
+  plan = """
+    allowance 1GB
+    wifi 1Mbit
+    device desktop free 1GB hours 18:00-20:00
+    device ada free 1GB hours {away}
+    file game 50MB for desktop ada
+    """
+  house = run_with_large_pieces(plan)
+
+  // The piece takes 400 seconds, and ada's first minute is too short for it.
+  expect house.progress()[1] is :ready(time) and time >= 19 * hour + 6 * minute + 400
+  expect house.meter == [50 * megabyte]
+}
