@@ -133,6 +133,12 @@ fn Device.note_change(edit self) {
 // Returns what became of the piece, if the message had one.
 pub fn Device.hear(edit self, now: Time, message: Message) -> Outcome? {
   claim if not permits(@hours, now) { result is none and identical(self, old self) }
+
+  // It keeps a piece only if its hours cover all the time that the piece took to send.
+  claim if result == :stored and message.body is :piece(_, payload) {
+    every ago in 0..payload.size.ceil_div(@wifi) { permits(@hours, now - ago) }
+  }
+
   claim follows(old @purse, @purse, now / day)
   claim spent_on(@purse, now / day) == spent_on(old @purse, now / day)
 

@@ -1,0 +1,105 @@
+// Generated households whose pieces are large, as they are in an enormous download. One may take
+// minutes to copy and days to pay for, so it outlasts a stay.
+import ./hours { day, minute }
+import ./house { House, Trouble }
+import ./network { Faults }
+import ./plan { parse }
+
+const piece_size = 50_000_000
+
+type Minutes = Int where 0 <= it < 10
+type Pieces = Int where 1 <= it <= 3
+type Megabits = Int where 1 <= it <= 4
+type Megabytes = Int where 20 <= it <= 60
+type Chance = Int where 0 <= it <= 20
+
+// A break is a bedtime in each day, or a closed lid on the first.
+type Reason = bedtime | lid
+
+// Generated numbers tend to be small, and that should mean a short break and a long stay after it.
+data Break { after: Minutes, extra: Minutes, reason: Reason }
+data Laptop { wakes: Minutes, early: Minutes, pause: Break?, wants: [Bool; 2] }
+
+// There's also a desktop, which is on for the first half hour and wants both files.
+data Household {
+  laptop: Laptop,
+  others: [Laptop?; 2],
+  sizes: [Pieces; 2],
+  wifi: Megabits,
+  tight_allowance: Megabytes?,
+  drop: Chance,
+  damage: Chance,
+  delay: Chance,
+  seed: u8,
+}
+
+// In minutes after midnight.
+data Span { from: Int, until: Int }
+
+fn Span.covers(self, time: Int) -> Bool { @from * minute <= time < @until * minute }
+
+fn clock(minutes: Int) -> Text { "0:{minutes.zero_pad(2)}" }
+
+fn Laptop.stay(self) -> Span { Span { from: 2 + @wakes, until: 12 + @wakes - @early } }
+
+// It's none if the laptop's stay ends before it would be back.
+fn Laptop.break_for(self, reason: Reason) -> Span? {
+  pause = try @pause
+  from = @stay().from + 1 + pause.after
+  until = from + 1 + pause.extra
+  if pause.reason == reason and until < @stay().until { Span { from, until } } else { none }
+}
+
+fn Laptop.is_on(self, now: Int) -> Bool {
+  if @break_for(:lid) is some(closed) and closed.covers(now) { return false }
+  if @break_for(:bedtime) is some(asleep) and asleep.covers(now % day) { return false }
+  @stay().covers(now % day)
+}
+
+fn Laptop.plan_lines(self, name: Str) -> Text {
+  gap = @break_for(:bedtime).map(asleep => "{clock(asleep.from)} {clock(asleep.until)}-") else ""
+  line = "device {name} free 1GB hours {clock(@stay().from)}-{gap}{clock(@stay().until)}\n"
+  closed = @break_for(:lid) else return line
+  "{line}close {name} day 1 {clock(closed.from)} until day 1 {clock(closed.until)}\n"
+}
+
+fn Household.laptops(self) -> List<Laptop> {
+  [Laptop { ..@laptop, wants: [true, true] }] + @others.filter_map(laptop => laptop)
+}
+
+fn Household.start(self) -> House {
+  var text = "allowance {@tight_allowance else 1000}MB\ninternet 40Mbit\nwifi {@wifi}Mbit\n"
+  var wanted_by = ["", ""].map(names => copy names)
+  for number, laptop in @laptops() {
+    text += laptop.plan_lines("d{number}")
+    for file, is_wanted in laptop.wants {
+      if is_wanted { wanted_by[file] += " d{number}" }
+    }
+  }
+
+  text += "device desktop free 1GB hours 0:00-0:30\n"
+  for file, names in wanted_by {
+    text += "file f{file} {@sizes[file] * piece_size}B for desktop{names}\n"
+  }
+
+  network = Faults { drop: @drop, damage: @damage, delay: @delay }
+  House.with_piece_size(parse(text), Trouble { seed: @seed, network }, piece_size)
+}
+
+test "a laptop is on for the whole of each copy, and every file gets ready" (household: Household) {
+  set_time_limit(120s)
+  laptops = household.laptops()
+  seconds_to_copy = piece_size * 8 / (household.wifi * 1_000_000)
+  var house = household.start()
+  var seconds_on = List.filled(laptops.size, 0), received = List.filled(laptops.size, 0)
+  while house.tally.is_waiting() and house.now < 200 * day {
+    house.tick()
+    for number, laptop in laptops {
+      seconds_on[number] = if laptop.is_on(house.now - 1) { seconds_on[number] + 1 } else { 0 }
+      before = replace(edit received[number], house.tally.traffic[number].received)
+      if received[number] > before { expect seconds_on[number] >= seconds_to_copy }
+    }
+  }
+
+  expect not house.tally.is_waiting()
+}
