@@ -62,6 +62,7 @@ pub type Device {
 }
   claim @purse.me == @me
   claim every piece in 0..@shelf.slots.size { @order.has(piece) }
+  claim every second in @session.began_at + 1..=@session.last_active { permits(@hours, second) }
   claim every method except [peer] { keeps_settings(old self, self) }
   claim every method except [peer] { keeps_own_pieces(old @shelf, @shelf) }
 
@@ -115,6 +116,8 @@ pub fn Device.new(plan: Plan, catalog: Catalog, me: Size) -> Device {
 }
 
 fn Device.begin_second(edit self, now: Time) {
+  proved require permits(@hours, now)
+
   if now > @session.last_active + 1 { @session = Session(now) }
   @session.last_active = now
   @purse.turn_to(now / day)
@@ -165,6 +168,9 @@ pub fn Device.hear(edit self, now: Time, message: Message) -> Outcome? {
     }
     :piece(piece, payload) => {
       @note_change()
+
+      // If it was off for part of the time that the piece took to send, it missed some.
+      if now - @session.began_at < payload.size.ceil_div(@wifi) { return :unwanted }
       @shelf.store(piece, payload)
     }
   }
@@ -186,7 +192,7 @@ pub fn Device.act(edit self, now: Time) -> List<Message> {
   if now >= @session.review_at { @review(now) }
 
   var messages = if now >= @session.report_at { @report(now) } else { [] }
-  if @session.upload is none { @session.upload = @choose_upload(now) }
+  if not @is_uploading(now) { @session.upload = @choose_upload(now) }
   if @finish_upload(now) is some(message) { messages.push(message) }
   messages
 }
@@ -331,6 +337,11 @@ fn Device.report(edit self, now: Time) -> List<Message> {
   @peers
     .filter(peer => peer.hours.is_awake(now))
     .map(peer => Message { from: @me, to: peer.number, body: :report(report) })
+}
+
+// A copy ends when the device that asked for it goes to bed.
+fn Device.is_uploading(self, now: Time) -> Bool {
+  @session.upload is some(upload) and @peer(upload.to).hours.is_awake(now)
 }
 
 fn Device.choose_upload(self, now: Time) -> Upload? {

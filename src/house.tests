@@ -439,3 +439,15 @@ test "a device doesn't get a piece that was sent while it was asleep or closed" 
   expect house.progress()[1] is :ready(time) and time >= 19 * hour + 6 * minute + 400
   expect house.meter == [50 * megabyte]
 }
+
+test "a copy that a bedtime cuts short doesn't hold up the next one" {
+  plan = """
+    allowance 1GB
+    wifi 1Mbit
+    device desktop free 1GB hours 18:00-20:00
+    device ada free 1GB hours 19:00-19:01 19:02-19:10
+    file game 50MB for desktop ada
+    """
+  house = run_with_large_pieces(plan, days: 1)
+  expect not house.tally.is_waiting() and house.meter == [50 * megabyte]
+}
