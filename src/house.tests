@@ -451,3 +451,21 @@ test "a copy that a bedtime cuts short doesn't hold up the next one" {
   house = run_with_large_pieces(plan, days: 1)
   expect not house.tally.is_waiting() and house.meter == [50 * megabyte]
 }
+
+test "a rescue that there's no time for doesn't keep a child from her own file" {
+  plan = """
+    allowance 1GB
+    wifi 1Mbit
+    device cleo free 50MB hours 18:00-19:03
+    device desktop free 50MB hours 18:00-20:00
+    device ada free 100MB hours 19:00-19:08
+    device ben free 50MB hours 19:00-19:08
+    file film 50MB for cleo ben
+    file game 50MB for desktop ada
+    close ben day 1 0:00
+    """
+  house = run_with_large_pieces(plan, days: 10)
+
+  // A piece takes 400 seconds. Ada has 180 with cleo, and 480 with the desktop.
+  expect house.progress()[2] is :ready(time) and time < day
+}
