@@ -206,6 +206,12 @@ spec fn Device.should_copy(self, piece: Size, now: Time) -> Bool {
   }
 }
 
+// The piece can be asked for and sent before either device goes to bed.
+spec fn Device.has_time_to_copy(self, piece: Size, holder: Peer, now: Time) -> Bool {
+  seconds = 2 + @shelf.slots[piece].piece.size.ceil_div(@wifi)
+  seconds <= @hours.time_left(now) and seconds <= holder.hours.time_left(now)
+}
+
 fn Device.choose_ask(self, now: Time, neighbors: [Neighbor]) -> Ask? {
   proved require are_neighbors(neighbors, @peers, now) and have_same_copies(neighbors, @peers, now)
 
@@ -219,6 +225,13 @@ fn Device.choose_ask(self, now: Time, neighbors: [Neighbor]) -> Ask? {
   claim if result is some(ask) {
     @should_copy(ask.piece, now)
       and any peer in @peers { peer.number == ask.source and peer.offers(ask.piece, now) }
+  }
+
+  // It never spends its turn on a piece that can't arrive.
+  claim if result is some(ask) {
+    any peer in @peers {
+      peer.number == ask.source and @has_time_to_copy(ask.piece, peer, now)
+    }
   }
 
   to_copy = carrying.to_copy(@order, @shelf, @peers, neighbors, @hours.time_left(now))
