@@ -212,12 +212,25 @@ spec fn Device.has_time_to_copy(self, piece: Size, holder: Peer, now: Time) -> B
   seconds <= @hours.time_left(now) and seconds <= holder.hours.time_left(now)
 }
 
+// It should copy the piece, only the first to sleep has it, and there's still time.
+spec fn Device.is_urgent(self, piece: Size, now: Time) -> Bool {
+  @should_copy(piece, now) and only_soonest_offers(piece, @peers, now) and any holder in @peers {
+    holder.offers(piece, now) and @has_time_to_copy(piece, holder, now)
+  }
+}
+
+fn Device.can_arrive(self, piece: Size, now: Time, neighbors: [Neighbor]) -> Bool {
+  seconds = sharing.time_to_copy(@shelf.slots[piece].piece.size, @wifi)
+  neighbors.any(neighbor => neighbor.has(piece) and seconds <= neighbor.time_left)
+    and seconds <= @hours.time_left(now)
+}
+
 fn Device.choose_ask(self, now: Time, neighbors: [Neighbor]) -> Ask? {
   proved require are_neighbors(neighbors, @peers, now) and have_same_copies(neighbors, @peers, now)
 
-  // If it should copy a piece that only the first to sleep has, it asks for such a piece.
+  // If any piece is urgent, it asks for one that only the first to sleep has.
   claim every piece in 0..@shelf.slots.size {
-    if @should_copy(piece, now) and only_soonest_offers(piece, @peers, now) {
+    if @is_urgent(piece, now) {
       result is some(ask) and only_soonest_offers(ask.piece, @peers, now)
     }
   }
@@ -234,11 +247,12 @@ fn Device.choose_ask(self, now: Time, neighbors: [Neighbor]) -> Ask? {
     }
   }
 
-  to_copy = carrying.to_copy(@order, @shelf, @peers, neighbors, @hours.time_left(now))
+  wanted = carrying.to_copy(@order, @shelf, @peers, neighbors, @hours.time_left(now))
   prove every piece in 0..@shelf.slots.size {
-    if @should_copy(piece, now) and only_soonest_offers(piece, @peers, now) { to_copy.has(piece) }
+    if @should_copy(piece, now) and only_soonest_offers(piece, @peers, now) { wanted.has(piece) }
   }
 
+  to_copy = wanted.filter(piece => @can_arrive(piece, now, neighbors))
   prove every piece in to_copy {
     sharing.only_soonest_has(piece, neighbors) == only_soonest_offers(piece, @peers, now)
   } by {

@@ -4,6 +4,7 @@ import ./catalog { Catalog }
 import ./hours { Time }
 import ./message { Fetching }
 import ./peer { Neighbor, Peer }
+import ./sharing
 import ./shelf { Shelf }
 
 // Files come in the parent's order. Within one, pieces are dealt out to the devices in turn. A
@@ -41,11 +42,11 @@ pub fn choose_fetch(
   own.first_where(piece => not sources.any(peer => peer.report.has_or_fetches(piece)))
 }
 
-// Seconds to copy those of the pieces that the peer has. Asking for each one takes two more.
+// Seconds to copy those of the pieces that the peer has.
 fn copy_time(pieces: [Size], shelf: Shelf, peer: Peer, wifi: Speed) -> Int {
   pieces
     .filter(piece => peer.report.has_or_fetches(piece))
-    .sum(piece => shelf.slots[piece].piece.size.ceil_div(wifi) + 2)
+    .sum(piece => sharing.time_to_copy(shelf.slots[piece].piece.size, wifi))
 }
 
 // Whether to leave a piece to a neighbor that has it, or is further along. The first device in the

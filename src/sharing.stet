@@ -1,5 +1,6 @@
 // The order in which pieces are passed around the house. Both ends apply it: a device asks for the
 // piece that will be out of reach soonest, and sends first what only it can send.
+import ./amounts { Speed }
 import ./hours { Hours, Time }
 import ./message { Ask }
 import ./peer { Neighbor, Peer, are_neighbors, have_same_copies }
@@ -47,6 +48,9 @@ pub proof fn same_rule(piece: Size, neighbors: [Neighbor], peers: [Peer], now: T
   claim if only_soonest_offers(piece, peers, now) { only_soonest_has(piece, neighbors) }
 }
 
+// In seconds. Asking for the piece takes two of them.
+pub fn time_to_copy(size: Size, wifi: Speed) -> Int { size.ceil_div(wifi) + 2 }
+
 data Offer { ask: Ask, time_left: Int, copies: Int }
 
 // Chooses what to ask for. Among equally urgent pieces, it follows the order of `wanted`.
@@ -60,6 +64,15 @@ pub fn choose_ask(wanted: [Size], neighbors: [Neighbor]) -> Ask? {
       and any neighbor in neighbors { neighbor.number == ask.source and neighbor.has(ask.piece) }
     none => every piece in wanted {
       every neighbor in neighbors { not neighbor.has(piece) }
+    }
+  }
+
+  // It asks whichever holder stays up longest.
+  claim if result is some(ask) {
+    any source in neighbors {
+      source.number == ask.source and every holder in neighbors {
+        if holder.has(ask.piece) { holder.time_left <= source.time_left }
+      }
     }
   }
 
