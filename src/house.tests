@@ -469,3 +469,16 @@ test "a rescue that there's no time for doesn't keep a child from her own file" 
   // A piece takes 400 seconds. Ada has 180 with cleo, and 480 with the desktop.
   expect house.progress()[2] is :ready(time) and time < day
 }
+
+test "a file that fits nowhere doesn't stop another from getting ready" {
+  plan = """
+    allowance 20MB
+    device ada free 1GB hours 19:00-19:10
+    file game 50MB for ada
+    file archive 100GB for ada
+    close ada day 1 19:05 until day 1 19:06
+    close ada day 2 19:05 until day 2 19:06
+    """
+  house = run(plan)
+  expect house.progress() is [:ready(_), :no_room] and house.tally.fetched_twice == 0
+}
