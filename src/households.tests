@@ -103,7 +103,7 @@ fn Child.hours_text(self, usual: PartOfDay) -> Text {
   @stays(usual).map(stay => "{clock(stay.from)}-{clock(stay.until)}").join(" ")
 }
 
-fn Household.start(self) -> House {
+fn Household.start(self, last_line: Str = "") -> House {
   var text = "allowance {@allowed_bytes()}B\ninternet 16Mbit\n"
   var wanted_by = ["", ""].map(names => copy names)
   for number, child in @children() {
@@ -120,7 +120,7 @@ fn Household.start(self) -> House {
 
   for file, names in wanted_by { text += "file f{file} {@file_bytes(file)}B for{names}\n" }
   network = Faults { drop: @drop, repeat: @repeat, damage: @damage / 3, delay: @delay / 3 }
-  House(parse(text), Trouble { seed: @seed, network, shutdowns: Int(@shutdowns) / 10 })
+  House(parse(text + last_line), Trouble { seed: @seed, network, shutdowns: Int(@shutdowns) / 10 })
 }
 
 // The onlooker looks every second while any stay may be under way. Between those times, when only
@@ -243,4 +243,22 @@ test "a house with every kind of device keeps the rules, in each part of the day
     shutdowns: 60,
     seed: 1,
   })
+}
+
+// No device has as much as a gigabyte free.
+type Gigabytes = Int where 1 <= it < 100_000
+
+test "a file that fits nowhere changes nothing for the others" (
+  household: Household,
+  size: Gigabytes,
+) {
+  set_time_limit(120s)
+  var without = household.start(), beside = household.start("file huge {size}GB for d0")
+  while without.tally.is_waiting() and without.now < day {
+    without.tick()
+    beside.tick()
+  }
+
+  expect beside.tally.deliveries.filter(delivery => delivery.file != 2) == without.tally.deliveries
+  expect beside.tally.traffic == without.tally.traffic and beside.meter == without.meter
 }
