@@ -36,11 +36,18 @@ pub fn piece_size_for(total_size: Int, internet: Speed, wifi: Speed, daily_share
   max(quick_piece, total_size.ceil_div(usual_most_pieces))
 }
 
-pub fn Catalog.new(file_sizes: [FileSize], piece_size: FileSize) -> Catalog {
+// The files in `uncut` will never be fetched, so each is listed as one piece.
+pub fn Catalog.new(
+  file_sizes: [FileSize],
+  piece_size: FileSize,
+  uncut: Set<Size> = Set(),
+) -> Catalog {
   claim result.file_sizes == file_sizes
 
   var pieces = List<Piece>()
-  for file, file_size in file_sizes { pieces.append(cut(file, file_size, piece_size)) }
+  for file, file_size in file_sizes {
+    pieces.append(cut(file, file_size, if uncut.has(file) { file_size } else { piece_size }))
+  }
 
   Catalog { file_sizes: copy file_sizes, pieces }
 }

@@ -93,7 +93,9 @@ pub fn Device.new(plan: Plan, catalog: Catalog, me: Size) -> Device {
   claim result.purse.day == 0 and result.purse.spent == 0
   claim every total in result.purse.received { total == 0 }
 
-  largest_piece = catalog.pieces.map(piece => Int(piece.size)).max() else 0
+  left_out = plan.files_left_out()
+  in_use = catalog.pieces.filter(piece => not left_out.has(piece.file))
+  largest_piece = in_use.map(piece => Int(piece.size)).max() else 0
   time_to_copy = listening_time + largest_piece.ceil_div(plan.wifi)
   var peers = List<Peer>()
   for number, other in plan.devices {

@@ -88,7 +88,8 @@ pub proof fn disks_never_overfill(house: House, number: Size) {
 pub fn House.new(plan: Plan, trouble: Trouble) -> House {
   claim result.plan == plan
 
-  total_size = plan.files.sum(file => file.size)
+  left_out = plan.files_left_out().keys().sum(file => plan.files[file].size)
+  total_size = plan.files.sum(file => file.size) - left_out
   daily_share = plan.allowance / plan.devices.size
   piece_size = piece_size_for(total_size, plan.internet, plan.wifi, daily_share)
   House.with_piece_size(plan, trouble, piece_size)
@@ -97,7 +98,7 @@ pub fn House.new(plan: Plan, trouble: Trouble) -> House {
 pub fn House.with_piece_size(plan: Plan, trouble: Trouble, piece_size: FileSize) -> House {
   claim result.plan == plan
 
-  catalog = Catalog(plan.files.map(file => file.size), piece_size)
+  catalog = Catalog(plan.files.map(file => file.size), piece_size, plan.files_left_out())
   devices = List.filled_by(plan.devices.size, me => Device(plan, catalog, me))
   network = Network(trouble.network, random.stream(trouble.seed, 0))
   power = Power(plan.closures, trouble.shutdowns, devices.size, random.stream(trouble.seed, 1))

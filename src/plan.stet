@@ -171,3 +171,13 @@ pub fn Plan.files_kept_by(self, device: Size) -> List<Size> {
 
   kept
 }
+
+// The files that no device will keep. They're never fetched.
+pub fn Plan.files_left_out(self) -> Set<Size> {
+  var left_out = Set.of(List.filled_by(@files.size, file => Size(file)))
+  for device in 0..@devices.size {
+    for file in @files_kept_by(device) { _ = left_out.swap_remove(file) }
+  }
+
+  left_out
+}

@@ -70,5 +70,5 @@ test "a mistake in the plan as a whole" {
 
 test "a device keeps the files that fit, in order" {
   plan = parse(start + "file a 3GB for ada\nfile b 3GB for ada\nfile c 2GB for ada")
-  expect plan.files_kept_by(0) == [0, 2]
+  expect plan.files_kept_by(0) == [0, 2] and plan.files_left_out().keys() == [1]
 }

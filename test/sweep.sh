@@ -1,6 +1,6 @@
 #!/bin/sh
 # Checks that every file that fits gets ready, in plans that take too many days for the generated
-# tests: stays of a minute, slow lines, tiny allowances, and pieces that take days to pay for.
+# tests: stays of a minute, slow lines, tiny allowances, and files that fit nowhere.
 # To search longer, run it by hand with the first and last seed, and PROGRAM set.
 set -eu
 
@@ -63,9 +63,8 @@ for seed in $(seq "${1:-1}" "${2:-150}"); do
   pick 0 5 20; options="$options --damage $choice"
   pick 0 0 2 25; options="$options --shutdowns $choice"
 
-  # A file that fits nowhere can make pieces larger than the allowance. Such a piece only gets
-  # finished in days with no shutdown (see NOTES.md).
-  if [ $choice = 0 ] && [ $(( seed % 3 )) = 0 ]; then echo "file huge 99GB for d0" >> plan; fi
+  # A file that fits nowhere mustn't hold up the others.
+  if [ $(( seed % 3 )) = 0 ]; then echo "file huge 99GB for d0" >> plan; fi
 
   # The exit code is also 1 when a file doesn't fit.
   code=0
