@@ -482,3 +482,14 @@ test "a file that fits nowhere doesn't stop another from getting ready" {
   house = run(plan)
   expect house.progress() is [:ready(_), :no_room] and house.tally.fetched_twice == 0
 }
+
+test "a laptop that's closed when its hours begin keeps its unfinished piece" {
+  plan = """
+    allowance 1GB
+    device ada free 1GB hours 16:00-16:02
+    file game 130MB for ada
+    close ada day 2 16:00 until day 2 16:01
+    """
+  house = run(plan)
+  expect house.meter == [110 * megabyte, 20 * megabyte] and house.tally.shutdowns == 0
+}
