@@ -167,7 +167,16 @@ fn is_off(household: Household, number: Size, start: Time, house: House) -> Bool
   child.is_closed(household.usual, start) and child.is_closed(household.usual, house.now - 1)
 }
 
+// The device was working a second ago, or is just starting to.
+fn has_work_to_lose(household: Household, number: Size, house: House) -> Bool {
+  child = household.children()[number]
+  [max(house.now - 1, 0), house.now].any(time => {
+    child.is_allowed_on(household.usual, time) and house.power.is_on(number, time)
+  })
+}
+
 fn expect_rules_kept(household: Household, before: House, after: House) {
+  var shutdowns = before.tally.shutdowns
   for number, child in household.children() {
     var untouched = copy before.devices[number]
     expect bytes_stored(after.devices[number]) <= child.free_bytes()
@@ -176,15 +185,17 @@ fn expect_rules_kept(household: Household, before: House, after: House) {
       expect_no_traffic(before, after, number)
     } else if is_off(household, number, before.now, after) {
       // It loses its unfinished work as it goes off, unless it was asleep then.
-      last_second = max(before.now - 1, 0)
-      if [last_second, before.now].any(time => before.power.is_on(number, time)) {
+      if has_work_to_lose(household, number, before) {
         untouched.lose_power()
+        shutdowns += 1
       }
 
       expect after.devices[number] == untouched
       expect_no_traffic(before, after, number)
     }
   }
+
+  if after.now == before.now + 1 { expect after.tally.shutdowns == shutdowns }
 
   // A carrier never lets go of the last copy of a piece.
   for piece in 0..after.devices[0].shelf.slots.size {
