@@ -174,7 +174,7 @@ fn House.shut_some_down(edit self) {
   }
 
   for number in 0..@devices.size {
-    if @devices[number].hours.is_awake(@now) and @power.fails_now(number, @now) {
+    if @power.fails_now(number, @devices[number].hours, @now) {
       @devices[number].lose_power()
       @tally.shutdowns += 1
     }

@@ -1,6 +1,6 @@
 // Sudden shutdowns in the simulation: those that the plan lists, and random ones.
 import random
-import ./hours { Time, day, hour, minute }
+import ./hours { Hours, Time, day, hour, minute }
 import ./plan { Closure }
 
 // How often a device would shut down, on average, if it were on for a whole day.
@@ -40,9 +40,15 @@ pub fn Power.is_on(self, device: Size, now: Time) -> Bool {
   })
 }
 
-// Call this once a second for a device that's awake. It returns whether the device goes off.
-pub fn Power.fails_now(edit self, device: Size, now: Time) -> Bool {
-  if not @is_on(device, now) { return now > 0 and @is_on(device, now - 1) }
+// Call this once a second. It returns whether the device goes off while it's working.
+pub fn Power.fails_now(edit self, device: Size, hours: Hours, now: Time) -> Bool {
+  claim if result { hours.is_awake(now) }
+
+  if not hours.is_awake(now) { return false }
+  if not @is_on(device, now) {
+    return now > 0 and hours.is_awake(now - 1) and @is_on(device, now - 1)
+  }
+
   if @rng.below(day) >= @rate { return false }
   @back_at[device] = now + @rng.between(minute, hour)
   true
