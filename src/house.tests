@@ -493,3 +493,18 @@ test "a laptop that's closed when its hours begin keeps its unfinished piece" {
   house = run(plan)
   expect house.meter == [110 * megabyte, 20 * megabyte] and house.tally.shutdowns == 0
 }
+
+test "the largest allowance can be passed back and forth all day" {
+  plan = """
+    allowance 100TB
+    internet 20Mbit
+    device desktop free 60MB hours always
+    device ada free 1TB hours always
+    file game 100GB for ada
+    """
+  trouble = Trouble { network: Faults { drop: 20, damage: 50 } }
+  house = simulate_plan(parse(plan), trouble, 1, _ => {})
+  expect house.devices.any(
+    device => device.purse.given.any(total => total > 1000 * house.plan.allowance)
+  )
+}
