@@ -1,3 +1,5 @@
+import ./hours { day }
+
 fn three_purses() -> List<Purse> { List.filled_by(3, me => Purse(me, 3, 100)) }
 
 test "the shares add up to the allowance" {
@@ -56,4 +58,18 @@ test "purses never hold more than is left of the day's allowance" (steps: List<S
 
     expect spent + purses.sum(purse => if purse.day == today { purse.balance } else { 0 }) <= 100
   }
+}
+
+// A device acts once a second, and gives at most once each time.
+test "any allowance can change hands in every second of a day" (allowance: ByteCount) {
+  var purses = [Purse(0, 2, allowance), Purse(1, 2, allowance)]
+  for _ in 0..day {
+    for (from, to) in [(1, 0), (0, 1)] {
+      purses[from].give(to, purses[from].balance)
+      purses[to].collect(from, purses[from].statement())
+    }
+  }
+
+  expect purses[0].balance == 0 and purses[1].balance == allowance
+  expect purses[0].given[1] == day * allowance
 }
