@@ -504,7 +504,5 @@ test "the largest allowance can be passed back and forth all day" {
     """
   trouble = Trouble { network: Faults { drop: 20, damage: 50 } }
   house = simulate_plan(parse(plan), trouble, 1, _ => {})
-  expect house.devices.any(
-    device => device.purse.given.any(total => total > 1000 * house.plan.allowance)
-  )
+  expect house.devices.any(device => device.purse.given.any(total => Size.of(total) is none))
 }

@@ -12,12 +12,15 @@ pub fn share_of(device: Size, device_count: Size, allowance: ByteCount) -> ByteC
   allowance / device_count + if device == 0 { allowance % device_count } else { 0 }
 }
 
+// The same allowance may be given many times in a day, so this can outgrow a Size.
+pub type Total = Int where it >= 0
+
 // `given` and `received` have the day's total for each other device.
 pub data Statement {
   day: Size = 0,
   balance: Size = 0,
-  given: List<Size> = [],
-  received: List<Size> = [],
+  given: List<Total> = [],
+  received: List<Total> = [],
 }
 
 pub type Purse {
@@ -26,8 +29,8 @@ pub type Purse {
   pub readonly day: Size,
   pub readonly balance: Size,
   pub readonly spent: Size,
-  pub readonly given: List<Size>,
-  pub readonly received: List<Size>,
+  pub readonly given: List<Total>,
+  pub readonly received: List<Total>,
 }
   claim @given.size == @received.size
   claim @balance + @spent + @given.sum() == @share + @received.sum()
@@ -37,7 +40,7 @@ pub fn Purse.new(me: Size, device_count: Size, allowance: ByteCount) -> Purse {
 }
 
 fn full_purse(me: Size, device_count: Size, share: ByteCount, day: Size) -> Purse {
-  zeros = List.filled(device_count, Size(0))
+  zeros = List.filled(device_count, Total(0))
   Purse { me, share, day, balance: share, spent: 0, given: zeros, received: zeros }
 }
 
