@@ -66,11 +66,12 @@ pub type Device {
   claim every method except [peer] { keeps_settings(old self, self) }
   claim every method except [peer] { keeps_own_pieces(old @shelf, @shelf) }
 
-// Its hours, its free space, the files' sizes and its idea of the others' hours are the parent's.
+// Its hours, free space and wifi, the files' sizes and the others' hours are all the parent's.
 pub spec fn Device.obeys(self, plan: Plan) -> Bool {
   plan.devices.get(@me) is some(listed)
     and @hours == listed.hours
     and @shelf.free == listed.free
+    and @wifi == plan.wifi
     and @shelf.catalog.file_sizes == plan.files.map(file => file.size)
     and every peer in @peers { plan.devices.get(peer.number)?.hours == peer.hours }
 }
@@ -79,6 +80,7 @@ pub spec fn keeps_settings(before: Device, after: Device) -> Bool {
   after.me == before.me
     and after.hours == before.hours
     and after.shelf.free == before.shelf.free
+    and after.wifi == before.wifi
     and after.shelf.catalog == before.shelf.catalog
     and after.peers.size == before.peers.size
     and every at, peer in after.peers {
