@@ -5,17 +5,27 @@
   yes, with no help from the router. So each device starts the day with an equal part, which only it
   can spend or pass on. The price is that some may go unused: a laptop that closes without warning
   takes its part with it until it opens again or the day ends, and a device can't use the part of
-  one that it never meets.
+  one that it never meets. A child who meets neither of two other devices gets a third of the
+  allowance, so 45 GB at 30 GB a day takes five days and not two.
+- **Should the house give up on a laptop that's gone for good?** Taken as no, since nobody can tell
+  that it won't be back. A device that stays on goes on fetching for it, and keeps those pieces, so
+  its spare space is no use to the others. With a 20 GB desktop tied up that way, two children got a
+  15 GB game on day 6 and not by day 3, and 6.6 GB was fetched twice. It could stop after a day.
+- **Should a device stop waiting for a neighbor when the wifi is very bad?** Taken as no: it doesn't
+  fetch a piece that a neighbor offers. So the README's example takes 28 days with `--drop 90`, but
+  only 7 with `--drop 100`, where everyone fetches alone. Giving up sooner would repeat more.
 - **Is it better to wait for a sleeping device, or to fetch its pieces again?** A device waits if
   the holder is due back in time to copy them before either sleeps. Otherwise it fetches them again,
   last of all. It can only wait for pieces that it has heard of.
-- **Should an unfinished piece survive a sudden shutdown?** Taken as no. If the files listed come to
-  over 2,000 times a device's part of the allowance, a piece takes it days to pay for. If it also
-  shuts down on most days, its file may never get ready in practice, against rule 6. That rule also
-  needs an allowance of at least a byte for each device.
+- **Should an unfinished piece survive a sudden shutdown?** Taken as no. If the files that fit come
+  to over 2,000 times a device's part of the allowance, a piece takes it days to pay for. If it also
+  shuts down on most days, its file may never get ready in practice, against rule 6. That goes for a
+  small file too: at 1 GB a day, a 5 GB game beside another device's 20 TB archive had nothing after
+  60 days. Rule 6 also needs an allowance of at least a byte for each device.
 - **Who sleeps soonest when bedtimes tie?** Taken as all of them. A device that no other goes to bed
   before sends nothing that others have, while a child is copying the pieces that only it has.
-  Whoever asked it for something else has to wait, even if another could have sent that.
+  Whoever asked it for something else has to wait, even if another could have sent that. In
+  one plan 250 MB of 500 MB was then fetched twice, and none with the bedtimes a minute apart.
 - **What if a child's files don't all fit?** The device takes them in the order listed, and skips
   any that doesn't fit. The summary says so.
 
@@ -34,10 +44,13 @@
 - "Fetched twice" counts every byte that came down the line when it had come down before, so a third
   fetch counts again. Amounts are printed rounded down.
 - Pieces are 50 MB. They're smaller on slow connections, or if a device's part of the allowance is
-  less than that, and larger when there would be over 2,000.
+  less than that, and larger when there would be over 2,000. A file that fits nowhere doesn't count.
 - An unfinished piece is kept over a bedtime, and lost in a sudden shutdown. Checked pieces survive.
-  Closing a laptop that's asleep isn't a sudden shutdown.
+  Closing a laptop that's asleep, or just as its hours begin, isn't a sudden shutdown.
+- A copy from another device is lost if either goes off before it's done. A device doesn't ask for a
+  piece that can't arrive before both bedtimes.
 - A damaged piece is thrown away and got again. `--damage` applies inside and outside the house.
+- A window can't begin and end at the same time, so `0:00-24:00` has to be written as `always`.
 - A random shutdown lasts from a minute to an hour.
 - A device that has just come on listens for ten seconds before it fetches.
 - A device starts no new piece in its last five minutes (or the second half of a shorter stay) if
