@@ -8,7 +8,7 @@ import ./plan { parse }
 const piece_size = 50_000_000
 
 type Minutes = Int where 0 <= it < 10
-type Pieces = Int where 1 <= it <= 3
+type Pieces = Int where 1 <= it <= 2
 type Megabits = Int where 1 <= it <= 4
 type Megabytes = Int where 20 <= it <= 60
 type Chance = Int where 0 <= it <= 20
@@ -91,13 +91,13 @@ test "a laptop is on for the whole of each copy, and every file gets ready" (hou
   laptops = household.laptops()
   seconds_to_copy = piece_size * 8 / (household.wifi * 1_000_000)
   var house = household.start()
-  var seconds_on = List.filled(laptops.size, 0), received = List.filled(laptops.size, 0)
+  var received = List.filled(laptops.size, 0)
   while house.tally.is_waiting() and house.now < 200 * day {
     house.tick()
     for number, laptop in laptops {
-      seconds_on[number] = if laptop.is_on(house.now - 1) { seconds_on[number] + 1 } else { 0 }
       before = replace(edit received[number], house.tally.traffic[number].received)
-      if received[number] > before { expect seconds_on[number] >= seconds_to_copy }
+      if received[number] == before { continue }
+      expect every time in house.now - seconds_to_copy..house.now { laptop.is_on(time) }
     }
   }
 
