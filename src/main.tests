@@ -46,6 +46,12 @@ fn with_tool(scene: fn()) {
   scenarios.run(main, autostart: false, files: files.map(x => (x.0, x.1.bytes)), scene)
 }
 
+fn expect_run(plan: Str, options: Str, expected: CommandResult) {
+  scenarios.run(main, autostart: false, files: [("plan", plan.bytes)], () => {
+    expect run_command("plan {options}".trim()) == expected
+  })
+}
+
 fn refusal(message: Str) -> CommandResult {
   CommandResult { exit_code: 2, stderr: "household: {message}\n" }
 }
@@ -132,4 +138,96 @@ test "the story comes before the same summary" with scenarios {
   with_tool(() => {
     expect run_command("eventful --story").stdout == "{story}\n\n" + run_command("eventful").stdout
   })
+}
+
+test "a laptop that's back after two days copies what was kept for it, at 100Mbit" with scenarios {
+  plan = """
+    allowance 30GB
+    internet 20Mbit
+    device cleo free 10GB hours 16:00-20:00
+    device desktop free 10GB hours always
+    file album 6GB for cleo
+    close cleo day 1 0:00 until day 3 16:00
+    """
+  expected = """
+    For   File     Size  Ready
+    cleo  album  6.0 GB  day 3 16:10
+
+    Delivered         6.0 GB
+    Downloaded        6.0 GB
+    Fetched twice        0 B
+    Messages dropped       0
+    Damaged pieces         0
+    Sudden shutdowns       0
+
+    Day  Downloaded  Allowance
+    1        6.0 GB    30.0 GB
+    2           0 B    30.0 GB
+    3           0 B    30.0 GB
+
+    Device   From outside  From the house  Passed on
+    cleo              0 B          6.0 GB        0 B
+    desktop        6.0 GB             0 B     6.0 GB
+
+    """
+  expect_run(plan, "", CommandResult { stdout: expected })
+}
+
+test "what's delivered includes the checked part of a file that isn't ready" with scenarios {
+  plan = """
+    allowance 120MB
+    internet 8Mbit
+    device ada free 1GB hours 16:00-17:00
+    file game 300MB for ada
+    """
+  expected = """
+    For  File      Size  Ready
+    ada  game  300.0 MB  not ready: has 100.0 MB
+
+    Delivered         100.0 MB
+    Downloaded        120.0 MB
+    Fetched twice          0 B
+    Messages dropped         0
+    Damaged pieces           0
+    Sudden shutdowns         0
+
+    Day  Downloaded  Allowance
+    1      120.0 MB   120.0 MB
+
+    Device  From outside  From the house  Passed on
+    ada         120.0 MB             0 B        0 B
+
+    """
+  expect_run(plan, "--days 1", CommandResult { exit_code: 1, stdout: expected })
+}
+
+test "damaged pieces include those that were fetched for another device" with scenarios {
+  plan = """
+    allowance 400MB
+    internet 8Mbit
+    device cleo free 1GB hours 16:00-17:00
+    device desktop free 1GB hours always
+    file album 100MB for cleo
+    close cleo day 1 0:00
+    """
+  expected = """
+    For   File       Size  Ready
+    cleo  album  100.0 MB  not ready: has 0 B
+
+    Delivered              0 B
+    Downloaded        200.0 MB
+    Fetched twice     150.0 MB
+    Messages dropped         0
+    Damaged pieces           4
+    Sudden shutdowns         0
+
+    Day  Downloaded  Allowance
+    1      200.0 MB   400.0 MB
+
+    Device   From outside  From the house  Passed on
+    cleo              0 B             0 B        0 B
+    desktop      200.0 MB             0 B        0 B
+
+    """
+  expect_run(plan, "--days 1 --damage 100", CommandResult { exit_code: 1, stdout: expected })
 }

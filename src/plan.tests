@@ -32,6 +32,10 @@ test "a plan with every kind of line" {
   }
 }
 
+test "wifi is 100Mbit if it's left out" {
+  expect parse(start + "file a 1B for ada") == parse(start + "wifi 100Mbit\nfile a 1B for ada")
+}
+
 fn mistake_in(text: Str) -> Text {
   _ = parse(text) catch e { return "{e.line else 0}: {e.message}" }
   "none"
