@@ -102,6 +102,12 @@ pub fn parse_window(text: Str) -> Window? {
   if from == until { none } else { Window { from, until } }
 }
 
+// Whether the text is "0:00-24:00". A Window can't stand for that, since it ends where it begins.
+pub fn is_all_day(text: Str) -> Bool {
+  (start, end) = text.cut('-')
+  parse_time_of_day(start) == 0 and end == "24:00"
+}
+
 // As in "day 2 17:05".
 pub fn time_text(time: Time) -> Text {
   "day {time / day + 1} {(time % day / hour).zero_pad(2)}:{(time % hour / minute).zero_pad(2)}"

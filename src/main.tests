@@ -231,3 +231,32 @@ test "damaged pieces include those that were fetched for another device" with sc
     """
   expect_run(plan, "--days 1 --damage 100", CommandResult { exit_code: 1, stdout: expected })
 }
+
+test "a device whose window is 0:00-24:00 works through midnight" with scenarios {
+  plan = """
+    allowance 1GB
+    internet 8Mbit
+    device ada free 5GB hours 0:00-24:00
+    file game 1.5GB for ada
+    """
+  expected = """
+    For  File    Size  Ready
+    ada  game  1.5 GB  day 2 00:08
+
+    Delivered         1.5 GB
+    Downloaded        1.5 GB
+    Fetched twice        0 B
+    Messages dropped       0
+    Damaged pieces         0
+    Sudden shutdowns       0
+
+    Day  Downloaded  Allowance
+    1        1.0 GB     1.0 GB
+    2      500.0 MB     1.0 GB
+
+    Device  From outside  From the house  Passed on
+    ada           1.5 GB             0 B        0 B
+
+    """
+  expect_run(plan, "", CommandResult { stdout: expected })
+}

@@ -1,6 +1,6 @@
 // What the parent lists: the connection, the allowance, the devices and the files.
 import ./amounts { ByteCount, Speed, max_bytes, parse_size, parse_speed }
-import ./hours { Hours, Time, Window, day, parse_time_of_day, parse_window }
+import ./hours { Hours, Time, Window, day, is_all_day, parse_time_of_day, parse_window }
 
 pub type FileSize = Int where 1 <= it <= max_bytes
 
@@ -54,7 +54,9 @@ fn read_window(word: Str) -> Window {
 }
 
 fn read_hours(words: [Str]) -> Hours {
-  if words is ["always"] { :always } else { :daily(words.map(word => read_window(word))) }
+  if words is ["always"] { return :always }
+  windows = words.filter(word => not is_all_day(word)).map(word => read_window(word))
+  if words.any(word => is_all_day(word)) { :always } else { :daily(windows) }
 }
 
 fn parse_time(day_word: Str, time_word: Str) -> Time? {

@@ -62,6 +62,24 @@ test "a mistake is reported with its line" {
   expect mistake_in(start + line) == "4: {message}"
 }
 
+test "0:00-24:00 means always, alone or among other windows" {
+  hours = each("0:00-24:00", "00:00-24:00", "7:00-8:00 0:00-24:00", "0:00-24:00 22:00-1:00")
+  plan = parse(start + "device ben free 1GB hours {hours}\nfile a 1B for ben")
+  expect plan.devices[1].hours == :always
+}
+
+test "a window that's empty or wrong is refused, even beside 0:00-24:00" {
+  window = each("7:00-7:00", "0:00-0:00", "24:00-24:00", "0:00-24:01", "late")
+  hours = each("{window}", "0:00-24:00 {window}", "{window} 0:00-24:00")
+  expect mistake_in(start + "device ben free 1GB hours {hours}")
+    == "4: expected hours such as 16:00-19:30, but found {window}"
+}
+
+test "a window that ends at 24:00 and begins later than 0:00 isn't all day" {
+  plan = parse(start + "device ben free 1GB hours 0:01-24:00\nfile a 1B for ben")
+  expect plan.devices[1].hours == :daily([Window { from: 60, until: 0 }])
+}
+
 test "a mistake in the plan as a whole" {
   expect mistake_in("") == "0: there's no allowance line"
   expect mistake_in("allowance 1GB") == "0: there's no internet line"
