@@ -31,9 +31,10 @@ const usual_most_pieces = 2_000
 
 // Slow connections get smaller pieces, so that one can be fetched and passed on before a bedtime.
 // So do small allowances: a piece that took days to pay for would be lost in any day's shutdown.
+// A piece is a byte at least, even with no allowance and nothing to fetch.
 pub fn piece_size_for(total_size: Int, internet: Speed, wifi: Speed, daily_share: Int) -> FileSize {
   quick_piece = min(min(usual_piece, daily_share), min(60 * internet, 10 * wifi))
-  max(quick_piece, total_size.ceil_div(usual_most_pieces))
+  max(max(quick_piece, 1), total_size.ceil_div(usual_most_pieces))
 }
 
 // The files in `uncut` will never be fetched, so each is listed as one piece.

@@ -71,6 +71,18 @@ test "a file that doesn't fit isn't fetched, and one that's unfinished isn't rea
   expect house.meter == [99 * megabyte]
 }
 
+test "if no device keeps a file, the run ends at once, whatever the allowance" {
+  allowance = each("0B", "1B", "1GB")
+  plan = """
+    allowance {allowance}
+    device ada free 1GB hours always
+    device ben free 1GB hours 7:00-8:00
+    file huge 2GB for ada
+    """
+  house = run(plan)
+  expect house.progress() == [:no_room] and house.now == 0
+}
+
 test "devices that are never on together each fetch the file" {
   plan = """
     allowance 1GB
