@@ -2,6 +2,7 @@
 //
 // Each purse spends at most its share, plus what it received, less what it gave. Nobody has
 // received more from a device than that device gave, so the gifts cancel out and the shares remain.
+import ./amounts { ByteCount }
 import ./message { Message }
 import ./purse { Purse }
 
@@ -46,35 +47,26 @@ pub spec fn is_honest(message: Message, purse: Purse, today: Int) -> Bool {
     }
 }
 
-pub spec fn fair_share(device: Int, count: Int, allowance: Int) -> Int {
-  if count <= 0 {
-    0
-  } else {
-    allowance / count + if device == 0 { allowance % count } else { 0 }
-  }
+pub spec fn is_issued(purse: Purse, number: Int, shares: [ByteCount]) -> Bool {
+  purse.me == number and purse.given.size == shares.size and shares.get(number) == purse.share
 }
 
-pub spec fn is_issued(purse: Purse, number: Int, count: Int, allowance: Int) -> Bool {
-  purse.me == number
-    and purse.given.size == count
-    and purse.share == fair_share(number, count, allowance)
-}
-
-pub proof fn within_allowance(purses: [Purse], today: Int, allowance: Size) {
-  require every number, purse in purses { is_issued(purse, number, purses.size, allowance) }
+pub proof fn within_shares(purses: [Purse], today: Int, shares: [ByteCount]) {
+  require purses.size == shares.size
+  require every number, purse in purses { is_issued(purse, number, shares) }
   require every to, taker in purses {
     every from, giver in purses {
       received_on(taker, today, from) <= given_on(giver, today, to)
     }
   }
 
-  claim purses.sum(purse => spent_on(purse, today)) <= allowance
+  claim purses.sum(purse => spent_on(purse, today)) <= shares.sum()
 
   count = purses.size
   numbers = range_list(0, count)
   prove every number in numbers {
     spent_on(purses[number], today) + gifts_from(purses, today, number)
-      <= fair_share(number, count, allowance) + gifts_to(purses, today, number)
+      <= share_at(shares, number) + gifts_to(purses, today, number)
   } by {
     one_purse(purses, today, number)
   }
@@ -88,16 +80,18 @@ pub proof fn within_allowance(purses: [Purse], today: Int, allowance: Size) {
     to => gifts_to(purses, today, to),
   )
 
-  shares_add_up(count, count, allowance)
+  list_total(shares, share => share, n => share_at(shares, n))
   add_up(
     count,
     n => spent_by(purses, today, n),
     n => gifts_from(purses, today, n),
-    n => fair_share(n, count, allowance),
+    n => share_at(shares, n),
     n => gifts_to(purses, today, n),
   )
   list_total(purses, purse => spent_on(purse, today), n => spent_by(purses, today, n))
 }
+
+spec fn share_at(shares: [ByteCount], number: Int) -> Int { shares.get(number) else 0 }
 
 spec fn spent_by(purses: [Purse], today: Int, number: Int) -> Int {
   if purses.get(number) is some(purse) { spent_on(purse, today) } else { 0 }
@@ -132,15 +126,6 @@ proof fn list_total<T: Exact>(items: [T], value: fn(T) -> Int, value_at: fn(Int)
   claim range_list(0, items.size).sum(value_at) == items.sum(value)
 
   if items.size > 0 { list_total(items[..items.size - 1], value, value_at) }
-}
-
-// The total of the first few shares. With all of them, it's the allowance.
-proof fn shares_add_up(first: Int, count: Int, allowance: Size) {
-  require 0 <= first <= count
-  claim range_list(0, first).sum(n => fair_share(n, count, allowance))
-    == if first == 0 { 0 } else { first * (allowance / count) + allowance % count }
-
-  if first > 0 { shares_add_up(first - 1, count, allowance) }
 }
 
 proof fn add_up(

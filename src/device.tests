@@ -26,7 +26,7 @@ fn report_of(other: Other, number: Size, sent_at: Time) -> Message {
     sent_at,
     holds: copy other.has,
     asking: other.asks.map(piece => Ask { piece, source: 0 }),
-    statement: Purse(number, 4, 0).statement(),
+    statement: Purse(number, [0, 0, 0, 0]).statement(),
   }
 
   Message { from: number, to: 0, body: :report(Frozen.of(report)) }

@@ -1,5 +1,6 @@
 // The simulated home: its devices, their network and the one slow line. Time moves in seconds.
 import random
+import ./amounts { ByteCount }
 import ./audit { follows, given_on, is_honest, is_issued, received_on, spent_on }
 import ./catalog { Catalog, piece_size_for }
 import ./device { Device, does_nothing }
@@ -9,6 +10,7 @@ import ./network { Faults, Network, happens }
 import ./payload
 import ./plan { FileSize, Plan }
 import ./power { Power, ShutdownRate }
+import ./shares { daily_shares, usual_share }
 import ./shelf
 import ./tally { Delivery, Tally }
 
@@ -43,13 +45,13 @@ pub type House {
   claim @meter.size <= @now / day + 1
   claim (@meter.get(@now / day) else 0)
     == @devices.sum(device => spent_on(device.purse, @now / day))
-  claim books_agree(@devices, @now / day, @plan.allowance)
+  claim books_agree(@devices, @now / day, daily_shares(@plan))
   claim every packet in @network.in_flight { is_genuine(packet.message, @devices, @now / day) }
 
 // Each purse started from its share, and has collected no more from another than that one gave it.
-spec fn books_agree(devices: [Device], today: Int, allowance: Int) -> Bool {
-  every to, taker in devices {
-    is_issued(taker.purse, to, devices.size, allowance)
+spec fn books_agree(devices: [Device], today: Int, shares: [ByteCount]) -> Bool {
+  shares.size == devices.size and every to, taker in devices {
+    is_issued(taker.purse, to, shares)
       and taker.purse.day <= today
       and every from, giver in devices {
         received_on(taker.purse, today, from) <= given_on(giver.purse, today, to)
@@ -62,11 +64,11 @@ spec fn is_genuine(message: Message, devices: [Device], today: Int) -> Bool {
     or (devices.get(message.from) is some(sender) and is_honest(message, sender.purse, today))
 }
 
-proof fn spending_is_allowed(devices: [Device], today: Int, allowance: Size) {
-  require books_agree(devices, today, allowance)
-  claim devices.sum(device => spent_on(device.purse, today)) <= allowance
+proof fn spending_is_allowed(devices: [Device], today: Int, shares: [ByteCount]) {
+  require books_agree(devices, today, shares)
+  claim devices.sum(device => spent_on(device.purse, today)) <= shares.sum()
 
-  audit.within_allowance(devices.map(device => device.purse), today, allowance)
+  audit.within_shares(devices.map(device => device.purse), today, shares)
 }
 
 // If the summary calls a file ready, the child's device has checked every byte that the plan lists.
@@ -90,8 +92,7 @@ pub fn House.new(plan: Plan, trouble: Trouble) -> House {
 
   left_out = plan.files_left_out().keys().sum(file => plan.files[file].size)
   total_size = plan.files.sum(file => file.size) - left_out
-  daily_share = plan.allowance / plan.devices.size
-  piece_size = piece_size_for(total_size, plan.internet, plan.wifi, daily_share)
+  piece_size = piece_size_for(total_size, plan.internet, plan.wifi, usual_share(plan))
   House.with_piece_size(plan, trouble, piece_size)
 }
 
@@ -248,7 +249,7 @@ fn House.fetch(edit self, number: Size, capacity: Size) -> Size {
 
   range = @devices[number].request(@now, capacity) else return 0
   @meter[@now / day] += range.size
-  proof spending_is_allowed(@devices, @now / day, @plan.allowance)
+  proof spending_is_allowed(@devices, @now / day, daily_shares(@plan))
   @tally.count_fetch(number, range)
 
   piece = @devices[number].shelf.slots[range.piece].piece

@@ -518,3 +518,15 @@ test "the largest allowance can be passed back and forth all day" {
   house = simulate_plan(parse(plan), trouble, 1, _ => {})
   expect house.devices.any(device => device.purse.given.any(total => Size.of(total) is none))
 }
+
+test "bystanders don't make the pieces smaller" {
+  plan = """
+    allowance 40MB
+    device mum free 1GB hours 6:00-7:30
+    device ada free 1GB hours 15:00-20:00
+    device ben free 0B hours 15:00-20:00
+    file game 50MB for ada
+    """
+  house = run(plan, days: 0)
+  expect house.devices[1].shelf.slots.map(slot => slot.piece.size / megabyte) == [20, 20, 10]
+}

@@ -260,3 +260,73 @@ test "a device whose window is 0:00-24:00 works through midnight" with scenarios
     """
   expect_run(plan, "", CommandResult { stdout: expected })
 }
+
+test "parents' laptops that are never on with the child's take none of the allowance"
+    with scenarios {
+  plan = """
+    allowance 30GB
+    internet 20Mbit
+    device mum free 100GB hours 6:00-7:30
+    device ada free 100GB hours 15:00-20:00
+    device dad free 100GB hours 20:00-23:30
+    file game 45GB for ada
+    """
+  expected = """
+    For  File     Size  Ready
+    ada  game  45.0 GB  day 2 16:40
+
+    Delivered         45.0 GB
+    Downloaded        45.0 GB
+    Fetched twice         0 B
+    Messages dropped        0
+    Damaged pieces          0
+    Sudden shutdowns        0
+
+    Day  Downloaded  Allowance
+    1       30.0 GB    30.0 GB
+    2       15.0 GB    30.0 GB
+
+    Device  From outside  From the house  Passed on
+    mum              0 B             0 B        0 B
+    ada          45.0 GB             0 B        0 B
+    dad              0 B             0 B        0 B
+
+    """
+  expect_run(plan, "", CommandResult { stdout: expected })
+}
+
+test "a laptop with no room for its file can be a bystander" with scenarios {
+  plan = """
+    allowance 30GB
+    internet 20Mbit
+    device ada free 100GB hours 15:00-18:00
+    device ben free 100GB hours 18:00-21:00
+    device mum free 1GB hours 6:00-7:30
+    file game 20GB for ada ben
+    file film 4GB for mum
+    """
+  expected = """
+    For  File     Size  Ready
+    ada  game  20.0 GB  day 2 15:33
+    ben  game  20.0 GB  day 2 18:33
+    mum  film   4.0 GB  not ready: no room for it
+
+    Delivered         40.0 GB
+    Downloaded        40.0 GB
+    Fetched twice     20.0 GB
+    Messages dropped        0
+    Damaged pieces          0
+    Sudden shutdowns        0
+
+    Day  Downloaded  Allowance
+    1       30.0 GB    30.0 GB
+    2       10.0 GB    30.0 GB
+
+    Device  From outside  From the house  Passed on
+    ada          20.0 GB             0 B        0 B
+    ben          20.0 GB             0 B        0 B
+    mum              0 B             0 B        0 B
+
+    """
+  expect_run(plan, "", CommandResult { exit_code: 1, stdout: expected })
+}

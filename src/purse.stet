@@ -1,16 +1,9 @@
 // One device's part of the daily allowance.
 //
-// Each day's allowance is split among the devices in a way that needs no messages. A device pays
-// for every byte from its own purse, and may give some of its balance to another. Gifts are sent
-// as running totals for the day, so a statement that's lost, repeated or late can't create any.
+// A device starts each day with its share, pays for every byte from its own purse, and may give
+// some of its balance to another. Gifts are sent as running totals for the day, so a statement
+// that's lost, repeated or late can't create any.
 import ./amounts { ByteCount }
-
-// The first device also gets what doesn't divide evenly.
-pub fn share_of(device: Size, device_count: Size, allowance: ByteCount) -> ByteCount {
-  require device < device_count
-
-  allowance / device_count + if device == 0 { allowance % device_count } else { 0 }
-}
 
 // The same allowance may be given many times in a day, so this can outgrow a Size.
 pub type Total = Int where it >= 0
@@ -35,8 +28,8 @@ pub type Purse {
   claim @given.size == @received.size
   claim @balance + @spent + @given.sum() == @share + @received.sum()
 
-pub fn Purse.new(me: Size, device_count: Size, allowance: ByteCount) -> Purse {
-  full_purse(me, device_count, share_of(me, device_count, allowance), 0)
+pub fn Purse.new(me: Size, shares: [ByteCount]) -> Purse {
+  full_purse(me, shares.size, shares[me], 0)
 }
 
 fn full_purse(me: Size, device_count: Size, share: ByteCount, day: Size) -> Purse {

@@ -1,13 +1,13 @@
 import ./hours { day }
 
-fn three_purses() -> List<Purse> { List.filled_by(3, me => Purse(me, 3, 100)) }
+fn three_purses() -> List<Purse> { List.filled_by(3, me => Purse(me, [34, 33, 33])) }
 
-test "the shares add up to the allowance" {
+test "each purse starts with its own share" {
   expect three_purses().map(purse => Int(purse.balance)) == [34, 33, 33]
 }
 
 test "a gift arrives once, however its statements are lost, repeated or reordered" {
-  var giver = Purse(0, 2, 100), taker = Purse(1, 2, 100)
+  var giver = Purse(0, [50, 50]), taker = Purse(1, [50, 50])
   giver.give(1, 10)
   first = giver.statement()
   giver.give(1, 5)
@@ -16,7 +16,7 @@ test "a gift arrives once, however its statements are lost, repeated or reordere
 }
 
 test "yesterday's balance and gifts are worth nothing today" {
-  var giver = Purse(0, 2, 100), taker = Purse(1, 2, 100)
+  var giver = Purse(0, [50, 50]), taker = Purse(1, [50, 50])
   giver.give(1, 10)
   taker.spend(20)
   taker.turn_to(1)
@@ -62,7 +62,8 @@ test "purses never hold more than is left of the day's allowance" (steps: List<S
 
 // A device acts once a second, and gives at most once each time.
 test "any allowance can change hands in every second of a day" (allowance: ByteCount) {
-  var purses = [Purse(0, 2, allowance), Purse(1, 2, allowance)]
+  shares: List<ByteCount> = [allowance - allowance / 2, allowance / 2]
+  var purses = [Purse(0, shares), Purse(1, shares)]
   for _ in 0..day {
     for (from, to) in [(1, 0), (0, 1)] {
       purses[from].give(to, purses[from].balance)
