@@ -163,6 +163,7 @@ pub fn Device.hear(edit self, now: Time, message: Message) -> Outcome? {
 
   if not @hours.is_awake(now) { return none }
   @begin_second(now)
+  @peer(message.from).silent_since = now
   match message.body {
     :report(report) => {
       balance = @purse.balance
@@ -176,6 +177,7 @@ pub fn Device.hear(edit self, now: Time, message: Message) -> Outcome? {
 
       // If it was off for part of the time that the piece took to send, it missed some.
       if now - @session.began_at < payload.size.ceil_div(@wifi) { return :unwanted }
+      if carrying.is_only_for_missing(piece, @shelf, @peers, now) { return :unwanted }
       @shelf.store(piece, payload)
     }
   }
@@ -203,12 +205,14 @@ pub fn Device.act(edit self, now: Time) -> List<Message> {
 }
 
 // It lacks the piece, and either it's for its own child or it has to be rescued: there's room for
-// it, a peer needs it, and all who offer it go to bed first.
+// it, a peer that isn't missing needs it, and all who offer it go to bed first.
 spec fn Device.should_copy(self, piece: Size, now: Time) -> Bool {
   if @shelf.is_own(piece) { return not @shelf.has(piece) }
-  @shelf.can_take(piece) and (any peer in @peers { peer.needs(piece) }) and every holder in @peers {
-    if holder.offers(piece, now) { holder.hours.time_left(now) < @hours.time_left(now) }
-  }
+  @shelf.can_take(piece)
+    and (any peer in @peers { peer.is_waiting_for(piece, now) })
+    and every holder in @peers {
+      if holder.offers(piece, now) { holder.hours.time_left(now) < @hours.time_left(now) }
+    }
 }
 
 // The piece can be asked for and sent before either device goes to bed.
@@ -252,7 +256,7 @@ fn Device.choose_ask(self, now: Time, neighbors: [Neighbor]) -> Ask? {
     }
   }
 
-  wanted = carrying.to_copy(@order, @shelf, @peers, neighbors, @hours.time_left(now))
+  wanted = carrying.to_copy(@order, @shelf, @peers, neighbors, now, @hours.time_left(now))
   prove every piece in 0..@shelf.slots.size {
     if @should_copy(piece, now) and only_soonest_offers(piece, @peers, now) { wanted.has(piece) }
   }
@@ -284,7 +288,7 @@ fn Device.review(edit self, now: Time) {
     return
   }
 
-  to_fetch = carrying.to_fetch(@order, @shelf, @peers, @session.began_at)
+  to_fetch = carrying.to_fetch(@order, @shelf, @peers, @session.began_at, now)
   if @progress() is some(mine) {
     is_beaten = neighbors.any(
       neighbor => fetching.gives_way(@me, mine, neighbor) and @peer(neighbor.number).is_in_reach
@@ -431,10 +435,11 @@ fn Device.finish_upload(edit self, now: Time) -> Message? {
 
 pub fn Device.wants_line(self, now: Time) -> Bool {
   @hours.is_awake(now)
-    and @fetch is not none
+    and @fetch is some(piece)
     and now >= max(@session.fetch_from, @session.began_at + listening_time)
     and @purse.day == now / day
     and @purse.balance > 0
+    and not carrying.is_only_for_missing(piece, @shelf, @peers, now)
 }
 
 // Pays for as many of the bytes that the line can bring in this second as it can use.

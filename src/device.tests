@@ -163,3 +163,34 @@ test "a device that stays up later doesn't wait" {
   expect pieces_in(device.act(scene.now())) == [(2, 1)]
   expect pieces_in(device.act(scene.now() + 1)) == [(1, 0)]
 }
+
+// Device 0 can carry two pieces for device 1, and device 2 needs neither.
+fn carrier() -> Device {
+  devices = List.filled(3, DevicePlan { name: "", free: 2, hours: :always })
+  file = FilePlan { name: "", size: 2, wanted_by: [1] }
+  plan = Plan { allowance: 0, internet: 1, wifi: 1, devices, files: [file] }
+  Device(plan, Catalog([2], 1), 0)
+}
+
+fn copy_of(piece: Size, from: Size) -> Message {
+  Message { from, to: 0, body: :piece(piece, original(0, piece, 1)) }
+}
+
+test "a copy isn't kept if the one who needs it has gone missing by the time it arrives" {
+  var device = carrier()
+  _ = device.act(day - 2)
+  expect device.hear(day - 1, copy_of(0, from: 2)) == :stored
+  expect device.hear(day, copy_of(1, from: 2)) == :unwanted
+}
+
+fn empty_report(sent_at: Time) -> Message {
+  report = Report { sent_at, holds: [false, false], statement: Purse(1, [0, 0, 0]).statement() }
+  Message { from: 1, to: 0, body: :report(Frozen.of(report)) }
+}
+
+test "any message starts the 24 hours again, even a piece or a report that was overtaken" {
+  var device = carrier()
+  _ = device.hear(hour, empty_report(hour - 1))
+  _ = device.hear(2 * hour, each(empty_report(2 * hour - 1), empty_report(0), copy_of(0, from: 1)))
+  expect not device.peer(1).is_missing(26 * hour - 1) and device.peer(1).is_missing(26 * hour)
+}

@@ -530,3 +530,46 @@ test "bystanders don't make the pieces smaller" {
   house = run(plan, days: 0)
   expect house.devices[1].shelf.slots.map(slot => slot.piece.size / megabyte) == [20, 20, 10]
 }
+
+test "a desktop stops in the middle of a piece, 24 hours after it last heard from the laptop" {
+  plan = """
+    allowance 1TB
+    device cleo free 1TB hours 12:00-12:01
+    device desktop free 1TB hours always
+    file album 200GB for cleo
+    close cleo day 2 0:00 until day 3 0:00
+    """
+  var house = House(parse("internet 8Mbit\n{plan}"), Trouble {})
+  var last_heard = 0, last_fetched = 0
+  while house.now < 2 * day + 12 * hour {
+    if house.network.in_flight.any(packet => packet.message.from == 0) { last_heard = house.now }
+    (now, fetched) = (house.now, house.tally.traffic[1].fetched)
+    house.tick()
+    if house.tally.traffic[1].fetched > fetched { last_fetched = now }
+  }
+
+  expect last_fetched == last_heard + day - 1
+  expect house.devices[1].shelf.slots.any(slot => slot.contents is :partial(_))
+
+  // It goes on as soon as it hears from her again.
+  fetched = house.tally.traffic[1].fetched
+  while house.now < 2 * day + 12 * hour + 5 { house.tick() }
+  expect house.tally.traffic[1].fetched > fetched
+}
+
+test "a desktop doesn't rescue pieces that only a missing laptop needs" {
+  (ada_opens, rescued) = each((1, 500 * megabyte), (2, 0))
+  plan = """
+    allowance 3GB
+    device ada free 1GB hours 16:00-17:00
+    device cleo free 1GB hours 18:00-19:00
+    device desktop free 1GB hours 16:30-20:00
+    file game 500MB for ada cleo
+    close ada day 1 0:00 until day {ada_opens} 16:00
+    close desktop day 1 0:00 until day {ada_opens} 16:00
+    close cleo day 1 0:00
+    """
+  house = run(plan)
+  expect house.progress() is [:ready(_), :waiting(0)] and house.meter.sum() == 500 * megabyte
+  expect house.tally.traffic[2].received == rescued
+}

@@ -330,3 +330,36 @@ test "a laptop with no room for its file can be a bystander" with scenarios {
     """
   expect_run(plan, "", CommandResult { exit_code: 1, stdout: expected })
 }
+
+test "a desktop stops fetching for a laptop that it has never heard from, after a day"
+    with scenarios {
+  plan = """
+    allowance 2GB
+    internet 8Mbit
+    device cleo free 10GB hours 16:00-20:00
+    device desktop free 10GB hours always
+    file album 3GB for cleo
+    close cleo day 1 0:00
+    """
+  expected = """
+    For   File     Size  Ready
+    cleo  album  3.0 GB  not ready: has 0 B
+
+    Delivered            0 B
+    Downloaded        1.0 GB
+    Fetched twice        0 B
+    Messages dropped       0
+    Damaged pieces         0
+    Sudden shutdowns       0
+
+    Day  Downloaded  Allowance
+    1        1.0 GB     2.0 GB
+    2           0 B     2.0 GB
+
+    Device   From outside  From the house  Passed on
+    cleo              0 B             0 B        0 B
+    desktop        1.0 GB             0 B        0 B
+
+    """
+  expect_run(plan, "--days 2", CommandResult { exit_code: 1, stdout: expected })
+}

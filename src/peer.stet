@@ -11,6 +11,9 @@ const silence_limit = 6 * report_interval
 // How long to wait for a device that should be on, before taking over its pieces.
 const patience = 15 * minute
 
+// A device that hasn't been heard from for this long is taken to be missing.
+const missing_after = day
+
 pub data Peer {
   number: Size,
   hours: Hours,
@@ -20,7 +23,10 @@ pub data Peer {
   // For each piece, whether the peer keeps it and is in reach.
   can_use: Frozen<List<Bool>>,
   report: Frozen<Report>,
+  // When that report arrived.
   heard_at: Time? = none,
+  // When any message from it last arrived, or else the start of the run.
+  silent_since: Time = 0,
   // When a piece was last sent to it.
   served_at: Time = 0,
 }
@@ -36,6 +42,13 @@ pub fn Peer.new(number: Size, hours: Hours, is_in_reach: Bool, take can_use: Lis
 }
 
 pub fn Peer.needs(self, piece: Size) -> Bool { @can_use.value[piece] and not @report.holds[piece] }
+
+pub fn Peer.is_missing(self, now: Time) -> Bool { now - @silent_since >= missing_after }
+
+// It needs the piece, and it was heard from in the last 24 hours or the run is younger than that.
+pub spec fn Peer.is_waiting_for(self, piece: Size, now: Int) -> Bool {
+  @needs(piece) and now < @silent_since + 24 * 60 * 60
+}
 
 pub fn Peer.is_present(self, now: Time) -> Bool {
   claim result == @is_on(now)
