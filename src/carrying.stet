@@ -17,6 +17,40 @@ pub fn is_only_for_missing(piece: Size, shelf: Shelf, peers: [Peer], now: Time) 
   not shelf.is_own(piece) and is_needed(piece, peers) and not is_awaited(piece, peers, now)
 }
 
+// Carried pieces, whole or unfinished, that stay only until their room is needed.
+fn kept_for_missing(pieces: [Size], shelf: Shelf, peers: [Peer], now: Time) -> List<Size> {
+  pieces.filter(
+    piece => not shelf.is_empty_at(piece) and is_only_for_missing(piece, shelf, peers, now)
+  )
+}
+
+// The room that those take.
+pub fn room_to_reclaim(pieces: [Size], shelf: Shelf, peers: [Peer], now: Time) -> Int {
+  kept_for_missing(pieces, shelf, peers, now).sum(piece => shelf.slots[piece].piece.size)
+}
+
+// The piece is awaited, and fits only in room that's taken for missing devices.
+pub fn needs_room(piece: Size, pieces: [Size], shelf: Shelf, peers: [Peer], now: Time) -> Bool {
+  shelf.shortfall(piece) > 0
+    and is_awaited(piece, peers, now)
+    and shelf.can_take(piece, freed: room_to_reclaim(pieces, shelf, peers, now))
+}
+
+// Chooses the piece that makes up most of the shortfall, so that as few as possible go. Among
+// those, it's the one with the fewest bytes to fetch again, and then the last in order.
+pub fn next_to_let_go(
+  shortfall: Int,
+  pieces: [Size],
+  shelf: Shelf,
+  peers: [Peer],
+  now: Time,
+) -> Size? {
+  kept_for_missing(pieces, shelf, peers, now).reversed().min_by(piece => {
+    size = shelf.slots[piece].piece.size
+    (-min(size, shortfall), size - shelf.bytes_missing(piece))
+  })
+}
+
 // Its own pieces, and then those that are awaited and whose holders all sleep before it does.
 pub fn to_copy(
   pieces: [Size],
@@ -27,9 +61,10 @@ pub fn to_copy(
   time_left: Int,
 ) -> List<Size> {
   own = pieces.filter(piece => shelf.is_own(piece) and not shelf.has(piece))
+  freed = room_to_reclaim(pieces, shelf, peers, now)
   rescues = pieces.filter(piece => {
     not shelf.is_own(piece)
-      and shelf.can_take(piece)
+      and shelf.can_take(piece, freed)
       and is_awaited(piece, peers, now)
       and sharing.last_holder(piece, neighbors) is some(holder)
       and holder.time_left < time_left
@@ -48,8 +83,9 @@ pub fn to_fetch(
   now: Time,
 ) -> List<Size> {
   known = peers.filter(peer => (peer.heard_at else 0) >= on_since)
+  freed = room_to_reclaim(pieces, shelf, peers, now)
   pieces.filter(
-    piece => shelf.can_take(piece) and (shelf.is_own(piece) or is_awaited(piece, known, now))
+    piece => shelf.can_take(piece, freed) and (shelf.is_own(piece) or is_awaited(piece, known, now))
   )
 }
 

@@ -177,10 +177,37 @@ pub fn Device.hear(edit self, now: Time, message: Message) -> Outcome? {
 
       // If it was off for part of the time that the piece took to send, it missed some.
       if now - @session.began_at < payload.size.ceil_div(@wifi) { return :unwanted }
-      if carrying.is_only_for_missing(piece, @shelf, @peers, now) { return :unwanted }
-      @shelf.store(piece, payload)
+      @keep_copy(now, piece, payload)
     }
   }
+}
+
+// Room is made only for a copy that's sound.
+fn Device.keep_copy(edit self, now: Time, piece: Size, payload: Payload) -> Outcome {
+  if carrying.is_only_for_missing(piece, @shelf, @peers, now) { return :unwanted }
+  if carrying.needs_room(piece, @order, @shelf, @peers, now) {
+    if not @shelf.slots[piece].piece.matches(payload) { return :damaged }
+    @make_room(now, piece)
+  }
+
+  @shelf.store(piece, payload)
+}
+
+fn Device.release_delivered(edit self) {
+  for piece in carrying.to_release(@order, @shelf, @peers) { @shelf.discard(piece) }
+}
+
+// This waits until the piece begins to arrive. Until then, a neighbor may take the piece over, or a
+// missing device may come back.
+fn Device.make_room(edit self, now: Time, piece: Size) {
+  // A report earlier in this second may have made some room free.
+  @release_delivered()
+  while @shelf.shortfall(piece) > 0 {
+    next = carrying.next_to_let_go(@shelf.shortfall(piece), @order, @shelf, @peers, now)
+    @shelf.discard(next else panic("room is made only when there's enough to reclaim"))
+  }
+
+  @session.report_at = 0
 }
 
 // Runs once a second, and returns the messages to send.
@@ -205,10 +232,10 @@ pub fn Device.act(edit self, now: Time) -> List<Message> {
 }
 
 // It lacks the piece, and either it's for its own child or it has to be rescued: there's room for
-// it, a peer that isn't missing needs it, and all who offer it go to bed first.
+// it or room can be made, a peer that isn't missing needs it, and all who offer it go to bed first.
 spec fn Device.should_copy(self, piece: Size, now: Time) -> Bool {
   if @shelf.is_own(piece) { return not @shelf.has(piece) }
-  @shelf.can_take(piece)
+  @shelf.can_take(piece, freed: carrying.room_to_reclaim(@order, @shelf, @peers, now))
     and (any peer in @peers { peer.is_waiting_for(piece, now) })
     and every holder in @peers {
       if holder.offers(piece, now) { holder.hours.time_left(now) < @hours.time_left(now) }
@@ -275,7 +302,7 @@ fn Device.review(edit self, now: Time) {
   claim follows_alone(old @purse, @purse, now / day)
 
   @session.review_at = now + review_interval
-  for piece in carrying.to_release(@order, @shelf, @peers) { @shelf.discard(piece) }
+  @release_delivered()
 
   neighbors = peer.neighbors(@peers, now)
   asking = @choose_ask(now, neighbors)
@@ -463,6 +490,7 @@ pub fn Device.receive(edit self, now: Time, range: Range, payload: Payload) -> O
   claim if not permits(@hours, now) { result == :unwanted and identical(self, old self) }
 
   if not @hours.is_awake(now) { return :unwanted }
+  if carrying.needs_room(range.piece, @order, @shelf, @peers, now) { @make_room(now, range.piece) }
   outcome = @shelf.append(range.piece, payload)
   if outcome != :unfinished {
     @fetch = none

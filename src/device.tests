@@ -2,7 +2,7 @@
 // from the generated numbers, and not with the device's code.
 import ./hours { Window, hour }
 import ./payload { original }
-import ./plan { DevicePlan, FilePlan }
+import ./plan { DevicePlan, FilePlan, FileSize }
 
 type WholeHour = Int where 0 <= it < 24
 type HoursLeft = Int where 1 <= it <= 23
@@ -193,4 +193,97 @@ test "any message starts the 24 hours again, even a piece or a report that was o
   _ = device.hear(hour, empty_report(hour - 1))
   _ = device.hear(2 * hour, each(empty_report(2 * hour - 1), empty_report(0), copy_of(0, from: 1)))
   expect not device.peer(1).is_missing(26 * hour - 1) and device.peer(1).is_missing(26 * hour)
+}
+
+// Device 0 is full of pieces for cleo (1), who's missing from the start of day 2. Ada (2) isn't,
+// and needs the last piece. Each file is one piece.
+fn full_carrier(carried: [FileSize], for_ada: FileSize, also_for_ada: Size? = none) -> Device {
+  sizes = carried + [for_ada]
+  var files = sizes.map(size => FilePlan { name: "", size, wanted_by: [1] })
+  files[carried.size].wanted_by = [2]
+  if also_for_ada is some(file) { files[file].wanted_by.push(2) }
+  child = DevicePlan { name: "", free: sizes.sum(), hours: :always }
+  devices = [DevicePlan { ..child, free: carried.sum() }, child, child]
+  plan = Plan { allowance: 300, internet: 1, wifi: 100, devices, files }
+  var device = Device(plan, Catalog(sizes, 100), 0)
+  for piece, size in carried { _ = device.shelf.store(piece, original(piece, 0, size)) }
+  _ = device.hear(day - 20, holding(device, [], from: 2, now: day - 20))
+  for now in day - 20..day { _ = device.act(now) }
+  device
+}
+
+fn holding(device: Device, pieces: [Size], from: Size, now: Time) -> Message {
+  holds = List.filled_by(device.shelf.slots.size, piece => pieces.has(piece))
+  report = Report { sent_at: now, holds, statement: Purse(from, [0, 0, 0]).statement() }
+  Message { from, to: 0, body: :report(Frozen.of(report)) }
+}
+
+fn sent_by_ada(piece: Size, payload: Payload) -> Message {
+  Message { from: 2, to: 0, body: :piece(piece, payload) }
+}
+
+type SmallSize = Int where 1 <= it <= 12
+
+test "a carrier lets go of the fewest pieces that make room, or of none if no choice would" (
+  sizes: [SmallSize; 5],
+  incoming: SmallSize,
+  shared: PieceNumber?,
+) {
+  size = 3 * incoming
+  var device = full_carrier(sizes.map(small => FileSize(small)), size, shared)
+  outcome = device.hear(day, sent_by_ada(5, original(5, 0, size)))
+  gone = [0, 1, 2, 3, 4].filter(piece => not device.shelf.has(piece))
+
+  // Each number stands for a choice of pieces.
+  fewest = List
+    .filled_by(32, bits => [0, 1, 2, 3, 4].filter(piece => (bits >> piece) % 2 == 1))
+    .filter(choice => choice.all(piece => piece != shared))
+    .filter(choice => choice.sum(piece => Int(sizes[piece])) >= size)
+    .map(choice => choice.size)
+    .min()
+  expect gone.size == (fewest else 0) and gone.all(piece => piece != shared)
+  expect outcome == if fewest is none { Outcome.unwanted } else { Outcome.stored }
+}
+
+test "of the pieces that would each make room, a carrier lets go of the smallest" {
+  var device = full_carrier([9, 4, 2, 9], for_ada: 3)
+  expect device.hear(day, sent_by_ada(4, original(4, 0, 3))) == :stored
+  expect device.shelf.holdings() == [true, false, true, true, true]
+}
+
+test "a carrier lets go of nothing for a damaged copy, or one that nobody needs" {
+  var device = full_carrier([3], for_ada: 3)
+  expect device.hear(day, sent_by_ada(1, original(1, 0, 3).damaged())) == :damaged
+  _ = device.hear(day, holding(device, [1], from: 2, now: day))
+  expect device.hear(day, sent_by_ada(1, original(1, 0, 3))) == :unwanted
+  expect device.shelf.has(0)
+}
+
+test "a carrier first uses room that it has just heard is free" {
+  var device = full_carrier([3, 3], for_ada: 3, also_for_ada: 0)
+  device.peer(1).report = Frozen.of(Report { sent_at: 0, holds: [true, false, false] })
+  _ = device.hear(day, holding(device, [0], from: 2, now: day))
+  expect device.hear(day, sent_by_ada(2, original(2, 0, 3))) == :stored
+  expect device.shelf.holdings() == [false, true, true]
+}
+
+test "a carrier keeps a piece until the first byte of another comes, and its owner may be back" {
+  is_back = each(false, true)
+  var device = full_carrier([3], for_ada: 3)
+  _ = device.hear(day, holding(device, [], from: 2, now: day))
+  device.note_change()
+  _ = device.act(day)
+  expect device.fetch == 1 and device.shelf.has(0)
+
+  if is_back {
+    _ = device.hear(day + 1, holding(device, [], from: 1, now: day))
+  }
+
+  for now in day + 1..=day + notice_time { _ = device.act(now) }
+  if device.request(day + notice_time, 1) is some(range) {
+    expect not is_back
+    expect device.receive(day + notice_time, range, original(1, 0, 1)) == :unfinished
+  }
+
+  expect device.shelf.has(0) == is_back
 }

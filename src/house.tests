@@ -573,3 +573,39 @@ test "a desktop doesn't rescue pieces that only a missing laptop needs" {
   expect house.progress() is [:ready(_), :waiting(0)] and house.meter.sum() == 500 * megabyte
   expect house.tally.traffic[2].received == rescued
 }
+
+test "a desktop goes on carrying between two children when the third is gone for good" {
+  plan = """
+    allowance 200MB
+    device ada free 1GB hours 15:00-16:00
+    device ben free 1GB hours 18:00-19:00
+    device cleo free 1GB hours 16:00-20:00
+    device desktop free 100MB hours always
+    file game 400MB for ada ben cleo
+    close cleo day 1 0:00
+    """
+  house = run(plan)
+
+  // Cleo still holds her quarter of the allowance.
+  expect house.progress() is [:ready(_), :ready(_), :waiting(0)]
+  expect house.meter == [150 * megabyte, 150 * megabyte, 100 * megabyte]
+  expect house.tally.fetched_twice == 0
+}
+
+test "a laptop that was missing gets its file, and what was let go counts as fetched twice" {
+  plan = """
+    allowance 9GB
+    device ada free 1GB hours 15:00-16:00
+    device cleo free 1GB hours 16:00-20:00
+    device desktop free 300MB hours always
+    file album 300MB for cleo
+    file game 100MB for ada
+    close ada day 1 15:01 until day 2 0:00
+    close cleo day 1 0:00 until day 3 16:00
+    """
+  house = run(plan)
+
+  // Ada loses 48 MB as she closes. On day 2, the desktop makes room for her two pieces.
+  expect not house.tally.is_waiting()
+  expect house.tally.fetched_twice == (48 + 100) * megabyte
+}

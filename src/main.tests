@@ -363,3 +363,39 @@ test "a desktop stops fetching for a laptop that it has never heard from, after 
     """
   expect_run(plan, "--days 2", CommandResult { exit_code: 1, stdout: expected })
 }
+
+test "a desktop that's full for a missing laptop makes room for another child" with scenarios {
+  plan = """
+    allowance 30GB
+    internet 8Mbit
+    device ada free 10GB hours 16:00-16:30
+    device cleo free 10GB hours 16:00-20:00
+    device desktop free 2GB hours always
+    file album 2GB for cleo
+    file game 3GB for ada
+    close cleo day 1 0:00
+    """
+  expected = """
+    For   File     Size  Ready
+    ada   game   3.0 GB  day 2 16:02
+    cleo  album  2.0 GB  not ready: has 0 B
+
+    Delivered         3.0 GB
+    Downloaded        5.0 GB
+    Fetched twice        0 B
+    Messages dropped       0
+    Damaged pieces         0
+    Sudden shutdowns       0
+
+    Day  Downloaded  Allowance
+    1        3.4 GB    30.0 GB
+    2        1.5 GB    30.0 GB
+
+    Device   From outside  From the house  Passed on
+    ada            1.4 GB          1.5 GB        0 B
+    cleo              0 B             0 B        0 B
+    desktop        3.5 GB             0 B     1.5 GB
+
+    """
+  expect_run(plan, "--days 2", CommandResult { exit_code: 1, stdout: expected })
+}

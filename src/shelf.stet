@@ -61,12 +61,16 @@ pub fn Shelf.is_own(self, piece: Size) -> Bool { @slots[piece].is_own }
 
 pub fn Shelf.holdings(self) -> List<Bool> { @slots.map(slot => slot.contents is :checked(_)) }
 
-fn Shelf.has_room_for(self, piece: Size) -> Bool {
+// How many bytes would have to be freed for the piece to fit.
+pub fn Shelf.shortfall(self, piece: Size) -> Int {
   slot = @slots[piece]
-  slot.room_taken() > 0 or slot.piece.size <= @free - @taken
+  if slot.room_taken() > 0 { 0 } else { max(slot.piece.size - (@free - @taken), 0) }
 }
 
-pub fn Shelf.can_take(self, piece: Size) -> Bool { not @has(piece) and @has_room_for(piece) }
+// It lacks the piece, and has room for it, or would have with `freed` bytes more.
+pub fn Shelf.can_take(self, piece: Size, freed: Int = 0) -> Bool {
+  not @has(piece) and @shortfall(piece) <= freed
+}
 
 // What has arrived so far of a piece that isn't whole yet.
 pub fn Shelf.partial(self, piece: Size) -> Payload {
@@ -170,7 +174,7 @@ pub fn Shelf.discard_unfinished(edit self) {
 
 fn Shelf.put(edit self, piece: Size, contents: Contents) {
   proved require piece < @slots.size
-  proved require contents is :empty or @has_room_for(piece)
+  proved require contents is :empty or @shortfall(piece) == 0
   proved require Slot { ..@slots[piece], contents }.is_sound()
 
   @taken -= @slots[piece].room_taken()

@@ -45,6 +45,22 @@ expect_line '^ada +game-update +45.0 GB +day '
 expect_line '^ben +game-update +45.0 GB +not ready'
 expect_line '^cleo +game-update +45.0 GB +day '
 
+# Cleo's laptop is gone for good, and the desktop goes on carrying between the other two.
+cat > gone <<PLAN
+allowance 30GB
+internet 20Mbit
+device ada free 100GB hours 15:00-18:00
+device ben free 100GB hours 18:00-21:00
+device cleo free 100GB hours 16:00-20:00
+device desktop free 20GB hours always
+file game 80GB for ada ben cleo
+close cleo day 1 0:00
+PLAN
+expect_exit 1 "$PROGRAM" gone --days 5
+expect_line '^ada +game +80.0 GB +day 4 '
+expect_line '^ben +game +80.0 GB +day 4 '
+expect_line '^Downloaded +80.0 GB$'
+
 # The largest download that a plan can list.
 cat > largest <<PLAN
 allowance 100TB
