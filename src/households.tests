@@ -28,7 +28,10 @@ data Stay { wakes: Minutes, extra: Minutes }
 // A first stay is in the household's usual part of the day.
 type Schedule = once(Stay) | twice(Stay, PartOfDay, Stay) | always
 
-data Lid { closes: Minutes, is_brief: Bool }
+// A laptop that's away for days goes missing.
+type Away = overnight | briefly | for_days
+
+data Lid { closes: Minutes, away: Away }
 data Child { schedule: Schedule, clutter: u8, wants: [Bool; 2], lid: Lid? }
 
 data Household {
@@ -57,7 +60,13 @@ fn Stay.span(self, part: PartOfDay) -> Span {
 
 fn Lid.span(self, part: PartOfDay) -> Span {
   from = part.begins + @closes * minute
-  Span { from, until: if @is_brief { from + 2 * minute } else { part.begins + day } }
+  until = match @away {
+    :overnight => part.begins + day
+    :briefly => from + 2 * minute
+    :for_days => part.begins + 3 * day
+  }
+
+  Span { from, until }
 }
 
 fn Child.stays(self, usual: PartOfDay) -> List<Span> {
@@ -197,13 +206,6 @@ fn expect_rules_kept(household: Household, before: House, after: House) {
 
   if after.now == before.now + 1 { expect after.tally.shutdowns == shutdowns }
 
-  // A carrier never lets go of the last copy of a piece.
-  for piece in 0..after.devices[0].shelf.slots.size {
-    if before.devices.any(device => device.shelf.has(piece)) {
-      expect after.devices.any(device => device.shelf.has(piece))
-    }
-  }
-
   for delivery in after.tally.deliveries {
     if delivery.progress is :no_room { continue }
     size = household.file_bytes(delivery.file)
@@ -215,12 +217,56 @@ fn expect_rules_kept(household: Household, before: House, after: House) {
   expect after.meter.all(bytes => bytes <= household.allowed_bytes())
 }
 
+// When a message last reached each device from each other, as seen on the network.
+data Contacts { heard_at: [[Int; 4]; 4] = [[0; 4]; 4] }
+
+fn Contacts.tick(edit self, edit house: House) {
+  now = house.now
+  arriving = house.network.in_flight
+    .filter(packet => packet.due <= now)
+    .map(packet => (packet.message.to, packet.message.from))
+  house.tick()
+  for (to, from) in arriving {
+    if house.plan.devices[to].hours.is_awake(now) and house.power.is_on(to, now) {
+      @heard_at[to][from] = now
+    }
+  }
+}
+
+fn Child.meets(self, other: Child, usual: PartOfDay) -> Bool {
+  (@stays(usual) + other.stays(usual)).any(
+    stay => @is_allowed_on(usual, stay.from) and other.is_allowed_on(usual, stay.from)
+  )
+}
+
+// A carrier lets go of a piece only if each child who lacks it, and could get it from that carrier,
+// is missing. It lets go of a last copy only if there's such a child.
+fn expect_pieces_kept(household: Household, contacts: Contacts, before: House, after: House) {
+  children = household.children()
+  for carrier, device in before.devices {
+    for piece, slot in device.shelf.slots {
+      if not device.shelf.has(piece) or after.devices[carrier].shelf.has(piece) { continue }
+      lacking = after.tally.deliveries.filter(delivery => {
+        delivery.file == slot.piece.file
+          and delivery.progress is not :no_room
+          and not after.devices[delivery.device].shelf.has(piece)
+          and children[delivery.device].meets(children[carrier], household.usual)
+      })
+
+      expect not slot.is_own
+      expect lacking.all(delivery => after.now > contacts.heard_at[carrier][delivery.device] + day)
+      expect lacking.size > 0 or after.devices.any(other => other.shelf.has(piece))
+    }
+  }
+}
+
 fn watch(household: Household) {
-  var house = household.start()
+  var house = household.start(), contacts = Contacts {}
   while house.tally.is_waiting() and house.now < 40 * day {
-    before = copy house
-    for _ in 0..household.seconds_to_next_look(house.now) { house.tick() }
+    (before, contacts_before) = (copy house, copy contacts)
+    for _ in 0..household.seconds_to_next_look(house.now) { contacts.tick(edit house) }
     expect_rules_kept(household, before, house)
+    expect_pieces_kept(household, contacts_before, before, house)
   }
 
   expect not house.tally.is_waiting()
@@ -238,10 +284,10 @@ test "a house with every kind of device keeps the rules, in each part of the day
   child = Child { schedule: :once(long), clutter: 0, wants: [true, true], lid: none }
   watch(Household {
     usual: each(PartOfDay.all),
-    first: Child { ..child, lid: Lid { closes: 5, is_brief: true } },
+    first: Child { ..child, lid: Lid { closes: 5, away: :briefly } },
     others: [
       Child { ..child, schedule: :twice(early, :evening, long) },
-      Child { ..child, schedule: :once(early), lid: Lid { closes: 1, is_brief: false } },
+      Child { ..child, schedule: :once(early), lid: Lid { closes: 1, away: :overnight } },
       Child { schedule: :always, clutter: 220, wants: [false, false], lid: none },
     ],
     sizes: [120, 60],
@@ -254,6 +300,22 @@ test "a house with every kind of device keeps the rules, in each part of the day
     shutdowns: 60,
     seed: 1,
   })
+}
+
+type Room = Int where 17 <= it <= 50
+
+test "a laptop that's away for days gets its files, after a small desktop has made room" (
+  household: Household,
+  stay: Stay,
+  closes: Minutes,
+  room: Room,
+) {
+  set_time_limit(120s)
+  lid = Lid { closes, away: :for_days }
+  laptop = Child { schedule: :once(stay), clutter: 0, wants: [true, false], lid }
+  clutter = u8(255 - if household.is_tight { room / 5 } else { room })
+  desktop = Child { schedule: :always, clutter, wants: [false, false], lid: none }
+  watch(Household { ..household, others: [laptop, desktop, household.others[0]] })
 }
 
 // No device has as much as a gigabyte free.

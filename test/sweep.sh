@@ -66,6 +66,16 @@ for seed in $(seq "${1:-1}" "${2:-150}"); do
   # A file that fits nowhere mustn't hold up the others.
   if [ $(( seed % 3 )) = 0 ]; then echo "file huge 99GB for d0" >> plan; fi
 
+  # Past seed 1000, some devices go missing for a few days, and then keep coming back.
+  if [ $seed -gt 1000 ]; then
+    for device in $(seq 0 $last); do
+      below 4; from=$(( 1 + n )); below 8
+      if [ $n -ge 4 ]; then
+        echo "close d$device day $from 0:00 until day $(( from + n - 2 )) 0:00" >> plan
+      fi
+    done
+  fi
+
   # The exit code is also 1 when a file doesn't fit.
   code=0
   "$PROGRAM" plan --days 500 $options > out || code=$?
