@@ -97,3 +97,12 @@ pub fn to_release(pieces: [Size], shelf: Shelf, peers: [Peer]) -> List<Size> {
       and not is_needed(piece, peers)
   )
 }
+
+// No checked piece has gone that's needed by a device that isn't missing.
+pub spec fn keeps_awaited_pieces(before: Shelf, after: Shelf, peers: [Peer], now: Int) -> Bool {
+  after.slots.size == before.slots.size and every piece in 0..before.slots.size {
+    if before.has(piece) and any peer in peers { peer.is_waiting_for(piece, now) } {
+      after.has(piece)
+    }
+  }
+}

@@ -3,7 +3,7 @@
 // In each second it's handed its messages, it acts, and then it may use the outside line.
 import ./amounts { Speed }
 import ./audit { follows, follows_alone, is_honest, is_issued, received_on, spent_on }
-import ./carrying
+import ./carrying { keeps_awaited_pieces }
 import ./catalog { Catalog }
 import ./fetching
 import ./gifts { Outlook }
@@ -66,6 +66,16 @@ pub type Device {
   claim every second in @session.began_at + 1..=@session.last_active { permits(@hours, second) }
   claim every method except [peer] { keeps_settings(old self, self) }
   claim every method except [peer] { keeps_own_pieces(old @shelf, @shelf) }
+  claim every method except [peer, hear] { hears_nothing(old @peers, @peers) }
+
+// What it knows of each peer's needs, and of how long it's been silent, is the same.
+spec fn hears_nothing(before: [Peer], after: [Peer]) -> Bool {
+  after.size == before.size and every at, peer in after {
+    peer.silent_since == before[at].silent_since
+      and peer.report == before[at].report
+      and peer.can_use == before[at].can_use
+  }
+}
 
 // Its hours, free space and wifi, the files' sizes and the others' hours are all the parent's.
 pub spec fn Device.obeys(self, plan: Plan) -> Bool {
@@ -120,6 +130,13 @@ pub fn Device.new(plan: Plan, catalog: Catalog, me: Size) -> Device {
   }
 }
 
+// The piece isn't its own, and some need it, but they're all missing.
+spec fn Device.is_only_for_missing(self, piece: Size, now: Time) -> Bool {
+  not @shelf.is_own(piece)
+    and (any peer in @peers { peer.needs(piece) })
+    and every peer in @peers { not peer.is_waiting_for(piece, now) }
+}
+
 fn Device.begin_second(edit self, now: Time) {
   proved require permits(@hours, now)
 
@@ -141,6 +158,22 @@ fn Device.note_change(edit self) {
 // Returns what became of the piece, if the message had one.
 pub fn Device.hear(edit self, now: Time, message: Message) -> Outcome? {
   claim if not permits(@hours, now) { result is none and identical(self, old self) }
+
+  claim keeps_awaited_pieces(old @shelf, @shelf, @peers, now)
+
+  // It keeps no copy that only missing devices need.
+  claim if result == :stored and message.body is :piece(piece, _) {
+    not @is_only_for_missing(piece, now)
+  }
+
+  // Any message ends its sender's silence, and nobody else's.
+  claim every at, peer in @peers {
+    peer.number == message.from or peer.silent_since == old @peers[at].silent_since
+  }
+
+  claim if permits(@hours, now) {
+    any peer in @peers { peer.number == message.from and peer.silent_since == now }
+  }
 
   // It keeps a piece only if its hours cover all the time that the piece took to send.
   claim if result == :stored and message.body is :piece(_, payload) {
@@ -184,6 +217,8 @@ pub fn Device.hear(edit self, now: Time, message: Message) -> Outcome? {
 
 // Room is made only for a copy that's sound.
 fn Device.keep_copy(edit self, now: Time, piece: Size, payload: Payload) -> Outcome {
+  claim keeps_awaited_pieces(old @shelf, @shelf, @peers, now)
+
   if carrying.is_only_for_missing(piece, @shelf, @peers, now) { return :unwanted }
   if carrying.needs_room(piece, @order, @shelf, @peers, now) {
     if not @shelf.slots[piece].piece.matches(payload) { return :damaged }
@@ -194,12 +229,16 @@ fn Device.keep_copy(edit self, now: Time, piece: Size, payload: Payload) -> Outc
 }
 
 fn Device.release_delivered(edit self) {
+  claim every now: Int { keeps_awaited_pieces(old @shelf, @shelf, @peers, now) }
+
   for piece in carrying.to_release(@order, @shelf, @peers) { @shelf.discard(piece) }
 }
 
 // This waits until the piece begins to arrive. Until then, a neighbor may take the piece over, or a
 // missing device may come back.
 fn Device.make_room(edit self, now: Time, piece: Size) {
+  claim keeps_awaited_pieces(old @shelf, @shelf, @peers, now)
+
   // A report earlier in this second may have made some room free.
   @release_delivered()
   while @shelf.shortfall(piece) > 0 {
@@ -213,6 +252,7 @@ fn Device.make_room(edit self, now: Time, piece: Size) {
 // Runs once a second, and returns the messages to send.
 pub fn Device.act(edit self, now: Time) -> List<Message> {
   claim if not permits(@hours, now) { result.is_empty() and identical(self, old self) }
+  claim keeps_awaited_pieces(old @shelf, @shelf, @peers, now)
   claim follows_alone(old @purse, @purse, now / day)
   claim spent_on(@purse, now / day) == spent_on(old @purse, now / day)
   claim if old @purse.day <= now / day {
@@ -299,6 +339,7 @@ fn Device.choose_ask(self, now: Time, neighbors: [Neighbor]) -> Ask? {
 }
 
 fn Device.review(edit self, now: Time) {
+  claim keeps_awaited_pieces(old @shelf, @shelf, @peers, now)
   claim follows_alone(old @purse, @purse, now / day)
 
   @session.review_at = now + review_interval
@@ -475,6 +516,10 @@ pub fn Device.request(edit self, now: Time, capacity: Size) -> Range? {
 
   claim follows_alone(old @purse, @purse, now / day)
 
+  // It fetches not a byte that only missing devices need.
+  claim if result is some(range) { not @is_only_for_missing(range.piece, now) }
+  claim identical(@shelf, old @shelf)
+
   // It pays today for exactly the bytes that it asks for.
   claim spent_on(@purse, now / day) == spent_on(old @purse, now / day) + (result?.size else 0)
 
@@ -488,6 +533,7 @@ pub fn Device.request(edit self, now: Time, capacity: Size) -> Range? {
 
 pub fn Device.receive(edit self, now: Time, range: Range, payload: Payload) -> Outcome {
   claim if not permits(@hours, now) { result == :unwanted and identical(self, old self) }
+  claim keeps_awaited_pieces(old @shelf, @shelf, @peers, now)
 
   if not @hours.is_awake(now) { return :unwanted }
   if carrying.needs_room(range.piece, @order, @shelf, @peers, now) { @make_room(now, range.piece) }

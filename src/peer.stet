@@ -47,7 +47,9 @@ pub fn Peer.is_missing(self, now: Time) -> Bool { now - @silent_since >= missing
 
 // It needs the piece, and it was heard from in the last 24 hours or the run is younger than that.
 pub spec fn Peer.is_waiting_for(self, piece: Size, now: Int) -> Bool {
-  @needs(piece) and now < @silent_since + 24 * 60 * 60
+  @can_use.value.get(piece) == true
+    and @report.holds.get(piece) == false
+    and now < @silent_since + 24 * 60 * 60
 }
 
 pub fn Peer.is_present(self, now: Time) -> Bool {

@@ -127,6 +127,7 @@ pub type Outcome = unfinished | stored | damaged | unwanted
 // Takes a whole piece from another device.
 pub fn Shelf.store(edit self, piece: Size, payload: Payload) -> Outcome {
   claim keeps_own_pieces(old self, self)
+  claim every other in 0..@slots.size { not (old self).has(other) or @has(other) }
 
   if not @can_take(piece) { return :unwanted }
   if not @slots[piece].piece.matches(payload) { return :damaged }
@@ -137,6 +138,7 @@ pub fn Shelf.store(edit self, piece: Size, payload: Payload) -> Outcome {
 // Takes the next bytes of a piece from outside. If the whole fails its check, it's thrown away.
 pub fn Shelf.append(edit self, piece: Size, more: Payload) -> Outcome {
   claim keeps_own_pieces(old self, self)
+  claim every other in 0..@slots.size { not (old self).has(other) or @has(other) }
 
   if not @can_take(piece) { return :unwanted }
   joined = @partial(piece).followed_by(more)
