@@ -26,6 +26,8 @@ fn kept_for_missing(pieces: [Size], shelf: Shelf, peers: [Peer], now: Time) -> L
 
 // The room that those take.
 pub fn room_to_reclaim(pieces: [Size], shelf: Shelf, peers: [Peer], now: Time) -> Int {
+  // Every review asks this, and usually nobody is missing.
+  if not peers.any(peer => peer.is_in_reach and peer.is_missing(now)) { return 0 }
   kept_for_missing(pieces, shelf, peers, now).sum(piece => shelf.slots[piece].piece.size)
 }
 
