@@ -416,6 +416,8 @@ fn Device.progress(self) -> Fetching? {
 }
 
 fn Device.abandon_fetch(edit self) {
+  claim every piece in 0..@shelf.slots.size { not (old @shelf).has(piece) or @shelf.has(piece) }
+
   if @fetch.take() is some(piece) and not @shelf.has(piece) { @shelf.discard(piece) }
   @session.report_at = 0
 }
