@@ -71,6 +71,6 @@
 - When bedtimes tie, all of those devices sleep soonest. Such a device sends nothing that others
   have while a child is copying the pieces that only it has, even if that leads to repeats.
 - A device fetches for another only if it has heard from it since coming on, or has itself been on
-  since the run began. Until then it keeps an unfinished piece, and doesn't go on with it. It fetches
-  no piece for another that it knows a device to have.
+  since the run began. Until then it keeps an unfinished piece, and doesn't go on with it. It
+  fetches no piece for another that it knows a device to have.
 - A carried piece, whole or unfinished, is let go once everyone it could be passed to has it.
