@@ -1,22 +1,33 @@
 # Notes
 
 ## Open questions
-- **Does a device need a piece from one that it can't copy from?** Taken as no. Two devices may hear
-  each other and yet never be on together for long enough to copy a piece. Then neither keeps a
-  piece for the other, despite rule 7, since it would fill that room for good and never be sent.
+None.
 
 ## What must always hold
 1. However the allowance is split, the household never downloads more than it in a day, counting
    repeats.
-2. No device works past its bedtime.
+2. No device works past its bedtime, or outside the hours that the plan gives it for that day.
 3. Pieces held only by the device that sleeps soonest are shared first.
 4. A file is ready only when every byte is present and checked.
 5. No device uses more than its free space, or throws away a checked piece of its own child's file.
 6. Every file that fits gets ready in the end, despite dropped messages and sudden shutdowns, as
-   long as its device keeps coming back, even if it was missing. README.md gives two limits on this.
-7. No device lets go of a checked piece that it knows is needed by a device that isn't missing.
+   long as its device keeps coming back, even if it was missing or is on one day a week. README.md
+   gives two limits on this.
+7. No device lets go of a checked piece that it knows is needed by a device that isn't missing,
+   unless the two are never on together for long enough to copy a piece.
+8. If no message is lost or late, two devices that meet every week and are on whenever their hours
+   allow never take each other as missing.
 
 ## Other rules
+### The week
+- Bedtime is when a device's hours next end, even days away. One that's always on sleeps last.
+- Who is a bystander, and who is on together for long enough to copy a piece, go by the whole week.
+  The same clock times on different days don't overlap.
+- Even between two devices that are always on, a piece isn't copied if that would take over a week,
+  or over a day in a plan with no `start` line.
+- Days are written in lower case. A day word may name a day twice, as `mon-wed,tue` does.
+- Before the first day word, `always` can't stand beside a window. After one, it can.
+
 ### The allowance
 - It's a hard limit, with no help from the router, even where some goes unused. Each device's part
   is its alone to spend or pass on. So a laptop that's closed or missing still holds its part, and a
@@ -24,13 +35,17 @@
 - A bystander is a device that keeps no file (it wants none, or none fits), and whose hours overlap
   those of no device that keeps one. Hours that only touch don't overlap, and `close` lines don't
   count. It still has its rows in the summary.
-- A bystander starts each day with no allowance. The others split all of it equally, and the first
-  of them gets any remainder.
+- Each day's allowance is split equally among the devices that aren't bystanders and have some hours
+  between that day's midnights, even if those are the end of last night's window. The first of them
+  gets any remainder. The others start the day with none.
 - Unused allowance doesn't carry over. Traffic inside the house is free.
 
 ### Missing devices
-- A device takes another as missing once it hasn't heard from it for 24 hours, counted from the
-  start of the run if it never has. Any message from it ends that.
+- A device takes another as missing after a silence, counted from the start of the run if it has
+  never heard from it. Any message from it ends that.
+- That silence is the fewest whole days longer than the longest gap between the times when both are
+  in their hours. So a gap of exactly 24 hours makes it two days. It's 24 hours if they're never on
+  together, or always are.
 - It fetches and rescues nothing that only missing devices need, and stops even in the middle of a
   piece. Nor does it wait for a missing device's pieces.
 - It keeps what it already carries for them, whole or unfinished, until it needs that room for a
@@ -47,16 +62,16 @@
   fetched for another device.
 - "Fetched twice" counts every byte that came down the line when it had come down before, so a third
   fetch counts again. Amounts are printed rounded down.
-- Pieces are 50 MB. They're smaller on slow connections, or if a device's part of the allowance is
-  less than that, and larger when there would be over 2,000. Bystanders don't count, and nor does a
-  file that fits nowhere.
+- Pieces are 50 MB. They're smaller on slow connections, or if the week's smallest equal part of the
+  allowance is less than that, and larger when there would be over 2,000. Bystanders don't count,
+  and nor does a day when nobody has a part, or a file that fits nowhere.
 - An unfinished piece is kept over a bedtime, and lost in a sudden shutdown. Checked pieces survive.
   Closing a laptop that's asleep, or just as its hours begin, isn't a sudden shutdown.
 - A copy from another device is lost if either goes off before it's done. A device doesn't ask for a
   piece that can't arrive before both bedtimes.
 - A damaged piece is thrown away and got again. `--damage` applies inside and outside the house.
-- The window `0:00-24:00` means `always`, alone or among others. One that begins and ends at the
-  same time, as `7:00-7:00` and `0:00-0:00` do, is refused.
+- The window `0:00-24:00` means `always`, alone or among others, on the days that it's given for.
+  One that begins and ends at the same time, as `7:00-7:00` and `0:00-0:00` do, is refused.
 - A random shutdown lasts from a minute to an hour.
 - A device that has just come on listens for ten seconds before it fetches.
 - A device starts no new piece in its last five minutes (or the second half of a shorter stay) if
@@ -66,8 +81,9 @@
 - A device that falls silent in its hours is given 15 minutes before its pieces are fetched again.
 - A device doesn't fetch a piece that a neighbor offers, however bad the wifi is. So very bad wifi
   can be slower than none.
-- A device waits for a sleeping holder that's due back in time to copy its pieces before either
-  sleeps. Otherwise it fetches them again, last of all. It only waits for pieces that it's heard of.
+- A device waits for a sleeping holder that isn't missing, and is due back within 24 hours and in
+  time to copy its pieces before either sleeps. Otherwise it fetches them again, last of all. It
+  only waits for pieces that it's heard of.
 - When bedtimes tie, all of those devices sleep soonest. Such a device sends nothing that others
   have while a child is copying the pieces that only it has, even if that leads to repeats.
 - A device fetches for another only if it has heard from it since coming on, or has itself been on
