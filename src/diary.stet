@@ -2,16 +2,22 @@
 import ./amounts { size_text }
 import ./hours { Time, day, time_text }
 import ./house { House }
+import ./week { Weekday }
 
 type State = asleep | working | shut_down
 
-pub type Diary { states: List<State>, spent_day: Size? = none, pub readonly text: Text = "" }
-
-pub fn Diary.new(device_count: Size) -> Diary {
-  Diary { states: List.filled(device_count, State.asleep) }
+pub type Diary {
+  start: Weekday?,
+  states: List<State>,
+  spent_day: Size? = none,
+  pub readonly text: Text = "",
 }
 
-fn Diary.note(edit self, now: Time, line: Str) { @text.add("{time_text(now)}  {line}\n") }
+pub fn Diary.new(device_count: Size, start: Weekday?) -> Diary {
+  Diary { start, states: List.filled(device_count, State.asleep) }
+}
+
+fn Diary.note(edit self, now: Time, line: Str) { @text.add("{time_text(now, @start)}  {line}\n") }
 
 fn state_of(house: House, number: Size, now: Time) -> State {
   if not house.devices[number].hours.is_awake(now) { return :asleep }

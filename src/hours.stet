@@ -1,4 +1,5 @@
 // The household's clock, and the hours in which a device may work.
+import ./week { Weekday, day_text }
 
 pub const minute = 60
 pub const hour = 60 * minute
@@ -108,7 +109,8 @@ pub fn is_all_day(text: Str) -> Bool {
   parse_time_of_day(start) == 0 and end == "24:00"
 }
 
-// As in "day 2 17:05".
-pub fn time_text(time: Time) -> Text {
-  "day {time / day + 1} {(time % day / hour).zero_pad(2)}:{(time % hour / minute).zero_pad(2)}"
+// As in "day 2 17:05", or "day 2 Sat 17:05".
+pub fn time_text(time: Time, start: Weekday?) -> Text {
+  clock = "{(time % day / hour).zero_pad(2)}:{(time % hour / minute).zero_pad(2)}"
+  "day {day_text(time / day, start)} {clock}"
 }

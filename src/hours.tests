@@ -48,7 +48,10 @@ test "a window needs two different, real times" {
 }
 
 test time_text {
-  0                        => "day 1 00:00"
-  day + 17 * hour + 5 * 60 => "day 2 17:05"
-  day - 1                  => "day 1 23:59"
+  0, none                        => "day 1 00:00"
+  day + 17 * hour + 5 * 60, none => "day 2 17:05"
+  day - 1, none                  => "day 1 23:59"
+  day - 1, :sun                  => "day 1 Sun 23:59"
+  day, :sun                      => "day 2 Mon 00:00"
+  15 * day + 16 * hour, :fri     => "day 16 Sat 16:00"
 }

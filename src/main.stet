@@ -41,7 +41,7 @@ fn main() -> u8 {
     return refuse(if e.line is some(line) { "line {line}: {e.message}" } else { e.message })
   }
 
-  var diary = Diary(household.devices.size)
+  var diary = Diary(household.devices.size, household.start)
   finished = house.simulate_plan(household, options.trouble(), options.days, so_far => {
     if options.story { diary.observe(so_far) }
   })

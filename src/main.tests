@@ -399,3 +399,33 @@ test "a desktop that's full for a missing laptop makes room for another child" w
     """
   expect_run(plan, "--days 2", CommandResult { exit_code: 1, stdout: expected })
 }
+
+test "a start line puts the weekday in the story and the summary" with scenarios {
+  expected = """
+    day 1 Sun 00:00  ada comes on
+    day 1 Sun 00:01  today's allowance is used up
+    day 1 Sun 00:05  ada goes to bed with 50.0 MB, of which 50.0 MB is on no other device
+    day 2 Mon 00:00  ada comes on
+    day 2 Mon 00:00  game is ready for ada
+
+    For  File      Size  Ready
+    ada  game  100.0 MB  day 2 Mon 00:00
+    ada  film    2.0 GB  not ready: no room for it
+
+    Delivered         100.0 MB
+    Downloaded        100.0 MB
+    Fetched twice          0 B
+    Messages dropped         0
+    Damaged pieces           0
+    Sudden shutdowns         0
+
+    Day    Downloaded  Allowance
+    1 Sun     60.0 MB    60.0 MB
+    2 Mon     40.0 MB    60.0 MB
+
+    Device  From outside  From the house  Passed on
+    ada         100.0 MB             0 B        0 B
+
+    """
+  expect_run("start sun\n{tight}", "--story", CommandResult { exit_code: 1, stdout: expected })
+}

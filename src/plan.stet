@@ -1,6 +1,7 @@
 // What the parent lists: the connection, the allowance, the devices and the files.
 import ./amounts { ByteCount, Speed, max_bytes, parse_size, parse_speed }
 import ./hours { Hours, Time, Window, day, is_all_day, parse_time_of_day, parse_window }
+import ./week { Weekday }
 
 pub type FileSize = Int where 1 <= it <= max_bytes
 
@@ -22,6 +23,8 @@ pub data Plan {
   devices: List<DevicePlan>,
   files: List<FilePlan>,
   closures: List<Closure> = [],
+  // Day 1's weekday.
+  start: Weekday? = none,
 } where devices.size > 0
 
 pub data Mistake { line: Int?, message: Text }
@@ -39,6 +42,7 @@ type Draft {
   devices: List<DevicePlan> = [],
   files: List<FilePlan> = [],
   closures: List<Closure> = [],
+  start: Weekday? = none,
 }
 
 fn read_size(word: Str) -> ByteCount {
@@ -47,6 +51,10 @@ fn read_size(word: Str) -> ByteCount {
 
 fn read_speed(word: Str) -> Speed {
   parse_speed(word) else fail bad("expected a speed such as 10Mbit, but found {word}")
+}
+
+fn read_weekday(word: Str) -> Weekday {
+  Weekday.from_name(word) else fail bad("expected a day such as mon, but found {word}")
 }
 
 fn read_window(word: Str) -> Window {
@@ -125,13 +133,14 @@ fn only_value(words: [Str], is_set: Bool) -> Str {
 
 fn Draft.add_line(edit self, words: [Str]) {
   match words.first() else return {
+    "start" => @start = read_weekday(only_value(words, @start is not none))
     "allowance" => @allowance = read_size(only_value(words, @allowance is not none))
     "internet" => @internet = read_speed(only_value(words, @internet is not none))
     "wifi" => @wifi = read_speed(only_value(words, @wifi is not none))
     "device" => @add_device(words)
     "file" => @add_file(words)
     "close" => @add_closure(words)
-    else => fail bad("{words[0]} isn't allowance, internet, wifi, device, file or close")
+    else => fail bad("{words[0]} isn't start, allowance, internet, wifi, device, file or close")
   }
 }
 
@@ -158,6 +167,7 @@ pub fn parse(text: Str) -> Plan {
     devices: draft.devices,
     files: draft.files,
     closures: draft.closures,
+    start: draft.start,
   }
 }
 

@@ -44,6 +44,10 @@ fn mistake_in(text: Str) -> Text {
 test "a mistake is reported with its line" {
   (line, message) = each(
     ("allowance 2GB", "allowance is already set"),
+    ("start", "expected one value after start"),
+    ("start sat sun", "expected one value after start"),
+    ("start friday", "expected a day such as mon, but found friday"),
+    ("start sat,sun", "expected a day such as mon, but found sat,sun"),
     ("wifi", "expected one value after wifi"),
     ("wifi fast", "expected a speed such as 10Mbit, but found fast"),
     ("device ada free 1GB hours always", "ada is already listed"),
@@ -57,9 +61,15 @@ test "a mistake is reported with its line" {
     ("close ada", "expected: close DEVICE day N HH:MM, and optionally until day N HH:MM"),
     ("close ada day 0 7:00", "expected a time such as day 1 17:30, but found day 0 7:00"),
     ("close ada day 1 7:00 until day 1 7:00", "it has to open after it closes"),
-    ("bedtime 7:00", "bedtime isn't allowance, internet, wifi, device, file or close"),
+    ("bedtime 7:00", "bedtime isn't start, allowance, internet, wifi, device, file or close"),
   )
   expect mistake_in(start + line) == "4: {message}"
+}
+
+test "start may come once, on any line" {
+  rest = start + "file a 1B for ada"
+  expect parse(each("start fri\n{rest}", "{rest}\nstart fri")).start == :fri
+  expect mistake_in("start fri\n{rest}\nstart fri") == "6: start is already set"
 }
 
 test "0:00-24:00 means always, alone or among other windows" {

@@ -5,11 +5,12 @@ import ./hours { time_text }
 import ./house { House }
 import ./plan { Plan }
 import ./tally { Delivery }
+import ./week { day_text }
 
 fn delivery_row(plan: Plan, delivery: Delivery) -> List<Text> {
   file = plan.files[delivery.file]
   outcome = match delivery.progress {
-    :ready(time) => time_text(time)
+    :ready(time) => time_text(time, plan.start)
     :waiting(checked) => "not ready: has {size_text(checked)}"
     :no_room => "not ready: no room for it"
   }
@@ -36,7 +37,11 @@ fn traffic_table(house: House) -> Text {
 fn days_table(house: House) -> Text {
   var rows: List<List<Text>> = [["Day", "Downloaded", "Allowance"]]
   for index, bytes in house.meter {
-    rows.push(["{index + 1}", size_text(bytes), size_text(house.plan.allowance)])
+    rows.push([
+      day_text(index, house.plan.start),
+      size_text(bytes),
+      size_text(house.plan.allowance),
+    ])
   }
 
   unicode.format_table(rows, [:left, :right, :right])
