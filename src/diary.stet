@@ -2,7 +2,7 @@
 import ./amounts { size_text }
 import ./hours { Time, day, time_text }
 import ./house { House }
-import ./week { Weekday }
+import ./weekdays { Weekday }
 
 type State = asleep | working | shut_down
 

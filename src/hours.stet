@@ -1,9 +1,10 @@
 // The household's clock, and the hours in which a device may work.
-import ./week { Weekday, day_text }
+import ./weekdays { Weekday, day_text }
 
 pub const minute = 60
 pub const hour = 60 * minute
 pub const day = 24 * hour
+pub const week = 7 * day
 
 // Seconds since the midnight that begins day 1.
 pub type Time = Size
@@ -13,11 +14,42 @@ pub type TimeOfDay = Int where 0 <= it < day
 // Begins at `from` and ends just before `until`. If `until` is earlier, it runs past midnight.
 pub data Window { from: TimeOfDay, until: TimeOfDay } where from != until
 
-// The windows repeat every day. They may touch or overlap.
-pub type Hours = always | daily(List<Window>)
+pub type StayLength = Int where 1 <= it <= day
+
+// A window, or a whole day, that comes once a week. It belongs to the day on which it begins.
+pub data Stay { weekday: Weekday, from: TimeOfDay, length: StayLength }
+
+// Hours are weekly if the plan gives day 1's weekday. Windows and stays may touch or overlap.
+pub type Hours = always | daily(List<Window>) | weekly(start: Weekday, stays: List<Stay>)
 
 fn Window.covers(self, time: TimeOfDay) -> Bool {
   if @from < @until { @from <= time < @until } else { time >= @from or time < @until }
+}
+
+pub fn Window.on(self, weekday: Weekday) -> Stay {
+  Stay { weekday, from: @from, length: (@until - @from).floor_mod(day) }
+}
+
+pub fn whole_day(weekday: Weekday) -> Stay { Stay { weekday, from: 0, length: day } }
+
+// When it first begins in a run.
+fn Stay.begins(self, start: Weekday) -> Time { start.days_until(@weekday) * day + @from }
+
+// Seconds since it last began, which may have been in the week before the run.
+fn Stay.age(self, start: Weekday, now: Time) -> Int { (now - @begins(start)).floor_mod(week) }
+
+// The same hours, written out for each day of the week.
+pub fn Hours.stays(self) -> List<Stay> {
+  match self {
+    :always => Weekday.all.map(weekday => whole_day(weekday))
+    :daily(windows) => Weekday.all.flat_map(weekday => windows.map(window => window.on(weekday)))
+    :weekly(_, stays) => stays
+  }
+}
+
+// The hours repeat after this many seconds.
+fn Hours.period(self) -> Int {
+  if self is :weekly(_, _) { week } else { day }
 }
 
 pub fn Hours.is_awake(self, now: Time) -> Bool {
@@ -26,63 +58,78 @@ pub fn Hours.is_awake(self, now: Time) -> Bool {
   match self {
     :always => true
     :daily(windows) => windows.any(window => window.covers(now % day))
+    :weekly(start, stays) => stays.any(stay => stay.age(start, now) < stay.length)
   }
 }
 
-// Whether the parent allows work at this time: less of a window has gone by than its length.
+// Whether the parent allows work at this time.
 pub spec fn permits(hours: Hours, now: Int) -> Bool {
-  :daily(windows) = hours else return true
-  any window in windows {
-    (now % day - window.from).floor_mod(day) < (window.until - window.from).floor_mod(day)
+  match hours {
+    :always => true
+    // Less of a window has gone by than its length.
+    :daily(windows) => any window in windows {
+      (now % day - window.from).floor_mod(day) < (window.until - window.from).floor_mod(day)
+    }
+    // It's in one of today's stays, or in what's left of one of yesterday's.
+    :weekly(start, stays) => any stay in stays {
+      today = (Int(start) + now / day) % 7
+      (Int(stay.weekday) == today and stay.from <= now % day < stay.from + stay.length)
+        or ((Int(stay.weekday) + 1) % 7 == today and day + now % day < stay.from + stay.length)
+    }
   }
 }
 
-// Seconds until bedtime. It's 0 while asleep, and a whole day for a device that never sleeps.
+// Seconds until the end of a window that the device is in. Another may go on from there.
+fn Hours.rest_of_window(self, now: Time) -> Int? {
+  claim (result is none) == not permits(self, now)
+  claim if result is some(rest) {
+    0 < rest <= day and every seconds in 0..rest { permits(self, now + seconds) }
+  }
+
+  match self {
+    :always => day
+    :daily(windows) => {
+      window = try windows.first_where(window => window.covers(now % day))
+      (window.until - now).floor_mod(day)
+    }
+    :weekly(start, stays) => {
+      stay = try stays.first_where(stay => stay.age(start, now) < stay.length)
+      stay.length - stay.age(start, now)
+    }
+  }
+}
+
+// Seconds until bedtime. It's 0 while asleep, and a whole period for a device that never sleeps.
 pub fn Hours.time_left(self, now: Time) -> Int {
-  claim 0 <= result <= day
+  claim 0 <= result <= @period()
   claim every seconds in 0..result { permits(self, now + seconds) }
-  claim result == day or not permits(self, now + result)
+  claim result == @period() or not permits(self, now + result)
 
-  if not @is_awake(now) { return 0 }
-  :daily(windows) = self else return day
-  bedtimes = windows.map(window => window.until).filter(until => not @is_awake(until))
-  time_left = bedtimes.map(bedtime => (bedtime - now).floor_mod(day)).min() else day
-  prove every seconds in 0..time_left { permits(self, now + seconds) } by {
-    awake_until_bedtime(self, windows, now, seconds)
-  }
-
-  time_left
+  var left = 0
+  while left < @period() { left += @rest_of_window(now + left) else return left }
+  @period()
 }
 
-// A device can only fall asleep at the end of a window that no other window covers.
-proof fn awake_until_bedtime(hours: Hours, windows: [Window], now: Int, seconds: Int) {
-  require hours is :daily(listed) and listed == windows
-  require now >= 0 and seconds >= 0 and permits(hours, now)
-  require every window in windows {
-    permits(hours, window.until) or seconds < (window.until - now).floor_mod(day)
-  }
-
-  claim permits(hours, now + seconds)
-
-  if seconds > 0 { awake_until_bedtime(hours, windows, now, seconds - 1) }
-}
-
-// Seconds until the device is awake. It's 0 if it's awake now, and a whole day if it never is.
+// Seconds until the device is awake. It's 0 if it's awake now, and a whole period if it never is.
 pub fn Hours.time_to_wake(self, now: Time) -> Int {
-  :daily(windows) = self else return 0
   if @is_awake(now) { return 0 }
-  windows.map(window => (window.from - now).floor_mod(day)).min() else day
+  @waking_times().map(time => (time - now).floor_mod(@period())).min() else @period()
 }
 
-// The longest stretch for which both are awake, in seconds. It's at most a day.
+// The longest stretch for which both are awake, in seconds. It's at most a period.
 pub fn Hours.time_together(self, other: Hours) -> Int {
+  require @period() == other.period()
+
   starts = @waking_times() + other.waking_times()
   starts.map(start => min(@time_left(start), other.time_left(start))).max() else 0
 }
 
 fn Hours.waking_times(self) -> List<Time> {
-  :daily(windows) = self else return [0]
-  windows.map(window => Time(window.from))
+  match self {
+    :always => [0]
+    :daily(windows) => windows.map(window => Time(window.from))
+    :weekly(start, stays) => stays.map(stay => stay.begins(start))
+  }
 }
 
 // Reads a time such as "7:30" or "19:05".

@@ -42,6 +42,64 @@ test "the time together is the longest stretch for which both are awake" {
   expect Hours.always.time_together(:always) == day
 }
 
+test "a laptop that's on all weekend sleeps sooner than a desktop that's always on" {
+  laptop = Hours.weekly(:sat, [whole_day(:sat), whole_day(:sun)])
+  expect laptop.time_left(hour) == 47 * hour
+  expect Hours.weekly(:sat, Hours.always.stays()).time_left(hour) == week
+}
+
+// A stay of up to 24 whole hours, on each of up to seven days in a row.
+data Visits { weekday: Weekday, more_days: Weekday, from: WholeHour, shorter_by: WholeHour }
+
+fn weekly(start: Weekday, all_visits: [Visits]) -> Hours {
+  stays = all_visits.flat_map(visits => List.filled_by(1 + Int(visits.more_days), days => Stay {
+    weekday: visits.weekday.after(days),
+    from: visits.from * hour,
+    length: (24 - visits.shorter_by) * hour,
+  }))
+
+  :weekly(start, stays)
+}
+
+// Whether the device is on in each hour of the first three weeks.
+fn timetable(start: Weekday, all_visits: [Visits]) -> List<Bool> {
+  var from_monday = [false; 168]
+  for visits in all_visits {
+    for days in Int(visits.weekday)..=Int(visits.weekday) + Int(visits.more_days) {
+      for at in 0..24 - visits.shorter_by {
+        from_monday[(24 * days + visits.from + at) % 168] = true
+      }
+    }
+  }
+
+  List.filled_by(3 * 168, at => from_monday[(24 * Int(start) + at) % 168])
+}
+
+// For how many seconds the timetable stays as `is_on`, up to a week.
+fn run_of(is_on: Bool, table: [Bool], at: Size) -> Int {
+  (table[at..at + 168].find(not is_on) else 168) * hour
+}
+
+test "weekly hours agree with a timetable" (
+  start: Weekday,
+  ours: [Visits?; 3],
+  theirs: [Visits?; 3],
+) {
+  (our_visits, their_visits) =
+    (ours.filter_map(visits => visits), theirs.filter_map(visits => visits))
+  (hours, other) = (weekly(start, our_visits), weekly(start, their_visits))
+  (table, their_table) = (timetable(start, our_visits), timetable(start, their_visits))
+  for at in 0..2 * 168 {
+    expect hours.is_awake(at * hour) == table[at]
+      and hours.is_awake((at + 1) * hour - 1) == table[at]
+    expect hours.time_left(at * hour) == run_of(true, table, at)
+    expect hours.time_to_wake(at * hour) == run_of(false, table, at)
+  }
+
+  both = List.filled_by(table.size, at => table[at] and their_table[at])
+  expect hours.time_together(other) == List.filled_by(168, at => run_of(true, both, at)).max()
+}
+
 test "a window needs two different, real times" {
   text = each("", "7:00", "7-8", "7:00-7:00", "7:0-8:00", "24:00-1:00", "7:60-9:00", "7:00-25:00")
   expect parse_window(text) is none

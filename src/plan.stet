@@ -1,7 +1,9 @@
 // What the parent lists: the connection, the allowance, the devices and the files.
 import ./amounts { ByteCount, Speed, max_bytes, parse_size, parse_speed }
-import ./hours { Hours, Time, Window, day, is_all_day, parse_time_of_day, parse_window }
-import ./week { Weekday }
+import ./hours {
+  Hours, Stay, Time, Window, day, is_all_day, parse_time_of_day, parse_window, whole_day,
+}
+import ./weekdays { Weekday, mentions_a_day, parse_days }
 
 pub type FileSize = Int where 1 <= it <= max_bytes
 
@@ -61,10 +63,46 @@ fn read_window(word: Str) -> Window {
   parse_window(word) else fail bad("expected hours such as 16:00-19:30, but found {word}")
 }
 
-fn read_hours(words: [Str]) -> Hours {
+fn read_daily_hours(words: [Str]) -> Hours {
   if words is ["always"] { return :always }
   windows = words.filter(word => not is_all_day(word)).map(word => read_window(word))
   if words.any(word => is_all_day(word)) { :always } else { :daily(windows) }
+}
+
+fn read_days(word: Str) -> List<Weekday> {
+  parse_days(word) else fail bad("expected days such as sat, mon-thu or fri,sun, but found {word}")
+}
+
+// Reads a day word and the windows that it governs.
+fn read_stays(day_word: Str, words: [Str]) -> List<Stay> {
+  weekdays = read_days(day_word)
+  if words.is_empty() { fail bad("expected hours after {day_word}") }
+  words.flat_map(word => {
+    if word == "always" or is_all_day(word) { return weekdays.map(weekday => whole_day(weekday)) }
+    window = read_window(word)
+    weekdays.map(weekday => window.on(weekday))
+  })
+}
+
+// How many words come before the next day word.
+fn count_windows(words: [Str]) -> Size {
+  words.find_where(word => mentions_a_day(word)) else words.size
+}
+
+// The start line may come later, so Monday stands in for it until the whole plan has been read.
+fn read_hours(words: [Str]) -> Hours {
+  var at = count_windows(words)
+  daily = read_daily_hours(words[..at])
+  if at == words.size { return daily }
+
+  var stays = daily.stays()
+  while at < words.size {
+    end = at + 1 + count_windows(words[at + 1..])
+    stays.append(read_stays(words[at], words[at + 1..end]))
+    at = end
+  }
+
+  :weekly(:mon, stays)
 }
 
 fn parse_time(day_word: Str, time_word: Str) -> Time? {
@@ -159,6 +197,17 @@ pub fn parse(text: Str) -> Plan {
   internet = draft.internet else fail missing("internet")
   if draft.devices.is_empty() { fail missing("device") }
   if draft.files.is_empty() { fail missing("file") }
+  for edit device in draft.devices {
+    if draft.start is some(start) {
+      device.hours = :weekly(start, device.hours.stays())
+    } else if device.hours is :weekly(_, _) {
+      fail Mistake {
+        line: none,
+        message: "{device.name}'s hours name a day, but there's no start line",
+      }
+    }
+  }
+
   wifi = draft.wifi else default_wifi
   Plan {
     allowance,

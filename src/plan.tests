@@ -53,6 +53,21 @@ test "a mistake is reported with its line" {
     ("device ada free 1GB hours always", "ada is already listed"),
     ("device ben free 1GB hours", "expected: device NAME free SIZE hours FROM-UNTIL..."),
     ("device ben free 1GB hours late", "expected hours such as 16:00-19:30, but found late"),
+    (
+      "device ben free 1GB hours xyz 7:00-8:00",
+      "expected hours such as 16:00-19:30, but found xyz",
+    ),
+    (
+      "device ben free 1GB hours sat 7:00-7:00",
+      "expected hours such as 16:00-19:30, but found 7:00-7:00",
+    ),
+    (
+      "device ben free 1GB hours always 7:00-8:00",
+      "expected hours such as 16:00-19:30, but found always",
+    ),
+    ("device ben free 1GB hours sat", "expected hours after sat"),
+    ("device ben free 1GB hours sat sun always", "expected hours after sat"),
+    ("device ben free 1GB hours sat always sun-mon", "expected hours after sun-mon"),
     ("file a big for ada", "expected a size such as 1.5GB, up to 100TB, but found big"),
     ("file a 0GB for ada", "a file can't be empty"),
     ("file a 1GB for", "expected: file NAME SIZE for DEVICE..."),
@@ -70,6 +85,43 @@ test "start may come once, on any line" {
   rest = start + "file a 1B for ada"
   expect parse(each("start fri\n{rest}", "{rest}\nstart fri")).start == :fri
   expect mistake_in("start fri\n{rest}\nstart fri") == "6: start is already set"
+}
+
+test "a wrong day word is refused" {
+  word =
+    each("mon-mon", "sat,sun-sun", "tues", "Mon", "mon-xyz", "mon-", "-mon", "sat,", "mon-tue-wed")
+  expect mistake_in(start + "device ben free 1GB hours {word} 7:00-8:00\nstart mon")
+    == "4: expected days such as sat, mon-thu or fri,sun, but found {word}"
+}
+
+test "hours that name a day need a start line, even if they name every day" {
+  hours = each("sat 7:00-8:00", "mon-sun always", "0:00-24:00 sat 7:00-8:00")
+  expect mistake_in(start + "device ben free 1GB hours {hours}\nfile a 1B for ben")
+    == "0: ben's hours name a day, but there's no start line"
+}
+
+// For each of the first seven days, how many of its whole hours the device is on at.
+fn hours_each_day(hours: Str) -> List<Int> {
+  plan = parse(start + "device ben free 1GB hours {hours}\nfile a 1B for ben\nstart fri")
+  List.filled_by(7, days => {
+    List
+      .filled_by(24, at => days * day + at * hour)
+      .count(now => plan.devices[1].hours.is_awake(now))
+  })
+}
+
+test hours_each_day {
+  "7:00-8:00 mon-thu 16:00-19:00 fri,sat 14:00-1:00 sun always" => [11, 12, 24, 4, 4, 4, 4]
+  "sat 7:00-8:00 9:00-11:00 sun 7:00-8:00 sat 10:00-12:00" => [0, 4, 1, 0, 0, 0, 0]
+  "sat-tue,mon,thu 7:00-8:00"      => [0, 1, 1, 1, 1, 0, 1]
+  "sun-sat 7:00-8:00"              => [1, 1, 1, 1, 1, 1, 1]
+  "thu 22:00-3:00"                 => [3, 0, 0, 0, 0, 0, 2]
+  "sat 22:00-24:00 mon 22:00-0:00" => [0, 2, 0, 2, 0, 0, 0]
+  "sat 0:00-24:00 22:00-1:00"      => [0, 24, 1, 0, 0, 0, 0]
+  "sat 22:00-1:00 always"          => [0, 24, 1, 0, 0, 0, 0]
+  "always sat 7:00-8:00"           => [24, 24, 24, 24, 24, 24, 24]
+  "always"                         => [24, 24, 24, 24, 24, 24, 24]
+  "23:00-1:00"                     => [2, 2, 2, 2, 2, 2, 2]
 }
 
 test "0:00-24:00 means always, alone or among other windows" {

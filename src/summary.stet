@@ -5,7 +5,7 @@ import ./hours { time_text }
 import ./house { House }
 import ./plan { Plan }
 import ./tally { Delivery }
-import ./week { day_text }
+import ./weekdays { day_text }
 
 fn delivery_row(plan: Plan, delivery: Delivery) -> List<Text> {
   file = plan.files[delivery.file]
