@@ -2,9 +2,9 @@
 //
 // Each purse spends at most its share, plus what it received, less what it gave. Nobody has
 // received more from a device than that device gave, so the gifts cancel out and the shares remain.
-import ./amounts { ByteCount }
 import ./message { Message }
 import ./purse { Purse }
+import ./shares { WeekOfShares }
 
 // A purse that hasn't been turned to `day` yet has done nothing on it.
 pub spec fn spent_on(purse: Purse, day: Int) -> Int {
@@ -22,7 +22,7 @@ pub spec fn received_on(purse: Purse, day: Int, from: Int) -> Int {
 // The purse is the same device's, and has taken back nothing that it spent or gave today.
 pub spec fn follows(before: Purse, after: Purse, today: Int) -> Bool {
   after.me == before.me
-    and after.share == before.share
+    and after.shares == before.shares
     and after.given.size == before.given.size
     and if before.day <= today {
       after.day <= today
@@ -47,12 +47,12 @@ pub spec fn is_honest(message: Message, purse: Purse, today: Int) -> Bool {
     }
 }
 
-pub spec fn is_issued(purse: Purse, number: Int, shares: [ByteCount]) -> Bool {
-  purse.me == number and purse.given.size == shares.size and shares.get(number) == purse.share
+pub spec fn is_issued(purse: Purse, number: Int, shares: [WeekOfShares]) -> Bool {
+  purse.me == number and purse.given.size == shares.size and shares.get(number) == purse.shares
 }
 
-pub proof fn within_shares(purses: [Purse], today: Int, shares: [ByteCount]) {
-  require purses.size == shares.size
+pub proof fn within_shares(purses: [Purse], today: Int, shares: [WeekOfShares]) {
+  require today >= 0 and purses.size == shares.size
   require every number, purse in purses { is_issued(purse, number, shares) }
   require every to, taker in purses {
     every from, giver in purses {
@@ -60,13 +60,13 @@ pub proof fn within_shares(purses: [Purse], today: Int, shares: [ByteCount]) {
     }
   }
 
-  claim purses.sum(purse => spent_on(purse, today)) <= shares.sum()
+  claim purses.sum(purse => spent_on(purse, today)) <= shares.sum(week => week[today % 7])
 
   count = purses.size
   numbers = range_list(0, count)
   prove every number in numbers {
     spent_on(purses[number], today) + gifts_from(purses, today, number)
-      <= share_at(shares, number) + gifts_to(purses, today, number)
+      <= share_at(shares, today, number) + gifts_to(purses, today, number)
   } by {
     one_purse(purses, today, number)
   }
@@ -80,18 +80,20 @@ pub proof fn within_shares(purses: [Purse], today: Int, shares: [ByteCount]) {
     to => gifts_to(purses, today, to),
   )
 
-  list_total(shares, share => share, n => share_at(shares, n))
+  list_total(shares, week => week[today % 7], n => share_at(shares, today, n))
   add_up(
     count,
     n => spent_by(purses, today, n),
     n => gifts_from(purses, today, n),
-    n => share_at(shares, n),
+    n => share_at(shares, today, n),
     n => gifts_to(purses, today, n),
   )
   list_total(purses, purse => spent_on(purse, today), n => spent_by(purses, today, n))
 }
 
-spec fn share_at(shares: [ByteCount], number: Int) -> Int { shares.get(number) else 0 }
+spec fn share_at(shares: [WeekOfShares], today: Int, number: Int) -> Int {
+  if shares.get(number) is some(week) { week[today.floor_mod(7)] } else { 0 }
+}
 
 spec fn spent_by(purses: [Purse], today: Int, number: Int) -> Int {
   if purses.get(number) is some(purse) { spent_on(purse, today) } else { 0 }
@@ -111,13 +113,13 @@ spec fn gifts_to(purses: [Purse], today: Int, to: Int) -> Int {
 
 // One purse's own accounts, with what it received replaced by what the others gave it.
 proof fn one_purse(purses: [Purse], today: Int, number: Int) {
-  require 0 <= number < purses.size and purses[number].given.size == purses.size
+  require today >= 0 and 0 <= number < purses.size and purses[number].given.size == purses.size
   require every from, giver in purses {
     received_on(purses[number], today, from) <= given_on(giver, today, number)
   }
 
   claim spent_on(purses[number], today) + gifts_from(purses, today, number)
-    <= purses[number].share + gifts_to(purses, today, number)
+    <= purses[number].shares[today % 7] + gifts_to(purses, today, number)
 }
 
 // A sum over a list's positions is the sum over its items.

@@ -13,7 +13,7 @@ import ./payload { Payload }
 import ./peer { Neighbor, Peer, are_neighbors, have_same_copies, report_interval }
 import ./plan { Plan }
 import ./purse { Purse }
-import ./shares { daily_shares }
+import ./shares { weekly_shares }
 import ./sharing { Request, nobody_offers, only_soonest_offers, sleeps_soonest }
 import ./shelf { Outcome, Shelf, keeps_own_pieces, only_loses_unfinished }
 
@@ -102,7 +102,7 @@ pub spec fn keeps_settings(before: Device, after: Device) -> Bool {
 pub fn Device.new(plan: Plan, catalog: Catalog, me: Size) -> Device {
   proved require catalog.file_sizes == plan.files.map(file => file.size)
   claim result.obeys(plan)
-  claim is_issued(result.purse, me, daily_shares(plan))
+  claim is_issued(result.purse, me, weekly_shares(plan))
   claim result.purse.day == 0 and result.purse.spent == 0
   claim every total in result.purse.received { total == 0 }
 
@@ -123,7 +123,7 @@ pub fn Device.new(plan: Plan, catalog: Catalog, me: Size) -> Device {
     me,
     hours: plan.devices[me].hours,
     shelf: Shelf(catalog, plan.files_kept_by(me), plan.devices[me].free),
-    purse: Purse(me, daily_shares(plan)),
+    purse: Purse(me, weekly_shares(plan)),
     wifi: plan.wifi,
     order: fetching.preferred_order(catalog, me, plan.devices.size),
     peers,

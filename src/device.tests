@@ -26,7 +26,7 @@ fn report_of(other: Other, number: Size, sent_at: Time) -> Message {
     sent_at,
     holds: copy other.has,
     asking: other.asks.map(piece => Ask { piece, source: 0 }),
-    statement: Purse(number, [0, 0, 0, 0]).statement(),
+    statement: Purse(number, [[0; 7]; 4]).statement(),
   }
 
   Message { from: number, to: 0, body: :report(Frozen.of(report)) }
@@ -184,7 +184,7 @@ test "a copy isn't kept if the one who needs it has gone missing by the time it 
 }
 
 fn empty_report(sent_at: Time) -> Message {
-  report = Report { sent_at, holds: [false, false], statement: Purse(1, [0, 0, 0]).statement() }
+  report = Report { sent_at, holds: [false, false], statement: Purse(1, [[0; 7]; 3]).statement() }
   Message { from: 1, to: 0, body: :report(Frozen.of(report)) }
 }
 
@@ -214,7 +214,7 @@ fn full_carrier(carried: [FileSize], for_ada: FileSize, also_for_ada: Size? = no
 
 fn holding(device: Device, pieces: [Size], from: Size, now: Time) -> Message {
   holds = List.filled_by(device.shelf.slots.size, piece => pieces.has(piece))
-  report = Report { sent_at: now, holds, statement: Purse(from, [0, 0, 0]).statement() }
+  report = Report { sent_at: now, holds, statement: Purse(from, [[0; 7]; 3]).statement() }
   Message { from, to: 0, body: :report(Frozen.of(report)) }
 }
 

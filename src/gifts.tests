@@ -1,10 +1,10 @@
-import ./amounts { ByteCount }
 import ./message { Report }
+import ./shares { WeekOfShares }
 
-const shares: List<ByteCount> = [100, 100, 100]
+const hundreds: [WeekOfShares; 3] = [[100; 7]; 3]
 
 fn neighbor(number: Size, time_left: Int, spent: Size, is_hungry: Bool) -> Neighbor {
-  var purse = Purse(number, shares)
+  var purse = Purse(number, hundreds)
   purse.spend(spent)
   report = Report { sent_at: 0, holds: [], is_hungry, statement: purse.statement() }
   Neighbor { number, time_left, report: Frozen.of(report) }
@@ -12,18 +12,18 @@ fn neighbor(number: Size, time_left: Int, spent: Size, is_hungry: Bool) -> Neigh
 
 test "an idle device gives all it can spare to one that has work" {
   neighbors = [neighbor(1, 60, 0, true), neighbor(2, 900, 0, false)]
-  expect choose_gift(Purse(0, shares), 30, :idle, neighbors) == Gift { to: 1, bytes: 70 }
-  expect choose_gift(Purse(0, shares), 130, :idle, neighbors) is none
-  expect choose_gift(Purse(0, shares), 0, :idle, neighbors[1..]) is none
+  expect choose_gift(Purse(0, hundreds), 30, :idle, neighbors) == Gift { to: 1, bytes: 70 }
+  expect choose_gift(Purse(0, hundreds), 130, :idle, neighbors) is none
+  expect choose_gift(Purse(0, hundreds), 0, :idle, neighbors[1..]) is none
 }
 
 test "a device that's leaving gives to whoever stays up longest, even if nobody has work" {
   neighbors = [neighbor(1, 60, 0, false), neighbor(2, 900, 0, false)]
-  expect choose_gift(Purse(0, shares), 0, :leaving, neighbors) == Gift { to: 2, bytes: 100 }
+  expect choose_gift(Purse(0, hundreds), 0, :leaving, neighbors) == Gift { to: 2, bytes: 100 }
 }
 
 test "a busy device gives half to one that has run out, and only once" {
-  var purse = Purse(0, shares)
+  var purse = Purse(0, hundreds)
   neighbors = [neighbor(1, 60, 100, true), neighbor(2, 900, 99, true)]
   expect choose_gift(purse, 0, :busy, neighbors) == Gift { to: 1, bytes: 50 }
   purse.give(1, 50)

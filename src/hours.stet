@@ -116,6 +116,9 @@ pub fn Hours.time_to_wake(self, now: Time) -> Int {
   @waking_times().map(time => (time - now).floor_mod(@period())).min() else @period()
 }
 
+// Whether the device has some hours between the midnights of the day that follows `days_gone`.
+pub fn Hours.is_awake_on(self, days_gone: Size) -> Bool { @time_to_wake(days_gone * day) < day }
+
 // The longest stretch for which both are awake, in seconds. It's at most a period.
 pub fn Hours.time_together(self, other: Hours) -> Int {
   require @period() == other.period()

@@ -1,6 +1,5 @@
 // The simulated home: its devices, their network and the one slow line. Time moves in seconds.
 import random
-import ./amounts { ByteCount }
 import ./audit { follows, given_on, is_honest, is_issued, received_on, spent_on }
 import ./catalog { Catalog, piece_size_for }
 import ./device { Device, does_nothing }
@@ -10,7 +9,7 @@ import ./network { Faults, Network, happens }
 import ./payload
 import ./plan { FileSize, Plan }
 import ./power { Power, ShutdownRate }
-import ./shares { daily_shares, usual_share }
+import ./shares { WeekOfShares, smallest_share, weekly_shares }
 import ./shelf
 import ./tally { Delivery, Tally }
 
@@ -45,11 +44,11 @@ pub type House {
   claim @meter.size <= @now / day + 1
   claim (@meter.get(@now / day) else 0)
     == @devices.sum(device => spent_on(device.purse, @now / day))
-  claim books_agree(@devices, @now / day, daily_shares(@plan))
+  claim books_agree(@devices, @now / day, weekly_shares(@plan))
   claim every packet in @network.in_flight { is_genuine(packet.message, @devices, @now / day) }
 
 // Each purse started from its share, and has collected no more from another than that one gave it.
-spec fn books_agree(devices: [Device], today: Int, shares: [ByteCount]) -> Bool {
+spec fn books_agree(devices: [Device], today: Int, shares: [WeekOfShares]) -> Bool {
   shares.size == devices.size and every to, taker in devices {
     is_issued(taker.purse, to, shares)
       and taker.purse.day <= today
@@ -64,9 +63,9 @@ spec fn is_genuine(message: Message, devices: [Device], today: Int) -> Bool {
     or (devices.get(message.from) is some(sender) and is_honest(message, sender.purse, today))
 }
 
-proof fn spending_is_allowed(devices: [Device], today: Int, shares: [ByteCount]) {
-  require books_agree(devices, today, shares)
-  claim devices.sum(device => spent_on(device.purse, today)) <= shares.sum()
+proof fn spending_is_allowed(devices: [Device], today: Int, shares: [WeekOfShares]) {
+  require today >= 0 and books_agree(devices, today, shares)
+  claim devices.sum(device => spent_on(device.purse, today)) <= shares.sum(week => week[today % 7])
 
   audit.within_shares(devices.map(device => device.purse), today, shares)
 }
@@ -92,7 +91,7 @@ pub fn House.new(plan: Plan, trouble: Trouble) -> House {
 
   left_out = plan.files_left_out().keys().sum(file => plan.files[file].size)
   total_size = plan.files.sum(file => file.size) - left_out
-  piece_size = piece_size_for(total_size, plan.internet, plan.wifi, usual_share(plan))
+  piece_size = piece_size_for(total_size, plan.internet, plan.wifi, smallest_share(plan))
   House.with_piece_size(plan, trouble, piece_size)
 }
 
@@ -249,7 +248,7 @@ fn House.fetch(edit self, number: Size, capacity: Size) -> Size {
 
   range = @devices[number].request(@now, capacity) else return 0
   @meter[@now / day] += range.size
-  proof spending_is_allowed(@devices, @now / day, daily_shares(@plan))
+  proof spending_is_allowed(@devices, @now / day, weekly_shares(@plan))
   @tally.count_fetch(number, range)
 
   piece = @devices[number].shelf.slots[range.piece].piece

@@ -609,3 +609,15 @@ test "a laptop that was missing gets its file, and what was let go counts as fet
   expect not house.tally.is_waiting()
   expect house.tally.fetched_twice == (48 + 100) * megabyte
 }
+
+test "piece size goes by the week's smallest equal part" {
+  plan = """
+    start mon
+    allowance 40MB
+    device ada free 1GB hours mon-sat 15:00-20:00
+    device ben free 0B hours sat 15:00-20:00
+    file game 50MB for ada
+    """
+  house = run(plan, days: 0)
+  expect house.devices[0].shelf.slots.map(slot => slot.piece.size / megabyte) == [20, 20, 10]
+}

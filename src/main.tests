@@ -543,3 +543,74 @@ test "a plan whose hours name a day is refused without a start line" with scenar
     """
   expect_run(plan, "", refusal("ada's hours name a day, but there's no start line"))
 }
+
+test "a weekend laptop holds no allowance on a school day" with scenarios {
+  plan = """
+    start thu
+    allowance 6GB
+    internet 8Mbit
+    device ada free 100GB hours 16:00-19:00
+    device ben free 100GB hours sat-sun 9:00-12:00
+    file update 19GB for ada
+    file film 5GB for ben
+    """
+  expected = """
+    For  File       Size  Ready
+    ada  update  19.0 GB  day 5 Mon 16:16
+    ben  film     5.0 GB  day 4 Sun 09:33
+
+    Delivered         24.0 GB
+    Downloaded        24.0 GB
+    Fetched twice         0 B
+    Messages dropped        0
+    Damaged pieces          0
+    Sudden shutdowns        0
+
+    Day    Downloaded  Allowance
+    1 Thu      6.0 GB     6.0 GB
+    2 Fri      6.0 GB     6.0 GB
+    3 Sat      6.0 GB     6.0 GB
+    4 Sun      5.0 GB     6.0 GB
+    5 Mon      1.0 GB     6.0 GB
+
+    Device  From outside  From the house  Passed on
+    ada          19.0 GB             0 B        0 B
+    ben           5.0 GB             0 B        0 B
+
+    """
+  expect_run(plan, "", CommandResult { stdout: expected })
+}
+
+test "who is a bystander goes by the whole week" with scenarios {
+  plan = """
+    start sat
+    allowance 6GB
+    internet 8Mbit
+    device ada free 100GB hours mon-fri 9:00-12:00 sat,sun 16:00-19:00
+    device dad free 0B hours sat,sun 9:00-12:00
+    device mum free 0B hours sat 6:00-7:00 mon 9:00-10:00
+    file update 8GB for ada
+    """
+  expected = """
+    For  File      Size  Ready
+    ada  update  8.0 GB  day 2 Sun 17:23
+
+    Delivered         8.0 GB
+    Downloaded        8.0 GB
+    Fetched twice        0 B
+    Messages dropped       0
+    Damaged pieces         0
+    Sudden shutdowns       0
+
+    Day    Downloaded  Allowance
+    1 Sat      3.0 GB     6.0 GB
+    2 Sun      5.0 GB     6.0 GB
+
+    Device  From outside  From the house  Passed on
+    ada           8.0 GB             0 B        0 B
+    dad              0 B             0 B        0 B
+    mum              0 B             0 B        0 B
+
+    """
+  expect_run(plan, "", CommandResult { stdout: expected })
+}

@@ -1,9 +1,9 @@
 // One device's part of the daily allowance.
 //
-// A device starts each day with its share, pays for every byte from its own purse, and may give
-// some of its balance to another. Gifts are sent as running totals for the day, so a statement
+// A device starts each day with that day's share, pays for every byte from its own purse, and may
+// give some of its balance to another. Gifts are sent as running totals for the day, so a statement
 // that's lost, repeated or late can't create any.
-import ./amounts { ByteCount }
+import ./shares { WeekOfShares }
 
 // The same allowance may be given many times in a day, so this can outgrow a Size.
 pub type Total = Int where it >= 0
@@ -18,7 +18,7 @@ pub data Statement {
 
 pub type Purse {
   pub readonly me: Size,
-  pub readonly share: ByteCount,
+  pub readonly shares: WeekOfShares,
   pub readonly day: Size,
   pub readonly balance: Size,
   pub readonly spent: Size,
@@ -26,20 +26,20 @@ pub type Purse {
   pub readonly received: List<Total>,
 }
   claim @given.size == @received.size
-  claim @balance + @spent + @given.sum() == @share + @received.sum()
+  claim @balance + @spent + @given.sum() == @shares[@day % 7] + @received.sum()
 
-pub fn Purse.new(me: Size, shares: [ByteCount]) -> Purse {
+pub fn Purse.new(me: Size, shares: [WeekOfShares]) -> Purse {
   full_purse(me, shares.size, shares[me], 0)
 }
 
-fn full_purse(me: Size, device_count: Size, share: ByteCount, day: Size) -> Purse {
+fn full_purse(me: Size, device_count: Size, shares: WeekOfShares, day: Size) -> Purse {
   zeros = List.filled(device_count, Total(0))
-  Purse { me, share, day, balance: share, spent: 0, given: zeros, received: zeros }
+  Purse { me, shares, day, balance: shares[day % 7], spent: 0, given: zeros, received: zeros }
 }
 
 // Nothing carries over from one day to the next.
 pub fn Purse.turn_to(edit self, day: Size) {
-  if day > @day { self = full_purse(@me, @given.size, @share, day) }
+  if day > @day { self = full_purse(@me, @given.size, @shares, day) }
 }
 
 pub fn Purse.spend(edit self, bytes: Size) {

@@ -1,13 +1,24 @@
+import ./amounts { ByteCount }
 import ./hours { day }
 
-fn three_purses() -> List<Purse> { List.filled_by(3, me => Purse(me, [34, 33, 33])) }
+fn three_purses() -> List<Purse> {
+  List.filled_by(3, me => Purse(me, [[34; 7], [33; 7], [33; 7]]))
+}
 
 test "each purse starts with its own share" {
   expect three_purses().map(purse => Int(purse.balance)) == [34, 33, 33]
 }
 
+test "a purse starts each day with that day's share, week after week" {
+  var purse = Purse(0, [[10, 0, 30, 40, 50, 60, 70]])
+  for (today, share) in [(0, 10), (1, 0), (6, 70), (7, 10), (16, 30)] {
+    purse.turn_to(today)
+    expect purse.balance == share
+  }
+}
+
 test "a gift arrives once, however its statements are lost, repeated or reordered" {
-  var giver = Purse(0, [50, 50]), taker = Purse(1, [50, 50])
+  var giver = Purse(0, [[50; 7]; 2]), taker = Purse(1, [[50; 7]; 2])
   giver.give(1, 10)
   first = giver.statement()
   giver.give(1, 5)
@@ -16,7 +27,7 @@ test "a gift arrives once, however its statements are lost, repeated or reordere
 }
 
 test "yesterday's balance and gifts are worth nothing today" {
-  var giver = Purse(0, [50, 50]), taker = Purse(1, [50, 50])
+  var giver = Purse(0, [[50; 7]; 2]), taker = Purse(1, [[50; 7]; 2])
   giver.give(1, 10)
   taker.spend(20)
   taker.turn_to(1)
@@ -62,8 +73,8 @@ test "purses never hold more than is left of the day's allowance" (steps: List<S
 
 // A device acts once a second, and gives at most once each time.
 test "any allowance can change hands in every second of a day" (allowance: ByteCount) {
-  shares: List<ByteCount> = [allowance - allowance / 2, allowance / 2]
-  var purses = [Purse(0, shares), Purse(1, shares)]
+  halves: List<WeekOfShares> = [[allowance - allowance / 2; 7], [allowance / 2; 7]]
+  var purses = [Purse(0, halves), Purse(1, halves)]
   for _ in 0..day {
     for (from, to) in [(1, 0), (0, 1)] {
       purses[from].give(to, purses[from].balance)

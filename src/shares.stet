@@ -2,14 +2,25 @@
 import ./amounts { ByteCount }
 import ./plan { Plan }
 
-// For each device, whether it gets a share. A bystander doesn't: it keeps no file, and is never on
+// What a device starts the day with, for each of the run's first seven days. After that, it
+// repeats.
+pub type WeekOfShares = [ByteCount; 7]
+
+// For each device, whether it takes part. A bystander doesn't: it keeps no file, and is never on
 // with a device that keeps one.
-fn sharers(plan: Plan) -> List<Bool> {
+fn members(plan: Plan) -> List<Bool> {
   keeps_a_file = List.filled_by(plan.devices.size, at => not plan.files_kept_by(at).is_empty())
   List.filled_by(plan.devices.size, number => {
     keeps_a_file[number] or any other, listed in plan.devices {
       keeps_a_file[other] and listed.hours.time_together(plan.devices[number].hours) > 0
     }
+  })
+}
+
+// For each device, whether it gets a share of this day's allowance.
+fn sharers(plan: Plan, is_member: [Bool], days_gone: Size) -> List<Bool> {
+  List.filled_by(plan.devices.size, number => {
+    is_member[number] and plan.devices[number].hours.is_awake_on(days_gone)
   })
 }
 
@@ -40,12 +51,25 @@ fn split(allowance: ByteCount, is_sharer: [Bool]) -> List<ByteCount> {
   parts
 }
 
-// What each device starts the day with.
-pub fn daily_shares(plan: Plan) -> List<ByteCount> {
-  claim result.size == plan.devices.size and result.sum() <= plan.allowance
+// Each device's shares.
+pub fn weekly_shares(plan: Plan) -> List<WeekOfShares> {
+  claim result.size == plan.devices.size
+  claim every today in 0..7 { result.sum(shares => shares[today]) <= plan.allowance }
 
-  split(plan.allowance, sharers(plan))
+  is_member = members(plan)
+  splits = List.filled_by(7, today => split(plan.allowance, sharers(plan, is_member, today)))
+  List.filled_by(plan.devices.size, number => {
+    var shares: WeekOfShares = [0; 7]
+    for today in 0..7 { shares[today] = splits[today][number] }
+    shares
+  })
 }
 
-// What a device starts the day with if it isn't a bystander, leaving out any remainder.
-pub fn usual_share(plan: Plan) -> ByteCount { equal_part(plan.allowance, sharers(plan)) }
+// The week's smallest equal part, leaving out any remainder. It's on the day with most sharers.
+pub fn smallest_share(plan: Plan) -> ByteCount {
+  is_member = members(plan)
+  days = List.filled_by(7, today => sharers(plan, is_member, today))
+  busiest =
+    days.max_by(is_sharer => is_sharer.count(shares => shares)) else panic("a week has days")
+  equal_part(plan.allowance, busiest)
+}

@@ -1,5 +1,14 @@
-import ./hours { Window, hour }
+import ./hours { Stay, Window, hour }
 import ./plan { DevicePlan, FilePlan, parse }
+import ./weekdays { Weekday }
+
+// Each device's share, in a plan whose days are all alike.
+fn daily_shares(plan: Plan) -> List<ByteCount> {
+  weekly_shares(plan).map(week => {
+    expect week == [week[0]; 7]
+    week[0]
+  })
+}
 
 // Mum is listed first, and ada keeps a file.
 fn shares_with(mum_hours: Str, more: Str = "") -> List<ByteCount> {
@@ -30,6 +39,36 @@ test "closed lids don't count" {
 
 test "overlapping a helper isn't enough, and the first with a share gets the remainder" {
   expect shares_with("6:00-7:30", "device desktop free 1GB hours always") == [0, 51, 50]
+}
+
+// The week begins on Friday.
+fn week_with(mum_hours: Str, more: Str = "") -> Plan {
+  parse("""
+    start fri
+    allowance 101B
+    internet 8Mbit
+    device mum free 1GB hours {mum_hours}
+    device ada free 1GB hours fri-mon 15:00-20:00
+    file game 1GB for ada
+    {more}
+    """)
+}
+
+test "a day is split among those who have hours in it, even the end of last night's" {
+  expect weekly_shares(week_with("sat,mon 19:00-0:01"))
+    == [[0, 51, 51, 51, 101, 0, 0], [101, 50, 50, 50, 0, 0, 0]]
+  expect weekly_shares(week_with("sat {each("19:00-24:00", "always")}"))
+    == [[0, 51, 0, 0, 0, 0, 0], [101, 50, 101, 101, 0, 0, 0]]
+}
+
+test "the same clock times on different days don't overlap" {
+  expect weekly_shares(week_with("tue-thu 15:00-20:00 sat 6:00-7:00"))
+    == [[0; 7], [101, 101, 101, 101, 0, 0, 0]]
+}
+
+test "the smallest share is that of the day with the most sharers" {
+  expect smallest_share(week_with("mon 16:00-17:00")) == 50
+  expect smallest_share(week_with("tue 16:00-17:00", "file film 1GB for mum")) == 101
 }
 
 type WholeHour = Int where 0 <= it < 24
@@ -64,4 +103,48 @@ test "the shares agree with comparing the hours one by one" (
   devices = laptops.map(laptop => laptop.listed())
   file = FilePlan { name: "", size: 1, wanted_by }
   expect daily_shares(Plan { allowance, internet: 1, wifi: 1, devices, files: [file] }) == expected
+}
+
+// It's on for `length` hours, on each of the days that it visits.
+data Visitor { laptop: Laptop, visits: [Bool; 7] }
+
+// `at` is in hours from Monday's first.
+fn Visitor.is_on(self, at: Int) -> Bool {
+  @laptop.is_on(at) and @visits[(at - @laptop.wakes).floor_mod(168) / 24]
+}
+
+fn Visitor.listed(self, start: Weekday) -> DevicePlan {
+  stays = Weekday.all
+    .filter(weekday => @visits[Int(weekday)])
+    .map(weekday => Stay { weekday, from: @laptop.wakes * hour, length: @laptop.length * hour })
+  DevicePlan { ..@laptop.listed(), hours: :weekly(start, stays) }
+}
+
+test "a week's shares agree with comparing its hours one by one" (
+  visitors: [Visitor; 4],
+  start: Weekday,
+  allowance: ByteCount,
+) {
+  wanted_by = List.filled_by(4, number => Size(number)).filter(at => visitors[at].laptop.wants)
+  keepers = visitors.filter(visitor => visitor.laptop.wants and visitor.laptop.has_room)
+  var expected: [WeekOfShares; 4] = [[0; 7]; 4], parts = List<Int>()
+  for today in 0..7 {
+    midnight = 24 * (Int(start) + today)
+    counted = [0, 1, 2, 3].filter(number => {
+      visitor = visitors[number]
+      (any at in midnight..midnight + 24 { visitor.is_on(at) }) and any at in 0..168 {
+        visitor.is_on(at) and keepers.any(keeper => keeper.is_on(at))
+      }
+    })
+
+    first = counted.first() else continue
+    for number in counted { expected[number][today] = allowance / counted.size }
+    expected[first][today] += allowance % counted.size
+    parts.push(allowance / counted.size)
+  }
+
+  devices = visitors.map(visitor => visitor.listed(start))
+  file = FilePlan { name: "", size: 1, wanted_by }
+  plan = Plan { allowance, internet: 1, wifi: 1, devices, files: [file], start }
+  expect weekly_shares(plan) == expected and smallest_share(plan) == (parts.min() else 0)
 }
