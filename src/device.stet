@@ -10,7 +10,9 @@ import ./gifts { Outlook }
 import ./hours { Hours, Time, day, minute, permits }
 import ./message { Ask, Fetching, Message, Report }
 import ./payload { Payload }
-import ./peer { Neighbor, Peer, are_neighbors, have_same_copies, report_interval }
+import ./peer {
+  Neighbor, Peer, are_neighbors, have_same_copies, report_interval, silence_until_missing,
+}
 import ./plan { Plan }
 import ./purse { Purse }
 import ./shares { weekly_shares }
@@ -74,6 +76,7 @@ spec fn hears_nothing(before: [Peer], after: [Peer]) -> Bool {
     peer.silent_since == before[at].silent_since
       and peer.report == before[at].report
       and peer.can_use == before[at].can_use
+      and peer.missing_after == before[at].missing_after
   }
 }
 
@@ -84,7 +87,10 @@ pub spec fn Device.obeys(self, plan: Plan) -> Bool {
     and @shelf.free == listed.free
     and @wifi == plan.wifi
     and @shelf.catalog.file_sizes == plan.files.map(file => file.size)
-    and every peer in @peers { plan.devices.get(peer.number)?.hours == peer.hours }
+    and every peer in @peers {
+      plan.devices.get(peer.number)?.hours == peer.hours
+        and peer.missing_after == silence_until_missing(@hours, peer.hours)
+    }
 }
 
 pub spec fn keeps_settings(before: Device, after: Device) -> Bool {
@@ -95,7 +101,9 @@ pub spec fn keeps_settings(before: Device, after: Device) -> Bool {
     and after.shelf.catalog == before.shelf.catalog
     and after.peers.size == before.peers.size
     and every at, peer in after.peers {
-      peer.number == before.peers[at].number and peer.hours == before.peers[at].hours
+      peer.number == before.peers[at].number
+        and peer.hours == before.peers[at].hours
+        and peer.missing_after == before.peers[at].missing_after
     }
 }
 
@@ -116,7 +124,8 @@ pub fn Device.new(plan: Plan, catalog: Catalog, me: Size) -> Device {
     is_in_reach = other.hours.time_together(plan.devices[me].hours) >= time_to_copy
     files = if is_in_reach { plan.files_kept_by(number) } else { [] }
     can_use = catalog.pieces.map(piece => files.has(piece.file))
-    peers.push(Peer(number, other.hours, is_in_reach, can_use))
+    silence = silence_until_missing(plan.devices[me].hours, other.hours)
+    peers.push(Peer(number, other.hours, is_in_reach, silence, can_use))
   }
 
   Device {

@@ -1,4 +1,4 @@
-import ./hours { Hours, Window, hour, minute }
+import ./hours { Hours, Stay, Window, day, hour, minute, week }
 import ./message { Report }
 
 test "each device starts with different pieces, and finishes one file before the next" {
@@ -31,7 +31,7 @@ test "a device stops fetching a piece that a neighbor has" {
 // The peer has piece 0, is allowed on from 16:00 to 18:00, and was last heard at 17:00 on day 1.
 fn choice(wanted: [Size], now: Time, time_left: Int, wifi: Speed = 1000) -> Size? {
   var holder =
-    Peer(1, Hours.daily([Window { from: 16 * hour, until: 18 * hour }]), true, [true, true])
+    Peer(1, Hours.daily([Window { from: 16 * hour, until: 18 * hour }]), true, day, [true, true])
   _ = holder.update(17 * hour, Frozen.of(Report { sent_at: 17 * hour, holds: [true, false] }))
   choose_fetch(wanted, Shelf(Catalog([2000], 1000), [0], 2000), [holder], wifi, now, time_left)
 }
@@ -56,4 +56,21 @@ test "a holder that misses its hours isn't waited for any more" {
   expect choice([0], 24 * hour + 16 * hour + 14 * minute, hour) is none
   expect choice([0], 24 * hour + 16 * hour + 15 * minute, hour) == 0
   expect choice([0], 48 * hour + 15 * hour, 2 * hour) == 0
+}
+
+// The peer has piece 0, is allowed on from 16:00 to 18:00 on Saturdays, and was last heard at 17:00
+// on day 1.
+fn weekly_choice(now: Time, time_left: Int = week) -> Size? {
+  hours = Hours.weekly(:sat, [Stay { weekday: :sat, from: 16 * hour, length: 2 * hour }])
+  var holder = Peer(1, hours, true, week, [true])
+  _ = holder.update(17 * hour, Frozen.of(Report { sent_at: 17 * hour, holds: [true] }))
+  choose_fetch([0], Shelf(Catalog([1000], 1000), [0], 1000), [holder], 1000, now, time_left)
+}
+
+test "a weekly holder is waited for only in the 24 hours before it's due, and unless it's missing" {
+  due = week + 16 * hour
+  expect weekly_choice(each(19 * hour, due - day - 1)) == 0
+  expect weekly_choice(each(due - day, due - 1)) is none
+  expect weekly_choice(due - hour, time_left: hour) == 0
+  expect weekly_choice(due + week - hour) == 0
 }

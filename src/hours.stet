@@ -119,12 +119,32 @@ pub fn Hours.time_to_wake(self, now: Time) -> Int {
 // Whether the device has some hours between the midnights of the day that follows `days_gone`.
 pub fn Hours.is_awake_on(self, days_gone: Size) -> Bool { @time_to_wake(days_gone * day) < day }
 
-// The longest stretch for which both are awake, in seconds. It's at most a period.
-pub fn Hours.time_together(self, other: Hours) -> Int {
+// Both devices are awake from `begins`, and one goes to bed `length` seconds later.
+data Meeting { begins: Time, length: Int }
+
+// There's one wherever either's window begins while the other is awake, so they may overlap.
+fn Hours.meetings(self, other: Hours) -> List<Meeting> {
   require @period() == other.period()
 
-  starts = @waking_times() + other.waking_times()
-  starts.map(start => min(@time_left(start), other.time_left(start))).max() else 0
+  (@waking_times() + other.waking_times())
+    .map(begins => Meeting { begins, length: min(@time_left(begins), other.time_left(begins)) })
+    .filter(meeting => meeting.length > 0)
+}
+
+// The longest stretch for which both are awake, in seconds. It's at most a period.
+pub fn Hours.time_together(self, other: Hours) -> Int {
+  @meetings(other).map(meeting => meeting.length).max() else 0
+}
+
+// The longest gap between the times when both are awake. It's 0 if they never are, or always are.
+pub fn Hours.time_apart(self, other: Hours) -> Int {
+  meetings = @meetings(other)
+  gaps = meetings.filter_map(meeting => {
+    ends = meeting.begins + meeting.length
+    meetings.map(next => (next.begins - ends).floor_mod(@period())).min()
+  })
+
+  gaps.max() else 0
 }
 
 fn Hours.waking_times(self) -> List<Time> {

@@ -614,3 +614,76 @@ test "who is a bystander goes by the whole week" with scenarios {
     """
   expect_run(plan, "", CommandResult { stdout: expected })
 }
+
+test "a desktop fetches all week for a laptop that's only here on Saturdays" with scenarios {
+  plan = """
+    start mon
+    allowance 4GB
+    internet 8Mbit
+    device ben free 100GB hours sat 10:00-12:00
+    device desktop free 20GB hours always
+    file update 9.9GB for ben
+    """
+  expected = """
+    For  File      Size  Ready
+    ben  update  9.9 GB  day 6 Sat 10:16
+
+    Delivered         9.9 GB
+    Downloaded        9.9 GB
+    Fetched twice        0 B
+    Messages dropped       0
+    Damaged pieces         0
+    Sudden shutdowns       0
+
+    Day    Downloaded  Allowance
+    1 Mon      4.0 GB     4.0 GB
+    2 Tue      4.0 GB     4.0 GB
+    3 Wed      1.9 GB     4.0 GB
+    4 Thu         0 B     4.0 GB
+    5 Fri         0 B     4.0 GB
+    6 Sat         0 B     4.0 GB
+
+    Device   From outside  From the house  Passed on
+    ben               0 B          9.9 GB        0 B
+    desktop        9.9 GB             0 B     9.9 GB
+
+    """
+  expect_run(plan, "", CommandResult { stdout: expected })
+}
+
+test "a laptop that's due on Mondays and Thursdays is missing after four days" with scenarios {
+  plan = """
+    start fri
+    allowance 2GB
+    internet 8Mbit
+    device ben free 100GB hours mon,thu 10:00-12:00
+    device desktop free 20GB hours always
+    file update 20GB for ben
+    close ben day 1 0:00
+    """
+  expected = """
+    For  File       Size  Ready
+    ben  update  20.0 GB  not ready: has 0 B
+
+    Delivered            0 B
+    Downloaded        7.0 GB
+    Fetched twice        0 B
+    Messages dropped       0
+    Damaged pieces         0
+    Sudden shutdowns       0
+
+    Day    Downloaded  Allowance
+    1 Fri      2.0 GB     2.0 GB
+    2 Sat      2.0 GB     2.0 GB
+    3 Sun      2.0 GB     2.0 GB
+    4 Mon      1.0 GB     2.0 GB
+    5 Tue         0 B     2.0 GB
+    6 Wed         0 B     2.0 GB
+
+    Device   From outside  From the house  Passed on
+    ben               0 B             0 B        0 B
+    desktop        7.0 GB             0 B        0 B
+
+    """
+  expect_run(plan, "--days 6", CommandResult { exit_code: 1, stdout: expected })
+}

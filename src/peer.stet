@@ -11,8 +11,14 @@ const silence_limit = 6 * report_interval
 // How long to wait for a device that should be on, before taking over its pieces.
 const patience = 15 * minute
 
-// A device that hasn't been heard from for this long is taken to be missing.
-const missing_after = day
+// The silence that makes one of two devices missing to the other: the fewest whole days longer than
+// their hours ever keep them apart.
+pub fn silence_until_missing(ours: Hours, theirs: Hours) -> Int {
+  claim result >= 24 * 60 * 60
+  claim if ours is not :weekly(_, _) { result == 24 * 60 * 60 }
+
+  (ours.time_apart(theirs) / day + 1) * day
+}
 
 pub data Peer {
   number: Size,
@@ -20,6 +26,8 @@ pub data Peer {
   // Whether the two are ever on together for long enough to copy a piece. A copy can't be carried
   // over a bedtime, as a fetch can.
   is_in_reach: Bool,
+  // It's taken to be missing once it hasn't been heard from for this long.
+  missing_after: Int,
   // For each piece, whether the peer keeps it and is in reach.
   can_use: Frozen<List<Bool>>,
   report: Frozen<Report>,
@@ -36,20 +44,33 @@ pub data Neighbor { number: Size, time_left: Int, report: Frozen<Report> }
 
 pub fn Neighbor.has(self, piece: Size) -> Bool { @report.holds.get(piece) == true }
 
-pub fn Peer.new(number: Size, hours: Hours, is_in_reach: Bool, take can_use: List<Bool>) -> Peer {
+pub fn Peer.new(
+  number: Size,
+  hours: Hours,
+  is_in_reach: Bool,
+  missing_after: Int,
+  take can_use: List<Bool>,
+) -> Peer {
   blank = Report { sent_at: 0, holds: List.filled(can_use.size, false) }
-  Peer { number, hours, is_in_reach, can_use: Frozen.of(can_use), report: Frozen.of(blank) }
+  Peer {
+    number,
+    hours,
+    is_in_reach,
+    missing_after,
+    can_use: Frozen.of(can_use),
+    report: Frozen.of(blank),
+  }
 }
 
 pub fn Peer.needs(self, piece: Size) -> Bool { @can_use.value[piece] and not @report.holds[piece] }
 
-pub fn Peer.is_missing(self, now: Time) -> Bool { now - @silent_since >= missing_after }
+pub fn Peer.is_missing(self, now: Time) -> Bool { now - @silent_since >= @missing_after }
 
-// It needs the piece, and it was heard from in the last 24 hours or the run is younger than that.
+// It needs the piece, and hasn't been silent for long enough to be missing.
 pub spec fn Peer.is_waiting_for(self, piece: Size, now: Int) -> Bool {
   @can_use.value.get(piece) == true
     and @report.holds.get(piece) == false
-    and now < @silent_since + 24 * 60 * 60
+    and now < @silent_since + @missing_after
 }
 
 pub fn Peer.is_present(self, now: Time) -> Bool {
@@ -68,13 +89,14 @@ pub spec fn Peer.offers(self, piece: Int, now: Int) -> Bool {
   @is_on(now) and @report.holds.get(piece) == true
 }
 
-// Whether this absent peer is due back for `seconds_needed` in the next `time_left` seconds.
+// Whether this absent peer is due back within a day, and for `seconds_needed` in the next
+// `time_left` seconds.
 pub fn Peer.is_worth_waiting_for(self, now: Time, time_left: Int, seconds_needed: Int) -> Bool {
   silence = now - (@heard_at else return false)
-  if silence >= day { return false }
+  if silence >= @missing_after { return false }
   if silence >= patience and @hours.time_left(now - patience) > patience { return false }
   wait = @hours.time_to_wake(now)
-  min(time_left - wait, @hours.time_left(now + wait)) >= seconds_needed
+  wait <= day and min(time_left - wait, @hours.time_left(now + wait)) >= seconds_needed
 }
 
 // The neighbors are the peers that are on, each with its own bedtime and its latest report.
