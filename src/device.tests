@@ -1,8 +1,10 @@
 // One device among three others, at any time of day. What it should ask for and send is worked out
 // from the generated numbers, and not with the device's code.
-import ./hours { Window, hour }
+import ./hours { Window, hour, week }
+import ./house { House, Trouble }
 import ./payload { original }
-import ./plan { DevicePlan, FilePlan, FileSize }
+import ./plan { DevicePlan, FilePlan, FileSize, parse }
+import ./weeks { DayOfWeek, Laptop, plan_lines }
 
 type WholeHour = Int where 0 <= it < 24
 type HoursLeft = Int where 1 <= it <= 23
@@ -286,4 +288,42 @@ test "a carrier keeps a piece until the first byte of another comes, and its own
   }
 
   expect device.shelf.has(0) == is_back
+}
+
+// Runs two devices for two weeks with no message lost or late, and looks at them every second.
+fn is_either_ever_missing(lines: Str) -> Bool {
+  var house = House(parse("{lines}allowance 1GB\nfile game 10MB for d0"), Trouble {})
+  while house.now <= 2 * week {
+    if house.devices.any(device => device.peers[0].is_missing(house.now)) { return true }
+    house.tick()
+  }
+
+  false
+}
+
+test "two devices take each other as missing only if they never meet" (
+  start: DayOfWeek,
+  ada: Laptop,
+  ben: Laptop,
+) {
+  set_time_limit(120s)
+  meet = any minutes in 0..week / minute {
+    ada.is_allowed_on(start, minutes * minute) and ben.is_allowed_on(start, minutes * minute)
+  }
+
+  expect is_either_ever_missing(plan_lines(start, [ada, ben])) == not meet
+}
+
+test "a gap of whole days, or of a minute less, doesn't make a laptop missing" {
+  set_time_limit(120s)
+  hours =
+    each("sat 23:59-24:00", "sat always", "mon-sat always", "sun 0:00-0:01", "sat,sun 7:00-7:01")
+  lines = """
+    start sun
+    internet 8Mbit
+    device d0 free 1GB hours {hours}
+    device d1 free 1GB hours always
+
+    """
+  expect not is_either_ever_missing(lines)
 }

@@ -26,7 +26,15 @@ print_window() {
   printf ' %s-%s' "$(clock $from)" "$(clock $(( from + choice )))"
 }
 
+# Past seed 2000, most hours are for some days of the week.
+print_days() {
+  if [ $seed -le 2000 ]; then return; fi
+  pick '' ' sat' ' sat' ' sun' ' sat,sun' ' mon-fri' ' fri-mon' ' tue,sat'
+  printf '%s' "$choice"
+}
+
 print_plan() {
+  if [ $seed -gt 2000 ]; then pick mon tue wed thu fri sat sun; echo "start $choice"; fi
   pick 10 20 49 50 51 100 300 1000; echo "allowance ${choice}MB"
   pick 1 8 16 100; echo "internet ${choice}Mbit"
   pick 1 10 40 100; echo "wifi ${choice}Mbit"
@@ -38,9 +46,9 @@ print_plan() {
     pick 0 50 120 1000 1000 1000; printf 'device d%s free %sMB hours' $device $choice
     below 10
     case $n in
-      0) printf ' always' ;;
-      1 | 2 | 3) print_window; print_window ;;
-      *) print_window ;;
+      0) print_days; printf ' always' ;;
+      1 | 2 | 3) print_days; print_window; print_days; print_window ;;
+      *) print_days; print_window ;;
     esac
     echo
   done
@@ -76,9 +84,12 @@ for seed in $(seq "${1:-1}" "${2:-150}"); do
     done
   fi
 
+  days=500
+  if [ $seed -gt 2000 ]; then days=3500; fi
+
   # The exit code is also 1 when a file doesn't fit.
   code=0
-  "$PROGRAM" plan --days 500 $options > out || code=$?
+  "$PROGRAM" plan --days $days $options > out || code=$?
   if [ $code -gt 1 ] || ! grep -q '^Delivered' out || grep -q 'not ready: has' out; then
     echo "with $options, this plan didn't finish:"
     cat plan
