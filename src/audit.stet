@@ -4,7 +4,7 @@
 // received more from a device than that device gave, so the gifts cancel out and the shares remain.
 import ./message { Message }
 import ./purse { Purse }
-import ./shares { WeekOfShares }
+import ./shares { WeekOfShares, share_on }
 
 // A purse that hasn't been turned to `day` yet has done nothing on it.
 pub spec fn spent_on(purse: Purse, day: Int) -> Int {
@@ -52,7 +52,7 @@ pub spec fn is_issued(purse: Purse, number: Int, shares: [WeekOfShares]) -> Bool
 }
 
 pub proof fn within_shares(purses: [Purse], today: Int, shares: [WeekOfShares]) {
-  require today >= 0 and purses.size == shares.size
+  require purses.size == shares.size
   require every number, purse in purses { is_issued(purse, number, shares) }
   require every to, taker in purses {
     every from, giver in purses {
@@ -60,7 +60,7 @@ pub proof fn within_shares(purses: [Purse], today: Int, shares: [WeekOfShares]) 
     }
   }
 
-  claim purses.sum(purse => spent_on(purse, today)) <= shares.sum(week => week[today % 7])
+  claim purses.sum(purse => spent_on(purse, today)) <= shares.sum(week => share_on(week, today))
 
   count = purses.size
   numbers = range_list(0, count)
@@ -80,7 +80,7 @@ pub proof fn within_shares(purses: [Purse], today: Int, shares: [WeekOfShares]) 
     to => gifts_to(purses, today, to),
   )
 
-  list_total(shares, week => week[today % 7], n => share_at(shares, today, n))
+  list_total(shares, week => share_on(week, today), n => share_at(shares, today, n))
   add_up(
     count,
     n => spent_by(purses, today, n),
@@ -92,7 +92,7 @@ pub proof fn within_shares(purses: [Purse], today: Int, shares: [WeekOfShares]) 
 }
 
 spec fn share_at(shares: [WeekOfShares], today: Int, number: Int) -> Int {
-  if shares.get(number) is some(week) { week[today.floor_mod(7)] } else { 0 }
+  if shares.get(number) is some(week) { share_on(week, today) } else { 0 }
 }
 
 spec fn spent_by(purses: [Purse], today: Int, number: Int) -> Int {
@@ -113,13 +113,13 @@ spec fn gifts_to(purses: [Purse], today: Int, to: Int) -> Int {
 
 // One purse's own accounts, with what it received replaced by what the others gave it.
 proof fn one_purse(purses: [Purse], today: Int, number: Int) {
-  require today >= 0 and 0 <= number < purses.size and purses[number].given.size == purses.size
+  require 0 <= number < purses.size and purses[number].given.size == purses.size
   require every from, giver in purses {
     received_on(purses[number], today, from) <= given_on(giver, today, number)
   }
 
   claim spent_on(purses[number], today) + gifts_from(purses, today, number)
-    <= purses[number].shares[today % 7] + gifts_to(purses, today, number)
+    <= share_on(purses[number].shares, today) + gifts_to(purses, today, number)
 }
 
 // A sum over a list's positions is the sum over its items.

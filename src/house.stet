@@ -9,7 +9,7 @@ import ./network { Faults, Network, happens }
 import ./payload
 import ./plan { FileSize, Plan }
 import ./power { Power, ShutdownRate }
-import ./shares { WeekOfShares, smallest_share, weekly_shares }
+import ./shares { WeekOfShares, share_on, smallest_share, weekly_shares }
 import ./shelf
 import ./tally { Delivery, Tally }
 
@@ -64,8 +64,9 @@ spec fn is_genuine(message: Message, devices: [Device], today: Int) -> Bool {
 }
 
 proof fn spending_is_allowed(devices: [Device], today: Int, shares: [WeekOfShares]) {
-  require today >= 0 and books_agree(devices, today, shares)
-  claim devices.sum(device => spent_on(device.purse, today)) <= shares.sum(week => week[today % 7])
+  require books_agree(devices, today, shares)
+  claim devices.sum(device => spent_on(device.purse, today))
+    <= shares.sum(week => share_on(week, today))
 
   audit.within_shares(devices.map(device => device.purse), today, shares)
 }

@@ -6,6 +6,8 @@ import ./plan { Plan }
 // repeats.
 pub type WeekOfShares = [ByteCount; 7]
 
+pub spec fn share_on(week: WeekOfShares, today: Int) -> Int { week[today.floor_mod(7)] }
+
 // For each device, whether it takes part. A bystander doesn't: it keeps no file, and is never on
 // with a device that keeps one.
 fn members(plan: Plan) -> List<Bool> {
@@ -54,15 +56,31 @@ fn split(allowance: ByteCount, is_sharer: [Bool]) -> List<ByteCount> {
 // Each device's shares.
 pub fn weekly_shares(plan: Plan) -> List<WeekOfShares> {
   claim result.size == plan.devices.size
-  claim every today in 0..7 { result.sum(shares => shares[today]) <= plan.allowance }
+  claim every today: Int { result.sum(week => share_on(week, today)) <= plan.allowance }
 
   is_member = members(plan)
   splits = List.filled_by(7, today => split(plan.allowance, sharers(plan, is_member, today)))
-  List.filled_by(plan.devices.size, number => {
+  weeks = List.filled_by(plan.devices.size, number => {
     var shares: WeekOfShares = [0; 7]
     for today in 0..7 { shares[today] = splits[today][number] }
     shares
   })
+
+  prove every today: Int { weeks.sum(week => share_on(week, today)) <= plan.allowance } by {
+    same_total(weeks, today, splits[today.floor_mod(7)])
+  }
+
+  weeks
+}
+
+proof fn same_total(weeks: [WeekOfShares], today: Int, parts: [ByteCount]) {
+  require weeks.size == parts.size
+    and every at, week in weeks { share_on(week, today) == parts[at] }
+  claim weeks.sum(week => share_on(week, today)) == parts.sum()
+
+  if weeks.size > 0 {
+    same_total(weeks[..weeks.size - 1], today, parts[..parts.size - 1])
+  }
 }
 
 // The week's smallest equal part, leaving out any remainder. It's on the day with most sharers.
