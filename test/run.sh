@@ -37,6 +37,12 @@ for seed in 1 2 3 4 5; do
   expect_line '^Fetched twice +([0-2]\.[0-9] GB|[0-9.]+ MB)$'
 done
 
+# The README's school week.
+expect_exit 0 "$PROGRAM" "$examples/school-week.txt"
+expect_line '^ada +game-update +80.0 GB +day 5 Tue 07:02$'
+expect_line '^ben +game-update +80.0 GB +day 5 Tue 17:02$'
+expect_line '^cleo +film +4.0 GB +day 9 Sat 09:01$'
+
 # Ben's laptop never comes back, and the others finish without it.
 expect_exit 1 "$PROGRAM" "$examples/closed-laptop.txt" --days 5 --story
 expect_line '^day 2 07:45  ben shuts down'
@@ -72,6 +78,12 @@ device desktop free 100TB hours always
 file everything 100TB for ada ben
 PLAN
 expect_exit 0 "$PROGRAM" largest
+expect_line '^Delivered +200.0 TB$'
+
+# The same, over a weekend.
+sed 's/hours 15:00-20:00/hours mon-fri 15:00-20:00 sat,sun always/; s/hours 16/hours sun 16/' largest > weekend
+echo 'start sat' >> weekend
+expect_exit 0 "$PROGRAM" weekend
 expect_line '^Delivered +200.0 TB$'
 
 # A thousand small files.
