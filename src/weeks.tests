@@ -1,6 +1,5 @@
 // Generated households whose hours differ from day to day, with an onlooker who checks the rules as
 // they run. It works out the hours from the generated numbers, and not with the devices' code.
-import arrays
 import ./hours { day, hour, minute }
 import ./house { House, Trouble }
 import ./network { Faults }
@@ -130,10 +129,14 @@ test "laptops that are each on one day a week get their file, with or without a 
   set_time_limit(120s)
   visit = Visit { first: 5, more_days: 0, wakes: 2, extra: 5, kind: :late }
   helper = each(visit, Visit { ..visit, more_days: 6, kind: :all_day })
-  visits = [visit, Visit { ..visit, first: 1 }, helper]
+  laptop = Laptop { visit, other_visit: none }
   watch(Household {
     start: 6,
-    laptops: arrays.map(visits, only => Laptop { visit: only, other_visit: none }),
+    laptops: [
+      laptop,
+      Laptop { ..laptop, visit: Visit { ..visit, first: 1 } },
+      Laptop { ..laptop, visit: helper },
+    ],
     size: 100,
     allowance: 1,
     drop: 40,
