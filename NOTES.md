@@ -1,11 +1,16 @@
 # Notes
 
 ## Open questions
-None.
+- What should happen on a day when the stream alone needs more than the allowance? Rules 1 and 9
+  can't both hold then. For now, a run that gets as far as the second in which the stream would go
+  over is refused, with exit code 2 and no summary. One that ends sooner isn't.
+- Should the television come before the children's files? For now it does, so a stream that takes
+  exactly the allowance leaves the devices nothing that day, as `allowance 0B` would. Rule 6's limit
+  of a byte for each device goes by what the stream leaves.
 
 ## What must always hold
 1. However the allowance is split, the household never downloads more than it in a day, counting
-   repeats.
+   repeats and what's streamed.
 2. No device works past its bedtime, or outside the hours that the plan gives it for that day.
 3. Pieces held only by the device that sleeps soonest are shared first.
 4. A file is ready only when every byte is present and checked.
@@ -17,6 +22,8 @@ None.
    unless the two are never on together for long enough to copy a piece.
 8. If no message is lost or late, two devices that meet every week and are on whenever their hours
    allow never take each other as missing.
+9. In every run, the stream gets its full speed in all of its hours, and the stream and the devices
+   together never take more than the line's speed.
 
 ## Other rules
 ### The week
@@ -35,9 +42,13 @@ None.
 - A bystander is a device that keeps no file (it wants none, or none fits), and whose hours overlap
   those of no device that keeps one. Hours that only touch don't overlap, and `close` lines don't
   count. It still has its rows in the summary.
-- Each day's allowance is split equally among the devices that aren't bystanders and have some hours
-  between that day's midnights, even if those are the end of last night's window. The first of them
-  gets any remainder. The others start the day with none.
+- All that the stream will take between a day's midnights is set aside from that day's allowance
+  first, even if the run then ends before the stream begins.
+- The rest is split equally among the devices that aren't bystanders and have some hours between
+  that day's midnights, even if those are the end of last night's window. The first of them gets any
+  remainder. The others start the day with none.
+- The story says that the allowance is used up when the meter reaches it. If there's still some
+  streaming to come, the devices stop before that.
 - Unused allowance doesn't carry over. Traffic inside the house is free.
 
 ### Missing devices
@@ -65,6 +76,8 @@ None.
 - Pieces are 50 MB. They're smaller on slow connections, or if the week's smallest equal part of the
   allowance is less than that, and larger when there would be over 2,000. Bystanders don't count,
   and nor does a day when nobody has a part, or a file that fits nowhere.
+- For the size of pieces, the line's speed is what the stream leaves of it if a device that isn't a
+  bystander is on during the stream, and is never on for five minutes without it.
 - An unfinished piece is kept over a bedtime, and lost in a sudden shutdown. Checked pieces survive.
   Closing a laptop that's asleep, or just as its hours begin, isn't a sudden shutdown.
 - A copy from another device is lost if either goes off before it's done. A device doesn't ask for a
