@@ -1,4 +1,4 @@
-// What the parent lists: the connection, the allowance, the devices and the files.
+// What the parent lists: the connection, the allowance, the devices, the files and any stream.
 import ./amounts { ByteCount, Speed, max_bytes, parse_size, parse_speed }
 import ./hours {
   Hours, Stay, Time, Window, day, is_all_day, parse_time_of_day, parse_window, whole_day,
@@ -15,6 +15,9 @@ pub data FilePlan { name: Text, size: FileSize, wanted_by: List<Size> }
 // A laptop's lid that closes without warning. The devices don't know of these in advance.
 pub data Closure { device: Size, from: Time, until: Time? }
 
+// The television. It takes this much of the line in every second of its hours.
+pub data Stream { speed: Speed, hours: Hours }
+
 // Up to ten years. The total that's downloaded in that time still fits in an Int.
 pub type DayNumber = Int where 1 <= it <= 3650
 
@@ -27,7 +30,8 @@ pub data Plan {
   closures: List<Closure> = [],
   // Day 1's weekday.
   start: Weekday? = none,
-} where devices.size > 0
+  stream: Stream? = none,
+} where devices.size > 0 and (stream is not some(listed) or listed.speed < internet)
 
 pub data Mistake { line: Int?, message: Text }
 
@@ -45,6 +49,7 @@ type Draft {
   files: List<FilePlan> = [],
   closures: List<Closure> = [],
   start: Weekday? = none,
+  stream: Stream? = none,
 }
 
 fn read_size(word: Str) -> ByteCount {
@@ -162,6 +167,14 @@ fn Draft.add_closure(edit self, words: [Str]) {
   @closures.push(Closure { device: @device_named(name), from, until })
 }
 
+fn Draft.set_stream(edit self, words: [Str]) {
+  if @stream is not none { fail bad("stream is already set") }
+  ["stream", speed, "hours", _, ..] =
+    words else fail bad("expected: stream SPEED hours FROM-UNTIL...")
+
+  @stream = Stream { speed: read_speed(speed), hours: read_hours(words[3..]) }
+}
+
 // Returns the value from a line such as "allowance 20GB".
 fn only_value(words: [Str], is_set: Bool) -> Str {
   if is_set { fail bad("{words[0]} is already set") }
@@ -175,6 +188,7 @@ fn Draft.add_line(edit self, words: [Str]) {
     "allowance" => @allowance = read_size(only_value(words, @allowance is not none))
     "internet" => @internet = read_speed(only_value(words, @internet is not none))
     "wifi" => @wifi = read_speed(only_value(words, @wifi is not none))
+    "stream" => @set_stream(words)
     "device" => @add_device(words)
     "file" => @add_file(words)
     "close" => @add_closure(words)
@@ -183,6 +197,16 @@ fn Draft.add_line(edit self, words: [Str]) {
 }
 
 fn missing(keyword: Str) -> Mistake { Mistake { line: none, message: "there's no {keyword} line" } }
+
+// Ties hours to day 1's weekday, once the whole plan has been read.
+fn starting_on(start: Weekday?, hours: Hours, owner: Str) -> Hours {
+  if start is some(weekday) { return :weekly(weekday, hours.stays()) }
+  if hours is :weekly(_, _) {
+    fail Mistake { line: none, message: "{owner}'s hours name a day, but there's no start line" }
+  }
+
+  hours
+}
 
 pub fn parse(text: Str) -> Plan {
   var draft = Draft {}
@@ -198,13 +222,13 @@ pub fn parse(text: Str) -> Plan {
   if draft.devices.is_empty() { fail missing("device") }
   if draft.files.is_empty() { fail missing("file") }
   for edit device in draft.devices {
-    if draft.start is some(start) {
-      device.hours = :weekly(start, device.hours.stays())
-    } else if device.hours is :weekly(_, _) {
-      fail Mistake {
-        line: none,
-        message: "{device.name}'s hours name a day, but there's no start line",
-      }
+    device.hours = starting_on(draft.start, device.hours, device.name)
+  }
+
+  if edit draft.stream is some(stream) {
+    stream.hours = starting_on(draft.start, stream.hours, "the stream")
+    if stream.speed >= internet {
+      fail Mistake { line: none, message: "the stream has to be slower than the internet" }
     }
   }
 
@@ -217,6 +241,7 @@ pub fn parse(text: Str) -> Plan {
     files: draft.files,
     closures: draft.closures,
     start: draft.start,
+    stream: draft.stream,
   }
 }
 

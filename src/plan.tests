@@ -156,3 +156,41 @@ test "a device keeps the files that fit, in order" {
   plan = parse(start + "file a 3GB for ada\nfile b 3GB for ada\nfile c 2GB for ada")
   expect plan.files_kept_by(0) == [0, 2] and plan.files_left_out().keys() == [1]
 }
+
+const whole = "{start}file a 1B for ada\n"
+
+test "a stream may come once, on any line" {
+  line = "stream 4Mbit hours 19:00-21:00\n"
+  hours = Hours.daily([Window { from: 19 * hour, until: 21 * hour }])
+  expect parse(each(line + whole, whole + line)).stream == Stream { speed: 500_000, hours }
+  expect mistake_in(line + whole + line) == "6: stream is already set"
+}
+
+fn mistake_in_stream(words: Str) -> Text { mistake_in("stream {words}\n{whole}") }
+
+test mistake_in_stream {
+  "7.999992Mbit hours always" => "none"
+  "8Mbit hours always"        => "0: the stream has to be slower than the internet"
+  "1Gbit hours always"        => "0: the stream has to be slower than the internet"
+  "0Mbit hours always"        => "1: expected a speed such as 10Mbit, but found 0Mbit"
+  "4Mbit"                     => "1: expected: stream SPEED hours FROM-UNTIL..."
+  "4Mbit hours"               => "1: expected: stream SPEED hours FROM-UNTIL..."
+  "4Mbit hours sat always"    => "0: the stream's hours name a day, but there's no start line"
+}
+
+test "a stream's hours are read as a device's are" {
+  hours = each("always", "0:00-24:00", "22:00-1:00 7:00-8:00", "7:00-8:00 fri-sun 23:00-0:30")
+  plan = parse(whole + "stream 1Mbit hours {hours}\ndevice ben free 1GB hours {hours}\nstart thu")
+  expect plan.stream?.hours == plan.devices[1].hours
+}
+
+test "a stream's hours are refused as a device's are" {
+  hours = each("late", "7:00-7:00", "always 7:00-8:00", "sat", "Monday 7:00-8:00")
+  expect mistake_in(whole + "stream 1Mbit hours {hours}")
+    == mistake_in(whole + "device ben free 1GB hours {hours}")
+}
+
+test "the television isn't a device that can be closed" {
+  expect mistake_in(whole + "stream 1Mbit hours always\nclose stream day 1 7:00")
+    == "6: no device named stream is listed above"
+}
