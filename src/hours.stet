@@ -119,6 +119,20 @@ pub fn Hours.time_to_wake(self, now: Time) -> Int {
 // Whether the device has some hours between the midnights of the day that follows `days_gone`.
 pub fn Hours.is_awake_on(self, days_gone: Size) -> Bool { @time_to_wake(days_gone * day) < day }
 
+// How many seconds of that day are in the hours. Windows that overlap count once.
+pub fn Hours.time_awake_on(self, days_gone: Size) -> Size {
+  midnight = (days_gone + 1) * day
+  var now = days_gone * day, awake = 0
+  while now < midnight {
+    rest = @rest_of_window(now)
+    stretch = min(rest else @time_to_wake(now), midnight - now)
+    if rest is not none { awake += stretch }
+    now += stretch
+  }
+
+  awake
+}
+
 // Both devices are awake from `begins`, and one goes to bed `length` seconds later.
 data Meeting { begins: Time, length: Int }
 

@@ -31,6 +31,8 @@ test "the time to bed and to wake agree with counting the hours" (
 
   expect hours.time_left(start * hour) == awake * hour
   expect hours.time_to_wake(start * hour) == asleep * hour
+  expect hours.time_awake_on(start)
+    == List.filled_by(24, at => at * hour).count(now => hours.is_awake(now)) * hour
 }
 
 test "the time together is the longest stretch for which both are awake" {
@@ -94,6 +96,10 @@ test "weekly hours agree with a timetable" (
       and hours.is_awake((at + 1) * hour - 1) == table[at]
     expect hours.time_left(at * hour) == run_of(true, table, at)
     expect hours.time_to_wake(at * hour) == run_of(false, table, at)
+  }
+
+  for today in 0..14 {
+    expect hours.time_awake_on(today) == table[24 * today..][..24].count(is_on => is_on) * hour
   }
 
   both = List.filled_by(table.size, at => table[at] and their_table[at])

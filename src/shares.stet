@@ -26,6 +26,12 @@ fn sharers(plan: Plan, is_member: [Bool], days_gone: Size) -> List<Bool> {
   })
 }
 
+// The stream can't be held back, so all that it takes in a day is set aside before the split.
+fn left_for_devices(plan: Plan, days_gone: Size) -> ByteCount {
+  stream = plan.stream else return plan.allowance
+  max(plan.allowance - stream.speed * stream.hours.time_awake_on(days_gone), 0)
+}
+
 fn equal_part(allowance: ByteCount, is_sharer: [Bool]) -> ByteCount {
   if is_sharer.has(true) { allowance / is_sharer.count(shares => shares) } else { 0 }
 }
@@ -59,7 +65,10 @@ pub fn weekly_shares(plan: Plan) -> List<WeekOfShares> {
   claim every today: Int { result.sum(week => share_on(week, today)) <= plan.allowance }
 
   is_member = members(plan)
-  splits = List.filled_by(7, today => split(plan.allowance, sharers(plan, is_member, today)))
+  splits = List.filled_by(7, today => {
+    split(left_for_devices(plan, today), sharers(plan, is_member, today))
+  })
+
   weeks = List.filled_by(plan.devices.size, number => {
     var shares: WeekOfShares = [0; 7]
     for today in 0..7 { shares[today] = splits[today][number] }
@@ -83,11 +92,14 @@ proof fn same_total(weeks: [WeekOfShares], today: Int, parts: [ByteCount]) {
   }
 }
 
-// The week's smallest equal part, leaving out any remainder. It's on the day with most sharers.
+// The week's smallest equal part, leaving out any remainder. A day with no parts doesn't count.
 pub fn smallest_share(plan: Plan) -> ByteCount {
   is_member = members(plan)
-  days = List.filled_by(7, today => sharers(plan, is_member, today))
-  busiest =
-    days.max_by(is_sharer => is_sharer.count(shares => shares)) else panic("a week has days")
-  equal_part(plan.allowance, busiest)
+  var parts = List<ByteCount>()
+  for today in 0..7 {
+    (left, is_sharer) = (left_for_devices(plan, today), sharers(plan, is_member, today))
+    if left > 0 and is_sharer.has(true) { parts.push(equal_part(left, is_sharer)) }
+  }
+
+  parts.min() else 0
 }

@@ -71,6 +71,26 @@ test "the smallest share is that of the day with the most sharers" {
   expect smallest_share(week_with("tue 16:00-17:00", "file film 1GB for mum")) == 101
 }
 
+// It takes 60 B a minute.
+const trickle = "stream 0.008kbit hours"
+
+test "what the stream takes is set aside first, whether or not anyone is on with it" {
+  hours = each("16:00-16:01", "23:00-23:01", "3:00-3:01 3:00-3:01")
+  expect shares_with("16:00-17:00", "{trickle} {hours}") == [21, 20]
+  expect shares_with("16:00-17:00", "{trickle} {each("16:00-16:02", "always")}") == [0, 0]
+}
+
+test "a stream that runs past midnight is set aside from both days, even day 1" {
+  expect weekly_shares(week_with("tue 6:00-7:00", "{trickle} thu,sun 23:59-0:01"))[1]
+    == [41, 101, 41, 41, 0, 0, 0]
+}
+
+test "the smallest share goes by what the stream leaves, on days when it leaves any" {
+  expect smallest_share(week_with("mon 16:00-17:00", "{trickle} sat 9:00-9:01")) == 41
+  expect smallest_share(week_with("mon 16:00-17:00", "{trickle} wed 9:00-9:01")) == 50
+  expect smallest_share(week_with("mon 16:00-17:00", "{trickle} mon always")) == 101
+}
+
 type WholeHour = Int where 0 <= it < 24
 type Length = Int where 1 <= it < 24
 
