@@ -16,6 +16,9 @@ import ./tally { Delivery, Tally }
 // What goes wrong in a run. The same seed always gives the same run.
 pub data Trouble { seed: Int = 1, network: Faults = Faults {}, shutdowns: ShutdownRate = 0 }
 
+// The stream alone needs more than the allowance on this day, so the run can't go on.
+pub data StreamOverAllowance { days_gone: Size }
+
 pub type House {
   pub readonly plan: Plan,
   pub readonly now: Time = 0,
@@ -109,8 +112,10 @@ pub fn House.with_piece_size(plan: Plan, trouble: Trouble, piece_size: FileSize)
 
 // Runs until every file that fits is ready, or the days are up. It calls `watch` every second.
 pub fn simulate_plan(plan: Plan, trouble: Trouble, days: Size, watch: fn(House)) -> House {
-  claim result.plan == plan
-  claim every bytes in result.meter { bytes <= plan.allowance }
+  claim if succeeds { result.plan == plan }
+  claim if succeeds {
+    every bytes in result.meter { bytes <= plan.allowance }
+  }
 
   var house = House(plan, trouble)
   while house.now < days * day and house.tally.is_waiting() {
@@ -159,11 +164,24 @@ pub fn House.tick(edit self) {
     (old @network.in_flight).has(packet) or @may_work(packet.message.from, old @now)
   }
 
+  streamed = @plan.streamed_at(@now)
   @meter.grow_to(@now / day + 1, 0)
   @shut_some_down()
   @deliver_arrivals()
   @run_devices()
-  @run_line()
+  @run_line(@plan.internet - streamed)
+  @end_second(streamed)
+}
+
+// The devices have left room for the stream, so only the stream by itself can go over.
+fn House.end_second(edit self, streamed: Size) {
+  if streamed > 0 {
+    today = @now / day
+    if @meter[today] + streamed > @plan.allowance { fail StreamOverAllowance { days_gone: today } }
+    @meter[today] += streamed
+    @tally.streamed += streamed
+  }
+
   @now += 1
 }
 
@@ -224,11 +242,11 @@ fn House.is_fetching(self, device: Device) -> Bool {
   device.wants_line(@now) and @power.is_on(device.me, @now)
 }
 
-// The devices that are fetching share the line's speed evenly.
-fn House.run_line(edit self) {
+// The devices that are fetching share what the stream leaves of the line's speed, evenly.
+fn House.run_line(edit self, speed: Size) {
   claim only_workers_act(old self, self)
 
-  var sharing = @devices.count(device => @is_fetching(device)), capacity: Int = @plan.internet
+  var sharing = @devices.count(device => @is_fetching(device)), capacity: Int = speed
   for number in 0..@devices.size {
     if not @is_fetching(@devices[number]) { continue }
     capacity -= @fetch(number, capacity.ceil_div(sharing))

@@ -11,6 +11,7 @@ import ./network { Delay, Faults, Percent }
 import ./plan { DayNumber }
 import ./power { ShutdownRate }
 import ./summary
+import ./weekdays { day_text }
 
 // Simulates the computers in one home as they share large downloads.
 data Options {
@@ -44,7 +45,10 @@ fn main() -> u8 {
   var diary = Diary(household.devices.size, household.start)
   finished = house.simulate_plan(household, options.trouble(), options.days, so_far => {
     if options.story { diary.observe(so_far) }
-  })
+  }) catch e {
+    day = day_text(e.days_gone, household.start)
+    return refuse("the stream alone needs more than the allowance on day {day}")
+  }
 
   story = if options.story { "{diary.text}\n" } else { "" }
   io.with_stdout(add => add(story + summary.text(finished))) catch e {

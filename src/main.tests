@@ -687,3 +687,19 @@ test "a laptop that's due on Mondays and Thursdays is missing after four days" w
     """
   expect_run(plan, "--days 6", CommandResult { exit_code: 1, stdout: expected })
 }
+
+test "a stream that's over the allowance is refused only if the run gets that far" with scenarios {
+  plan = """
+    start fri
+    allowance 1GB
+    internet 16Mbit
+    stream 8Mbit hours sat 19:00-21:00
+    device ada free 60GB hours 16:00-19:00
+    file update 2GB for ada
+    """
+  scenarios.run(main, autostart: false, files: [("plan", plan.bytes)], () => {
+    expect run_command("plan --days 1").exit_code == 1
+    expect run_command("plan --story")
+      == refusal("the stream alone needs more than the allowance on day 2 Sat")
+  })
+}

@@ -245,6 +245,11 @@ pub fn parse(text: Str) -> Plan {
   }
 }
 
+// The bytes that the stream takes in this second.
+pub fn Plan.streamed_at(self, now: Time) -> ByteCount {
+  if @stream is some(stream) and stream.hours.is_awake(now) { stream.speed } else { 0 }
+}
+
 // The files that a device will keep: those it wants, in order, skipping any that doesn't fit.
 pub fn Plan.files_kept_by(self, device: Size) -> List<Size> {
   var kept = List<Size>(), room: Int = @devices[device].free

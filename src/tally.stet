@@ -15,6 +15,7 @@ pub data Traffic { fetched: Int = 0, received: Int = 0, shared: Int = 0 }
 pub data Tally {
   deliveries: List<Delivery>,
   traffic: List<Traffic>,
+  streamed: Int = 0,
   // Bytes that came down the line when they had come down it before.
   fetched_twice: Int = 0,
   damaged_pieces: Int = 0,
