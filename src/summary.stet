@@ -54,7 +54,7 @@ fn totals_table(house: House) -> Text {
     :no_room => 0
   })
 
-  rows: List<List<Text>> = [
+  var rows: List<List<Text>> = [
     ["Delivered", size_text(delivered)],
     ["Downloaded", size_text(house.meter.sum())],
     ["Fetched twice", size_text(house.tally.fetched_twice)],
@@ -62,6 +62,10 @@ fn totals_table(house: House) -> Text {
     ["Damaged pieces", house.tally.damaged_pieces.with_commas()],
     ["Sudden shutdowns", house.tally.shutdowns.with_commas()],
   ]
+
+  if house.plan.stream is not none {
+    rows.insert(2, ["Streamed", size_text(house.tally.streamed)])
+  }
 
   unicode.format_table(rows, [:left, :right])
 }
