@@ -161,6 +161,17 @@ pub fn Hours.time_apart(self, other: Hours) -> Int {
   gaps.max() else 0
 }
 
+// The longest stretch for which it's awake and the other isn't. It's at most a period.
+pub fn Hours.time_without(self, other: Hours) -> Int {
+  require @period() == other.period()
+
+  other_ends = other.waking_times().map(begins => Time(begins + other.time_left(begins)))
+  stretches = (@waking_times() + other_ends).map(
+    begins => min(@time_left(begins), other.time_to_wake(begins))
+  )
+  stretches.max() else 0
+}
+
 fn Hours.waking_times(self) -> List<Time> {
   match self {
     :always => [0]

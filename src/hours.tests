@@ -104,6 +104,8 @@ test "weekly hours agree with a timetable" (
 
   both = List.filled_by(table.size, at => table[at] and their_table[at])
   expect hours.time_together(other) == List.filled_by(168, at => run_of(true, both, at)).max()
+  alone = List.filled_by(table.size, at => table[at] and not their_table[at])
+  expect hours.time_without(other) == List.filled_by(168, at => run_of(true, alone, at)).max()
   gaps = List.filled_by(168, at => run_of(false, both, at))
   expect hours.time_apart(other) == if both.has(true) { gaps.max() } else { 0 }
 }

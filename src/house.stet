@@ -9,7 +9,7 @@ import ./network { Faults, Network, happens }
 import ./payload
 import ./plan { FileSize, Plan }
 import ./power { Power, ShutdownRate }
-import ./shares { WeekOfShares, share_on, smallest_share, weekly_shares }
+import ./shares { WeekOfShares, dependable_speed, share_on, smallest_share, weekly_shares }
 import ./shelf
 import ./tally { Delivery, Tally }
 
@@ -95,7 +95,7 @@ pub fn House.new(plan: Plan, trouble: Trouble) -> House {
 
   left_out = plan.files_left_out().keys().sum(file => plan.files[file].size)
   total_size = plan.files.sum(file => file.size) - left_out
-  piece_size = piece_size_for(total_size, plan.internet, plan.wifi, smallest_share(plan))
+  piece_size = piece_size_for(total_size, dependable_speed(plan), plan.wifi, smallest_share(plan))
   House.with_piece_size(plan, trouble, piece_size)
 }
 

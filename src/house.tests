@@ -650,3 +650,13 @@ test "a stream may take the whole allowance, and not a byte more" {
   expect house.meter == [60 * megabyte; 3] and house.progress() == [:waiting(0)]
   expect run("allowance 59999999B\n{lines}") fails StreamOverAllowance { days_gone: 0 }
 }
+
+test "frequent shutdowns don't stop a download beside a stream that leaves almost nothing" {
+  plan = """
+    allowance 100GB
+    stream 7.99Mbit hours 15:00-22:00
+    device ada free 1GB hours 16:00-19:00
+    file game 20MB for ada
+    """
+  expect not run(plan, 10, Trouble { shutdowns: 25 }).tally.is_waiting()
+}

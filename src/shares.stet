@@ -1,5 +1,6 @@
 // How each day's allowance is split. Every device works it out from the plan, with no messages.
-import ./amounts { ByteCount }
+import ./amounts { ByteCount, Speed }
+import ./hours { minute }
 import ./plan { Plan }
 
 // What a device starts the day with, for each of the run's first seven days. After that, it
@@ -102,4 +103,21 @@ pub fn smallest_share(plan: Plan) -> ByteCount {
   }
 
   parts.min() else 0
+}
+
+// It's enough for a few pieces, which take up to a minute each at the line's full speed.
+const useful_time = 5 * minute
+
+// The line's speed that every member can count on. If one is hardly ever on without the stream,
+// pieces that were cut for the whole line could take it hours, and be lost in each day's shutdown.
+pub fn dependable_speed(plan: Plan) -> Speed {
+  stream = plan.stream else return plan.internet
+  is_member = members(plan)
+  is_anyone_held_back = any number, listed in plan.devices {
+    is_member[number]
+      and listed.hours.time_together(stream.hours) > 0
+      and listed.hours.time_without(stream.hours) < useful_time
+  }
+
+  if is_anyone_held_back { plan.internet - stream.speed } else { plan.internet }
 }
