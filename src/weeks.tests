@@ -60,12 +60,13 @@ pub fn Laptop.is_allowed_on(self, start: DayOfWeek, now: Int) -> Bool {
   })
 }
 
+fn Laptop.hours_text(self) -> Text { @visits().map(visit => visit.text()).join(" ") }
+
 // The devices are named d0, d1 and so on.
 pub fn plan_lines(start: DayOfWeek, laptops: [Laptop]) -> Text {
   var text = "start {day_names[start]}\ninternet 40Mbit\n"
   for number, laptop in laptops {
-    hours = laptop.visits().map(visit => visit.text()).join(" ")
-    text += "device d{number} free 1GB hours {hours}\n"
+    text += "device d{number} free 1GB hours {laptop.hours_text()}\n"
   }
 
   text
@@ -89,8 +90,8 @@ data Household {
 
 fn Household.allowed_bytes(self) -> Int { (100 + @allowance) * 1_000_000 }
 
-fn Household.house(self) -> House {
-  lines = "allowance {@allowed_bytes()}B\nfile game {50 + @size}MB for d0 d1"
+fn Household.house(self, allowance: Int, last_line: Str = "") -> House {
+  lines = "allowance {allowance}B\nfile game {50 + @size}MB for d0 d1\n{last_line}"
   network = Faults { drop: @drop, repeat: @drop, damage: @damage / 4, delay: @delay / 4 }
   trouble = Trouble { seed: @seed, network, shutdowns: @shutdowns }
   House(parse(plan_lines(@start, @laptops) + lines), trouble)
@@ -103,7 +104,7 @@ fn seconds_to_next_look(now: Int) -> Int {
 }
 
 fn watch(household: Household) {
-  var house = household.house()
+  var house = household.house(household.allowed_bytes())
   while house.tally.is_waiting() and house.now < 200 * day {
     before = copy house
     for _ in 0..seconds_to_next_look(house.now) { house.tick() }
@@ -145,4 +146,40 @@ test "laptops that are each on one day a week get their file, with or without a 
     shutdowns: 40,
     seed: 1,
   })
+}
+
+const line_speed = 5_000_000
+
+type Percent = Int where 1 <= it <= 90
+
+// The television keeps hours as a laptop does. The allowance has room for its busiest day.
+fn watch_with_stream(household: Household, television: Laptop, percent: Percent) {
+  speed = line_speed * percent / 100
+  minutes = List.filled_by(7 * 1440, at => television.is_allowed_on(household.start, at * minute))
+  daily = List.filled_by(7, today => minutes[today * 1440..][..1440].count(is_on => is_on))
+  most_minutes = daily.max() else panic("a week has days")
+  allowance = household.allowed_bytes() + most_minutes * minute * speed
+
+  stream_line = "stream {400 * percent}kbit hours {television.hours_text()}"
+  var house = household.house(allowance, stream_line), streamed = 0
+  while house.tally.is_waiting() and house.now < 400 * day {
+    (today, is_streaming) = (house.now / day, minutes[house.now / minute % minutes.size])
+    (before, due) = (house.meter.get(today) else 0, if is_streaming { speed } else { 0 })
+    house.tick()
+    streamed += due
+    expect due <= house.meter[today] - before <= line_speed and house.tally.streamed == streamed
+  }
+
+  expect not house.tally.is_waiting()
+  expect house.meter.all(bytes => bytes <= allowance)
+  expect house.meter.sum() == streamed + house.tally.traffic.sum(traffic => traffic.fetched)
+}
+
+test "whatever fails, a stream gets its speed within the line and the allowance" (
+  household: Household,
+  television: Laptop,
+  percent: Percent,
+) {
+  set_time_limit(120s)
+  watch_with_stream(household, television, percent)
 }

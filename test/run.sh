@@ -86,6 +86,17 @@ echo 'start sat' >> weekend
 expect_exit 0 "$PROGRAM" weekend
 expect_line '^Delivered +200.0 TB$'
 
+# The same, beside a stream that takes half of the line and over half of the allowance.
+{ cat weekend; echo 'stream 5Gbit hours always'; } > streaming
+expect_exit 0 "$PROGRAM" streaming
+expect_line '^Delivered +200.0 TB$'
+expect_line '^2 Sun +100.0 TB +100.0 TB$'
+
+# The fastest stream that a plan can list is over the largest allowance in two seconds.
+{ sed 's/10Gbit/800000Gbit/' largest; echo 'stream 799999Gbit hours always'; } > fastest
+expect_exit 2 "$PROGRAM" fastest
+expect_text err 'the stream alone needs more than the allowance on day 1'
+
 # A thousand small files.
 printf 'allowance 20GB\ninternet 20Mbit\n' > many
 printf 'device %s free 20GB hours 16:00-20:00\n' ada ben cleo >> many

@@ -33,10 +33,26 @@ print_days() {
   printf '%s' "$choice"
 }
 
+# Past seed 3000 there's a stream, and the line and the allowance grow by just what it takes.
+print_connection() {
+  pick 10 20 49 50 51 100 300 1000; allowance=$choice
+  pick 1 8 16 100; internet=$choice
+  if [ $seed -gt 3000 ]; then
+    pick 8 80 8000; speed=$choice
+    pick 0 420 710 1140 1425; from=$choice
+    pick 10 60 720 1439; minutes=$choice
+    printf 'stream %sMbit hours' $speed; print_days
+    echo " $(clock $from)-$(clock $(( from + minutes )))"
+    allowance=$(( allowance + speed * minutes * 60 / 8 ))
+    internet=$(( internet + speed ))
+  fi
+  echo "allowance ${allowance}MB"
+  echo "internet ${internet}Mbit"
+}
+
 print_plan() {
   if [ $seed -gt 2000 ]; then pick mon tue wed thu fri sat sun; echo "start $choice"; fi
-  pick 10 20 49 50 51 100 300 1000; echo "allowance ${choice}MB"
-  pick 1 8 16 100; echo "internet ${choice}Mbit"
+  print_connection
   pick 1 10 40 100; echo "wifi ${choice}Mbit"
   pick 0 420 710 1140 1425; times=$choice
   pick 0 420 710 1140 1425; times="$times $times $choice"
