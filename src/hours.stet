@@ -112,6 +112,8 @@ pub fn Hours.time_left(self, now: Time) -> Int {
 
 // Seconds until the device is awake. It's 0 if it's awake now, and a whole period if it never is.
 pub fn Hours.time_to_wake(self, now: Time) -> Int {
+  claim result >= 0 and every seconds in 0..result { not permits(self, now + seconds) }
+
   if @is_awake(now) { return 0 }
   @waking_times().map(time => (time - now).floor_mod(@period())).min() else @period()
 }
@@ -121,16 +123,54 @@ pub fn Hours.is_awake_on(self, days_gone: Size) -> Bool { @time_to_wake(days_gon
 
 // How many seconds of that day are in the hours. Windows that overlap count once.
 pub fn Hours.time_awake_on(self, days_gone: Size) -> Size {
-  midnight = (days_gone + 1) * day
-  var now = days_gone * day, awake = 0
-  while now < midnight {
-    rest = @rest_of_window(now)
-    stretch = min(rest else @time_to_wake(now), midnight - now)
+  claim result == time_permitted(self, days_gone * day, day)
+
+  midnight = days_gone * day
+  var counted = 0, awake = 0
+  while counted < day {
+    invariant 0 <= counted <= day and awake == time_permitted(self, midnight, counted)
+
+    rest = @rest_of_window(midnight + counted)
+    stretch = min(rest else @time_to_wake(midnight + counted), day - counted)
+    proof count_stretch(self, midnight, counted, stretch, rest is not none)
     if rest is not none { awake += stretch }
-    now += stretch
+    counted += stretch
   }
 
   awake
+}
+
+// How many of the `length` seconds that begin at `from` are in the hours.
+pub spec fn time_permitted(hours: Hours, from: Int, length: Int) -> Int {
+  claim result >= 0
+
+  if length <= 0 { return 0 }
+  time_permitted(hours, from, length - 1) + if permits(hours, from + length - 1) { 1 } else { 0 }
+}
+
+proof fn count_stretch(hours: Hours, from: Int, counted: Int, stretch: Int, is_awake: Bool) {
+  require counted >= 0 and stretch >= 0
+  require every seconds in 0..stretch { permits(hours, from + counted + seconds) == is_awake }
+  claim time_permitted(hours, from, counted + stretch)
+    == time_permitted(hours, from, counted) + if is_awake { stretch } else { 0 }
+
+  if stretch > 0 { count_stretch(hours, from, counted, stretch - 1, is_awake) }
+}
+
+proof fn repeats_weekly(hours: Hours, today: Int, second: Int) {
+  require today >= 0 and 0 <= second < day
+  claim permits(hours, today * day + second) == permits(hours, today % 7 * day + second)
+}
+
+// Part of a day has no more than a longer part of the same weekday in the first week.
+pub proof fn at_most_first_week(hours: Hours, today: Int, part: Int, longer: Int) {
+  require today >= 0 and 0 <= part <= longer <= day
+  claim time_permitted(hours, today * day, part) <= time_permitted(hours, today % 7 * day, longer)
+
+  if longer > 0 {
+    repeats_weekly(hours, today, longer - 1)
+    at_most_first_week(hours, today, min(part, longer - 1), longer - 1)
+  }
 }
 
 // Both devices are awake from `begins`, and one goes to bed `length` seconds later.

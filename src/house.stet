@@ -9,7 +9,9 @@ import ./network { Faults, Network, happens }
 import ./payload
 import ./plan { FileSize, Plan }
 import ./power { Power, ShutdownRate }
-import ./shares { WeekOfShares, dependable_speed, share_on, smallest_share, weekly_shares }
+import ./shares {
+  WeekOfShares, dependable_speed, share_on, smallest_share, unstreamed, weekly_shares,
+}
 import ./shelf
 import ./tally { Delivery, Tally }
 
@@ -41,12 +43,13 @@ pub type House {
       @devices.get(delivery.device) is some(device) and device.shelf.keeps_whole(delivery.file)
     }
   }
-  // No day's downloads exceed the allowance, counting repeats.
+  // No day's downloads exceed the allowance, counting repeats and the stream.
   claim every bytes in @meter { bytes <= @plan.allowance }
-  // The rest say why. The meter has counted exactly what was paid for today from the purses.
+  // The rest say why. Today's meter has exactly what the purses paid for, and the stream so far.
   claim @meter.size <= @now / day + 1
   claim (@meter.get(@now / day) else 0)
     == @devices.sum(device => spent_on(device.purse, @now / day))
+      + @plan.streamed_on(@now / day, @now % day)
   claim books_agree(@devices, @now / day, weekly_shares(@plan))
   claim every packet in @network.in_flight { is_genuine(packet.message, @devices, @now / day) }
 
@@ -72,6 +75,19 @@ proof fn spending_is_allowed(devices: [Device], today: Int, shares: [WeekOfShare
     <= shares.sum(week => share_on(week, today))
 
   audit.within_shares(devices.map(device => device.purse), today, shares)
+}
+
+// However far the stream has got today, it and the devices are within the allowance, unless the
+// devices have fetched nothing.
+proof fn room_is_left(devices: [Device], plan: Plan, today: Int, seconds: Int) {
+  require books_agree(devices, today, weekly_shares(plan))
+  require today >= 0 and 0 <= seconds <= day
+  claim devices.sum(device => spent_on(device.purse, today))
+    <= max(plan.allowance - plan.streamed_on(today, seconds), 0)
+
+  spending_is_allowed(devices, today, weekly_shares(plan))
+  if plan.stream is some(stream) { hours.at_most_first_week(stream.hours, today, seconds, day) }
+  prove unstreamed(plan, today) <= max(plan.allowance - plan.streamed_on(today, seconds), 0)
 }
 
 // If the summary calls a file ready, the child's device has checked every byte that the plan lists.
@@ -164,6 +180,24 @@ pub fn House.tick(edit self) {
     (old @network.in_flight).has(packet) or @may_work(packet.message.from, old @now)
   }
 
+  // The stream gets its full speed in its hours, and nothing outside them.
+  claim if succeeds {
+    @tally.streamed - old @tally.streamed
+      == if @plan.stream is some(stream) and permits(stream.hours, old @now) {
+        stream.speed
+      } else {
+        0
+      }
+  }
+
+  // The meter counts that, and it and the devices together take no more than the line's speed.
+  claim @tally.streamed - old @tally.streamed <= @meter.sum() - (old @meter).sum() <= @plan.internet
+
+  // It fails only if the stream by itself has now taken more than the day's allowance.
+  claim if fails {
+    @plan.streamed_on(old @now / day, old @now % day + 1) > @plan.allowance
+  }
+
   streamed = @plan.streamed_at(@now)
   @meter.grow_to(@now / day + 1, 0)
   @shut_some_down()
@@ -175,8 +209,14 @@ pub fn House.tick(edit self) {
 
 // The devices have left room for the stream, so only the stream by itself can go over.
 fn House.end_second(edit self, streamed: Size) {
+  proved require streamed == @plan.streamed_at(@now)
+  claim if fails {
+    @plan.streamed_on(old @now / day, old @now % day + 1) > @plan.allowance
+  }
+
   if streamed > 0 {
     today = @now / day
+    proof room_is_left(@devices, @plan, today, @now % day + 1)
     if @meter[today] + streamed > @plan.allowance { fail StreamOverAllowance { days_gone: today } }
     @meter[today] += streamed
     @tally.streamed += streamed
@@ -245,9 +285,12 @@ fn House.is_fetching(self, device: Device) -> Bool {
 // The devices that are fetching share what the stream leaves of the line's speed, evenly.
 fn House.run_line(edit self, speed: Size) {
   claim only_workers_act(old self, self)
+  claim 0 <= @meter.sum() - (old @meter).sum() <= speed
 
   var sharing = @devices.count(device => @is_fetching(device)), capacity: Int = speed
   for number in 0..@devices.size {
+    invariant 0 <= capacity <= speed and @meter.sum() - (old @meter).sum() == speed - capacity
+
     if not @is_fetching(@devices[number]) { continue }
     capacity -= @fetch(number, capacity.ceil_div(sharing))
     sharing -= 1
@@ -258,6 +301,7 @@ fn House.run_line(edit self, speed: Size) {
 fn House.fetch(edit self, number: Size, capacity: Size) -> Size {
   proved require not @power.is_off(number, @now)
   claim only_workers_act(old self, self)
+  claim result <= capacity and @meter.sum() == (old @meter).sum() + result
 
   // What comes down the line is what the device has just paid for, and so what the meter counts.
   claim Device.receive.calls.size <= 1
@@ -267,7 +311,7 @@ fn House.fetch(edit self, number: Size, capacity: Size) -> Size {
 
   range = @devices[number].request(@now, capacity) else return 0
   @meter[@now / day] += range.size
-  proof spending_is_allowed(@devices, @now / day, weekly_shares(@plan))
+  proof room_is_left(@devices, @plan, @now / day, @now % day)
   @tally.count_fetch(number, range)
 
   piece = @devices[number].shelf.slots[range.piece].piece

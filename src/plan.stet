@@ -1,7 +1,8 @@
 // What the parent lists: the connection, the allowance, the devices, the files and any stream.
 import ./amounts { ByteCount, Speed, max_bytes, parse_size, parse_speed }
 import ./hours {
-  Hours, Stay, Time, Window, day, is_all_day, parse_time_of_day, parse_window, whole_day,
+  Hours, Stay, Time, Window, day, is_all_day, parse_time_of_day, parse_window, time_permitted,
+  whole_day,
 }
 import ./weekdays { Weekday, mentions_a_day, parse_days }
 
@@ -247,7 +248,15 @@ pub fn parse(text: Str) -> Plan {
 
 // The bytes that the stream takes in this second.
 pub fn Plan.streamed_at(self, now: Time) -> ByteCount {
+  claim result == @streamed_on(now / day, now % day + 1) - @streamed_on(now / day, now % day)
+
   if @stream is some(stream) and stream.hours.is_awake(now) { stream.speed } else { 0 }
+}
+
+// The bytes that the stream takes in the first `seconds` of a day.
+pub spec fn Plan.streamed_on(self, today: Int, seconds: Int) -> Int {
+  stream = @stream else return 0
+  stream.speed * time_permitted(stream.hours, today * day, seconds)
 }
 
 // The files that a device will keep: those it wants, in order, skipping any that doesn't fit.

@@ -1,6 +1,6 @@
 // How each day's allowance is split. Every device works it out from the plan, with no messages.
 import ./amounts { ByteCount, Speed }
-import ./hours { minute }
+import ./hours { day, minute }
 import ./plan { Plan }
 
 // What a device starts the day with, for each of the run's first seven days. After that, it
@@ -29,6 +29,8 @@ fn sharers(plan: Plan, is_member: [Bool], days_gone: Size) -> List<Bool> {
 
 // The stream can't be held back, so all that it takes in a day is set aside before the split.
 fn left_for_devices(plan: Plan, days_gone: Size) -> ByteCount {
+  claim result == max(plan.allowance - plan.streamed_on(days_gone, day), 0)
+
   stream = plan.stream else return plan.allowance
   max(plan.allowance - stream.speed * stream.hours.time_awake_on(days_gone), 0)
 }
@@ -60,10 +62,17 @@ fn split(allowance: ByteCount, is_sharer: [Bool]) -> List<ByteCount> {
   parts
 }
 
+// What the stream leaves of a day's allowance.
+pub spec fn unstreamed(plan: Plan, today: Int) -> Int {
+  max(plan.allowance - plan.streamed_on(today.floor_mod(7), day), 0)
+}
+
 // Each device's shares.
 pub fn weekly_shares(plan: Plan) -> List<WeekOfShares> {
   claim result.size == plan.devices.size
-  claim every today: Int { result.sum(week => share_on(week, today)) <= plan.allowance }
+  claim every today: Int {
+    result.sum(week => share_on(week, today)) <= unstreamed(plan, today)
+  }
 
   is_member = members(plan)
   splits = List.filled_by(7, today => {
@@ -76,7 +85,9 @@ pub fn weekly_shares(plan: Plan) -> List<WeekOfShares> {
     shares
   })
 
-  prove every today: Int { weeks.sum(week => share_on(week, today)) <= plan.allowance } by {
+  prove every today: Int {
+    weeks.sum(week => share_on(week, today)) <= unstreamed(plan, today)
+  } by {
     same_total(weeks, today, splits[today.floor_mod(7)])
   }
 
