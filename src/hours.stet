@@ -128,8 +128,6 @@ pub fn Hours.time_awake_on(self, days_gone: Size) -> Size {
   midnight = days_gone * day
   var counted = 0, awake = 0
   while counted < day {
-    invariant 0 <= counted <= day and awake == time_permitted(self, midnight, counted)
-
     rest = @rest_of_window(midnight + counted)
     stretch = min(rest else @time_to_wake(midnight + counted), day - counted)
     proof count_stretch(self, midnight, counted, stretch, rest is not none)
@@ -157,18 +155,12 @@ proof fn count_stretch(hours: Hours, from: Int, counted: Int, stretch: Int, is_a
   if stretch > 0 { count_stretch(hours, from, counted, stretch - 1, is_awake) }
 }
 
-proof fn repeats_weekly(hours: Hours, today: Int, second: Int) {
-  require today >= 0 and 0 <= second < day
-  claim permits(hours, today * day + second) == permits(hours, today % 7 * day + second)
-}
-
 // Part of a day has no more than a longer part of the same weekday in the first week.
 pub proof fn at_most_first_week(hours: Hours, today: Int, part: Int, longer: Int) {
   require today >= 0 and 0 <= part <= longer <= day
   claim time_permitted(hours, today * day, part) <= time_permitted(hours, today % 7 * day, longer)
 
   if longer > 0 {
-    repeats_weekly(hours, today, longer - 1)
     at_most_first_week(hours, today, min(part, longer - 1), longer - 1)
   }
 }

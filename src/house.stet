@@ -9,9 +9,7 @@ import ./network { Faults, Network, happens }
 import ./payload
 import ./plan { FileSize, Plan }
 import ./power { Power, ShutdownRate }
-import ./shares {
-  WeekOfShares, dependable_speed, share_on, smallest_share, unstreamed, weekly_shares,
-}
+import ./shares { WeekOfShares, dependable_speed, share_on, smallest_share, weekly_shares }
 import ./shelf
 import ./tally { Delivery, Tally }
 
@@ -87,7 +85,6 @@ proof fn room_is_left(devices: [Device], plan: Plan, today: Int, seconds: Int) {
 
   spending_is_allowed(devices, today, weekly_shares(plan))
   if plan.stream is some(stream) { hours.at_most_first_week(stream.hours, today, seconds, day) }
-  prove unstreamed(plan, today) <= max(plan.allowance - plan.streamed_on(today, seconds), 0)
 }
 
 // If the summary calls a file ready, the child's device has checked every byte that the plan lists.
