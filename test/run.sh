@@ -43,6 +43,13 @@ expect_line '^ada +game-update +80.0 GB +day 5 Tue 07:02$'
 expect_line '^ben +game-update +80.0 GB +day 5 Tue 17:02$'
 expect_line '^cleo +film +4.0 GB +day 9 Sat 09:01$'
 
+# The same, with the README's television.
+{ cat "$examples/school-week.txt"; echo 'stream 5Mbit hours 19:00-21:00 sat,sun 14:00-16:00'; } > tv
+expect_exit 0 "$PROGRAM" tv
+expect_line '^ada +game-update +80.0 GB +day 6 Wed 17:35$'
+expect_line '^Downloaded +129.0 GB$'
+expect_line '^Streamed +45.0 GB$'
+
 # Ben's laptop never comes back, and the others finish without it.
 expect_exit 1 "$PROGRAM" "$examples/closed-laptop.txt" --days 5 --story
 expect_line '^day 2 07:45  ben shuts down'
