@@ -1,12 +1,7 @@
 # Notes
 
 ## Open questions
-- What should happen on a day when the stream alone needs more than the allowance? Rules 1 and 9
-  can't both hold then. For now, a run that gets as far as the second in which the stream would go
-  over is refused, with exit code 2 and no summary. One that ends sooner isn't.
-- Should the television come before the children's files? For now it does, so a stream that takes
-  exactly the allowance leaves the devices nothing that day, as `allowance 0B` would. Rule 6's limit
-  of a byte for each device goes by what the stream leaves.
+None.
 
 ## What must always hold
 1. However the allowance is split, the household never downloads more than it in a day, counting
@@ -44,9 +39,13 @@
   count. It still has its rows in the summary.
 - All that the stream will take between a day's midnights is set aside from that day's allowance
   first, even if the run then ends before the stream begins.
-- The rest is split equally among the devices that aren't bystanders and have some hours between
-  that day's midnights, even if those are the end of last night's window. The first of them gets any
-  remainder. The others start the day with none.
+- So the television comes before the children's files. A stream that takes exactly the allowance
+  leaves the devices nothing that day, as `allowance 0B` would.
+- If the stream alone needs more than a day's allowance, a run that gets as far as the second in
+  which it would go over is refused, with exit code 2 and no summary. One that ends sooner isn't.
+- What the stream leaves is split equally among the devices that aren't bystanders and have some
+  hours between that day's midnights, even if those are the end of last night's window. The first of
+  them gets any remainder. The others start the day with none.
 - The story says that the allowance is used up when the meter reaches it. If there's still some
   streaming to come, the devices stop before that.
 - Unused allowance doesn't carry over. Traffic inside the house is free.
