@@ -912,3 +912,15 @@ test "a stream's day words need a start line" with scenarios {
     """
   expect_run(plan, "", refusal("the stream's hours name a day, but there's no start line"))
 }
+
+test "a misspelt keyword's message lists every keyword" with scenarios {
+  plan = """
+    allowance 30GB
+    internet 10Mbit
+    strem 5Mbit hours 19:00-21:00
+    device ada free 60GB hours 16:00-19:00
+    file game 3GB for ada
+    """
+  keywords = "start, allowance, internet, wifi, stream, device, file or close"
+  expect_run(plan, "", refusal("line 3: strem isn't {keywords}"))
+}

@@ -193,7 +193,8 @@ fn Draft.add_line(edit self, words: [Str]) {
     "device" => @add_device(words)
     "file" => @add_file(words)
     "close" => @add_closure(words)
-    else => fail bad("{words[0]} isn't start, allowance, internet, wifi, device, file or close")
+    else =>
+      fail bad("{words[0]} isn't start, allowance, internet, wifi, stream, device, file or close")
   }
 }
 

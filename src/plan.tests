@@ -76,7 +76,10 @@ test "a mistake is reported with its line" {
     ("close ada", "expected: close DEVICE day N HH:MM, and optionally until day N HH:MM"),
     ("close ada day 0 7:00", "expected a time such as day 1 17:30, but found day 0 7:00"),
     ("close ada day 1 7:00 until day 1 7:00", "it has to open after it closes"),
-    ("bedtime 7:00", "bedtime isn't start, allowance, internet, wifi, device, file or close"),
+    (
+      "bedtime 7:00",
+      "bedtime isn't start, allowance, internet, wifi, stream, device, file or close",
+    ),
   )
   expect mistake_in(start + line) == "4: {message}"
 }
