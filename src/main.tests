@@ -924,3 +924,67 @@ test "a misspelt keyword's message lists every keyword" with scenarios {
   keywords = "start, allowance, internet, wifi, stream, device, file or close"
   expect_run(plan, "", refusal("line 3: strem isn't {keywords}"))
 }
+
+test "a laptop that's on in the morning still has allowance for the evening" with scenarios {
+  plan = """
+    allowance 50GB
+    internet 8Mbit
+    device ada free 12GB hours 7:00-7:30 16:00-21:00
+    device ben free 1525MB hours 7:00-7:45
+    file game 12GB for ada
+    file film 1525MB for ben
+    """
+  expected = """
+    For  File     Size  Ready
+    ada  game  12.0 GB  day 1 19:07
+    ben  film   1.5 GB  day 1 07:38
+
+    Delivered         13.5 GB
+    Downloaded        13.5 GB
+    Fetched twice         0 B
+    Messages dropped        0
+    Damaged pieces          0
+    Sudden shutdowns        0
+
+    Day  Downloaded  Allowance
+    1       13.5 GB    50.0 GB
+
+    Device  From outside  From the house  Passed on
+    ada          12.0 GB             0 B        0 B
+    ben           1.5 GB             0 B        0 B
+
+    """
+  expect_run(plan, "", CommandResult { stdout: expected })
+}
+
+test "a laptop that's back in the afternoon passes on what it can't use then" with scenarios {
+  plan = """
+    allowance 20GB
+    internet 8Mbit
+    device ada free 1.2GB hours 7:00-7:30 16:00-16:30
+    device ben free 17.01GB hours 7:00-15:00
+    file album 1.2GB for ada
+    file game 17.01GB for ben
+    """
+  expected = """
+    For  File      Size  Ready
+    ada  album   1.2 GB  day 1 16:07
+    ben  game   17.0 GB  day 1 11:56
+
+    Delivered         18.2 GB
+    Downloaded        18.2 GB
+    Fetched twice         0 B
+    Messages dropped        0
+    Damaged pieces          0
+    Sudden shutdowns        0
+
+    Day  Downloaded  Allowance
+    1       18.2 GB    20.0 GB
+
+    Device  From outside  From the house  Passed on
+    ada           1.2 GB             0 B        0 B
+    ben          17.0 GB             0 B        0 B
+
+    """
+  expect_run(plan, "", CommandResult { stdout: expected })
+}
