@@ -91,6 +91,25 @@ pub fn to_fetch(
   )
 }
 
+// What it could fetch at a time when only `company` are on. It will pass them what it carries, and
+// so have that room again, unless one of the `absent` is waiting for the same piece.
+pub fn to_fetch_later(
+  pieces: [Size],
+  shelf: Shelf,
+  company: [Peer],
+  absent: [Peer],
+  now: Time,
+) -> List<Size> {
+  freed = pieces
+    .filter(piece => not shelf.is_empty_at(piece) and not shelf.is_own(piece))
+    .filter(piece => not is_awaited(piece, absent, now))
+    .sum(piece => shelf.slots[piece].piece.size)
+  pieces.filter(
+    piece => shelf.can_take(piece, freed)
+      and (shelf.is_own(piece) or is_awaited(piece, company, now))
+  )
+}
+
 // Carried pieces, whole or unfinished, that have reached everyone who wants them.
 pub fn to_release(pieces: [Size], shelf: Shelf, peers: [Peer]) -> List<Size> {
   pieces.filter(

@@ -6,8 +6,9 @@ import ./audit { follows, follows_alone, is_honest, is_issued, received_on, spen
 import ./carrying { keeps_awaited_pieces }
 import ./catalog { Catalog }
 import ./fetching
-import ./gifts { Outlook }
+import ./gifts { Later, Outlook }
 import ./hours { Hours, Time, day, minute, permits }
+import ./line { Line }
 import ./message { Ask, Fetching, Message, Report }
 import ./payload { Payload }
 import ./peer {
@@ -55,6 +56,7 @@ pub type Device {
   pub readonly hours: Hours,
   pub readonly shelf: Shelf,
   pub readonly purse: Purse,
+  line: Line,
   wifi: Speed,
   // Every piece, in the order that this device prefers to get them.
   order: List<Size>,
@@ -133,6 +135,7 @@ pub fn Device.new(plan: Plan, catalog: Catalog, me: Size) -> Device {
     hours: plan.devices[me].hours,
     shelf: Shelf(catalog, plan.files_kept_by(me), plan.devices[me].free),
     purse: Purse(me, weekly_shares(plan)),
+    line: Line { speed: plan.internet, stream: plan.stream },
     wifi: plan.wifi,
     order: fetching.preferred_order(catalog, me, plan.devices.size),
     peers,
@@ -391,8 +394,28 @@ fn Device.is_handing_over(self, now: Time, neighbors: [Neighbor]) -> Bool {
 fn Device.hand_over(edit self, now: Time, neighbors: [Neighbor]) {
   time_left = @hours.time_left(now)
   wakes_at = now + time_left + @hours.time_to_wake(now + time_left)
-  outlook: Outlook = if wakes_at / day == now / day { :idle } else { :leaving }
+  outlook: Outlook = if wakes_at / day == now / day {
+    :pausing(@look_ahead(now, wakes_at))
+  } else {
+    :leaving
+  }
+
   @review_allowance(outlook, neighbors.filter(neighbor => neighbor.time_left > time_left))
+}
+
+fn Device.look_ahead(self, now: Time, back_at: Time) -> Later {
+  midnight = (now / day + 1) * day
+  company = @peers.filter(peer => peer.hours.time_shared(@hours, back_at, midnight) > 0)
+  absent = @peers.filter(peer => peer.hours.time_shared(@hours, back_at, midnight) == 0)
+  pieces = carrying.to_fetch_later(@order, @shelf, company, absent, now)
+  wanted = pieces.filter(piece => piece != @fetch)
+  time_left = @hours.time_left(back_at)
+  Later {
+    back_in: back_at - now,
+    wanted: fetching.bytes_to_fetch(wanted, @shelf, @peers, @wifi, back_at, time_left),
+    capacity: @line.capacity(@hours, back_at, midnight),
+    others_capacity: @peers.sum(peer => i128(@line.capacity(peer.hours, now, midnight))),
+  }
 }
 
 fn Device.find_work(edit self, now: Time, wanted: [Size], neighbors: [Neighbor]) {

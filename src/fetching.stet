@@ -29,7 +29,7 @@ pub fn choose_fetch(
   now: Time,
   time_left: Int,
 ) -> Size? {
-  fresh = wanted.first_where(piece => not peers.any(peer => peer.report.has_or_fetches(piece)))
+  fresh = wanted.first_where(piece => nobody_has_or_fetches(piece, peers))
   if fresh is not none { return fresh }
 
   own = wanted.filter(piece => shelf.is_own(piece))
@@ -39,7 +39,34 @@ pub fn choose_fetch(
       or peer.is_worth_waiting_for(now, time_left, copy_time(own, shelf, peer, wifi))
   })
 
-  own.first_where(piece => not sources.any(peer => peer.report.has_or_fetches(piece)))
+  own.first_where(piece => nobody_has_or_fetches(piece, sources))
+}
+
+fn nobody_has_or_fetches(piece: Size, peers: [Peer]) -> Bool {
+  not peers.any(peer => peer.report.has_or_fetches(piece))
+}
+
+// How many bytes of these pieces a device expects to fetch, in a stay that begins at `back_at`.
+pub fn bytes_to_fetch(
+  wanted: [Size],
+  shelf: Shelf,
+  peers: [Peer],
+  wifi: Speed,
+  back_at: Time,
+  time_left: Int,
+) -> Int {
+  own = wanted.filter(piece => shelf.is_own(piece))
+  sources = peers.filter(peer => {
+    peer.is_in_reach
+      and not peer.is_missing(back_at)
+      and peer.is_due(back_at, time_left, copy_time(own, shelf, peer, wifi))
+  })
+
+  wanted
+    .filter(
+      piece => nobody_has_or_fetches(piece, if shelf.is_own(piece) { sources } else { peers })
+    )
+    .sum(piece => shelf.bytes_missing(piece))
 }
 
 // Seconds to copy those of the pieces that the peer has.

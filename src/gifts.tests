@@ -29,3 +29,18 @@ test "a busy device gives half to one that has run out, and only once" {
   purse.give(1, 50)
   expect choose_gift(purse, 0, :busy, neighbors) is none
 }
+
+// The device has 100 bytes, and needs 10 of them for its piece. It's back in 600 seconds.
+fn gift_at_bedtime(time_left: Int, wanted: Int, capacity: Int, others_capacity: Int) -> Size? {
+  later = Later { back_in: 600, wanted, capacity, others_capacity }
+  choose_gift(Purse(0, hundreds), 10, :pausing(later), [neighbor(1, time_left, 0, true)])?.bytes
+}
+
+test gift_at_bedtime {
+  600, 20, 30, 101 => 70
+  600, 40, 30, 101 => 60
+  600, 0, 30, 101  => 90
+  600, 95, 95, 101 => none
+  600, 20, 30, 100 => 60
+  601, 95, 95, 100 => 90
+}

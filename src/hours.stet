@@ -182,6 +182,18 @@ pub fn Hours.time_together(self, other: Hours) -> Int {
   @meetings(other).map(meeting => meeting.length).max() else 0
 }
 
+// How many seconds both are awake for in all, from `from` until `until`.
+pub fn Hours.time_shared(self, other: Hours, from: Time, until: Time) -> Int {
+  var at = from, total = 0
+  while at < until {
+    together = min(min(@time_left(at), other.time_left(at)), until - at)
+    total += together
+    at += if together > 0 { together } else { max(@time_to_wake(at), other.time_to_wake(at)) }
+  }
+
+  total
+}
+
 // The longest gap between the times when both are awake. It's 0 if they never are, or always are.
 pub fn Hours.time_apart(self, other: Hours) -> Int {
   meetings = @meetings(other)

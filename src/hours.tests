@@ -104,6 +104,11 @@ test "weekly hours agree with a timetable" (
 
   both = List.filled_by(table.size, at => table[at] and their_table[at])
   expect hours.time_together(other) == List.filled_by(168, at => run_of(true, both, at)).max()
+  for at in 0..168 by 5 {
+    expect hours.time_shared(other, at * hour, (at + 20) * hour)
+      == both[at..at + 20].count(is_on => is_on) * hour
+  }
+
   alone = List.filled_by(table.size, at => table[at] and not their_table[at])
   expect hours.time_without(other) == List.filled_by(168, at => run_of(true, alone, at)).max()
   gaps = List.filled_by(168, at => run_of(false, both, at))

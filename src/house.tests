@@ -660,3 +660,32 @@ test "frequent shutdowns don't stop a download beside a stream that leaves almos
     """
   expect not run(plan, 10, Trouble { shutdowns: 25 }).tally.is_waiting()
 }
+
+test "a laptop keeps no allowance for pieces that it will copy when it's back" {
+  plan = """
+    allowance 3GB
+    wifi 40Mbit
+    device ada free 1GB hours 1:00-1:02 5:00-6:00
+    device ben free 2GB hours 1:00-3:00
+    device desktop free 1GB hours always
+    file game 1GB for desktop ada
+    file film 2GB for ben
+    """
+  house = run(plan, days: 1)
+  expect not house.tally.is_waiting() and house.meter == [3000 * megabyte]
+}
+
+test "a carrier keeps allowance only for a child who will be on with it later" {
+  (cleo_hours, kept) = each(("5:00-5:30", 700 * megabyte), ("0:00-0:01 7:00-7:30", 0))
+  plan = """
+    allowance 3GB
+    device ben free 9GB hours 0:16-3:00
+    device cleo free 800MB hours {cleo_hours}
+    device desktop free 100MB hours 0:00-0:20 5:00-5:30
+    file game 800MB for cleo
+    file film 9GB for ben
+    """
+  var house = House(parse("internet 8Mbit\n{plan}"), Trouble {})
+  while house.now < hour { house.tick() }
+  expect house.devices[2].purse.balance == kept
+}

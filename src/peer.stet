@@ -89,12 +89,16 @@ pub spec fn Peer.offers(self, piece: Int, now: Int) -> Bool {
   @is_on(now) and @report.holds.get(piece) == true
 }
 
-// Whether this absent peer is due back within a day, and for `seconds_needed` in the next
-// `time_left` seconds.
+// Whether this absent peer is due back in time, and can be expected to come.
 pub fn Peer.is_worth_waiting_for(self, now: Time, time_left: Int, seconds_needed: Int) -> Bool {
   silence = now - (@heard_at else return false)
   if silence >= @missing_after { return false }
   if silence >= patience and @hours.time_left(now - patience) > patience { return false }
+  @is_due(now, time_left, seconds_needed)
+}
+
+// Whether it's due on within a day, and for `seconds_needed` in the next `time_left` seconds.
+pub fn Peer.is_due(self, now: Time, time_left: Int, seconds_needed: Int) -> Bool {
   wait = @hours.time_to_wake(now)
   wait <= day and min(time_left - wait, @hours.time_left(now + wait)) >= seconds_needed
 }
