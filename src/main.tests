@@ -988,3 +988,36 @@ test "a laptop that's back in the afternoon passes on what it can't use then" wi
     """
   expect_run(plan, "", CommandResult { stdout: expected })
 }
+
+test "a laptop fetches the piece that another went to bed without finishing" with scenarios {
+  plan = """
+    allowance 6.04GB
+    internet 8Mbit
+    device ada free 100GB hours 19:00-11:00
+    device ben free 100GB hours 10:00-20:00
+    file game 7.61GB for ada ben
+    close ben day 1 0:00 until day 1 12:00
+    """
+  expected = """
+    For  File    Size  Ready
+    ada  game  7.6 GB  day 2 00:26
+    ben  game  7.6 GB  day 2 10:02
+
+    Delivered         15.2 GB
+    Downloaded         7.6 GB
+    Fetched twice     20.0 MB
+    Messages dropped        0
+    Damaged pieces          0
+    Sudden shutdowns        0
+
+    Day  Downloaded  Allowance
+    1        6.0 GB     6.0 GB
+    2        1.5 GB     6.0 GB
+
+    Device  From outside  From the house  Passed on
+    ada           4.6 GB          3.0 GB     4.6 GB
+    ben           3.0 GB          4.6 GB     3.0 GB
+
+    """
+  expect_run(plan, "", CommandResult { stdout: expected })
+}
