@@ -29,6 +29,15 @@ pub fn choose_fetch(
   now: Time,
   time_left: Int,
 ) -> Size? {
+  // It leaves a piece of its own unfetched only if somebody has it, or may still be fetching it.
+  claim every piece in wanted {
+    if result is none and shelf.slots.get(piece)?.is_own == true {
+      any peer in peers {
+        peer.report.holds.get(piece) == true or peer.is_still_fetching(piece, now)
+      }
+    }
+  }
+
   fresh = wanted.first_where(piece => nobody_has_or_fetches(piece, peers))
   if fresh is not none { return fresh }
 

@@ -89,6 +89,12 @@ pub spec fn Peer.offers(self, piece: Int, now: Int) -> Bool {
   @is_on(now) and @report.holds.get(piece) == true
 }
 
+// Its latest report has it fetching the piece, and it hasn't had a bedtime since.
+pub spec fn Peer.is_still_fetching(self, piece: Size, now: Time) -> Bool {
+  @report.fetching?.piece == piece
+    and every second in @report.sent_at..=now { permits(@hours, second) }
+}
+
 // Whether this absent peer is due back in time, and can be expected to come.
 pub fn Peer.is_worth_waiting_for(self, now: Time, time_left: Int, seconds_needed: Int) -> Bool {
   silence = now - (@heard_at else return false)
