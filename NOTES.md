@@ -101,6 +101,8 @@ None.
 - A device waits for a sleeping holder that isn't missing, and is due back within 24 hours and in
   time to copy its pieces before either sleeps. Otherwise it fetches them again, last of all. It
   only waits for pieces that it's heard of.
+- It doesn't wait for a piece that another was last heard fetching, once that one has had a bedtime.
+  It fetches that piece last of all, from its first byte, if it's for its own child.
 - When bedtimes tie, all of those devices sleep soonest. Such a device sends nothing that others
   have while a child is copying the pieces that only it has, even if that leads to repeats.
 - A device fetches for another only if it has heard from it since coming on, or has itself been on

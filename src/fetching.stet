@@ -38,20 +38,20 @@ pub fn choose_fetch(
     }
   }
 
-  fresh = wanted.first_where(piece => nobody_has_or_fetches(piece, peers))
+  fresh = wanted.first_where(piece => is_fresh(piece, peers))
   if fresh is not none { return fresh }
 
   own = wanted.filter(piece => shelf.is_own(piece))
   sources = peers.filter(peer => {
     if not peer.is_in_reach { return false }
     peer.is_present(now)
-      or peer.is_worth_waiting_for(now, time_left, copy_time(own, shelf, peer, wifi))
+      or peer.is_worth_waiting_for(now, time_left, copy_time(own, shelf, peer, wifi, now))
   })
 
-  own.first_where(piece => nobody_has_or_fetches(piece, sources))
+  own.first_where(piece => not sources.any(peer => peer.will_have(piece, now)))
 }
 
-fn nobody_has_or_fetches(piece: Size, peers: [Peer]) -> Bool {
+fn is_fresh(piece: Size, peers: [Peer]) -> Bool {
   not peers.any(peer => peer.report.has_or_fetches(piece))
 }
 
@@ -68,20 +68,21 @@ pub fn bytes_to_fetch(
   sources = peers.filter(peer => {
     peer.is_in_reach
       and not peer.is_missing(back_at)
-      and peer.is_due(back_at, time_left, copy_time(own, shelf, peer, wifi))
+      and peer.is_due(back_at, time_left, copy_time(own, shelf, peer, wifi, back_at))
   })
 
   wanted
-    .filter(
-      piece => nobody_has_or_fetches(piece, if shelf.is_own(piece) { sources } else { peers })
-    )
+    .filter(piece => {
+      if not shelf.is_own(piece) { return is_fresh(piece, peers) }
+      not sources.any(peer => peer.will_have(piece, back_at))
+    })
     .sum(piece => shelf.bytes_missing(piece))
 }
 
 // Seconds to copy those of the pieces that the peer has.
-fn copy_time(pieces: [Size], shelf: Shelf, peer: Peer, wifi: Speed) -> Int {
+fn copy_time(pieces: [Size], shelf: Shelf, peer: Peer, wifi: Speed, now: Time) -> Int {
   pieces
-    .filter(piece => peer.report.has_or_fetches(piece))
+    .filter(piece => peer.will_have(piece, now))
     .sum(piece => sharing.time_to_copy(shelf.slots[piece].piece.size, wifi))
 }
 

@@ -74,3 +74,17 @@ test "a weekly holder is waited for only in the 24 hours before it's due, and un
   expect weekly_choice(due - hour, time_left: hour) == 0
   expect weekly_choice(due + week - hour) == 0
 }
+
+test "a piece that a peer was fetching is waited for until its bedtime, and then comes last" {
+  hours = Hours.daily([Window { from: 16 * hour, until: 18 * hour }])
+  (bedtime, mine) = (18 * hour, Fetching { piece: 0, bytes: 999 })
+  var ben = Peer(1, hours, true, day, [true, true])
+  report = Report { sent_at: bedtime - minute, holds: [false, false], fetching: mine }
+  _ = ben.update(bedtime - minute, Frozen.of(report))
+  shelf = Shelf(Catalog([2000], 1000), [0], 2000)
+  expect choose_fetch([0], shelf, [ben], 1000, bedtime - 10, day) is none
+
+  now = each(bedtime, day + 16 * hour)
+  expect choose_fetch([0], shelf, [ben], 1000, now, day) == 0
+  expect choose_fetch([0, 1], shelf, [ben], 1000, now, day) == 1
+}

@@ -95,6 +95,17 @@ pub spec fn Peer.is_still_fetching(self, piece: Size, now: Time) -> Bool {
     and every second in @report.sent_at..=now { permits(@hours, second) }
 }
 
+// It has the piece, or is fetching it. One that it took to bed unfinished doesn't count.
+pub fn Peer.will_have(self, piece: Size, now: Time) -> Bool {
+  claim if result {
+    @report.holds.get(piece) == true or @is_still_fetching(piece, now)
+  }
+
+  @report.holds[piece]
+    or (@report.fetching?.piece == piece
+      and now < @report.sent_at + @hours.time_left(@report.sent_at))
+}
+
 // Whether this absent peer is due back in time, and can be expected to come.
 pub fn Peer.is_worth_waiting_for(self, now: Time, time_left: Int, seconds_needed: Int) -> Bool {
   silence = now - (@heard_at else return false)
