@@ -689,3 +689,35 @@ test "a carrier keeps allowance only for a child who will be on with it later" {
   while house.now < hour { house.tick() }
   expect house.devices[2].purse.balance == kept
 }
+
+// Whether the first child's file gets ready in 30 days, if each device shuts down about once an
+// hour.
+fn is_ready_despite_shutdowns(plan: Str) -> Bool {
+  var house = House(parse(plan), Trouble { shutdowns: 24 })
+  while house.now < 30 * day and house.progress()[0] is :waiting(_) { house.tick() }
+  house.progress()[0] is :ready(_)
+}
+
+test "an album gets ready beside a stream that leaves almost nothing, with or without a huge game" {
+  set_time_limit(120s)
+  expect is_ready_despite_shutdowns("""
+    allowance 100GB
+    internet 8Mbit
+    stream 7.99Mbit hours 15:00-22:00
+    device ada free 1GB hours 16:00-19:00
+    device ben free 200GB hours 7:00-12:00
+    file album 100MB for ada
+    {each("", "file game 100GB for ben")}
+    """)
+}
+
+test "a game gets ready beside another device's archive, whichever is listed first" {
+  set_time_limit(120s)
+  (game, archive) = ("file game 5GB for ada", "file archive 20TB for nas")
+  expect is_ready_despite_shutdowns("""
+    {each("allowance 100GB\ninternet 2Mbit", "allowance 1GB\ninternet 20Mbit")}
+    device ada free 100GB hours 16:00-18:00
+    device nas free 20TB hours always
+    {each("{game}\n{archive}", "{archive}\n{game}")}
+    """)
+}
