@@ -11,8 +11,8 @@ None.
 4. A file is ready only when every byte is present and checked.
 5. No device uses more than its free space, or throws away a checked piece of its own child's file.
 6. Every file that fits gets ready in the end, despite dropped messages and sudden shutdowns, as
-   long as its device keeps coming back, even if it was missing or is on one day a week. README.md
-   gives two limits on this.
+   long as its device keeps coming back, even if it was missing or is on one day a week. Another
+   device's large file doesn't keep a small one from it. README.md gives the limits on this.
 7. No device lets go of a checked piece that it knows is needed by a device that isn't missing,
    unless the two are never on together for long enough to copy a piece.
 8. If no message is lost or late, two devices that meet every week and are on whenever their hours
@@ -82,6 +82,11 @@ None.
   and nor does a day when nobody has a part, or a file that fits nowhere.
 - For the size of pieces, the line's speed is what the stream leaves of it if a device that isn't a
   bystander is on during the stream, and is never on for five minutes without it.
+- A piece is safe for a device if it takes at most two minutes of the line, by that same rule for
+  that device alone, ten minutes of the wifi, and its part of the allowance on its best day. If the
+  pieces would be larger than that, its own files are cut smaller. README.md says how far.
+- A device gets its own files before any piece for another that's larger than both a safe one and
+  those of its most finely cut file, even if that other's file is listed first.
 - An unfinished piece is kept over a bedtime, and lost in a sudden shutdown. Checked pieces survive.
   Closing a laptop that's asleep, or just as its hours begin, isn't a sudden shutdown.
 - A copy from another device is lost if either goes off before it's done. A device doesn't ask for a

@@ -1,5 +1,4 @@
 // The list of pieces that the files are cut into. Every device has it, with each piece's checksum.
-import ./amounts { Speed }
 import ./payload { Payload }
 import ./plan { FileSize }
 
@@ -24,31 +23,11 @@ pub spec fn is_covered(pieces: [Piece], file: Int, byte: Int) -> Bool {
   any piece in pieces { piece.covers(file, byte) }
 }
 
-const usual_piece = 50_000_000
-
-// Every report lists the pieces that its sender has, so huge downloads get larger pieces.
-const usual_most_pieces = 2_000
-
-// Slow connections get smaller pieces, so that one can be fetched and passed on before a bedtime.
-// So do small allowances: a piece that took days to pay for would be lost in any day's shutdown.
-// A piece is a byte at least, even with no allowance and nothing to fetch.
-pub fn piece_size_for(total_size: Int, internet: Speed, wifi: Speed, daily_share: Int) -> FileSize {
-  quick_piece = min(min(usual_piece, daily_share), min(60 * internet, 10 * wifi))
-  max(max(quick_piece, 1), total_size.ceil_div(usual_most_pieces))
-}
-
-// The files in `uncut` will never be fetched, so each is listed as one piece.
-pub fn Catalog.new(
-  file_sizes: [FileSize],
-  piece_size: FileSize,
-  uncut: Set<Size> = Set(),
-) -> Catalog {
+pub fn Catalog.new(file_sizes: [FileSize], piece_sizes: [FileSize]) -> Catalog {
   claim result.file_sizes == file_sizes
 
   var pieces = List<Piece>()
-  for file, file_size in file_sizes {
-    pieces.append(cut(file, file_size, if uncut.has(file) { file_size } else { piece_size }))
-  }
+  for file, file_size in file_sizes { pieces.append(cut(file, file_size, piece_sizes[file])) }
 
   Catalog { file_sizes: copy file_sizes, pieces }
 }
@@ -67,15 +46,6 @@ fn cut(file: Size, file_size: FileSize, piece_size: FileSize) -> List<Piece> {
 }
 
 test "each file is cut separately, and its last piece may be short" {
-  expect Catalog([25, 10], 10).pieces.map(piece => (piece.file, piece.start, Int(piece.size)))
-    == [(0, 0, 10), (0, 10, 10), (0, 20, 5), (1, 0, 10)]
-}
-
-test piece_size_for {
-  1, 1_000_000, 10_000_000, 99_000_000                 => 50_000_000
-  1, 1_000, 10_000_000, 99_000_000                     => 60_000
-  1, 1_000_000, 1_000, 99_000_000                      => 10_000
-  1, 1_000_000, 10_000_000, 7_000                      => 7_000
-  1, 1_000_000, 10_000_000, 0                          => 1
-  1_000_000_000_000, 1_000_000, 10_000_000, 99_000_000 => 500_000_000
+  expect Catalog([25, 10], [10, 6]).pieces.map(piece => (piece.file, piece.start, Int(piece.size)))
+    == [(0, 0, 10), (0, 10, 10), (0, 20, 5), (1, 0, 6), (1, 6, 4)]
 }

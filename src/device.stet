@@ -5,6 +5,7 @@ import ./amounts { Speed }
 import ./audit { follows, follows_alone, is_honest, is_issued, received_on, spent_on }
 import ./carrying { keeps_awaited_pieces }
 import ./catalog { Catalog }
+import ./cutting { safe_piece_size }
 import ./fetching
 import ./gifts { Later, Outlook }
 import ./hours { Hours, Time, day, minute, permits }
@@ -130,14 +131,16 @@ pub fn Device.new(plan: Plan, catalog: Catalog, me: Size) -> Device {
     peers.push(Peer(number, other.hours, is_in_reach, silence, can_use))
   }
 
+  own_files = plan.files_kept_by(me)
+  safe_size = safe_piece_size(plan, me)
   Device {
     me,
     hours: plan.devices[me].hours,
-    shelf: Shelf(catalog, plan.files_kept_by(me), plan.devices[me].free),
+    shelf: Shelf(catalog, own_files, plan.devices[me].free),
     purse: Purse(me, weekly_shares(plan)),
     line: Line { speed: plan.internet, stream: plan.stream },
     wifi: plan.wifi,
-    order: fetching.preferred_order(catalog, me, plan.devices.size),
+    order: fetching.preferred_order(catalog, me, plan.devices.size, Set.of(own_files), safe_size),
     peers,
   }
 }

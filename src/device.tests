@@ -42,7 +42,7 @@ fn Scene.device(self) -> Device {
   ]
 
   plan = Plan { allowance: 0, internet: 1, wifi: 1, devices, files: copy files }
-  var device = Device(plan, Catalog([2, 2], 1), 0)
+  var device = Device(plan, Catalog([2, 2], [1, 1]), 0)
   for piece, is_held in @has {
     if is_held {
       _ = device.shelf.store(piece, original(piece / 2, piece % 2, 1))
@@ -171,7 +171,7 @@ fn carrier() -> Device {
   devices = List.filled(3, DevicePlan { name: "", free: 2, hours: :always })
   file = FilePlan { name: "", size: 2, wanted_by: [1] }
   plan = Plan { allowance: 0, internet: 1, wifi: 1, devices, files: [file] }
-  Device(plan, Catalog([2], 1), 0)
+  Device(plan, Catalog([2], [1]), 0)
 }
 
 fn copy_of(piece: Size, from: Size) -> Message {
@@ -207,7 +207,7 @@ fn full_carrier(carried: [FileSize], for_ada: FileSize, also_for_ada: Size? = no
   child = DevicePlan { name: "", free: sizes.sum(), hours: :always }
   devices = [DevicePlan { ..child, free: carried.sum() }, child, child]
   plan = Plan { allowance: 300, internet: 1, wifi: 100, devices, files }
-  var device = Device(plan, Catalog(sizes, 100), 0)
+  var device = Device(plan, Catalog(sizes, sizes), 0)
   for piece, size in carried { _ = device.shelf.store(piece, original(piece, 0, size)) }
   _ = device.hear(day - 20, holding(device, [], from: 2, now: day - 20))
   for now in day - 20..day { _ = device.act(now) }

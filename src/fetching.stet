@@ -1,6 +1,6 @@
 // How devices divide the fetching with nobody in charge, and take over from one that's gone.
 import ./amounts { Speed }
-import ./catalog { Catalog }
+import ./catalog { Catalog, Piece }
 import ./hours { Time }
 import ./message { Fetching }
 import ./peer { Neighbor, Peer }
@@ -10,12 +10,26 @@ import ./shelf { Shelf }
 // Files come in the parent's order. Within one, pieces are dealt out to the devices in turn. A
 // device does its own, and then the next device's from the far end, so that even two which can't
 // hear each other fetch different pieces for as long as they can.
-pub fn preferred_order(catalog: Catalog, me: Size, device_count: Size) -> List<Size> {
+//
+// A piece for another that's over `safe_size` may never be finished, so it comes last of all,
+// unless the device's own pieces are as large.
+pub fn preferred_order(
+  catalog: Catalog,
+  me: Size,
+  device_count: Size,
+  own_files: Set<Size>,
+  safe_size: Int,
+) -> List<Size> {
   claim every piece in 0..catalog.pieces.size { result.has(piece) }
 
+  own_firsts = catalog.pieces.filter(piece => piece.start == 0 and own_files.has(piece.file))
+  smallest_own = own_firsts.map(piece => piece.size).min()
   List.filled_by(catalog.pieces.size, piece => Size(piece)).sorted_by(piece => {
+    Piece { file, size, .. } = catalog.pieces[piece]
+    is_put_off =
+      not own_files.has(file) and smallest_own is some(own) and size > max(own, safe_size)
     distance = (piece - me).floor_mod(device_count)
-    (catalog.pieces[piece].file, distance, if distance == 0 { piece } else { -piece })
+    (is_put_off, file, distance, if distance == 0 { piece } else { -piece })
   })
 }
 

@@ -1,10 +1,22 @@
 import ./hours { Hours, Stay, Window, day, hour, minute, week }
 import ./message { Report }
+import ./plan { FileSize }
 
 test "each device starts with different pieces, and finishes one file before the next" {
-  catalog = Catalog([6, 2], 1)
-  expect preferred_order(catalog, 0, 3) == [0, 3, 4, 1, 5, 2, 6, 7]
-  expect preferred_order(catalog, 1, 3) == [1, 4, 5, 2, 3, 0, 7, 6]
+  catalog = Catalog([6, 2], [1, 1])
+  expect preferred_order(catalog, 0, 3, Set.of([1]), 1) == [0, 3, 4, 1, 5, 2, 6, 7]
+  expect preferred_order(catalog, 1, 3, Set(), 1) == [1, 4, 5, 2, 3, 0, 7, 6]
+}
+
+// The first file's pieces are 9, 9 and 2 bytes. The second file is the device's own.
+fn order_beside_large_file(own_piece: FileSize, safe_size: Int) -> List<Size> {
+  preferred_order(Catalog([20, own_piece], [9, own_piece]), 0, 1, Set.of([1]), safe_size)
+}
+
+test order_beside_large_file {
+  5, 8 => [2, 3, 0, 1]
+  5, 9 => [0, 1, 2, 3]
+  9, 8 => [0, 1, 2, 3]
 }
 
 fn fetcher(number: Size, mine: Fetching) -> Neighbor {
@@ -33,7 +45,7 @@ fn choice(wanted: [Size], now: Time, time_left: Int, wifi: Speed = 1000) -> Size
   var holder =
     Peer(1, Hours.daily([Window { from: 16 * hour, until: 18 * hour }]), true, day, [true, true])
   _ = holder.update(17 * hour, Frozen.of(Report { sent_at: 17 * hour, holds: [true, false] }))
-  choose_fetch(wanted, Shelf(Catalog([2000], 1000), [0], 2000), [holder], wifi, now, time_left)
+  choose_fetch(wanted, Shelf(Catalog([2000], [1000]), [0], 2000), [holder], wifi, now, time_left)
 }
 
 test "a piece that nobody has comes before any repeat" {
@@ -64,7 +76,7 @@ fn weekly_choice(now: Time, time_left: Int = week) -> Size? {
   hours = Hours.weekly(:sat, [Stay { weekday: :sat, from: 16 * hour, length: 2 * hour }])
   var holder = Peer(1, hours, true, week, [true])
   _ = holder.update(17 * hour, Frozen.of(Report { sent_at: 17 * hour, holds: [true] }))
-  choose_fetch([0], Shelf(Catalog([1000], 1000), [0], 1000), [holder], 1000, now, time_left)
+  choose_fetch([0], Shelf(Catalog([1000], [1000]), [0], 1000), [holder], 1000, now, time_left)
 }
 
 test "a weekly holder is waited for only in the 24 hours before it's due, and unless it's missing" {
@@ -81,7 +93,7 @@ test "a piece that a peer was fetching is waited for until its bedtime, and then
   var ben = Peer(1, hours, true, day, [true, true])
   report = Report { sent_at: bedtime - minute, holds: [false, false], fetching: mine }
   _ = ben.update(bedtime - minute, Frozen.of(report))
-  shelf = Shelf(Catalog([2000], 1000), [0], 2000)
+  shelf = Shelf(Catalog([2000], [1000]), [0], 2000)
   expect choose_fetch([0], shelf, [ben], 1000, bedtime - 10, day) is none
 
   now = each(bedtime, day + 16 * hour)

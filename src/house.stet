@@ -1,7 +1,8 @@
 // The simulated home: its devices, their network and the one slow line. Time moves in seconds.
 import random
 import ./audit { follows, given_on, is_honest, is_issued, received_on, spent_on }
-import ./catalog { Catalog, piece_size_for }
+import ./catalog { Catalog }
+import ./cutting
 import ./device { Device, does_nothing }
 import ./hours { Time, day, permits }
 import ./message { Message }
@@ -9,7 +10,7 @@ import ./network { Faults, Network, happens }
 import ./payload
 import ./plan { FileSize, Plan }
 import ./power { Power, ShutdownRate }
-import ./shares { WeekOfShares, dependable_speed, share_on, smallest_share, weekly_shares }
+import ./shares { WeekOfShares, share_on, weekly_shares }
 import ./shelf
 import ./tally { Delivery, Tally }
 
@@ -106,16 +107,13 @@ pub proof fn disks_never_overfill(house: House, number: Size) {
 pub fn House.new(plan: Plan, trouble: Trouble) -> House {
   claim result.plan == plan
 
-  left_out = plan.files_left_out().keys().sum(file => plan.files[file].size)
-  total_size = plan.files.sum(file => file.size) - left_out
-  piece_size = piece_size_for(total_size, dependable_speed(plan), plan.wifi, smallest_share(plan))
-  House.with_piece_size(plan, trouble, piece_size)
+  House.with_piece_sizes(plan, trouble, cutting.piece_sizes(plan))
 }
 
-pub fn House.with_piece_size(plan: Plan, trouble: Trouble, piece_size: FileSize) -> House {
+pub fn House.with_piece_sizes(plan: Plan, trouble: Trouble, piece_sizes: [FileSize]) -> House {
   claim result.plan == plan
 
-  catalog = Catalog(plan.files.map(file => file.size), piece_size, plan.files_left_out())
+  catalog = Catalog(plan.files.map(file => file.size), piece_sizes)
   devices = List.filled_by(plan.devices.size, me => Device(plan, catalog, me))
   network = Network(trouble.network, random.stream(trouble.seed, 0))
   power = Power(plan.closures, trouble.shutdowns, devices.size, random.stream(trouble.seed, 1))

@@ -11,7 +11,8 @@ fn run(lines: Str, days: Size = 3, trouble: Trouble = Trouble {}) -> House {
 
 // Pieces are 50 MB whatever the allowance and the wifi, as they are in a download of 100 GB.
 fn run_with_large_pieces(lines: Str, days: Size = 3) -> House {
-  var house = House.with_piece_size(parse("internet 8Mbit\n{lines}"), Trouble {}, 50 * megabyte)
+  plan = parse("internet 8Mbit\n{lines}")
+  var house = House.with_piece_sizes(plan, Trouble {}, plan.files.map(_ => FileSize(50 * megabyte)))
   while house.now < days * day and house.tally.is_waiting() { house.tick() }
   house
 }

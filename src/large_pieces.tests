@@ -83,7 +83,7 @@ fn Household.start(self) -> House {
   }
 
   network = Faults { drop: @drop, damage: @damage, delay: @delay }
-  House.with_piece_size(parse(text), Trouble { seed: @seed, network }, piece_size)
+  House.with_piece_sizes(parse(text), Trouble { seed: @seed, network }, [piece_size; 2])
 }
 
 test "a laptop is on for the whole of each copy, and every file gets ready" (household: Household) {

@@ -119,16 +119,22 @@ pub fn smallest_share(plan: Plan) -> ByteCount {
 // It's enough for a few pieces, which take up to a minute each at the line's full speed.
 const useful_time = 5 * minute
 
-// The line's speed that every member can count on. If one is hardly ever on without the stream,
-// pieces that were cut for the whole line could take it hours, and be lost in each day's shutdown.
-pub fn dependable_speed(plan: Plan) -> Speed {
+// The line's speed that a device can count on. If it's hardly ever on without the stream, pieces
+// that were cut for the whole line could take it hours, and be lost in each day's shutdown.
+pub fn dependable_speed_for(plan: Plan, device: Size) -> Speed {
   stream = plan.stream else return plan.internet
-  is_member = members(plan)
-  is_anyone_held_back = any number, listed in plan.devices {
-    is_member[number]
-      and listed.hours.time_together(stream.hours) > 0
-      and listed.hours.time_without(stream.hours) < useful_time
+  hours = plan.devices[device].hours
+  is_held_back =
+    hours.time_together(stream.hours) > 0 and hours.time_without(stream.hours) < useful_time
+  if is_held_back { plan.internet - stream.speed } else { plan.internet }
+}
+
+// The speed that every member can count on.
+pub fn dependable_speed(plan: Plan) -> Speed {
+  var speed = plan.internet
+  for device, is_member in members(plan) {
+    if is_member { speed = min(speed, dependable_speed_for(plan, device)) }
   }
 
-  if is_anyone_held_back { plan.internet - stream.speed } else { plan.internet }
+  speed
 }

@@ -1,7 +1,7 @@
 import ./payload { original }
 
 // File 0 is the device's own, and has pieces 0 and 1. There's room to carry piece 2 or 3 of file 1.
-fn small_shelf() -> Shelf { Shelf(Catalog([15, 20], 10), [0], 25) }
+fn small_shelf() -> Shelf { Shelf(Catalog([15, 20], [10, 10]), [0], 25) }
 
 test "a file is ready when its last byte arrives" {
   var shelf = small_shelf()
