@@ -19,6 +19,7 @@ None.
    allow never take each other as missing.
 9. In every run, the stream gets its full speed in all of its hours, and the stream and the devices
    together never take more than the line's speed.
+10. No device sends faster than `wifi`, over all its askers together.
 
 ## Other rules
 ### The week
@@ -89,6 +90,10 @@ None.
   those of its most finely cut file, even if that other's file is listed first.
 - An unfinished piece is kept over a bedtime, and lost in a sudden shutdown. Checked pieces survive.
   Closing a laptop that's asleep, or just as its hours begin, isn't a sudden shutdown.
+- With no faults, if one device has what another needs and neither is copying with a third, the copy
+  takes its size divided by `wifi`, plus at most 2% and 15 seconds, whatever the size of the pieces.
+- A device asks one other at a time. In its first five seconds it asks for a piece at a time, since
+  it may not have heard yet from the one that sleeps soonest.
 - A copy from another device is lost if either goes off before it's done. A device doesn't ask for a
   piece that can't arrive before both bedtimes.
 - A damaged piece is thrown away and got again. `--damage` applies inside and outside the house.

@@ -30,13 +30,17 @@ const listening_time = 2 * report_interval
 // A device announces a piece this long before it fetches it, in case another chose it too.
 const notice_time = 2
 
+// A device asks for this many seconds of the wifi beyond the piece that may be under way, so that
+// its next request arrives before the sender runs out.
+const time_asked_ahead = report_interval
+
 // If another will stay up later, a device spends its last minutes handing over what it has.
 const handover_time = 5 * minute
 
 // The bytes of a piece that a device has paid for, and asks the outside server to send.
 pub data Range { piece: Size, offset: Size, size: Size }
 
-data Upload { to: Size, piece: Size, done_at: Time }
+data Upload { to: Size, piece: Size, bytes_sent: Size = 0 }
 
 // What a device keeps only while it's on.
 data Session {
@@ -281,8 +285,7 @@ pub fn Device.act(edit self, now: Time) -> List<Message> {
   if now >= @session.review_at { @review(now) }
 
   var messages = if now >= @session.report_at { @report(now) } else { [] }
-  if not @is_uploading(now) { @session.upload = @choose_upload(now) }
-  if @finish_upload(now) is some(message) { messages.push(message) }
+  messages.append(@send_pieces(now))
   messages
 }
 
@@ -319,22 +322,28 @@ fn Device.can_arrive(self, piece: Size, now: Time, neighbors: [Neighbor]) -> Boo
 fn Device.choose_ask(self, now: Time, neighbors: [Neighbor]) -> Ask? {
   proved require are_neighbors(neighbors, @peers, now) and have_same_copies(neighbors, @peers, now)
 
-  // If any piece is urgent, it asks for one that only the first to sleep has.
+  // If any piece is urgent it asks, and for no other kind ahead of that piece.
   claim every piece in 0..@shelf.slots.size {
     if @is_urgent(piece, now) {
-      result is some(ask) and only_soonest_offers(ask.piece, @peers, now)
+      result is some(ask) and ask.pieces.size > 0 and every at, asked in ask.pieces {
+        only_soonest_offers(asked, @peers, now) or ask.pieces[..at].has(piece)
+      }
     }
   }
 
   claim if result is some(ask) {
-    @should_copy(ask.piece, now)
-      and any peer in @peers { peer.number == ask.source and peer.offers(ask.piece, now) }
+    every piece in ask.pieces {
+      @should_copy(piece, now)
+        and any peer in @peers { peer.number == ask.source and peer.offers(piece, now) }
+    }
   }
 
   // It never spends its turn on a piece that can't arrive.
   claim if result is some(ask) {
-    any peer in @peers {
-      peer.number == ask.source and @has_time_to_copy(ask.piece, peer, now)
+    every piece in ask.pieces {
+      any peer in @peers {
+        peer.number == ask.source and @has_time_to_copy(piece, peer, now)
+      }
     }
   }
 
@@ -350,7 +359,31 @@ fn Device.choose_ask(self, now: Time, neighbors: [Neighbor]) -> Ask? {
     sharing.same_rule(piece, neighbors, @peers, now)
   }
 
-  sharing.choose_ask(to_copy, neighbors)
+  var ask = try sharing.choose_ask(to_copy, neighbors)
+  ask.pieces.truncate(@how_many_to_ask(ask, now))
+  ask
+}
+
+// Enough of the pieces to keep the sender busy, as far as there's the time and the room for them.
+fn Device.how_many_to_ask(self, ask: Ask, now: Time) -> Size {
+  claim if ask.pieces.size > 0 { result > 0 }
+
+  // It may not have heard yet from the one that sleeps soonest.
+  if now < @session.began_at + report_interval { return 1 }
+
+  time_left = min(@hours.time_left(now), @peer(ask.source).hours.time_left(now))
+  var room = @shelf.spare_room() + carrying.room_to_reclaim(@order, @shelf, @peers, now)
+  var bytes = 0, largest = 0
+  for at, piece in ask.pieces {
+    if bytes - largest >= time_asked_ahead * @wifi { return at }
+    size = @shelf.slots[piece].piece.size
+    bytes += size
+    largest = max(largest, size)
+    room -= @shelf.room_needed(piece)
+    if at > 0 and (room < 0 or sharing.time_to_copy(bytes, @wifi) > time_left) { return at }
+  }
+
+  ask.pieces.size
 }
 
 fn Device.review(edit self, now: Time) {
@@ -480,62 +513,92 @@ fn Device.report(edit self, now: Time) -> List<Message> {
     .map(peer => Message { from: @me, to: peer.number, body: :report(report) })
 }
 
-// A copy ends when the device that asked for it goes to bed.
-fn Device.is_uploading(self, now: Time) -> Bool {
-  @session.upload is some(upload) and @peer(upload.to).hours.is_awake(now)
+// Spends one second of the wifi, and returns the pieces that this finishes.
+fn Device.send_pieces(edit self, now: Time) -> List<Message> {
+  var messages = List<Message>(), capacity: Size = @wifi
+
+  // A copy ends when the device that asked for it goes to bed.
+  if @session.upload.take() is some(upload) and @peer(upload.to).hours.is_awake(now) {
+    if @send(now, upload, edit capacity) is some(message) { messages.push(message) }
+  }
+
+  if capacity == 0 { return messages }
+  for request in @choose_uploads(now) {
+    @peer(request.from).served_at = now
+    upload = Upload { to: request.from, piece: request.piece }
+    if @send(now, upload, edit capacity) is some(message) { messages.push(message) }
+    if capacity == 0 { break }
+  }
+
+  messages
 }
 
-fn Device.choose_upload(self, now: Time) -> Upload? {
-  claim if result is some(upload) {
-    any peer in @peers {
-      peer.number == upload.to and peer.asks_for(@me, now) == upload.piece
-    }
-  }
-
-  // If it's asked for a piece that only it has, it sends such a piece.
-  claim every peer in @peers {
-    if peer.asks_for(@me, now) is some(piece)
-        and @shelf.has(piece)
-        and nobody_offers(piece, @peers, now) {
-      result is some(upload) and nobody_offers(upload.piece, @peers, now)
-    }
-  }
-
-  // If it sleeps soonest, it doesn't slip another kind in between two of those.
-  claim if result is some(upload) and sleeps_soonest(@hours, @peers, now) {
-    nobody_offers(upload.piece, @peers, now) or every peer in @peers {
-      if peer.just_sent(@me, now) is some(piece) { not nobody_offers(piece, @peers, now) }
-    }
-  }
-
-  requests = @peers.filter_map(peer => {
-    piece = try peer.asks_for(@me, now)
-    if @shelf.has(piece) {
-      Request { from: peer.number, piece, served_at: peer.served_at }
-    } else {
-      none
-    }
-  })
-
-  if requests.is_empty() { return none }
-  neighbors = peer.neighbors(@peers, now)
-  request = try sharing.choose_request(requests, neighbors)
-  just_sent = @peers.filter_map(peer => peer.just_sent(@me, now))
-  if sharing.should_hold_back(request.piece, just_sent, @hours.time_left(now), neighbors) {
+// Sends as much of the piece as it can. If that isn't all, it goes on in the next second.
+fn Device.send(edit self, now: Time, upload: Upload, edit capacity: Size) -> Message? {
+  slot = copy @shelf.slots[upload.piece]
+  bytes_sent = min(upload.bytes_sent + capacity, slot.piece.size)
+  capacity -= bytes_sent - upload.bytes_sent
+  if bytes_sent < slot.piece.size {
+    @session.upload = Upload { ..upload, bytes_sent }
     return none
   }
 
-  seconds = @shelf.slots[request.piece].piece.size.ceil_div(@wifi)
-  Upload { to: request.from, piece: request.piece, done_at: now + seconds - 1 }
+  @peer(upload.to).on_the_way[upload.piece] = now
+  :checked(payload) = slot.contents else return none
+  Message { from: @me, to: upload.to, body: :piece(upload.piece, payload) }
 }
 
-fn Device.finish_upload(edit self, now: Time) -> Message? {
-  upload = try @session.upload
-  if now < upload.done_at { return none }
-  @session.upload = none
-  @peer(upload.to).served_at = now
-  :checked(payload) = @shelf.slots[upload.piece].contents else return none
-  Message { from: @me, to: upload.to, body: :piece(upload.piece, payload) }
+// The requests to serve, in order.
+fn Device.choose_uploads(self, now: Time) -> List<Request> {
+  claim every request in result {
+    any peer in @peers {
+      peer.number == request.from and peer.asks_for(@me, request.piece, now)
+    }
+  }
+
+  // If it's asked for a piece that only it has, it sends that before any other kind.
+  claim every peer in @peers {
+    every piece in 0..@shelf.slots.size {
+      if peer.asks_for(@me, piece, now)
+          and @shelf.has(piece)
+          and nobody_offers(piece, @peers, now) {
+        any at, request in result {
+          request.from == peer.number
+            and request.piece == piece
+            and every earlier in result[..at] { nobody_offers(earlier.piece, @peers, now) }
+        }
+      }
+    }
+  }
+
+  // If it sleeps soonest, it doesn't slip another kind in between two requests for those.
+  claim if sleeps_soonest(@hours, @peers, now) {
+    every peer in @peers {
+      every piece: Size {
+        if peer.asks_last_for(@me, piece, now) and nobody_offers(piece, @peers, now) {
+          every request in result { nobody_offers(request.piece, @peers, now) }
+        }
+      }
+    }
+  }
+
+  var requests = @peers.flat_map(peer => {
+    peer.latest_request(@me, now)
+      .filter(piece => @shelf.has(piece) and not peer.on_the_way.has(piece))
+      .map(piece => {
+        receivers = @peers.count(other => other.is_receiving(piece, now))
+        Request { from: peer.number, piece, receivers, served_at: peer.served_at }
+      })
+  })
+
+  if requests.is_empty() { return [] }
+  neighbors = peer.neighbors(@peers, now)
+  last_asked = @peers.filter_map(peer => peer.latest_request(@me, now).last())
+  if sharing.should_hold_back(last_asked, @hours.time_left(now), neighbors) {
+    requests.retain(request => sharing.is_rare(request.piece, neighbors))
+  }
+
+  sharing.in_order(requests, neighbors)
 }
 
 pub fn Device.wants_line(self, now: Time) -> Bool {

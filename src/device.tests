@@ -27,7 +27,7 @@ fn report_of(other: Other, number: Size, sent_at: Time) -> Message {
   report = Report {
     sent_at,
     holds: copy other.has,
-    asking: other.asks.map(piece => Ask { piece, source: 0 }),
+    asking: other.asks.map(piece => Ask { pieces: [piece], source: 0 }),
     statement: Purse(number, [[0; 7]; 4]).statement(),
   }
 
@@ -91,8 +91,14 @@ test "a device asks for the piece that goes out of reach soonest" (scene: Scene)
   expect (asking is none) == (most_urgent is none)
   if asking is some(ask) {
     source = scene.others[ask.source - 1]
-    expect scene.urgency(ask.piece) == most_urgent
-    expect scene.holders(ask.piece).has(source) and source.hours_left == most_urgent?.0
+    expect scene.urgency(ask.pieces[0]) == most_urgent
+    for at, piece in ask.pieces {
+      urgency = scene.urgency(piece) else panic("it only asks for what it wants")
+      expect scene.holders(piece).has(source) and source.hours_left == urgency.0
+      expect [0, 1, 2, 3].all(other => {
+        (scene.urgency(other) else urgency) >= urgency or ask.pieces[..at].has(other)
+      })
+    }
   }
 }
 
@@ -102,19 +108,19 @@ test "a device changes its request as soon as it hears of a more urgent piece" {
   scene = Scene { starts: 19, hours_left: 3, has: [false; 4], others: [early, late, late] }
   now = scene.now()
   var device = scene.device()
-  expect ask_of(edit device, now)?.piece == 0
+  expect ask_of(edit device, now) == Ask { pieces: [0], source: 2 }
   expect device.act(now + 1).is_empty()
 
   _ = device.hear(
     now + 2,
     report_of(Other { ..early, has: [false, true, false, false] }, 1, now + 1),
   )
-  expect ask_of(edit device, now + 2) == Ask { piece: 1, source: 1 }
+  expect ask_of(edit device, now + 2) == Ask { pieces: [1], source: 1 }
 
   // An older report that arrives late doesn't undo that.
   _ = device.hear(now + 3, report_of(early, 1, now))
   for second in 3..7 { _ = device.act(now + second) }
-  expect ask_of(edit device, now + 7) == Ask { piece: 1, source: 1 }
+  expect ask_of(edit device, now + 7) == Ask { pieces: [1], source: 1 }
 }
 
 fn pieces_in(messages: [Message]) -> List<(Size, Size)> {

@@ -95,9 +95,8 @@ pub fn bytes_to_fetch(
 
 // Seconds to copy those of the pieces that the peer has.
 fn copy_time(pieces: [Size], shelf: Shelf, peer: Peer, wifi: Speed, now: Time) -> Int {
-  pieces
-    .filter(piece => peer.will_have(piece, now))
-    .sum(piece => sharing.time_to_copy(shelf.slots[piece].piece.size, wifi))
+  held = pieces.filter(piece => peer.will_have(piece, now))
+  sharing.time_to_copy(held.sum(piece => shelf.slots[piece].piece.size), wifi)
 }
 
 // Whether to leave a piece to a neighbor that has it, or is further along. The first device in the

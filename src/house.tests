@@ -307,7 +307,7 @@ test "a piece that was set aside is let go once the child has it" {
 test "with no time to save everything, the pieces of the first to sleep are saved" {
   plan = """
     allowance 9GB
-    wifi 40Mbit
+    wifi 32Mbit
     device ada free 300MB hours 0:00-0:32
     device ben free 300MB hours 0:00-0:20 0:30-1:00
     device cleo free 1GB hours 0:30-1:00

@@ -4,8 +4,8 @@ import ./hours { Time }
 import ./payload { Payload }
 import ./purse { Statement }
 
-// A request that device `source` send this piece.
-pub data Ask { piece: Size, source: Size }
+// A request that device `source` send these pieces, with the most urgent first.
+pub data Ask { pieces: List<Size>, source: Size }
 
 // How much of a piece has come from outside so far.
 pub data Fetching { piece: Size, bytes: Size }

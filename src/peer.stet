@@ -35,8 +35,10 @@ pub data Peer {
   heard_at: Time? = none,
   // When any message from it last arrived, or else the start of the run.
   silent_since: Time = 0,
-  // When a piece was last sent to it.
+  // When this device last began to send it a piece.
   served_at: Time = 0,
+  // When each piece was sent that's too recent for its report to show.
+  on_the_way: Map<Size, Time> = Map(),
 }
 
 // A peer that's on right now.
@@ -162,33 +164,37 @@ pub fn Peer.update(edit self, now: Time, report: Frozen<Report>) -> Bool {
     or report.is_hungry != @report.is_hungry
   @report = report
   @heard_at = now
+  @on_the_way.retain((_, sent_at) => sent_at >= report.sent_at)
   is_news
 }
 
-spec fn Peer.has_asked(self, source: Size, piece: Size, now: Time) -> Bool {
-  @is_on(now) and @report.asking is some(ask) and ask.source == source and ask.piece == piece
+// It's on, and is asking device `source` for the piece, which isn't already on its way to it.
+pub spec fn Peer.asks_for(self, source: Size, piece: Size, now: Time) -> Bool {
+  @is_on(now)
+    and @report.asking is some(ask)
+    and ask.source == source
+    and ask.pieces.has(piece)
+    and not @on_the_way.has(piece)
 }
 
-// The piece that it last asked device `me` for, if it's still on.
-fn Peer.latest_request(self, me: Size, now: Time) -> Size? {
-  ask = try @report.asking
-  if ask.source == me and @is_present(now) { ask.piece } else { none }
+// It's on, and the piece ends its request to device `source`, so it may ask for more like it.
+pub spec fn Peer.asks_last_for(self, source: Size, piece: Size, now: Time) -> Bool {
+  @is_on(now)
+    and @report.asking is some(ask)
+    and ask.source == source
+    and ask.pieces.last() == piece
 }
 
-// The piece that it's asking device `me` for, unless that may still be on its way to it.
-pub fn Peer.asks_for(self, me: Size, now: Time) -> Size? {
-  claim every piece: Size {
-    (result == piece) == (@has_asked(me, piece, now) and @report.sent_at > @served_at)
+// The pieces that it last asked device `me` for, if it's still on.
+pub fn Peer.latest_request(self, me: Size, now: Time) -> [Size] {
+  if @report.asking is some(ask) and ask.source == me and @is_present(now) {
+    ask.pieces
+  } else {
+    []
   }
-
-  if @report.sent_at > @served_at { @latest_request(me, now) } else { none }
 }
 
-// The piece that device `me` has just sent it, until it has had time to ask for another.
-pub fn Peer.just_sent(self, me: Size, now: Time) -> Size? {
-  claim every piece: Size {
-    (result == piece) == (@has_asked(me, piece, now) and @report.sent_at <= @served_at)
-  }
-
-  if @report.sent_at <= @served_at { @latest_request(me, now) } else { none }
+// It's on, and has been sent the piece since its latest report.
+pub fn Peer.is_receiving(self, piece: Size, now: Time) -> Bool {
+  @on_the_way.has(piece) and @is_present(now)
 }

@@ -48,20 +48,29 @@ pub proof fn same_rule(piece: Size, neighbors: [Neighbor], peers: [Peer], now: T
   claim if only_soonest_offers(piece, peers, now) { only_soonest_has(piece, neighbors) }
 }
 
-// In seconds. Asking for the piece takes two of them.
-pub fn time_to_copy(size: Size, wifi: Speed) -> Int { size.ceil_div(wifi) + 2 }
+// In seconds. Asking takes two of them, however many pieces the bytes are in.
+pub fn time_to_copy(bytes: Size, wifi: Speed) -> Int { bytes.ceil_div(wifi) + 2 }
 
-data Offer { ask: Ask, time_left: Int, copies: Int }
-
-// Chooses what to ask for. Among equally urgent pieces, it follows the order of `wanted`.
-pub fn choose_ask(wanted: [Size], neighbors: [Neighbor]) -> Ask? {
-  claim if any piece in wanted { only_soonest_has(piece, neighbors) } {
-    result is some(ask) and only_soonest_has(ask.piece, neighbors)
+// If the list has a piece that isn't urgent, all the wanted ones that are come before it.
+pub spec fn puts_urgent_first(pieces: [Size], wanted: [Size], neighbors: [Neighbor]) -> Bool {
+  every at, piece in pieces {
+    only_soonest_has(piece, neighbors) or every other in wanted {
+      if only_soonest_has(other, neighbors) { pieces[..at].has(other) }
+    }
   }
+}
+
+data Offer { piece: Size, source: Size, time_left: Int, copies: Int }
+
+fn Offer.urgency(self) -> (Int, Int) { (@time_left, @copies) }
+
+// Chooses whom to ask, and lists its pieces for as long as no other neighbor's is more urgent.
+// Among equally urgent pieces, it follows the order of `wanted`.
+pub fn choose_ask(wanted: [Size], neighbors: [Neighbor]) -> Ask? {
+  claim if result is some(ask) { puts_urgent_first(ask.pieces, wanted, neighbors) }
 
   claim match result {
-    some(ask) => wanted.has(ask.piece)
-      and any neighbor in neighbors { neighbor.number == ask.source and neighbor.has(ask.piece) }
+    some(ask) => ask.pieces.size > 0 and every piece in ask.pieces { wanted.has(piece) }
     none => every piece in wanted {
       every neighbor in neighbors { not neighbor.has(piece) }
     }
@@ -69,52 +78,59 @@ pub fn choose_ask(wanted: [Size], neighbors: [Neighbor]) -> Ask? {
 
   // It asks whichever holder stays up longest.
   claim if result is some(ask) {
-    any source in neighbors {
-      source.number == ask.source and every holder in neighbors {
-        if holder.has(ask.piece) { holder.time_left <= source.time_left }
+    every piece in ask.pieces {
+      any source in neighbors {
+        source.number == ask.source and source.has(piece) and every holder in neighbors {
+          if holder.has(piece) { holder.time_left <= source.time_left }
+        }
       }
     }
   }
 
   offers = wanted.filter_map(piece => {
     holder = try last_holder(piece, neighbors)
-    ask = Ask { piece, source: holder.number }
-    Offer { ask, time_left: holder.time_left, copies: copies(piece, neighbors) }
+    copies = copies(piece, neighbors)
+    Offer { piece, source: holder.number, time_left: holder.time_left, copies }
   })
 
-  offers.min_by(offer => (offer.time_left, offer.copies))?.ask
+  source = (try offers.min_by(offer => offer.urgency())).source
+  rival = offers.filter(offer => offer.source != source).map(offer => offer.urgency()).min()
+  chosen = offers
+    .filter(offer => offer.source == source and offer.urgency() <= (rival else offer.urgency()))
+    .sorted_by(offer => offer.urgency())
+  Ask { pieces: chosen.map(offer => offer.piece), source }
 }
 
-pub data Request { from: Size, piece: Size, served_at: Time }
+// `receivers` is how many neighbors the piece is already on its way to.
+pub data Request { from: Size, piece: Size, receivers: Int, served_at: Time }
 
-// Chooses whose request to serve. Among equally rare pieces, the askers take turns.
-pub fn choose_request(requests: [Request], neighbors: [Neighbor]) -> Request? {
-  claim if any request in requests { no_neighbor_has(request.piece, neighbors) } {
-    result is some(chosen) and no_neighbor_has(chosen.piece, neighbors)
+// The order in which to serve requests. Among equally rare pieces, the askers take turns.
+pub fn in_order(requests: [Request], neighbors: [Neighbor]) -> List<Request> {
+  claim is_permutation(result, requests)
+  claim every at, request in result {
+    if no_neighbor_has(request.piece, neighbors) {
+      every earlier in result[..at] { no_neighbor_has(earlier.piece, neighbors) }
+    }
   }
 
-  claim if result is some(chosen) { requests.has(chosen) } else { requests.is_empty() }
-
-  requests.min_by(request => (copies(request.piece, neighbors), request.served_at))
+  requests.sorted_by(
+    request => (copies(request.piece, neighbors), request.receivers, request.served_at)
+  )
 }
 
-// Asking for the next piece takes a couple of seconds. If the device that sleeps soonest filled
-// each of those gaps with a piece that others have, its own pieces would only get every other turn.
-pub fn should_hold_back(
-  piece: Size,
-  just_sent: [Size],
-  time_left: Int,
-  neighbors: [Neighbor],
-) -> Bool {
+// A request that ends with a piece that only this device has may be followed by another, which
+// takes a couple of seconds. If the device that sleeps soonest filled each of those gaps with
+// pieces that others have, its own pieces would only get every other turn.
+pub fn should_hold_back(last_asked: [Size], time_left: Int, neighbors: [Neighbor]) -> Bool {
   claim result
-    == (not no_neighbor_has(piece, neighbors)
-      and (any sent in just_sent { no_neighbor_has(sent, neighbors) })
+    == ((any piece in last_asked { no_neighbor_has(piece, neighbors) })
       and every neighbor in neighbors { time_left <= neighbor.time_left })
 
-  copies(piece, neighbors) > 0
-    and just_sent.any(sent => copies(sent, neighbors) == 0)
+  last_asked.any(piece => is_rare(piece, neighbors))
     and neighbors.all(neighbor => neighbor.time_left >= time_left)
 }
+
+pub fn is_rare(piece: Size, neighbors: [Neighbor]) -> Bool { copies(piece, neighbors) == 0 }
 
 spec fn no_neighbor_has(piece: Size, neighbors: [Neighbor]) -> Bool {
   every neighbor in neighbors { not neighbor.has(piece) }

@@ -61,11 +61,16 @@ pub fn Shelf.is_own(self, piece: Size) -> Bool { @slots[piece].is_own }
 
 pub fn Shelf.holdings(self) -> List<Bool> { @slots.map(slot => slot.contents is :checked(_)) }
 
-// How many bytes would have to be freed for the piece to fit.
-pub fn Shelf.shortfall(self, piece: Size) -> Int {
+pub fn Shelf.spare_room(self) -> Int { @free - @taken }
+
+// How much of the spare room the piece would take.
+pub fn Shelf.room_needed(self, piece: Size) -> Int {
   slot = @slots[piece]
-  if slot.room_taken() > 0 { 0 } else { max(slot.piece.size - (@free - @taken), 0) }
+  if slot.room_taken() > 0 { 0 } else { slot.piece.size }
 }
+
+// How many bytes would have to be freed for the piece to fit.
+pub fn Shelf.shortfall(self, piece: Size) -> Int { max(@room_needed(piece) - @spare_room(), 0) }
 
 // It lacks the piece, and has room for it, or would have with `freed` bytes more.
 pub fn Shelf.can_take(self, piece: Size, freed: Int = 0) -> Bool {

@@ -24,11 +24,12 @@ expect_line() {
 
 examples=$(dirname "$0")/../examples
 
-# On a calm network, each byte comes down the line once.
+# On a calm network, each byte comes down the line once, but for the start of one piece. Cleo takes
+# that to bed unfinished, and the others don't wait for her.
 expect_exit 0 "$PROGRAM" "$examples/game-night.txt"
 expect_line '^Delivered +143.0 GB$'
 expect_line '^Downloaded +49.0 GB$'
-expect_line '^Fetched twice +0 B$'
+expect_line '^Fetched twice +4.9 MB$'
 
 # With every kind of fault, all five files still get ready, and under 3 GB is fetched twice.
 for seed in 1 2 3 4 5; do
@@ -40,7 +41,7 @@ done
 # The README's school week.
 expect_exit 0 "$PROGRAM" "$examples/school-week.txt"
 expect_line '^ada +game-update +80.0 GB +day 5 Tue 07:02$'
-expect_line '^ben +game-update +80.0 GB +day 5 Tue 17:02$'
+expect_line '^ben +game-update +80.0 GB +day 5 Tue 17:01$'
 expect_line '^cleo +film +4.0 GB +day 9 Sat 09:01$'
 
 # The same, with the README's television.
