@@ -53,7 +53,8 @@ pub fn next_to_let_go(
   })
 }
 
-// Its own pieces, and then those that are awaited and whose holders all sleep before it does.
+// Of the pieces that it lacks and a neighbor has, its own, and then those that are awaited and
+// whose holders all sleep before it does.
 pub fn to_copy(
   pieces: [Size],
   shelf: Shelf,
@@ -62,9 +63,11 @@ pub fn to_copy(
   now: Time,
   time_left: Int,
 ) -> List<Size> {
-  own = pieces.filter(piece => shelf.is_own(piece) and not shelf.has(piece))
+  offered =
+    pieces.filter(piece => not shelf.has(piece) and neighbors.any(neighbor => neighbor.has(piece)))
+  own = offered.filter(piece => shelf.is_own(piece))
   freed = room_to_reclaim(pieces, shelf, peers, now)
-  rescues = pieces.filter(piece => {
+  rescues = offered.filter(piece => {
     not shelf.is_own(piece)
       and shelf.can_take(piece, freed)
       and is_awaited(piece, peers, now)

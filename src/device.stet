@@ -501,7 +501,7 @@ fn Device.report(edit self, now: Time) -> List<Message> {
   @session.report_at = now + report_interval
   report = Frozen.of(Report {
     sent_at: now,
-    holds: @shelf.holdings(),
+    holds: @shelf.holdings,
     asking: @session.asking,
     fetching: @progress(),
     is_hungry: @session.is_hungry,

@@ -256,7 +256,7 @@ test "a carrier lets go of the fewest pieces that make room, or of none if no ch
 test "of the pieces that would each make room, a carrier lets go of the smallest" {
   var device = full_carrier([9, 4, 2, 9], for_ada: 3)
   expect device.hear(day, sent_by_ada(4, original(4, 0, 3))) == :stored
-  expect device.shelf.holdings() == [true, false, true, true, true]
+  expect device.shelf.holdings == [true, false, true, true, true]
 }
 
 test "a carrier lets go of nothing for a damaged copy, or one that nobody needs" {
@@ -272,7 +272,7 @@ test "a carrier first uses room that it has just heard is free" {
   device.peer(1).report = Frozen.of(Report { sent_at: 0, holds: [true, false, false] })
   _ = device.hear(day, holding(device, [0], from: 2, now: day))
   expect device.hear(day, sent_by_ada(2, original(2, 0, 3))) == :stored
-  expect device.shelf.holdings() == [false, true, true]
+  expect device.shelf.holdings == [false, true, true]
 }
 
 test "a carrier keeps a piece until the first byte of another comes, and its owner may be back" {

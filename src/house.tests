@@ -219,7 +219,7 @@ test "a desktop with little space fetches for a sleeping child, and reuses that 
   while house.now < 1800 { house.tick() }
   expect not house.tally.is_waiting() and house.meter == [500 * megabyte]
   expect house.tally.traffic[1].fetched > 100 * megabyte
-  expect not house.devices[1].shelf.holdings().has(true)
+  expect not house.devices[1].shelf.holdings.has(true)
 }
 
 test "nothing is fetched for a device that may have got it meanwhile" {

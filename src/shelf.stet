@@ -31,6 +31,8 @@ pub type Shelf {
   pub readonly slots: List<Slot>,
   pub readonly free: Size,
   taken: Int,
+  // For each piece, whether it's here and checked. Every report lists that.
+  pub readonly holdings: List<Bool>,
 }
   claim @slots.size == @catalog.pieces.size
   claim every at, slot in @slots { slot.piece == @catalog.pieces[at] and slot.is_sound() }
@@ -39,6 +41,8 @@ pub type Shelf {
       slot.piece.file != other.piece.file or slot.is_own == other.is_own
     }
   }
+  claim @holdings.size == @slots.size
+  claim every at, slot in @slots { @holdings[at] == (slot.contents is :checked(_)) }
   claim @taken == @slots.sum(slot => slot.room_taken()) and @taken <= @free
 
 pub spec fn Shelf.bytes_stored(self) -> Int { @slots.sum(slot => slot.bytes_stored()) }
@@ -50,16 +54,14 @@ pub fn Shelf.new(take catalog: Catalog, own_files: [Size], free: Size) -> Shelf 
   slots = catalog.pieces.map(piece => Slot { piece, is_own: own_files.has(piece.file) })
   taken = slots.sum(slot => slot.room_taken())
   if taken > free { panic("a device only keeps the files that fit") }
-  Shelf { catalog, slots, free, taken }
+  Shelf { catalog, slots, free, taken, holdings: List.filled(slots.size, false) }
 }
 
-pub fn Shelf.has(self, piece: Size) -> Bool { @slots[piece].contents is :checked(_) }
+pub fn Shelf.has(self, piece: Size) -> Bool { @holdings[piece] }
 
 pub fn Shelf.is_empty_at(self, piece: Size) -> Bool { @slots[piece].contents is :empty }
 
 pub fn Shelf.is_own(self, piece: Size) -> Bool { @slots[piece].is_own }
-
-pub fn Shelf.holdings(self) -> List<Bool> { @slots.map(slot => slot.contents is :checked(_)) }
 
 pub fn Shelf.spare_room(self) -> Int { @free - @taken }
 
@@ -186,5 +188,6 @@ fn Shelf.put(edit self, piece: Size, contents: Contents) {
 
   @taken -= @slots[piece].room_taken()
   @slots[piece].contents = contents
+  @holdings[piece] = contents is :checked(_)
   @taken += @slots[piece].room_taken()
 }

@@ -9,7 +9,7 @@ test "a file is ready when its last byte arrives" {
   expect shelf.append(0, original(0, 0, 9)) == :unfinished
   expect not shelf.is_ready(0) and shelf.partial(0).size == 9
   expect shelf.append(0, original(0, 9, 1)) == :stored
-  expect shelf.is_ready(0) and shelf.holdings() == [true, true, false, false]
+  expect shelf.is_ready(0) and shelf.holdings == [true, true, false, false]
 }
 
 test "a piece that's damaged, short, long or from elsewhere isn't stored" {
