@@ -51,9 +51,10 @@ None.
   streaming to come, the devices stop before that.
 - At a bedtime, a device that's due on again before midnight keeps what it could use then, unless
   the taker will still be on when it's back. It passes on the rest.
-- What it could use is what it will have left to fetch, for itself or for those who'll be on with it,
-  up to what the line can bring in its hours beside the stream. If the taker already has more than
-  all the others have time to fetch, only that second limit counts, which leaves room for repeats.
+- What it could use is what it will have left to fetch, for itself or for those who'll be on with
+  it, up to what the line can bring in its hours beside the stream. If the taker already has more
+  than all the others have time to fetch, only that second limit counts, which leaves room for
+  repeats.
 - Unused allowance doesn't carry over. Traffic inside the house is free.
 
 ### Missing devices

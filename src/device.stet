@@ -268,6 +268,13 @@ fn Device.make_room(edit self, now: Time, piece: Size) {
   @session.report_at = 0
 }
 
+spec fn bytes_in(messages: [Message]) -> Int {
+  messages.sum(message => if message.body is :piece(_, payload) { payload.size } else { 0 })
+}
+
+// What it has sent of a piece that isn't finished yet.
+spec fn Device.bytes_under_way(self) -> Int { @session.upload?.bytes_sent else 0 }
+
 // Runs once a second, and returns the messages to send.
 pub fn Device.act(edit self, now: Time) -> List<Message> {
   claim if not permits(@hours, now) { result.is_empty() and identical(self, old self) }
@@ -279,6 +286,9 @@ pub fn Device.act(edit self, now: Time) -> List<Message> {
       message.from == @me and is_honest(message, @purse, now / day)
     }
   }
+
+  // What it finishes and what it gets ahead with take at most a second of the wifi, between them.
+  claim bytes_in(result) + @bytes_under_way() <= (old self).bytes_under_way() + @wifi
 
   if not @hours.is_awake(now) { return [] }
   @begin_second(now)
@@ -348,6 +358,12 @@ fn Device.choose_ask(self, now: Time, neighbors: [Neighbor]) -> Ask? {
   }
 
   wanted = carrying.to_copy(@order, @shelf, @peers, neighbors, now, @hours.time_left(now))
+  prove every piece: Size {
+    if only_soonest_offers(piece, @peers, now) {
+      any neighbor in neighbors { neighbor.has(piece) }
+    }
+  }
+
   prove every piece in 0..@shelf.slots.size {
     if @should_copy(piece, now) and only_soonest_offers(piece, @peers, now) { wanted.has(piece) }
   }
@@ -515,6 +531,9 @@ fn Device.report(edit self, now: Time) -> List<Message> {
 
 // Spends one second of the wifi, and returns the pieces that this finishes.
 fn Device.send_pieces(edit self, now: Time) -> List<Message> {
+  claim bytes_in(result) + @bytes_under_way() <= (old self).bytes_under_way() + @wifi
+  claim every message in result { message.from == @me and message.body is :piece(_, _) }
+
   var messages = List<Message>(), capacity: Size = @wifi
 
   // A copy ends when the device that asked for it goes to bed.
@@ -524,6 +543,10 @@ fn Device.send_pieces(edit self, now: Time) -> List<Message> {
 
   if capacity == 0 { return messages }
   for request in @choose_uploads(now) {
+    invariant @session.upload is none
+    invariant every message in messages { message.from == @me and message.body is :piece(_, _) }
+    invariant bytes_in(messages) + capacity <= (old self).bytes_under_way() + @wifi
+
     @peer(request.from).served_at = now
     upload = Upload { to: request.from, piece: request.piece }
     if @send(now, upload, edit capacity) is some(message) { messages.push(message) }
@@ -556,18 +579,20 @@ fn Device.choose_uploads(self, now: Time) -> List<Request> {
     }
   }
 
-  // If it's asked for a piece that only it has, it sends that before any other kind.
+  // If it's asked for a piece that only it has, it sends that, and before any other kind.
   claim every peer in @peers {
     every piece in 0..@shelf.slots.size {
       if peer.asks_for(@me, piece, now)
           and @shelf.has(piece)
           and nobody_offers(piece, @peers, now) {
-        any at, request in result {
-          request.from == peer.number
-            and request.piece == piece
-            and every earlier in result[..at] { nobody_offers(earlier.piece, @peers, now) }
-        }
+        any request in result { request.from == peer.number and request.piece == piece }
       }
+    }
+  }
+
+  claim every at, request in result {
+    if nobody_offers(request.piece, @peers, now) {
+      every earlier in result[..at] { nobody_offers(earlier.piece, @peers, now) }
     }
   }
 
@@ -582,7 +607,51 @@ fn Device.choose_uploads(self, now: Time) -> List<Request> {
     }
   }
 
-  var requests = @peers.flat_map(peer => {
+  var requests = @requests(now)
+  if requests.is_empty() { return [] }
+  neighbors = peer.neighbors(@peers, now)
+  prove every piece: Size {
+    sharing.is_rare(piece, neighbors) == nobody_offers(piece, @peers, now)
+  }
+
+  if @should_hold_back(now, neighbors) {
+    requests.retain(request => sharing.is_rare(request.piece, neighbors))
+  }
+
+  sharing.in_order(requests, neighbors)
+}
+
+fn Device.should_hold_back(self, now: Time, neighbors: [Neighbor]) -> Bool {
+  proved require are_neighbors(neighbors, @peers, now)
+  claim if sleeps_soonest(@hours, @peers, now) {
+    every peer in @peers {
+      every piece: Size {
+        if peer.asks_last_for(@me, piece, now) and nobody_offers(piece, @peers, now) { result }
+      }
+    }
+  }
+
+  last_asked = @peers.filter_map(peer => peer.latest_request(@me, now).last())
+  sharing.should_hold_back(last_asked, @hours.time_left(now), neighbors)
+}
+
+// All that it's asked for and has.
+fn Device.requests(self, now: Time) -> List<Request> {
+  claim every request in result {
+    any peer in @peers {
+      peer.number == request.from and peer.asks_for(@me, request.piece, now)
+    }
+  }
+
+  claim every peer in @peers {
+    every piece in 0..@shelf.slots.size {
+      if peer.asks_for(@me, piece, now) and @shelf.has(piece) {
+        any request in result { request.from == peer.number and request.piece == piece }
+      }
+    }
+  }
+
+  @peers.flat_map(peer => {
     peer.latest_request(@me, now)
       .filter(piece => @shelf.has(piece) and not peer.on_the_way.has(piece))
       .map(piece => {
@@ -590,15 +659,6 @@ fn Device.choose_uploads(self, now: Time) -> List<Request> {
         Request { from: peer.number, piece, receivers, served_at: peer.served_at }
       })
   })
-
-  if requests.is_empty() { return [] }
-  neighbors = peer.neighbors(@peers, now)
-  last_asked = @peers.filter_map(peer => peer.latest_request(@me, now).last())
-  if sharing.should_hold_back(last_asked, @hours.time_left(now), neighbors) {
-    requests.retain(request => sharing.is_rare(request.piece, neighbors))
-  }
-
-  sharing.in_order(requests, neighbors)
 }
 
 pub fn Device.wants_line(self, now: Time) -> Bool {

@@ -64,8 +64,7 @@ data Offer { piece: Size, source: Size, time_left: Int, copies: Int }
 
 fn Offer.urgency(self) -> (Int, Int) { (@time_left, @copies) }
 
-// Chooses whom to ask, and lists its pieces for as long as no other neighbor's is more urgent.
-// Among equally urgent pieces, it follows the order of `wanted`.
+// Chooses whom to ask, and for what. Among equally urgent pieces, it follows the order of `wanted`.
 pub fn choose_ask(wanted: [Size], neighbors: [Neighbor]) -> Ask? {
   claim if result is some(ask) { puts_urgent_first(ask.pieces, wanted, neighbors) }
 
@@ -93,12 +92,43 @@ pub fn choose_ask(wanted: [Size], neighbors: [Neighbor]) -> Ask? {
     Offer { piece, source: holder.number, time_left: holder.time_left, copies }
   })
 
+  prove every urgent in offers {
+    every other in offers {
+      if only_soonest_has(urgent.piece, neighbors)
+          and not only_soonest_has(other.piece, neighbors) {
+        urgent.urgency() < other.urgency()
+      }
+    }
+  }
+
+  prove every piece in wanted {
+    if only_soonest_has(piece, neighbors) {
+      any offer in offers { offer.piece == piece }
+    }
+  }
+
   source = (try offers.min_by(offer => offer.urgency())).source
+  chosen = best_offers_from(source, offers)
+  pieces = chosen.map(offer => offer.piece)
+  prove every at in 0..chosen.size {
+    every earlier in chosen[..at] { pieces[..at].has(earlier.piece) }
+  }
+
+  Ask { pieces, source }
+}
+
+// Those of its offers that no other neighbor's is more urgent than, with the most urgent first.
+fn best_offers_from(source: Size, offers: [Offer]) -> List<Offer> {
+  claim every at, offer in result {
+    every other in offers {
+      if other.urgency() < offer.urgency() { result[..at].has(other) }
+    }
+  }
+
   rival = offers.filter(offer => offer.source != source).map(offer => offer.urgency()).min()
-  chosen = offers
+  offers
     .filter(offer => offer.source == source and offer.urgency() <= (rival else offer.urgency()))
     .sorted_by(offer => offer.urgency())
-  Ask { pieces: chosen.map(offer => offer.piece), source }
 }
 
 // `receivers` is how many neighbors the piece is already on its way to.
