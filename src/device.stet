@@ -571,6 +571,10 @@ fn Device.send(edit self, now: Time, upload: Upload, edit capacity: Size) -> Mes
   Message { from: @me, to: upload.to, body: :piece(upload.piece, payload) }
 }
 
+spec fn Device.is_only_holder(self, piece: Size, now: Time) -> Bool {
+  @shelf.has(piece) and nobody_offers(piece, @peers, now)
+}
+
 // The requests to serve, in order.
 fn Device.choose_uploads(self, now: Time) -> List<Request> {
   claim every request in result {
@@ -582,9 +586,7 @@ fn Device.choose_uploads(self, now: Time) -> List<Request> {
   // If it's asked for a piece that only it has, it sends that, and before any other kind.
   claim every peer in @peers {
     every piece in 0..@shelf.slots.size {
-      if peer.asks_for(@me, piece, now)
-          and @shelf.has(piece)
-          and nobody_offers(piece, @peers, now) {
+      if peer.asks_for(@me, piece, now) and @is_only_holder(piece, now) {
         any request in result { request.from == peer.number and request.piece == piece }
       }
     }
@@ -599,8 +601,8 @@ fn Device.choose_uploads(self, now: Time) -> List<Request> {
   // If it sleeps soonest, it doesn't slip another kind in between two requests for those.
   claim if sleeps_soonest(@hours, @peers, now) {
     every peer in @peers {
-      every piece: Size {
-        if peer.asks_last_for(@me, piece, now) and nobody_offers(piece, @peers, now) {
+      every piece in 0..@shelf.slots.size {
+        if peer.asks_last_for(@me, piece, now) and @is_only_holder(piece, now) {
           every request in result { nobody_offers(request.piece, @peers, now) }
         }
       }
@@ -625,13 +627,15 @@ fn Device.should_hold_back(self, now: Time, neighbors: [Neighbor]) -> Bool {
   proved require are_neighbors(neighbors, @peers, now)
   claim if sleeps_soonest(@hours, @peers, now) {
     every peer in @peers {
-      every piece: Size {
-        if peer.asks_last_for(@me, piece, now) and nobody_offers(piece, @peers, now) { result }
+      every piece in 0..@shelf.slots.size {
+        if peer.asks_last_for(@me, piece, now) and @is_only_holder(piece, now) { result }
       }
     }
   }
 
-  last_asked = @peers.filter_map(peer => peer.latest_request(@me, now).last())
+  last_asked = @peers
+    .filter_map(peer => peer.latest_request(@me, now).last())
+    .filter(piece => @shelf.has(piece))
   sharing.should_hold_back(last_asked, @hours.time_left(now), neighbors)
 }
 

@@ -165,6 +165,12 @@ test "the first to sleep waits for the next request for its own pieces, until th
   expect pieces_in(device.act(scene.now() + 2)) == [(1, 0)]
 }
 
+test "the first to sleep doesn't wait on a request for a piece that it doesn't have" {
+  scene = Scene { ..two_requests(19, hours_left: 1), has: [true, false, false, false] }
+  var device = scene.device()
+  expect pieces_in(device.act(scene.now())) == [(1, 0)]
+}
+
 test "a device that stays up later doesn't wait" {
   scene = two_requests(each(0, 11, 19, 23), hours_left: 3)
   var device = scene.device()
