@@ -6,30 +6,30 @@ import ./plan { FileSize, parse }
 
 const wakes = hour
 
-type Digits = Int where 1 <= it < 100
-type Zeros = Int where 0 <= it <= 3
-type Count = Int where 1 <= it <= 60
+pub type Digits = Int where 1 <= it < 100
+pub type Zeros = Int where 0 <= it <= 3
+pub type Count = Int where 1 <= it <= 60
 
 // From 1kbit to 10Gbit, at which the largest files here are still within a plan's 100 TB.
-type WifiZeros = Int where 0 <= it <= 5
+pub type WifiZeros = Int where 0 <= it <= 5
 
-data Wifi { digits: Digits, zeros: WifiZeros }
+pub data Wifi { digits: Digits, zeros: WifiZeros }
 
-fn Wifi.speed(self) -> Int { 125 * @digits * 10.pow(@zeros) }
+pub fn Wifi.speed(self) -> Int { 125 * @digits * 10.pow(@zeros) }
 
 // Its pieces' length is in milliseconds of the wifi. The last one may be short.
-data File { pieces: Count, digits: Digits, zeros: Zeros, shortened_by: u8 }
+pub data File { pieces: Count, digits: Digits, zeros: Zeros, shortened_by: u8 }
 
-fn File.piece_size(self, wifi: Wifi) -> FileSize {
+pub fn File.piece_size(self, wifi: Wifi) -> FileSize {
   (wifi.speed() * @digits * 10.pow(@zeros)).ceil_div(1000)
 }
 
-fn File.size(self, wifi: Wifi) -> Int {
+pub fn File.size(self, wifi: Wifi) -> Int {
   @pieces * @piece_size(wifi) - @piece_size(wifi) * @shortened_by / 256
 }
 
 // Each file comes with the devices that want it. It returns the house as the laptops come on.
-fn start(wifi: Wifi, devices: Str, files: [(File, Text)]) -> House {
+pub fn start(wifi: Wifi, devices: Str, files: [(File, Text)]) -> House {
   var text = "allowance 100TB\ninternet 100000Gbit\nwifi {wifi.speed() / 125}kbit\n{devices}\n"
   for number, (file, names) in files { text += "file f{number} {file.size(wifi)}B for {names}\n" }
   var house =

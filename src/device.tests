@@ -339,3 +339,8 @@ test "a gap of whole days, or of a minute less, doesn't make a laptop missing" {
     """
   expect not is_either_ever_missing(lines)
 }
+
+// For onlookers: whom it's partway through sending a piece to, which piece, and how many bytes.
+pub fn copy_under_way(device: Device) -> (Size, Size, Size)? {
+  device.session.upload.map(upload => (upload.to, upload.piece, upload.bytes_sent))
+}
