@@ -20,6 +20,10 @@ None.
 9. In every run, the stream gets its full speed in all of its hours, and the stream and the devices
    together never take more than the line's speed.
 10. No device sends faster than `wifi`, over all its askers together.
+11. With no faults, no child is kept waiting for a piece that a device with nothing else to send
+    could give. Unless a third device is sending to that child, the copy takes its size divided by
+    `wifi`, plus at most 2% and 15 seconds, whatever the size of the pieces. Rule 3 comes first, and
+    README.md gives the limits on this.
 
 ## Other rules
 ### The week
@@ -70,6 +74,25 @@ None.
   copy arrives. Then it lets go of as few pieces as it can, even a last copy. Fetching one again
   counts as fetched twice.
 
+### Copies inside the house
+- A device that's only receiving or fetching is free to send, and so is one that has finished its
+  other sending. Waiting for a busy device doesn't count as copying with it.
+- A device's main request goes to the holder of its most urgent piece that has the shortest queue.
+  It stays with that holder until another's queue is shorter, even if the other stays up later.
+- If that holder is busy with another, or the request is under five seconds' worth, the device keeps
+  its place there and also asks free devices for pieces of its own files. So a child may receive
+  from several at once, and faster than `wifi`.
+- A sender serves such a request for help only while no other device has a main request with it,
+  unless it alone has the piece.
+- Pieces to carry for another are only in main requests. That copy keeps to rule 11's time if
+  neither device is asking or sending to a third.
+- In its first five seconds a device asks each holder for a piece at a time, since it may not have
+  heard yet from the one that sleeps soonest.
+- A copy from another device is lost if either goes off before it's done. A device doesn't ask for a
+  piece that can't arrive before both bedtimes.
+- A sender gives up a piece that can no longer arrive in time, that it has let go, or that the asker
+  has or is getting from another. That isn't counted as "Passed on".
+
 ### The rest
 - A run starts at midnight, and ends when every file that fits is ready or `--days` are up. If no
   device keeps a file, it ends at once.
@@ -91,12 +114,6 @@ None.
   those of its most finely cut file, even if that other's file is listed first.
 - An unfinished piece is kept over a bedtime, and lost in a sudden shutdown. Checked pieces survive.
   Closing a laptop that's asleep, or just as its hours begin, isn't a sudden shutdown.
-- With no faults, if one device has what another needs and neither is copying with a third, the copy
-  takes its size divided by `wifi`, plus at most 2% and 15 seconds, whatever the size of the pieces.
-- A device asks one other at a time. In its first five seconds it asks for a piece at a time, since
-  it may not have heard yet from the one that sleeps soonest.
-- A copy from another device is lost if either goes off before it's done. A device doesn't ask for a
-  piece that can't arrive before both bedtimes.
 - A damaged piece is thrown away and got again. `--damage` applies inside and outside the house.
 - The window `0:00-24:00` means `always`, alone or among others, on the days that it's given for.
   One that begins and ends at the same time, as `7:00-7:00` and `0:00-0:00` do, is refused.

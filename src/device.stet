@@ -10,7 +10,7 @@ import ./fetching
 import ./gifts { Later, Outlook }
 import ./hours { Hours, Time, day, minute, permits }
 import ./line { Line }
-import ./message { Ask, Fetching, Message, Report }
+import ./message { Ask, Fetching, Message, Report, Sending }
 import ./payload { Payload }
 import ./peer {
   Neighbor, Peer, are_neighbors, have_same_copies, report_interval, silence_until_missing,
@@ -18,8 +18,9 @@ import ./peer {
 import ./plan { Plan }
 import ./purse { Purse }
 import ./shares { weekly_shares }
-import ./sharing { Request, nobody_offers, only_soonest_offers, sleeps_soonest }
+import ./sharing { Offer, Request, nobody_offers, only_soonest_offers, sleeps_soonest }
 import ./shelf { Outcome, Shelf, keeps_own_pieces, only_loses_unfinished }
+import ./sources { Asker }
 
 // Decisions are reviewed when there's news, and this often besides, as bedtimes come nearer.
 const review_interval = 30
@@ -40,7 +41,9 @@ const handover_time = 5 * minute
 // The bytes of a piece that a device has paid for, and asks the outside server to send.
 pub data Range { piece: Size, offset: Size, size: Size }
 
-data Upload { to: Size, piece: Size, bytes_sent: Size = 0 }
+data Upload { to: Size, piece: Size, bytes_sent: Size = 0, is_announced: Bool = false }
+
+fn Upload.sending(self) -> Sending { Sending { to: @to, piece: @piece } }
 
 // What a device keeps only while it's on.
 data Session {
@@ -50,7 +53,10 @@ data Session {
   review_at: Time = 0,
   report_at: Time = 0,
   is_hungry: Bool = false,
+  // Since it last chose whom to ask, a neighbor may have become busy or free.
+  are_asks_stale: Bool = false,
   asking: Ask? = none,
+  also_asking: List<Ask> = [],
   upload: Upload? = none,
 }
 
@@ -174,6 +180,11 @@ fn Device.note_change(edit self) {
   @session.report_at = 0
 }
 
+// Who is busy matters only to a device that's asking, or that may have to ask for a copy again.
+fn Device.may_change_asks(self, before: Report, after: Report) -> Bool {
+  (@session.asking is not none or before.sending?.to == @me) and not after.has_same_partners(before)
+}
+
 // Returns what became of the piece, if the message had one.
 pub fn Device.hear(edit self, now: Time, message: Message) -> Outcome? {
   claim if not permits(@hours, now) { result is none and identical(self, old self) }
@@ -221,6 +232,7 @@ pub fn Device.hear(edit self, now: Time, message: Message) -> Outcome? {
       balance = @purse.balance
       @purse.collect(message.from, report.statement)
       if @purse.balance != balance { @note_change() }
+      if @may_change_asks(@peer(message.from).report, report) { @session.are_asks_stale = true }
       if @peer(message.from).update(now, report) { @session.review_at = 0 }
       none
     }
@@ -293,9 +305,11 @@ pub fn Device.act(edit self, now: Time) -> List<Message> {
   if not @hours.is_awake(now) { return [] }
   @begin_second(now)
   if now >= @session.review_at { @review(now) }
+  if @session.are_asks_stale { @review_asks(now, peer.neighbors(@peers, now)) }
 
+  pieces = @send_pieces(now)
   var messages = if now >= @session.report_at { @report(now) } else { [] }
-  messages.append(@send_pieces(now))
+  messages.append(pieces)
   messages
 }
 
@@ -323,25 +337,42 @@ spec fn Device.is_urgent(self, piece: Size, now: Time) -> Bool {
   }
 }
 
-fn Device.can_arrive(self, piece: Size, now: Time, neighbors: [Neighbor]) -> Bool {
-  seconds = sharing.time_to_copy(@shelf.slots[piece].piece.size, @wifi)
-  neighbors.any(neighbor => neighbor.has(piece) and seconds <= neighbor.time_left)
-    and seconds <= @hours.time_left(now)
+fn Device.can_arrive(self, piece: Size, holder: Neighbor, time_left: Int) -> Bool {
+  holder.has(piece)
+    and sharing.time_to_copy(@shelf.slots[piece].piece.size, @wifi)
+      <= min(time_left, holder.time_left)
 }
 
-fn Device.choose_ask(self, now: Time, neighbors: [Neighbor]) -> Ask? {
+spec fn Device.can_be_met(self, ask: Ask, now: Time, neighbors: [Neighbor]) -> Bool {
+  any source in neighbors {
+    source.number == ask.source
+      and every piece in ask.pieces { @can_arrive(piece, source, @hours.time_left(now)) }
+  }
+}
+
+fn Device.asker(self) -> Asker {
+  Asker {
+    me: @me,
+    holds: @shelf.holdings,
+    asking: @session.asking,
+    also_asking: @session.also_asking,
+  }
+}
+
+// Its main request, and any to helpers. No piece is in two of them.
+fn Device.choose_asks(self, now: Time, neighbors: [Neighbor]) -> (Ask?, List<Ask>) {
   proved require are_neighbors(neighbors, @peers, now) and have_same_copies(neighbors, @peers, now)
 
   // If any piece is urgent it asks, and for no other kind ahead of that piece.
   claim every piece in 0..@shelf.slots.size {
     if @is_urgent(piece, now) {
-      result is some(ask) and ask.pieces.size > 0 and every at, asked in ask.pieces {
+      result.0 is some(ask) and ask.pieces.size > 0 and every at, asked in ask.pieces {
         only_soonest_offers(asked, @peers, now) or ask.pieces[..at].has(piece)
       }
     }
   }
 
-  claim if result is some(ask) {
+  claim if result.0 is some(ask) {
     every piece in ask.pieces {
       @should_copy(piece, now)
         and any peer in @peers { peer.number == ask.source and peer.offers(piece, now) }
@@ -349,7 +380,7 @@ fn Device.choose_ask(self, now: Time, neighbors: [Neighbor]) -> Ask? {
   }
 
   // It never spends its turn on a piece that can't arrive.
-  claim if result is some(ask) {
+  claim if result.0 is some(ask) {
     every piece in ask.pieces {
       any peer in @peers {
         peer.number == ask.source and @has_time_to_copy(piece, peer, now)
@@ -357,7 +388,42 @@ fn Device.choose_ask(self, now: Time, neighbors: [Neighbor]) -> Ask? {
     }
   }
 
-  wanted = carrying.to_copy(@order, @shelf, @peers, neighbors, now, @hours.time_left(now))
+  // What it asks of helpers can arrive too, and takes no room that an urgent piece could need.
+  claim every ask in result.1 {
+    every piece in ask.pieces {
+      @shelf.is_own(piece) and any peer in @peers {
+        peer.number == ask.source
+          and peer.offers(piece, now)
+          and @has_time_to_copy(piece, peer, now)
+      }
+    }
+  }
+
+  offers = @offers_to_take(now, neighbors)
+  var main = @main_ask(now, offers, neighbors) else return (none, [])
+  others = @ask_helpers(now, main, offers, neighbors)
+  overlap = main.pieces[1..].find_where(piece => others.any(ask => ask.pieces.has(piece)))
+  if overlap is some(at) { main.pieces.truncate(1 + at) }
+  (main, others)
+}
+
+// All that it should copy and has time for, with the most urgent first.
+fn Device.offers_to_take(self, now: Time, neighbors: [Neighbor]) -> List<Offer> {
+  proved require are_neighbors(neighbors, @peers, now) and have_same_copies(neighbors, @peers, now)
+  claim sharing.are_ranked(result, neighbors)
+  claim every offer in result {
+    @should_copy(offer.piece, now)
+      and any holder in neighbors { @can_arrive(offer.piece, holder, @hours.time_left(now)) }
+  }
+
+  claim every piece in 0..@shelf.slots.size {
+    if @is_urgent(piece, now) {
+      any offer in result { offer.piece == piece }
+    }
+  }
+
+  time_left = @hours.time_left(now)
+  wanted = carrying.to_copy(@order, @shelf, @peers, neighbors, now, time_left)
   prove every piece: Size {
     if only_soonest_offers(piece, @peers, now) {
       any neighbor in neighbors { neighbor.has(piece) }
@@ -368,29 +434,105 @@ fn Device.choose_ask(self, now: Time, neighbors: [Neighbor]) -> Ask? {
     if @should_copy(piece, now) and only_soonest_offers(piece, @peers, now) { wanted.has(piece) }
   }
 
-  to_copy = wanted.filter(piece => @can_arrive(piece, now, neighbors))
-  prove every piece in to_copy {
-    sharing.only_soonest_has(piece, neighbors) == only_soonest_offers(piece, @peers, now)
-  } by {
-    sharing.same_rule(piece, neighbors, @peers, now)
-  }
+  coming = sources.already_coming(@me, neighbors)
+  to_copy = wanted.filter(piece => {
+    not coming.has(piece) and neighbors.any(holder => @can_arrive(piece, holder, time_left))
+  })
 
-  var ask = try sharing.choose_ask(to_copy, neighbors)
-  ask.pieces.truncate(@how_many_to_ask(ask, now))
-  ask
+  sharing.rank_offers(to_copy, neighbors)
 }
 
+// The main request goes to a holder of the most urgent piece.
+fn Device.main_ask(self, now: Time, offers: [Offer], neighbors: [Neighbor]) -> Ask? {
+  proved require sharing.are_ranked(offers, neighbors)
+  claim if offers.first() is some(first)
+      and any holder in neighbors { @can_arrive(first.piece, holder, @hours.time_left(now)) } {
+    result is not none
+  }
+
+  claim if result is some(ask) {
+    ask.pieces.size > 0
+      and @can_be_met(ask, now, neighbors)
+      and sharing.puts_urgent_first(ask.pieces, offers, neighbors)
+      and every piece in ask.pieces {
+        any offer in offers { offer.piece == piece }
+      }
+  }
+
+  piece = (try offers.first()).piece
+  time_left = @hours.time_left(now)
+  holders = neighbors.filter(holder => @can_arrive(piece, holder, time_left))
+  source = try @asker().choose_source(piece, holders, neighbors)
+  @ask_for(sharing.pieces_from(source, offers), source, now)
+}
+
+// If the main request has to wait, or won't last, it turns to free neighbors for its own pieces.
+fn Device.ask_helpers(
+  self,
+  now: Time,
+  main: Ask,
+  offers: [Offer],
+  neighbors: [Neighbor],
+) -> List<Ask> {
+  claim every ask in result {
+    @can_be_met(ask, now, neighbors) and every piece in ask.pieces { @shelf.is_own(piece) }
+  }
+
+  must_wait =
+    neighbors.any(source => source.number == main.source and sources.is_busy(source, neighbors))
+  var bytes_to_ask = if @has_just_come_on(now) { 1 } else { time_asked_ahead * @wifi }
+  if not must_wait { bytes_to_ask -= @shelf.size_of(main.pieces) }
+  if bytes_to_ask <= 0 { return [] }
+
+  asker = @asker()
+  var free = neighbors.filter(helper => asker.finds_free(helper, neighbors))
+  if free.is_empty() { return [] }
+
+  // The first piece keeps its place in a busy source's queue.
+  left_to_source = if must_wait { main.pieces[..1] } else { main.pieces[..] }
+  var rest = offers.map(offer => offer.piece)
+  rest.retain(piece => @shelf.is_own(piece) and not left_to_source.has(piece))
+
+  time_left = @hours.time_left(now)
+  var asks = List<Ask>()
+  while bytes_to_ask > 0 {
+    rest.retain(piece => free.any(helper => @can_arrive(piece, helper, time_left)))
+    next = rest.first() else break
+    helper = asker.choose_helper(free.filter(holder => @can_arrive(next, holder, time_left)), main)
+    ask = @ask_for(rest.filter(piece => @can_arrive(piece, helper, time_left)), helper, now)
+    rest.retain(piece => not ask.pieces.has(piece))
+    free.retain(other => other.number != helper.number)
+
+    // The source itself may be holding back, so it isn't counted on for more.
+    if helper.number != main.source { bytes_to_ask -= @shelf.size_of(ask.pieces) }
+    asks.push(ask)
+  }
+
+  asks
+}
+
+// It may not have heard yet from the one that sleeps soonest.
+fn Device.has_just_come_on(self, now: Time) -> Bool { now < @session.began_at + report_interval }
+
 // Enough of the pieces to keep the sender busy, as far as there's the time and the room for them.
-fn Device.how_many_to_ask(self, ask: Ask, now: Time) -> Size {
-  claim if ask.pieces.size > 0 { result > 0 }
+fn Device.ask_for(self, take pieces: List<Size>, source: Neighbor, now: Time) -> Ask {
+  pieces.truncate(@how_many_to_ask(pieces, min(@hours.time_left(now), source.time_left), now))
+  Ask { pieces, source: source.number }
+}
 
-  // It may not have heard yet from the one that sleeps soonest.
-  if now < @session.began_at + report_interval { return 1 }
+fn Device.how_many_to_ask(self, pieces: [Size], time_left: Int, now: Time) -> Size {
+  claim if pieces.size > 0 { result > 0 }
+  claim every at, piece in pieces {
+    if 0 < at < result {
+      sharing.time_to_copy(@shelf.slots[piece].piece.size, @wifi) <= time_left
+    }
+  }
 
-  time_left = min(@hours.time_left(now), @peer(ask.source).hours.time_left(now))
+  if @has_just_come_on(now) { return 1 }
+
   var room = @shelf.spare_room() + carrying.room_to_reclaim(@order, @shelf, @peers, now)
   var bytes = 0, largest = 0
-  for at, piece in ask.pieces {
+  for at, piece in pieces {
     if bytes - largest >= time_asked_ahead * @wifi { return at }
     size = @shelf.slots[piece].piece.size
     bytes += size
@@ -399,7 +541,15 @@ fn Device.how_many_to_ask(self, ask: Ask, now: Time) -> Size {
     if at > 0 and (room < 0 or sharing.time_to_copy(bytes, @wifi) > time_left) { return at }
   }
 
-  ask.pieces.size
+  pieces.size
+}
+
+fn Device.review_asks(edit self, now: Time, neighbors: [Neighbor]) {
+  (asking, also_asking) = @choose_asks(now, neighbors)
+  if asking != @session.asking or also_asking != @session.also_asking { @session.report_at = now }
+  @session.asking = asking
+  @session.also_asking = also_asking
+  @session.are_asks_stale = false
 }
 
 fn Device.review(edit self, now: Time) {
@@ -410,9 +560,7 @@ fn Device.review(edit self, now: Time) {
   @release_delivered()
 
   neighbors = peer.neighbors(@peers, now)
-  asking = @choose_ask(now, neighbors)
-  if asking != @session.asking { @session.report_at = now }
-  @session.asking = asking
+  @review_asks(now, neighbors)
 
   listened_at = @session.began_at + listening_time
   if now < listened_at {
@@ -515,10 +663,13 @@ fn Device.set_fetch_aside(edit self) {
 
 fn Device.report(edit self, now: Time) -> List<Message> {
   @session.report_at = now + report_interval
+  if edit @session.upload is some(upload) { upload.is_announced = true }
   report = Frozen.of(Report {
     sent_at: now,
     holds: @shelf.holdings,
     asking: @session.asking,
+    also_asking: @session.also_asking,
+    sending: @session.upload.map(upload => upload.sending()),
     fetching: @progress(),
     is_hungry: @session.is_hungry,
     statement: @purse.statement(),
@@ -536,12 +687,15 @@ fn Device.send_pieces(edit self, now: Time) -> List<Message> {
 
   var messages = List<Message>(), capacity: Size = @wifi
 
-  // A copy ends when the device that asked for it goes to bed.
-  if @session.upload.take() is some(upload) and @peer(upload.to).hours.is_awake(now) {
-    if @send(now, upload, edit capacity) is some(message) { messages.push(message) }
+  if @session.upload.take() is some(upload) {
+    if not @should_go_on(upload, now) {
+      @session.report_at = now
+    } else if @send(now, upload, edit capacity) is some(message) {
+      messages.push(message)
+    }
   }
 
-  if capacity == 0 { return messages }
+  if capacity == 0 or not @peers.any(peer => peer.report.asks(@me)) { return messages }
   for request in @choose_uploads(now) {
     invariant @session.upload is none
     invariant every message in messages { message.from == @me and message.body is :piece(_, _) }
@@ -554,6 +708,27 @@ fn Device.send_pieces(edit self, now: Time) -> List<Message> {
   }
 
   messages
+}
+
+// A copy that's of no use would keep others waiting.
+fn Device.should_go_on(self, upload: Upload, now: Time) -> Bool {
+  taker = @peer(upload.to)
+  time_left = min(@hours.time_left(now), taker.hours.time_left(now))
+  bytes_left = @shelf.slots[upload.piece].piece.size - upload.bytes_sent
+  bytes_left.ceil_div(@wifi) <= time_left
+    and @shelf.has(upload.piece)
+    and not taker.report.holds[upload.piece]
+    and not @leaves_to_another(upload, now)
+}
+
+// A device may turn to another holder before it hears that its copy has begun. Once the copy has
+// been announced, the device counts on it. If two holders have announced it, the first in the plan
+// goes on.
+fn Device.leaves_to_another(self, upload: Upload, now: Time) -> Bool {
+  rival =
+    @peers.first_where(peer => peer.report.sending == upload.sending() and peer.is_present(now))
+  if upload.is_announced { return rival is some(other) and other.number < @me }
+  rival is not none or @peer(upload.to).report.asks_another_for(@me, upload.piece)
 }
 
 // Sends as much of the piece as it can. If that isn't all, it goes on in the next second.
@@ -616,11 +791,21 @@ fn Device.choose_uploads(self, now: Time) -> List<Request> {
     sharing.is_rare(piece, neighbors) == nobody_offers(piece, @peers, now)
   }
 
-  if @should_hold_back(now, neighbors) {
-    requests.retain(request => sharing.is_rare(request.piece, neighbors))
-  }
-
+  served = if @should_hold_back(now, neighbors) { [] } else { @askers_to_serve(now, requests) }
+  requests.retain(request => served.has(request.from) or sharing.is_rare(request.piece, neighbors))
   sharing.in_order(requests, neighbors)
+}
+
+// Those who have a main request with it, or else the first who asks it to help. Any others took it
+// to be free, and are about to move on.
+fn Device.askers_to_serve(self, now: Time, requests: [Request]) -> List<Size> {
+  main = @peers.filter_map(peer => if peer.main_request(@me, now).is_empty() {
+    none
+  } else {
+    peer.number
+  })
+
+  if main.is_empty() { [requests[0].from] } else { main }
 }
 
 fn Device.should_hold_back(self, now: Time, neighbors: [Neighbor]) -> Bool {
@@ -633,9 +818,9 @@ fn Device.should_hold_back(self, now: Time, neighbors: [Neighbor]) -> Bool {
     }
   }
 
-  last_asked = @peers
-    .filter_map(peer => peer.latest_request(@me, now).last())
-    .filter(piece => @shelf.has(piece))
+  main_ends = @peers.filter_map(peer => peer.main_request(@me, now).last())
+  other_ends = @peers.filter_map(peer => peer.request_for_help(@me, now).last())
+  last_asked = (main_ends + other_ends).filter(piece => @shelf.has(piece))
   sharing.should_hold_back(last_asked, @hours.time_left(now), neighbors)
 }
 
@@ -656,7 +841,7 @@ fn Device.requests(self, now: Time) -> List<Request> {
   }
 
   @peers.flat_map(peer => {
-    peer.latest_request(@me, now)
+    peer.pieces_asked(@me, now)
       .filter(piece => @shelf.has(piece) and not peer.on_the_way.has(piece))
       .map(piece => {
         receivers = @peers.count(other => other.is_receiving(piece, now))

@@ -178,6 +178,25 @@ test "a device that stays up later doesn't wait" {
   expect pieces_in(device.act(scene.now() + 1)) == [(1, 0)]
 }
 
+fn help_request(other: Other, number: Size, piece: Size, now: Time) -> Message {
+  :report(report) = report_of(other, number, now).body else panic("it makes a report")
+  also_asking: List<Ask> = [Ask { pieces: [piece], source: 0 }]
+  Message {
+    from: number,
+    to: 0,
+    body: :report(Frozen.of(Report { ..report.value, asking: none, also_asking })),
+  }
+}
+
+test "a request for help waits for another's main request, unless nobody else has the piece" {
+  scene = two_requests(19, hours_left: each(1, 3))
+  (piece, first_served) = each((0, 1), (1, 2))
+  var device = scene.device()
+  device.peer(1).served_at = scene.now() - 1
+  _ = device.hear(scene.now(), help_request(scene.others[1], 2, piece, scene.now()))
+  expect pieces_in(device.act(scene.now())) == [(first_served, piece)]
+}
+
 // Device 0 can carry two pieces for device 1, and device 2 needs neither.
 fn carrier() -> Device {
   devices = List.filled(3, DevicePlan { name: "", free: 2, hours: :always })

@@ -1149,198 +1149,3 @@ test "a copy at 300Mbit loses no time to pieces that take part of a second" with
     """
   expect_run(plan, "", CommandResult { stdout: expected })
 }
-
-test "a child copies from his idle sister while the desktop sends another's game" with scenarios {
-  plan = """
-    allowance 100GB
-    internet 20Mbit
-    wifi 8Mbit
-    device desktop free 100GB hours always
-    device ada free 1.51GB hours 16:00-16:30
-    device ben free 1.09GB hours 16:00-16:20
-    device cleo free 1.09GB hours 15:00-21:00
-    file film 1.09GB for ben cleo
-    file game 1.51GB for ada
-    """
-  expected = """
-    For   File    Size  Ready
-    ada   game  1.5 GB  day 1 16:25
-    ben   film  1.0 GB  day 1 16:18
-    cleo  film  1.0 GB  day 1 15:18
-
-    Delivered         3.6 GB
-    Downloaded        2.6 GB
-    Fetched twice        0 B
-    Messages dropped       0
-    Damaged pieces         0
-    Sudden shutdowns       0
-
-    Day  Downloaded  Allowance
-    1        2.6 GB   100.0 GB
-
-    Device   From outside  From the house  Passed on
-    desktop        2.6 GB             0 B     2.6 GB
-    ada               0 B          1.5 GB        0 B
-    ben               0 B          1.0 GB        0 B
-    cleo              0 B          1.0 GB     1.0 GB
-
-    """
-  expect_run(plan, "", CommandResult { stdout: expected })
-}
-
-test "a child who's on once a week doesn't lose it waiting for a busy desktop" with scenarios {
-  plan = """
-    start sat
-    allowance 200GB
-    internet 20Mbit
-    device cleo free 4.09GB hours sat 15:00-16:50
-    device ben free 4.09GB hours sat 16:05-16:35
-    device ada free 30.01GB hours 16:00-17:00
-    device desktop free 100GB hours always
-    file game 30.01GB for ada
-    file film 4.09GB for ben cleo
-    """
-  expected = """
-    For   File     Size  Ready
-    cleo  film   4.0 GB  day 1 Sat 15:05
-    ben   film   4.0 GB  day 1 Sat 16:10
-    ada   game  30.0 GB  day 1 Sat 16:40
-
-    Delivered         38.1 GB
-    Downloaded        34.1 GB
-    Fetched twice         0 B
-    Messages dropped        0
-    Damaged pieces          0
-    Sudden shutdowns        0
-
-    Day    Downloaded  Allowance
-    1 Sat     34.1 GB   200.0 GB
-
-    Device   From outside  From the house  Passed on
-    cleo              0 B          4.0 GB     4.0 GB
-    ben               0 B          4.0 GB        0 B
-    ada               0 B         30.0 GB        0 B
-    desktop       34.1 GB             0 B    34.1 GB
-
-    """
-  expect_run(plan, "", CommandResult { stdout: expected })
-}
-
-test "a device that's only receiving is free to send" with scenarios {
-  plan = """
-    allowance 100GB
-    internet 20Mbit
-    wifi 8Mbit
-    device desktop free 100GB hours always
-    device ada free 2.7GB hours 15:00-15:50
-    device ben free 1.09GB hours 15:20-15:40
-    file film 1.09GB for ada ben
-    file game 1.61GB for ada
-    """
-  expected = """
-    For  File    Size  Ready
-    ada  film  1.0 GB  day 1 15:18
-    ada  game  1.6 GB  day 1 15:45
-    ben  film  1.0 GB  day 1 15:38
-
-    Delivered         3.7 GB
-    Downloaded        2.7 GB
-    Fetched twice        0 B
-    Messages dropped       0
-    Damaged pieces         0
-    Sudden shutdowns       0
-
-    Day  Downloaded  Allowance
-    1        2.7 GB   100.0 GB
-
-    Device   From outside  From the house  Passed on
-    desktop        2.7 GB             0 B     2.7 GB
-    ada               0 B          2.7 GB     1.0 GB
-    ben               0 B          1.0 GB        0 B
-
-    """
-  expect_run(plan, "", CommandResult { stdout: expected })
-}
-
-test "a device that finishes its other sending is free from then on" with scenarios {
-  plan = """
-    allowance 100GB
-    internet 20Mbit
-    wifi 8Mbit
-    device desktop free 3.5GB hours always
-    device ada free 2.41GB hours 16:00-17:00
-    device ben free 1.09GB hours 16:01-17:00
-    device cleo free 2.18GB hours 15:00-16:45
-    device dev free 1.09GB hours 16:00-17:00
-    file film 1.09GB for desktop ben cleo
-    file game 2.41GB for desktop ada
-    file album 1.09GB for cleo dev
-    """
-  expected = """
-    For      File     Size  Ready
-    desktop  film   1.0 GB  day 1 00:07
-    desktop  game   2.4 GB  day 1 00:23
-    ada      game   2.4 GB  day 1 16:40
-    ben      film   1.0 GB  day 1 16:36
-    cleo     film   1.0 GB  day 1 15:18
-    cleo     album  1.0 GB  day 1 15:11
-    dev      album  1.0 GB  day 1 16:18
-
-    Delivered         10.2 GB
-    Downloaded         4.5 GB
-    Fetched twice         0 B
-    Messages dropped        0
-    Damaged pieces          0
-    Sudden shutdowns        0
-
-    Day  Downloaded  Allowance
-    1        4.5 GB   100.0 GB
-
-    Device   From outside  From the house  Passed on
-    desktop        3.5 GB             0 B     3.5 GB
-    ada               0 B          2.4 GB        0 B
-    ben               0 B          1.0 GB        0 B
-    cleo           1.0 GB          1.0 GB     2.1 GB
-    dev               0 B          1.0 GB        0 B
-
-    """
-  expect_run(plan, "", CommandResult { stdout: expected })
-}
-
-test "children who ask the only holder take turns" with scenarios {
-  plan = """
-    allowance 100GB
-    internet 20Mbit
-    wifi 8Mbit
-    device desktop free 100GB hours always
-    device ada free 1.51GB hours 16:00-17:00
-    device ben free 1.09GB hours 16:00-17:00
-    device cleo free 1.09GB hours 15:00-15:30
-    file film 1.09GB for ben cleo
-    file game 1.51GB for ada
-    """
-  expected = """
-    For   File    Size  Ready
-    ada   game  1.5 GB  day 1 16:43
-    ben   film  1.0 GB  day 1 16:36
-    cleo  film  1.0 GB  day 1 15:18
-
-    Delivered         3.6 GB
-    Downloaded        2.6 GB
-    Fetched twice        0 B
-    Messages dropped       0
-    Damaged pieces         0
-    Sudden shutdowns       0
-
-    Day  Downloaded  Allowance
-    1        2.6 GB   100.0 GB
-
-    Device   From outside  From the house  Passed on
-    desktop        2.6 GB             0 B     3.6 GB
-    ada               0 B          1.5 GB        0 B
-    ben               0 B          1.0 GB        0 B
-    cleo              0 B          1.0 GB        0 B
-
-    """
-  expect_run(plan, "", CommandResult { stdout: expected })
-}

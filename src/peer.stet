@@ -171,27 +171,33 @@ pub fn Peer.update(edit self, now: Time, report: Frozen<Report>) -> Bool {
 // It's on, and is asking device `source` for the piece, which isn't already on its way to it.
 pub spec fn Peer.asks_for(self, source: Size, piece: Size, now: Time) -> Bool {
   @is_on(now)
-    and @report.asking is some(ask)
-    and ask.source == source
-    and ask.pieces.has(piece)
+    and ((@report.asking is some(ask) and ask.source == source and ask.pieces.has(piece))
+      or @report.help_asked_of(source).has(piece))
     and not @on_the_way.has(piece)
 }
 
-// It's on, and the piece ends its request to device `source`, so it may ask for more like it.
+// It's on, and the piece ends a request to device `source`, so it may ask for more like it.
 pub spec fn Peer.asks_last_for(self, source: Size, piece: Size, now: Time) -> Bool {
   @is_on(now)
-    and @report.asking is some(ask)
-    and ask.source == source
-    and ask.pieces.last() == piece
+    and ((@report.asking is some(ask) and ask.source == source and ask.pieces.last() == piece)
+      or @report.help_asked_of(source).last() == piece)
 }
 
 // The pieces that it last asked device `me` for, if it's still on.
-pub fn Peer.latest_request(self, me: Size, now: Time) -> [Size] {
+pub fn Peer.pieces_asked(self, me: Size, now: Time) -> List<Size> {
+  @main_request(me, now) + @request_for_help(me, now)
+}
+
+pub fn Peer.main_request(self, me: Size, now: Time) -> [Size] {
   if @report.asking is some(ask) and ask.source == me and @is_present(now) {
     ask.pieces
   } else {
     []
   }
+}
+
+pub fn Peer.request_for_help(self, me: Size, now: Time) -> [Size] {
+  if @is_present(now) { @report.help_asked_of(me) } else { [] }
 }
 
 // It's on, and has been sent the piece since its latest report.

@@ -22,11 +22,11 @@ pub spec fn only_soonest_offers(piece: Int, peers: [Peer], now: Time) -> Bool {
   }
 }
 
-fn copies(piece: Size, neighbors: [Neighbor]) -> Int {
+pub fn copies(piece: Size, neighbors: [Neighbor]) -> Int {
   neighbors.count(neighbor => neighbor.has(piece))
 }
 
-// The neighbor with this piece that stays up longest. Asking it leaves the others free.
+// The neighbor with this piece that stays up longest.
 pub fn last_holder(piece: Size, neighbors: [Neighbor]) -> read Neighbor? {
   best = try neighbors.max_by(neighbor => (neighbor.has(piece), neighbor.time_left))
   if best.has(piece) { best } else { none }
@@ -51,84 +51,66 @@ pub proof fn same_rule(piece: Size, neighbors: [Neighbor], peers: [Peer], now: T
 // In seconds. Asking takes two of them, however many pieces the bytes are in.
 pub fn time_to_copy(bytes: Size, wifi: Speed) -> Int { bytes.ceil_div(wifi) + 2 }
 
-// If the list has a piece that isn't urgent, all the wanted ones that are come before it.
-pub spec fn puts_urgent_first(pieces: [Size], wanted: [Size], neighbors: [Neighbor]) -> Bool {
+// If the list has a piece that isn't urgent, all the offered ones that are come before it.
+pub spec fn puts_urgent_first(pieces: [Size], offers: [Offer], neighbors: [Neighbor]) -> Bool {
   every at, piece in pieces {
-    only_soonest_has(piece, neighbors) or every other in wanted {
-      if only_soonest_has(other, neighbors) { pieces[..at].has(other) }
+    only_soonest_has(piece, neighbors) or every other in offers {
+      if only_soonest_has(other.piece, neighbors) { pieces[..at].has(other.piece) }
     }
   }
 }
 
-data Offer { piece: Size, source: Size, time_left: Int, copies: Int }
+// A piece, how long its last holder stays up, and how many have it.
+pub data Offer { piece: Size, time_left: Int, copies: Int }
 
 fn Offer.urgency(self) -> (Int, Int) { (@time_left, @copies) }
 
-// Chooses whom to ask, and for what. Among equally urgent pieces, it follows the order of `wanted`.
-pub fn choose_ask(wanted: [Size], neighbors: [Neighbor]) -> Ask? {
-  claim if result is some(ask) { puts_urgent_first(ask.pieces, wanted, neighbors) }
-
-  claim match result {
-    some(ask) => ask.pieces.size > 0 and every piece in ask.pieces { wanted.has(piece) }
-    none => every piece in wanted {
-      every neighbor in neighbors { not neighbor.has(piece) }
-    }
-  }
-
-  // It asks whichever holder stays up longest.
-  claim if result is some(ask) {
-    every piece in ask.pieces {
-      any source in neighbors {
-        source.number == ask.source and source.has(piece) and every holder in neighbors {
-          if holder.has(piece) { holder.time_left <= source.time_left }
+// The urgent offers rank above all others, and the list is in order of rank.
+pub spec fn are_ranked(offers: [Offer], neighbors: [Neighbor]) -> Bool {
+  (every at, offer in offers {
+    every earlier in offers[..at] { earlier.urgency() <= offer.urgency() }
+  })
+    and every urgent in offers {
+      every other in offers {
+        if only_soonest_has(urgent.piece, neighbors)
+            and not only_soonest_has(other.piece, neighbors) {
+          urgent.urgency() < other.urgency()
         }
       }
     }
-  }
-
-  offers = wanted.filter_map(piece => {
-    holder = try last_holder(piece, neighbors)
-    copies = copies(piece, neighbors)
-    Offer { piece, source: holder.number, time_left: holder.time_left, copies }
-  })
-
-  prove every urgent in offers {
-    every other in offers {
-      if only_soonest_has(urgent.piece, neighbors)
-          and not only_soonest_has(other.piece, neighbors) {
-        urgent.urgency() < other.urgency()
-      }
-    }
-  }
-
-  prove every piece in wanted {
-    if only_soonest_has(piece, neighbors) {
-      any offer in offers { offer.piece == piece }
-    }
-  }
-
-  source = (try offers.min_by(offer => offer.urgency())).source
-  chosen = best_offers_from(source, offers)
-  pieces = chosen.map(offer => offer.piece)
-  prove every at in 0..chosen.size {
-    every earlier in chosen[..at] { pieces[..at].has(earlier.piece) }
-  }
-
-  Ask { pieces, source }
 }
 
-// Those of its offers that no other neighbor's is more urgent than, with the most urgent first.
-fn best_offers_from(source: Size, offers: [Offer]) -> List<Offer> {
-  claim every at, offer in result {
-    every other in offers {
-      if other.urgency() < offer.urgency() { result[..at].has(other) }
+// The wanted pieces that a neighbor has, with the most urgent first. Ties keep their order.
+pub fn rank_offers(wanted: [Size], neighbors: [Neighbor]) -> List<Offer> {
+  claim are_ranked(result, neighbors)
+  claim every offer in result { wanted.has(offer.piece) }
+  claim every piece in wanted {
+    if any neighbor in neighbors { neighbor.has(piece) } {
+      any offer in result { offer.piece == piece }
     }
   }
 
-  rival = offers.filter(offer => offer.source != source).map(offer => offer.urgency()).min()
+  var offers = wanted.filter_map(piece => {
+    holder = try last_holder(piece, neighbors)
+    Offer { piece, time_left: holder.time_left, copies: copies(piece, neighbors) }
+  })
+
+  offers.sort_by(offer => offer.urgency())
   offers
-    .filter(offer => offer.source == source and offer.urgency() <= (rival else offer.urgency()))
-    .sorted_by(offer => offer.urgency())
+}
+
+// What to ask a holder of the first offer for. It stops at those that are less urgent than one that
+// the source lacks, or that could be left to a holder who stays up later.
+pub fn pieces_from(source: Neighbor, offers: [Offer]) -> List<Size> {
+  first = offers.first() else return []
+  rival = offers.first_where(offer => not source.has(offer.piece))
+  offers
+    .filter(offer => {
+      source.has(offer.piece)
+        and offer.time_left == first.time_left
+        and offer.urgency() <= (rival else offer).urgency()
+    })
+    .map(offer => offer.piece)
 }
 
 // `receivers` is how many neighbors the piece is already on its way to.

@@ -1,8 +1,19 @@
-import ./message { Report }
+import ./message { Ask, Report }
+import ./sources { Asker }
 
 fn neighbor(number: Size, time_left: Int, pieces: [Size]) -> Neighbor {
   report = Report { sent_at: 0, holds: List.filled_by(4, piece => pieces.has(piece)) }
   Neighbor { number, time_left, report: Frozen.of(report) }
+}
+
+// What a device with no pieces asks for, when nobody else is asking.
+fn choose_ask(wanted: [Size], neighbors: [Neighbor]) -> Ask? {
+  offers = rank_offers(wanted, neighbors)
+  piece = (try offers.first()).piece
+  holders = neighbors.filter(holder => holder.has(piece))
+  asker = Asker { me: 0, holds: [false; 4], asking: none, also_asking: [] }
+  source = try asker.choose_source(piece, holders, neighbors)
+  Ask { pieces: pieces_from(source, offers), source: source.number }
 }
 
 test "pieces are asked for in the order that they'll go out of reach" {

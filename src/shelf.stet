@@ -63,6 +63,8 @@ pub fn Shelf.is_empty_at(self, piece: Size) -> Bool { @slots[piece].contents is 
 
 pub fn Shelf.is_own(self, piece: Size) -> Bool { @slots[piece].is_own }
 
+pub fn Shelf.size_of(self, pieces: [Size]) -> Int { pieces.sum(piece => @slots[piece].piece.size) }
+
 pub fn Shelf.spare_room(self) -> Int { @free - @taken }
 
 // How much of the spare room the piece would take.

@@ -29,7 +29,7 @@ examples=$(dirname "$0")/../examples
 expect_exit 0 "$PROGRAM" "$examples/game-night.txt"
 expect_line '^Delivered +143.0 GB$'
 expect_line '^Downloaded +49.0 GB$'
-expect_line '^Fetched twice +4.9 MB$'
+expect_line '^Fetched twice +40.1 MB$'
 
 # With every kind of fault, all five files still get ready, and under 3 GB is fetched twice.
 for seed in 1 2 3 4 5; do

@@ -1,0 +1,140 @@
+// Which holders a device asks. Every report says whom its sender is asking and sending to, so each
+// device can tell who is busy, and who is ahead of it in a holder's queue.
+import ./message { Ask }
+import ./peer { Neighbor }
+import ./sharing { copies }
+
+// The device that's choosing, and its requests so far.
+pub data Asker { me: Size, holds: [Bool], asking: Ask?, also_asking: [Ask] }
+
+fn Asker.is_helped_by(self, holder: Neighbor) -> Bool {
+  @also_asking.any(ask => ask.source == holder.number)
+}
+
+// The taker's report is the first to show that a copy has ended.
+fn is_sending_to(holder: Neighbor, taker: Neighbor) -> Bool {
+  holder.report.sending is some(sending)
+    and sending.to == taker.number
+    and not taker.has(sending.piece)
+}
+
+// The holder is sending to a neighbor, or has a neighbor's main request.
+pub fn is_busy(holder: Neighbor, neighbors: [Neighbor]) -> Bool {
+  neighbors.any(
+    rival => rival.report.asking?.source == holder.number or is_sending_to(holder, rival)
+  )
+}
+
+// The holder isn't busy, or helping another. Of two that turn to it together, the first in the plan
+// stays.
+pub fn Asker.finds_free(self, holder: Neighbor, neighbors: [Neighbor]) -> Bool {
+  not is_busy(holder, neighbors) and not neighbors.any(rival => {
+    rival.report.asks(holder.number) and (rival.number < @me or not @is_helped_by(holder))
+  })
+}
+
+// The holder with the shortest queue for the piece.
+pub fn Asker.choose_source(
+  self,
+  piece: Size,
+  holders: [Neighbor],
+  neighbors: [Neighbor],
+) -> Neighbor? {
+  claim match result {
+    some(source) => holders.has(source)
+    none => holders.is_empty()
+  }
+
+  if holders.size == 1 { return holders[0] }
+  best = try holders.map(holder => @rank(holder, piece, neighbors)).min()
+  tied = holders.filter(holder => @rank(holder, piece, neighbors) == best)
+  @break_tie(tied, piece, neighbors)
+}
+
+// It prefers the holder that stays up longest, which leaves the others free. But on leaving a queue
+// it goes on down that order and round again, so that it can't go back and forth between two that
+// are often busy. Those who leave together spread out.
+fn Asker.break_tie(self, tied: [Neighbor], piece: Size, neighbors: [Neighbor]) -> Neighbor {
+  claim tied.has(result)
+
+  left = neighbors.first_where(source => @is_settled_with(source, piece, neighbors))
+  in_turn = tied.sorted_by(
+    holder => (left is some(source) and place(holder) < place(source), place(holder))
+  )
+  in_turn[if left is some(source) { @others_leaving(source, neighbors) % tied.size } else { 0 }]
+}
+
+fn place(holder: Neighbor) -> (Int, Size) { (-holder.time_left, holder.number) }
+
+// How many may be leaving the queue ahead of it, in this same second. The first one stays.
+fn Asker.others_leaving(self, source: Neighbor, neighbors: [Neighbor]) -> Size {
+  ahead =
+    neighbors.count(rival => rival.number < @me and rival.report.asking?.source == source.number)
+  max(ahead - 1, 0)
+}
+
+// What counts against a holder, with the worst first.
+data Rank {
+  // Those who ask it for rarer pieces, which it will send for as long as they ask.
+  rarer: Int = 0,
+  // Others who would have a turn first.
+  ahead: Int = 0,
+  // Changing holders costs a few seconds.
+  is_change: Bool,
+  is_shared: Bool,
+}
+
+Rank is Ordered
+
+fn Asker.rank(self, holder: Neighbor, piece: Size, neighbors: [Neighbor]) -> Rank {
+  var rank = Rank {
+    is_change: not @is_settled_with(holder, piece, neighbors) and not @is_helped_by(holder),
+    is_shared: not @finds_free(holder, neighbors),
+  }
+
+  ours = @holder_count(piece, neighbors)
+  for rival in neighbors {
+    theirs = rival.report.next_from(holder.number).map(next => @holder_count(next, neighbors))
+
+    // Of those in one queue, the first in the plan counts as ahead, so that they don't all leave.
+    came_first = @asking?.source != holder.number or rival.number < @me
+    if theirs is some(count) and count < ours {
+      rank.rarer += 1
+    } else if (theirs == ours and came_first) or is_sending_to(holder, rival) {
+      rank.ahead += 1
+    }
+  }
+
+  rank
+}
+
+// The holder has its main request, and not just for pieces that would go out of reach sooner.
+fn Asker.is_settled_with(self, holder: Neighbor, piece: Size, neighbors: [Neighbor]) -> Bool {
+  @asking is some(ask)
+    and ask.source == holder.number
+    and time_in_reach(piece, neighbors) <= time_in_reach(ask.pieces[0], neighbors)
+}
+
+fn time_in_reach(piece: Size, neighbors: [Neighbor]) -> Int {
+  sharing.last_holder(piece, neighbors)?.time_left else 0
+}
+
+fn Asker.holder_count(self, piece: Size, neighbors: [Neighbor]) -> Int {
+  copies(piece, neighbors) + if @holds[piece] { 1 } else { 0 }
+}
+
+// One of these free holders, and if possible not the main request's source.
+pub fn Asker.choose_helper(self, holders: [Neighbor], main: Ask) -> Neighbor {
+  best = holders.min_by(
+    holder => (holder.number == main.source, not @is_helped_by(holder), -holder.time_left)
+  )
+  best else panic("a helper is chosen only for a piece that one has")
+}
+
+// The pieces that a neighbor is sending it, and that it might otherwise ask a second holder for.
+pub fn already_coming(me: Size, neighbors: [Neighbor]) -> List<Size> {
+  neighbors.filter_map(sender => {
+    sending = try sender.report.sending
+    if sending.to == me and copies(sending.piece, neighbors) > 1 { sending.piece } else { none }
+  })
+}
