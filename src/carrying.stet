@@ -63,16 +63,23 @@ pub fn to_copy(
   now: Time,
   time_left: Int,
 ) -> List<Size> {
-  offered =
-    pieces.filter(piece => not shelf.has(piece) and neighbors.any(neighbor => neighbor.has(piece)))
-  own = offered.filter(piece => shelf.is_own(piece))
+  if neighbors.is_empty() { return [] }
+  own = pieces.filter(
+    piece => not shelf.has(piece)
+      and shelf.is_own(piece)
+      and neighbors.any(neighbor => neighbor.has(piece))
+  )
+  earlier = neighbors.filter(neighbor => neighbor.time_left < time_left)
+  if earlier.is_empty() { return own }
+
+  later = neighbors.filter(neighbor => neighbor.time_left >= time_left)
   freed = room_to_reclaim(pieces, shelf, peers, now)
-  rescues = offered.filter(piece => {
+  rescues = pieces.filter(piece => {
     not shelf.is_own(piece)
       and shelf.can_take(piece, freed)
+      and not later.any(neighbor => neighbor.has(piece))
+      and earlier.any(neighbor => neighbor.has(piece))
       and is_awaited(piece, peers, now)
-      and sharing.last_holder(piece, neighbors) is some(holder)
-      and holder.time_left < time_left
   })
 
   own + rescues
@@ -87,10 +94,17 @@ pub fn to_fetch(
   on_since: Time,
   now: Time,
 ) -> List<Size> {
-  known = peers.filter(peer => (peer.heard_at else 0) >= on_since)
+  var awaited = List.filled(shelf.slots.size, false)
+  for peer in peers {
+    if (peer.heard_at else 0) >= on_since and not peer.is_missing(now) {
+      peer.mark_needs(edit awaited)
+    }
+  }
+
   freed = room_to_reclaim(pieces, shelf, peers, now)
   pieces.filter(
-    piece => shelf.can_take(piece, freed) and (shelf.is_own(piece) or is_awaited(piece, known, now))
+    piece => not shelf.has(piece)
+      and (shelf.is_own(piece) or (awaited[piece] and shelf.can_take(piece, freed)))
   )
 }
 

@@ -568,7 +568,7 @@ fn Device.review(edit self, now: Time) {
     return
   }
 
-  to_fetch = carrying.to_fetch(@order, @shelf, @peers, @session.began_at, now)
+  var to_fetch = carrying.to_fetch(@order, @shelf, @peers, @session.began_at, now)
   if @progress() is some(mine) {
     is_beaten = neighbors.any(
       neighbor => fetching.gives_way(@me, mine, neighbor) and @peer(neighbor.number).is_in_reach
@@ -579,7 +579,8 @@ fn Device.review(edit self, now: Time) {
   if @is_handing_over(now, neighbors) {
     @hand_over(now, neighbors)
   } else {
-    @find_work(now, to_fetch.filter(piece => piece != @fetch), neighbors)
+    if @fetch is some(piece) and to_fetch.find(piece) is some(at) { _ = to_fetch.remove(at) }
+    @find_work(now, to_fetch, neighbors)
   }
 }
 
@@ -851,8 +852,8 @@ fn Device.requests(self, now: Time) -> List<Request> {
 }
 
 pub fn Device.wants_line(self, now: Time) -> Bool {
-  @hours.is_awake(now)
-    and @fetch is some(piece)
+  @fetch is some(piece)
+    and @hours.is_awake(now)
     and now >= max(@session.fetch_from, @session.began_at + listening_time)
     and @purse.day == now / day
     and @purse.balance > 0

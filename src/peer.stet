@@ -66,6 +66,13 @@ pub fn Peer.new(
 
 pub fn Peer.needs(self, piece: Size) -> Bool { @can_use.value[piece] and not @report.holds[piece] }
 
+// Marks each piece that it needs. That's much quicker than asking about them one by one.
+pub fn Peer.mark_needs(self, edit marks: [Bool]) {
+  can_use = @can_use.value[..marks.size]
+  holds = @report.holds[..marks.size]
+  for piece, edit mark in marks { mark = mark or (can_use[piece] and not holds[piece]) }
+}
+
 pub fn Peer.is_missing(self, now: Time) -> Bool { now - @silent_since >= @missing_after }
 
 // It needs the piece, and hasn't been silent for long enough to be missing.
