@@ -69,16 +69,14 @@ pub fn to_copy(
       and shelf.is_own(piece)
       and neighbors.any(neighbor => neighbor.has(piece))
   )
-  earlier = neighbors.filter(neighbor => neighbor.time_left < time_left)
-  if earlier.is_empty() { return own }
+  if neighbors.all(neighbor => neighbor.time_left >= time_left) { return own }
 
-  later = neighbors.filter(neighbor => neighbor.time_left >= time_left)
   freed = room_to_reclaim(pieces, shelf, peers, now)
   rescues = pieces.filter(piece => {
     not shelf.is_own(piece)
       and shelf.can_take(piece, freed)
-      and not later.any(neighbor => neighbor.has(piece))
-      and earlier.any(neighbor => neighbor.has(piece))
+      and neighbors.all(neighbor => neighbor.time_left < time_left or not neighbor.has(piece))
+      and neighbors.any(neighbor => neighbor.time_left < time_left and neighbor.has(piece))
       and is_awaited(piece, peers, now)
   })
 

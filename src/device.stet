@@ -20,7 +20,7 @@ import ./purse { Purse }
 import ./shares { weekly_shares }
 import ./sharing { Offer, Request, nobody_offers, only_soonest_offers, sleeps_soonest }
 import ./shelf { Outcome, Shelf, keeps_own_pieces, only_loses_unfinished }
-import ./sources { Asker }
+import ./sources { Asker, is_unasked }
 
 // Decisions are reviewed when there's news, and this often besides, as bedtimes come nearer.
 const review_interval = 30
@@ -345,8 +345,9 @@ fn Device.can_arrive(self, piece: Size, holder: Neighbor, time_left: Int) -> Boo
 
 spec fn Device.can_be_met(self, ask: Ask, now: Time, neighbors: [Neighbor]) -> Bool {
   any source in neighbors {
-    source.number == ask.source
-      and every piece in ask.pieces { @can_arrive(piece, source, @hours.time_left(now)) }
+    source.number == ask.source and every piece in ask.pieces {
+      piece < @shelf.slots.size and @can_arrive(piece, source, @hours.time_left(now))
+    }
   }
 }
 
@@ -400,6 +401,13 @@ fn Device.choose_asks(self, now: Time, neighbors: [Neighbor]) -> (Ask?, List<Ask
   }
 
   offers = @offers_to_take(now, neighbors)
+  prove every offer in offers {
+    sharing.only_soonest_has(offer.piece, neighbors)
+      == only_soonest_offers(offer.piece, @peers, now)
+  } by {
+    sharing.same_rule(offer.piece, neighbors, @peers, now)
+  }
+
   var main = @main_ask(now, offers, neighbors) else return (none, [])
   others = @ask_helpers(now, main, offers, neighbors)
   overlap = main.pieces[1..].find_where(piece => others.any(ask => ask.pieces.has(piece)))
@@ -435,9 +443,20 @@ fn Device.offers_to_take(self, now: Time, neighbors: [Neighbor]) -> List<Offer> 
   }
 
   coming = sources.already_coming(@me, neighbors)
+  prove every piece in coming { not only_soonest_offers(piece, @peers, now) }
+  prove every piece in 0..@shelf.slots.size {
+    if @is_urgent(piece, now) {
+      any holder in neighbors { @can_arrive(piece, holder, time_left) }
+    }
+  }
+
   to_copy = wanted.filter(piece => {
     not coming.has(piece) and neighbors.any(holder => @can_arrive(piece, holder, time_left))
   })
+
+  prove every piece in 0..@shelf.slots.size {
+    if @is_urgent(piece, now) { to_copy.has(piece) }
+  }
 
   sharing.rank_offers(to_copy, neighbors)
 }
@@ -445,6 +464,7 @@ fn Device.offers_to_take(self, now: Time, neighbors: [Neighbor]) -> List<Offer> 
 // The main request goes to a holder of the most urgent piece.
 fn Device.main_ask(self, now: Time, offers: [Offer], neighbors: [Neighbor]) -> Ask? {
   proved require sharing.are_ranked(offers, neighbors)
+  proved require every offer in offers { offer.piece < @shelf.slots.size }
   claim if offers.first() is some(first)
       and any holder in neighbors { @can_arrive(first.piece, holder, @hours.time_left(now)) } {
     result is not none
@@ -478,6 +498,28 @@ fn Device.ask_helpers(
     @can_be_met(ask, now, neighbors) and every piece in ask.pieces { @shelf.is_own(piece) }
   }
 
+  // It doesn't just wait at a busy source, if a free neighbor could give it another of its pieces.
+  claim if any source in neighbors {
+    source.number == main.source and sources.is_busy(source, neighbors)
+  } {
+    every helper in neighbors {
+      every offer in offers {
+        if is_unasked(helper, neighbors)
+            and @shelf.is_own(offer.piece)
+            and offer.piece != main.pieces[0]
+            and @can_arrive(offer.piece, helper, @hours.time_left(now)) {
+          result.size > 0
+        }
+      }
+    }
+  }
+
+  claim every ask in result {
+    any helper in neighbors {
+      helper.number == ask.source and not sources.is_busy(helper, neighbors)
+    }
+  }
+
   must_wait =
     neighbors.any(source => source.number == main.source and sources.is_busy(source, neighbors))
   var bytes_to_ask = if @has_just_come_on(now) { 1 } else { time_asked_ahead * @wifi }
@@ -495,7 +537,24 @@ fn Device.ask_helpers(
 
   time_left = @hours.time_left(now)
   var asks = List<Ask>()
+  spec at_first = (rest, free)
   while bytes_to_ask > 0 {
+    invariant every piece in rest { piece < @shelf.slots.size and @shelf.is_own(piece) }
+    invariant every helper in free {
+      neighbors.has(helper) and not sources.is_busy(helper, neighbors)
+    }
+
+    invariant every ask in asks {
+      any helper in neighbors {
+        helper.number == ask.source and not sources.is_busy(helper, neighbors)
+      }
+    }
+
+    invariant asks.size > 0 or (rest == at_first.0 and free == at_first.1 and bytes_to_ask > 0)
+    invariant every ask in asks {
+      @can_be_met(ask, now, neighbors) and every piece in ask.pieces { @shelf.is_own(piece) }
+    }
+
     rest.retain(piece => free.any(helper => @can_arrive(piece, helper, time_left)))
     next = rest.first() else break
     helper = asker.choose_helper(free.filter(holder => @can_arrive(next, holder, time_left)), main)
@@ -516,6 +575,16 @@ fn Device.has_just_come_on(self, now: Time) -> Bool { now < @session.began_at + 
 
 // Enough of the pieces to keep the sender busy, as far as there's the time and the room for them.
 fn Device.ask_for(self, take pieces: List<Size>, source: Neighbor, now: Time) -> Ask {
+  claim result.source == source.number
+  claim result.pieces.size <= (old pieces).size
+    and result.pieces == (old pieces)[..result.pieces.size]
+
+  claim every at, piece in result.pieces {
+    at == 0
+      or sharing.time_to_copy(@shelf.slots[piece].piece.size, @wifi)
+        <= min(@hours.time_left(now), source.time_left)
+  }
+
   pieces.truncate(@how_many_to_ask(pieces, min(@hours.time_left(now), source.time_left), now))
   Ask { pieces, source: source.number }
 }
@@ -545,6 +614,8 @@ fn Device.how_many_to_ask(self, pieces: [Size], time_left: Int, now: Time) -> Si
 }
 
 fn Device.review_asks(edit self, now: Time, neighbors: [Neighbor]) {
+  proved require are_neighbors(neighbors, @peers, now) and have_same_copies(neighbors, @peers, now)
+
   (asking, also_asking) = @choose_asks(now, neighbors)
   if asking != @session.asking or also_asking != @session.also_asking { @session.report_at = now }
   @session.asking = asking
@@ -841,13 +912,19 @@ fn Device.requests(self, now: Time) -> List<Request> {
     }
   }
 
-  @peers.flat_map(peer => {
-    peer.pieces_asked(@me, now)
-      .filter(piece => @shelf.has(piece) and not peer.on_the_way.has(piece))
-      .map(piece => {
-        receivers = @peers.count(other => other.is_receiving(piece, now))
-        Request { from: peer.number, piece, receivers, served_at: peer.served_at }
-      })
+  var requests = List<Request>()
+  for peer in @peers {
+    requests.append(@requests_from(peer, peer.main_request(@me, now), now))
+    requests.append(@requests_from(peer, peer.request_for_help(@me, now), now))
+  }
+
+  requests
+}
+
+fn Device.requests_from(self, peer: Peer, pieces: [Size], now: Time) -> List<Request> {
+  pieces.filter(piece => @shelf.has(piece) and not peer.on_the_way.has(piece)).map(piece => {
+    receivers = @peers.count(other => other.is_receiving(piece, now))
+    Request { from: peer.number, piece, receivers, served_at: peer.served_at }
   })
 }
 

@@ -191,10 +191,6 @@ pub spec fn Peer.asks_last_for(self, source: Size, piece: Size, now: Time) -> Bo
 }
 
 // The pieces that it last asked device `me` for, if it's still on.
-pub fn Peer.pieces_asked(self, me: Size, now: Time) -> List<Size> {
-  @main_request(me, now) + @request_for_help(me, now)
-}
-
 pub fn Peer.main_request(self, me: Size, now: Time) -> [Size] {
   if @report.asking is some(ask) and ask.source == me and @is_present(now) {
     ask.pieces
@@ -203,6 +199,7 @@ pub fn Peer.main_request(self, me: Size, now: Time) -> [Size] {
   }
 }
 
+// The same, where it asked `me` as a helper.
 pub fn Peer.request_for_help(self, me: Size, now: Time) -> [Size] {
   if @is_present(now) { @report.help_asked_of(me) } else { [] }
 }

@@ -25,12 +25,35 @@ pub fn is_busy(holder: Neighbor, neighbors: [Neighbor]) -> Bool {
   )
 }
 
+// No neighbor is asking the holder for anything, or being sent anything by it.
+pub spec fn is_unasked(holder: Neighbor, neighbors: [Neighbor]) -> Bool {
+  every rival in neighbors {
+    rival.report.asking?.source != holder.number
+      and holder.report.sending?.to != rival.number
+      and every ask in rival.report.also_asking { ask.source != holder.number }
+  }
+}
+
 // The holder isn't busy, or helping another. Of two that turn to it together, the first in the plan
 // stays.
 pub fn Asker.finds_free(self, holder: Neighbor, neighbors: [Neighbor]) -> Bool {
   not is_busy(holder, neighbors) and not neighbors.any(rival => {
     rival.report.asks(holder.number) and (rival.number < @me or not @is_helped_by(holder))
   })
+}
+
+// One of the rivals wants a piece from the holder next that fewer devices have than this one.
+spec fn Asker.is_outranked_at(
+  self,
+  holder: Neighbor,
+  piece: Size,
+  rivals: [Neighbor],
+  neighbors: [Neighbor],
+) -> Bool {
+  any rival in rivals {
+    rival.report.next_from(holder.number) is some(next)
+      and @holder_count(next, neighbors) < @holder_count(piece, neighbors)
+  }
 }
 
 // The holder with the shortest queue for the piece.
@@ -43,6 +66,11 @@ pub fn Asker.choose_source(
   claim match result {
     some(source) => holders.has(source)
     none => holders.is_empty()
+  }
+
+  // While any holder is free, it never waits behind a request for a rarer piece.
+  claim if result is some(source) and any holder in holders { is_unasked(holder, neighbors) } {
+    not @is_outranked_at(source, piece, neighbors, neighbors)
   }
 
   if holders.size == 1 { return holders[0] }
@@ -76,9 +104,9 @@ fn Asker.others_leaving(self, source: Neighbor, neighbors: [Neighbor]) -> Size {
 // What counts against a holder, with the worst first.
 data Rank {
   // Those who ask it for rarer pieces, which it will send for as long as they ask.
-  rarer: Int = 0,
+  rarer: Size = 0,
   // Others who would have a turn first.
-  ahead: Int = 0,
+  ahead: Size = 0,
   // Changing holders costs a few seconds.
   is_change: Bool,
   is_shared: Bool,
@@ -87,13 +115,17 @@ data Rank {
 Rank is Ordered
 
 fn Asker.rank(self, holder: Neighbor, piece: Size, neighbors: [Neighbor]) -> Rank {
+  claim (result.rarer > 0) == @is_outranked_at(holder, piece, neighbors, neighbors)
+
   var rank = Rank {
     is_change: not @is_settled_with(holder, piece, neighbors) and not @is_helped_by(holder),
     is_shared: not @finds_free(holder, neighbors),
   }
 
   ours = @holder_count(piece, neighbors)
-  for rival in neighbors {
+  for at, rival in neighbors {
+    invariant (rank.rarer > 0) == @is_outranked_at(holder, piece, neighbors[..at], neighbors)
+
     theirs = rival.report.next_from(holder.number).map(next => @holder_count(next, neighbors))
 
     // Of those in one queue, the first in the plan counts as ahead, so that they don't all leave.
@@ -120,11 +152,13 @@ fn time_in_reach(piece: Size, neighbors: [Neighbor]) -> Int {
 }
 
 fn Asker.holder_count(self, piece: Size, neighbors: [Neighbor]) -> Int {
-  copies(piece, neighbors) + if @holds[piece] { 1 } else { 0 }
+  copies(piece, neighbors) + if @holds.get(piece) == true { 1 } else { 0 }
 }
 
 // One of these free holders, and if possible not the main request's source.
 pub fn Asker.choose_helper(self, holders: [Neighbor], main: Ask) -> Neighbor {
+  claim holders.has(result)
+
   best = holders.min_by(
     holder => (holder.number == main.source, not @is_helped_by(holder), -holder.time_left)
   )
