@@ -405,6 +405,7 @@ fn Device.choose_asks(self, now: Time, neighbors: [Neighbor]) -> (Ask?, List<Ask
     sharing.only_soonest_has(offer.piece, neighbors)
       == only_soonest_offers(offer.piece, @peers, now)
   } by {
+    // The offers are ranked by the neighbors, and the claims speak of the peers.
     sharing.same_rule(offer.piece, neighbors, @peers, now)
   }
 

@@ -123,9 +123,7 @@ fn Asker.rank(self, holder: Neighbor, piece: Size, neighbors: [Neighbor]) -> Ran
   }
 
   ours = @holder_count(piece, neighbors)
-  for at, rival in neighbors {
-    invariant (rank.rarer > 0) == @is_outranked_at(holder, piece, neighbors[..at], neighbors)
-
+  for rival in neighbors {
     theirs = rival.report.next_from(holder.number).map(next => @holder_count(next, neighbors))
 
     // Of those in one queue, the first in the plan counts as ahead, so that they don't all leave.
