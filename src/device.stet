@@ -484,7 +484,7 @@ fn Device.main_ask(self, now: Time, offers: [Offer], neighbors: [Neighbor]) -> A
   time_left = @hours.time_left(now)
   holders = neighbors.filter(holder => @can_arrive(piece, holder, time_left))
   source = try @asker().choose_source(piece, holders, neighbors)
-  @ask_for(sharing.pieces_from(source, offers), source, now)
+  @ask_for(sharing.best_offers_from(source, offers).map(offer => offer.piece), source, now)
 }
 
 // If the main request has to wait, or won't last, it turns to free neighbors for its own pieces.
@@ -872,10 +872,8 @@ fn Device.choose_uploads(self, now: Time) -> List<Request> {
 // Those who have a main request with it, or else the first who asks it to help. Any others took it
 // to be free, and are about to move on.
 fn Device.askers_to_serve(self, now: Time, requests: [Request]) -> List<Size> {
-  main = @peers.filter_map(peer => if peer.main_request(@me, now).is_empty() {
-    none
-  } else {
-    peer.number
+  main = @peers.filter_map(peer => {
+    if peer.main_request(@me, now).is_empty() { none } else { peer.number }
   })
 
   if main.is_empty() { [requests[0].from] } else { main }

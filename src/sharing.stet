@@ -65,19 +65,22 @@ pub data Offer { piece: Size, time_left: Int, copies: Int }
 
 fn Offer.urgency(self) -> (Int, Int) { (@time_left, @copies) }
 
-// The urgent offers rank above all others, and the list is in order of rank.
-pub spec fn are_ranked(offers: [Offer], neighbors: [Neighbor]) -> Bool {
-  (every at, offer in offers {
+spec fn are_in_order(offers: [Offer]) -> Bool {
+  every at, offer in offers {
     every earlier in offers[..at] { earlier.urgency() <= offer.urgency() }
-  })
-    and every urgent in offers {
-      every other in offers {
-        if only_soonest_has(urgent.piece, neighbors)
-            and not only_soonest_has(other.piece, neighbors) {
-          urgent.urgency() < other.urgency()
-        }
+  }
+}
+
+// They're in order of urgency, and those that only the first to sleep has are the most urgent.
+pub spec fn are_ranked(offers: [Offer], neighbors: [Neighbor]) -> Bool {
+  are_in_order(offers) and every urgent in offers {
+    every other in offers {
+      if only_soonest_has(urgent.piece, neighbors)
+          and not only_soonest_has(other.piece, neighbors) {
+        urgent.urgency() < other.urgency()
       }
     }
+  }
 }
 
 // The wanted pieces that a neighbor has, with the most urgent first. Ties keep their order.
@@ -101,16 +104,22 @@ pub fn rank_offers(wanted: [Size], neighbors: [Neighbor]) -> List<Offer> {
 
 // What to ask a holder of the first offer for. It stops at those that are less urgent than one that
 // the source lacks, or that could be left to a holder who stays up later.
-pub fn pieces_from(source: Neighbor, offers: [Offer]) -> List<Size> {
+pub fn best_offers_from(source: Neighbor, offers: [Offer]) -> List<Offer> {
+  claim if are_in_order(offers) {
+    every at, offer in result {
+      every other in offers {
+        if other.urgency() < offer.urgency() { result[..at].has(other) }
+      }
+    }
+  }
+
   first = offers.first() else return []
   rival = offers.first_where(offer => not source.has(offer.piece))
-  offers
-    .filter(offer => {
-      source.has(offer.piece)
-        and offer.time_left == first.time_left
-        and offer.urgency() <= (rival else offer).urgency()
-    })
-    .map(offer => offer.piece)
+  offers.filter(offer => {
+    source.has(offer.piece)
+      and offer.time_left == first.time_left
+      and offer.urgency() <= (rival else offer).urgency()
+  })
 }
 
 // `receivers` is how many neighbors the piece is already on its way to.

@@ -13,7 +13,7 @@ fn choose_ask(wanted: [Size], neighbors: [Neighbor]) -> Ask? {
   holders = neighbors.filter(holder => holder.has(piece))
   asker = Asker { me: 0, holds: [false; 4], asking: none, also_asking: [] }
   source = try asker.choose_source(piece, holders, neighbors)
-  Ask { pieces: pieces_from(source, offers), source: source.number }
+  Ask { pieces: best_offers_from(source, offers).map(offer => offer.piece), source: source.number }
 }
 
 test "pieces are asked for in the order that they'll go out of reach" {
