@@ -1,8 +1,5 @@
 # Notes
 
-## Open questions
-None.
-
 ## What must always hold
 1. However the allowance is split, the household never downloads more than it in a day, counting
    repeats and what's streamed.
@@ -26,114 +23,105 @@ None.
     README.md gives the limits on this.
 
 ## Other rules
-### The week
+### Hours
 - Bedtime is when a device's hours next end, even days away. One that's always on sleeps last.
-- Who is a bystander, and who is on together for long enough to copy a piece, go by the whole week.
-  The same clock times on different days don't overlap.
-- Even between two devices that are always on, a piece isn't copied if that would take over a week,
-  or over a day in a plan with no `start` line.
 - Days are written in lower case. A day word may name a day twice, as `mon-wed,tue` does.
-- Before the first day word, `always` can't stand beside a window. After one, it can.
+- `0:00-24:00` may stand among other windows, but `always` may do so only after a day word. A window
+  that begins and ends at the same time, as `7:00-7:00` and `0:00-0:00` do, is refused.
+- Whether two devices are ever on together, and for how long, goes by their hours over the whole
+  week, whatever `close` lines there are. Hours that only touch don't overlap, and nor do the same
+  clock times on different days.
 
 ### The allowance
-- It's a hard limit, with no help from the router, even where some goes unused. Each device's part
-  is its alone to spend or pass on. So a laptop that's closed or missing still holds its part, and a
-  device can't use the part of one that it never meets.
-- A bystander is a device that keeps no file (it wants none, or none fits), and whose hours overlap
-  those of no device that keeps one. Hours that only touch don't overlap, and `close` lines don't
-  count. It still has its rows in the summary.
-- All that the stream will take between a day's midnights is set aside from that day's allowance
-  first, even if the run then ends before the stream begins.
-- So the television comes before the children's files. A stream that takes exactly the allowance
-  leaves the devices nothing that day, as `allowance 0B` would.
-- If the stream alone needs more than a day's allowance, a run that gets as far as the second in
-  which it would go over is refused, with exit code 2 and no summary. One that ends sooner isn't.
-- What the stream leaves is split equally among the devices that aren't bystanders and have some
-  hours between that day's midnights, even if those are the end of last night's window. The first of
-  them gets any remainder. The others start the day with none.
-- The story says that the allowance is used up when the meter reaches it. If there's still some
-  streaming to come, the devices stop before that.
+- It's a hard limit, with no help from the router, even where some goes unused, and none carries
+  over. Each device's part is its alone to spend or pass on. So a laptop that's closed or missing
+  still holds its part, and a device can't use the part of one that it never meets.
+- The television comes first. All that it will take between a day's midnights is set aside, even if
+  the run ends before it begins, so a stream that takes exactly the allowance leaves the devices
+  nothing. If it needs more, only a run that gets as far as the second in which it would go over is
+  refused, with exit code 2 and no summary. The story says that the allowance is used up when the
+  meter reaches it, so with streaming still to come, the devices stop before that.
+- The devices that get a part are those, other than bystanders, with some hours between that day's
+  midnights, even the end of last night's window. The first of them gets any remainder.
 - At a bedtime, a device that's due on again before midnight keeps what it could use then, unless
-  the taker will still be on when it's back. It passes on the rest.
-- What it could use is what it will have left to fetch, for itself or for those who'll be on with
-  it, up to what the line can bring in its hours beside the stream. If the taker already has more
-  than all the others have time to fetch, only that second limit counts, which leaves room for
-  repeats.
-- Unused allowance doesn't carry over. Traffic inside the house is free.
+  the taker will still be on when it's back. It passes on the rest. What it could use is what it
+  will have left to fetch, for itself or for those who'll be on with it, up to what the line can
+  bring in its hours beside the stream. If the taker already has more than all the others have time
+  to fetch, only that second limit counts, which leaves room for repeats.
 
-### Missing devices
-- A device takes another as missing after a silence, counted from the start of the run if it has
-  never heard from it. Any message from it ends that.
-- That silence is the fewest whole days longer than the longest gap between the times when both are
-  in their hours. So a gap of exactly 24 hours makes it two days. It's 24 hours if they're never on
-  together, or always are.
-- It fetches and rescues nothing that only missing devices need, and stops even in the middle of a
-  piece. Nor does it wait for a missing device's pieces.
-- It keeps what it already carries for them, whole or unfinished, until it needs that room for a
-  piece that a device which isn't missing needs: when the first bytes come from outside, or a sound
-  copy arrives. Then it lets go of as few pieces as it can, even a last copy. Fetching one again
-  counts as fetched twice.
+### Pieces
+- A file's pieces have the house's size, unless a device that keeps it needs a smaller one.
+  Bystanders don't count, and nor does a day when nobody has a part of the allowance, or a file that
+  fits nowhere.
+  - The house's size is the least of 50 MB, a minute of the line, ten seconds of the wifi and the
+    week's smallest equal part. It's larger if there would be over 2,000 pieces.
+  - Each device that keeps files has an equal share of 2,000 pieces. While that lasts, its smallest
+    files get its *safe* size: the least of two minutes of the line, ten minutes of the wifi and its
+    part on its best day. Its other files get the total of its own files divided by its share, if
+    that's larger.
+  - The line's speed, for a device that's on during the stream and never on for five minutes without
+    it, is what the stream leaves. For the house, it's the slowest device's.
+- An unfinished piece is kept over a bedtime, and lost in a sudden shutdown. Checked pieces survive.
+  Closing a laptop that's asleep, or just as its hours begin, isn't a sudden shutdown.
+- A damaged piece is thrown away and got again. `--damage` applies inside and outside the house.
+
+### Fetching
+- A device takes its child's files in the order listed, and skips any that doesn't fit. The summary
+  says so.
+- It gets its own files before any piece for another that's larger than both a safe one and those of
+  its most finely cut file, even if that other's file is listed first.
+- A device that has just come on listens for ten seconds before it fetches.
+- It starts no new piece in its last five minutes (or the second half of a shorter stay) if another
+  is staying up later. It passes on its allowance and its pieces instead.
+- It doesn't fetch a piece that a neighbor offers, however bad the wifi is. So very bad wifi can be
+  slower than none.
+- It waits for pieces that it's heard of, if their holder fell silent in its hours under 15 minutes
+  ago. It also waits for a sleeping holder that isn't missing, and is due back within 24 hours and
+  in time to copy them before either sleeps, but not for a piece that the holder took to bed
+  unfinished. Otherwise it fetches them again for its own child, last of all, from the first byte.
+- It fetches for another only if it has heard from it since coming on, or has itself been on since
+  the run began. Until then it keeps an unfinished piece, and doesn't go on with it. It fetches no
+  piece for another that it knows a device to have.
 
 ### Copies inside the house
 - A device that's only receiving or fetching is free to send, and so is one that has finished its
   other sending. Waiting for a busy device doesn't count as copying with it.
-- A device's main request goes to the holder of its most urgent piece that has the shortest queue.
+- A device's *main request* goes to the holder of its most urgent piece that has the shortest queue.
   It stays with that holder until another's queue is shorter, even if the other stays up later.
 - If that holder is busy with another, or the request is under five seconds' worth, the device keeps
   its place there and also asks free devices for pieces of its own files. So a child may receive
-  from several at once, and faster than `wifi`.
-- A sender serves such a request for help only while no other device has a main request with it,
-  unless it alone has the piece.
+  from several at once, and faster than `wifi`. A sender serves such a *request for help* only while
+  no other device has a main request with it, unless it alone has the piece.
 - Pieces to carry for another are only in main requests. That copy keeps to rule 11's time if
   neither device is asking or sending to a third.
 - In its first five seconds a device asks each holder for a piece at a time, since it may not have
   heard yet from the one that sleeps soonest.
-- A copy from another device is lost if either goes off before it's done. A device doesn't ask for a
-  piece that can't arrive before both bedtimes.
+- When bedtimes tie, all of those devices sleep soonest. Such a device sends nothing that others
+  have while a child is copying the pieces that only it has, even if that leads to repeats.
+- A copy is lost if either device goes off before it's done. So a device doesn't ask for a piece
+  that can't arrive before both bedtimes. Even between two that are always on, a piece isn't copied
+  if that would take over a week, or over a day in a plan with no `start` line.
 - A sender gives up a piece that can no longer arrive in time, that it has let go, or that the asker
   has or is getting from another. That isn't counted as "Passed on".
 
-### The rest
-- A run starts at midnight, and ends when every file that fits is ready or `--days` are up. If no
-  device keeps a file, it ends at once.
-- A device takes its child's files in the order listed, and skips any that doesn't fit. The summary
-  says so.
-- "Delivered" includes the checked part of a file that isn't ready. "Damaged pieces" includes those
-  fetched for another device.
-- "Fetched twice" counts every byte that came down the line when it had come down before, so a third
-  fetch counts again. Amounts are printed rounded down.
-- Pieces are 50 MB. They're smaller on slow connections, or if the week's smallest equal part of the
-  allowance is less than that, and larger when there would be over 2,000. Bystanders don't count,
-  and nor does a day when nobody has a part, or a file that fits nowhere.
-- For the size of pieces, the line's speed is what the stream leaves of it if a device that isn't a
-  bystander is on during the stream, and is never on for five minutes without it.
-- A piece is safe for a device if it takes at most two minutes of the line, by that same rule for
-  that device alone, ten minutes of the wifi, and its part of the allowance on its best day. If the
-  pieces would be larger than that, its own files are cut smaller. README.md says how far.
-- A device gets its own files before any piece for another that's larger than both a safe one and
-  those of its most finely cut file, even if that other's file is listed first.
-- An unfinished piece is kept over a bedtime, and lost in a sudden shutdown. Checked pieces survive.
-  Closing a laptop that's asleep, or just as its hours begin, isn't a sudden shutdown.
-- A damaged piece is thrown away and got again. `--damage` applies inside and outside the house.
-- The window `0:00-24:00` means `always`, alone or among others, on the days that it's given for.
-  One that begins and ends at the same time, as `7:00-7:00` and `0:00-0:00` do, is refused.
-- A random shutdown lasts from a minute to an hour.
-- A device that has just come on listens for ten seconds before it fetches.
-- A device starts no new piece in its last five minutes (or the second half of a shorter stay) if
-  another is staying up later. It passes on its allowance and its pieces instead.
+### Carrying, and missing devices
 - Two devices that are never on together for long enough to copy a piece don't wait or carry for
   each other.
-- A device that falls silent in its hours is given 15 minutes before its pieces are fetched again.
-- A device doesn't fetch a piece that a neighbor offers, however bad the wifi is. So very bad wifi
-  can be slower than none.
-- A device waits for a sleeping holder that isn't missing, and is due back within 24 hours and in
-  time to copy its pieces before either sleeps. Otherwise it fetches them again, last of all. It
-  only waits for pieces that it's heard of.
-- It doesn't wait for a piece that another was last heard fetching, once that one has had a bedtime.
-  It fetches that piece last of all, from its first byte, if it's for its own child.
-- When bedtimes tie, all of those devices sleep soonest. Such a device sends nothing that others
-  have while a child is copying the pieces that only it has, even if that leads to repeats.
-- A device fetches for another only if it has heard from it since coming on, or has itself been on
-  since the run began. Until then it keeps an unfinished piece, and doesn't go on with it. It
-  fetches no piece for another that it knows a device to have.
 - A carried piece, whole or unfinished, is let go once everyone it could be passed to has it.
+- A device takes another as missing after a silence of the fewest whole days longer than the longest
+  gap between the times when both are in their hours. So a gap of exactly 24 hours makes it two
+  days. It's 24 hours if they're never on together, or always are. The silence counts from the start
+  of the run if it has never heard from the other, and any message ends it.
+- It fetches and rescues nothing that only missing devices need, and stops even in the middle of a
+  piece. It keeps what it already carries for them, whole or unfinished, until it needs that room
+  for a piece that a device which isn't missing needs: when the first bytes come from outside, or a
+  sound copy arrives. Then it lets go of as few pieces as it can, even a last copy.
+
+### The run and its summary
+- A run starts at midnight, and ends when every file that fits is ready or `--days` are up. If no
+  device keeps a file, it ends at once.
+- A random shutdown lasts from a minute to an hour.
+- "Delivered" includes the checked part of a file that isn't ready. "Damaged pieces" includes those
+  fetched for another device.
+- "Fetched twice" counts every byte that came down the line when it had come down before, even in a
+  piece that was let go, so a third fetch counts again. Amounts are printed rounded down.
