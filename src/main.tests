@@ -34,22 +34,14 @@ const eventful = """
   close ben day 1 0:02 until day 1 0:10
   """
 
-fn with_tool(scene: fn()) {
-  files = [
-    ("apart", apart),
-    ("together", together),
-    ("tight", tight),
-    ("eventful", eventful),
-    ("wrong", "allowance lots"),
-    ("empty", ""),
-  ]
-  scenarios.run(main, autostart: false, files: files.map(x => (x.0, x.1.bytes)), scene)
-}
-
-fn expect_run(plan: Str, options: Str, expected: CommandResult) {
+// Runs the program once, on a new machine whose only file is named "plan".
+fn run_program(plan: Str, arguments: Str = "plan") -> CommandResult {
+  var outcome: CommandResult? = none
   scenarios.run(main, autostart: false, files: [("plan", plan.bytes)], () => {
-    expect run_command("plan {options}".trim()) == expected
+    outcome = run_command(arguments)
   })
+
+  outcome else panic("the scene has run")
 }
 
 fn refusal(message: Str) -> CommandResult {
@@ -77,48 +69,39 @@ test "the summary says when each file was ready, and how much was fetched twice"
     ben         100.0 MB             0 B        0 B
 
     """
-  with_tool(() => {
-    expect run_command("apart") == CommandResult { stdout: expected }
-  })
+  expect run_program(apart) == CommandResult { stdout: expected }
 }
 
 test "a file that isn't ready is named, and the exit code is 1" with scenarios {
-  with_tool(() => {
-    result = run_command("tight --days 1")
-    expect result.exit_code == 1
-    expect result.stdout.contains("ada  game  100.0 MB  not ready: has 50.0 MB\n")
-    expect result.stdout.contains("ada  film    2.0 GB  not ready: no room for it\n")
-  })
+  result = run_program(tight, "plan --days 1")
+  expect result.exit_code == 1
+  expect result.stdout.contains("ada  game  100.0 MB  not ready: has 50.0 MB\n")
+  expect result.stdout.contains("ada  film    2.0 GB  not ready: no room for it\n")
 }
 
 test "a plan that can't be used is refused" with scenarios {
-  with_tool(() => {
-    expect run_command("x") == refusal("\"x\": no such file or folder")
-    expect run_command("apart --days 0").exit_code == 2
-    expect run_command("apart --drop 101").exit_code == 2
-    expect run_command("empty") == refusal("there's no allowance line")
-    expect run_command("wrong")
-      == refusal("line 1: expected a size such as 1.5GB, up to 100TB, but found lots")
-  })
+  expect run_program(apart, "x") == refusal("\"x\": no such file or folder")
+  expect run_program(apart, "plan --days 0").exit_code == 2
+  expect run_program(apart, "plan --drop 101").exit_code == 2
+  expect run_program("") == refusal("there's no allowance line")
+  expect run_program("allowance lots")
+    == refusal("line 1: expected a size such as 1.5GB, up to 100TB, but found lots")
 }
 
 test "a run depends on its seed, and on nothing else" with scenarios {
-  with_tool(() => {
-    command = "apart --days 1 --damage 50 --shutdowns 200 --seed"
-    expect run_command("{command} 1") == run_command("{command} 1")
-    expect run_command("{command} 1") != run_command("{command} 2")
-  })
+  command = "plan --days 1 --damage 50 --shutdowns 200 --seed"
+  expect run_program(apart, "{command} 1") == run_program(apart, "{command} 1")
+  expect run_program(apart, "{command} 1") != run_program(apart, "{command} 2")
 }
 
 test "each option for a fault changes the run" with scenarios {
   option = each("--drop 50", "--repeat 100", "--delay 60", "--shutdowns 200")
-  with_tool(() => {
-    // A repeat only shows when it's of a damaged piece.
-    command = "together --days 1 --damage 50"
-    faulty = run_command("{command} {option}")
-    expect faulty.stderr == "" and faulty.stdout != run_command(command).stdout
-    expect run_command("together --days 1").stdout != run_command(command).stdout
-  })
+
+  // A repeat only shows when it's of a damaged piece.
+  command = "plan --days 1 --damage 50"
+  faulty = run_program(together, "{command} {option}")
+  expect faulty.stderr == "" and faulty.stdout != run_program(together, command).stdout
+  expect run_program(together, "plan --days 1").stdout != run_program(together, command).stdout
 }
 
 test "the story comes before the same summary" with scenarios {
@@ -135,9 +118,8 @@ test "the story comes before the same summary" with scenarios {
     day 2 00:00  game is ready for ben
     day 2 00:00  game is ready for ada
     """
-  with_tool(() => {
-    expect run_command("eventful --story").stdout == "{story}\n\n" + run_command("eventful").stdout
-  })
+  expect run_program(eventful, "plan --story").stdout
+    == "{story}\n\n" + run_program(eventful).stdout
 }
 
 test "a laptop that's back after two days copies what was kept for it, at 100Mbit" with scenarios {
@@ -170,7 +152,7 @@ test "a laptop that's back after two days copies what was kept for it, at 100Mbi
     desktop        6.0 GB             0 B     6.0 GB
 
     """
-  expect_run(plan, "", CommandResult { stdout: expected })
+  expect run_program(plan) == CommandResult { stdout: expected }
 }
 
 test "what's delivered includes the checked part of a file that isn't ready" with scenarios {
@@ -198,7 +180,7 @@ test "what's delivered includes the checked part of a file that isn't ready" wit
     ada         120.0 MB             0 B        0 B
 
     """
-  expect_run(plan, "--days 1", CommandResult { exit_code: 1, stdout: expected })
+  expect run_program(plan, "plan --days 1") == CommandResult { exit_code: 1, stdout: expected }
 }
 
 test "damaged pieces include those that were fetched for another device" with scenarios {
@@ -229,7 +211,8 @@ test "damaged pieces include those that were fetched for another device" with sc
     desktop      200.0 MB             0 B        0 B
 
     """
-  expect_run(plan, "--days 1 --damage 100", CommandResult { exit_code: 1, stdout: expected })
+  expect run_program(plan, "plan --days 1 --damage 100")
+    == CommandResult { exit_code: 1, stdout: expected }
 }
 
 test "a device whose window is 0:00-24:00 works through midnight" with scenarios {
@@ -258,7 +241,7 @@ test "a device whose window is 0:00-24:00 works through midnight" with scenarios
     ada           1.5 GB             0 B        0 B
 
     """
-  expect_run(plan, "", CommandResult { stdout: expected })
+  expect run_program(plan) == CommandResult { stdout: expected }
 }
 
 test "parents' laptops that are never on with the child's take none of the allowance"
@@ -292,7 +275,7 @@ test "parents' laptops that are never on with the child's take none of the allow
     dad              0 B             0 B        0 B
 
     """
-  expect_run(plan, "", CommandResult { stdout: expected })
+  expect run_program(plan) == CommandResult { stdout: expected }
 }
 
 test "a laptop with no room for its file can be a bystander" with scenarios {
@@ -328,7 +311,7 @@ test "a laptop with no room for its file can be a bystander" with scenarios {
     mum              0 B             0 B        0 B
 
     """
-  expect_run(plan, "", CommandResult { exit_code: 1, stdout: expected })
+  expect run_program(plan) == CommandResult { exit_code: 1, stdout: expected }
 }
 
 test "a desktop stops fetching for a laptop that it has never heard from, after a day"
@@ -361,7 +344,7 @@ test "a desktop stops fetching for a laptop that it has never heard from, after 
     desktop        1.0 GB             0 B        0 B
 
     """
-  expect_run(plan, "--days 2", CommandResult { exit_code: 1, stdout: expected })
+  expect run_program(plan, "plan --days 2") == CommandResult { exit_code: 1, stdout: expected }
 }
 
 test "a desktop that's full for a missing laptop makes room for another child" with scenarios {
@@ -397,7 +380,7 @@ test "a desktop that's full for a missing laptop makes room for another child" w
     desktop        3.5 GB             0 B     1.5 GB
 
     """
-  expect_run(plan, "--days 2", CommandResult { exit_code: 1, stdout: expected })
+  expect run_program(plan, "plan --days 2") == CommandResult { exit_code: 1, stdout: expected }
 }
 
 test "a start line puts the weekday in the story and the summary" with scenarios {
@@ -427,7 +410,8 @@ test "a start line puts the weekday in the story and the summary" with scenarios
     ada         100.0 MB             0 B        0 B
 
     """
-  expect_run("start sun\n{tight}", "--story", CommandResult { exit_code: 1, stdout: expected })
+  expect run_program("start sun\n{tight}", "plan --story")
+    == CommandResult { exit_code: 1, stdout: expected }
 }
 
 test "school nights and weekends have their own hours" with scenarios {
@@ -458,7 +442,7 @@ test "school nights and weekends have their own hours" with scenarios {
     ada          20.0 GB             0 B        0 B
 
     """
-  expect_run(plan, "", CommandResult { stdout: expected })
+  expect run_program(plan) == CommandResult { stdout: expected }
 }
 
 test "day 1 may begin inside the previous night's window" with scenarios {
@@ -500,7 +484,7 @@ test "day 1 may begin inside the previous night's window" with scenarios {
     ada          15.0 GB             0 B        0 B
 
     """
-  expect_run(plan, "--story", CommandResult { stdout: expected })
+  expect run_program(plan, "plan --story") == CommandResult { stdout: expected }
 }
 
 test "windows before the first day word apply every day, and start may come last" with scenarios {
@@ -531,7 +515,7 @@ test "windows before the first day word apply every day, and start may come last
     ada          90.0 GB             0 B        0 B
 
     """
-  expect_run(plan, "", CommandResult { stdout: expected })
+  expect run_program(plan) == CommandResult { stdout: expected }
 }
 
 test "a plan whose hours name a day is refused without a start line" with scenarios {
@@ -541,7 +525,7 @@ test "a plan whose hours name a day is refused without a start line" with scenar
     device ada free 100GB hours mon-fri 17:00-18:00
     file update 20GB for ada
     """
-  expect_run(plan, "", refusal("ada's hours name a day, but there's no start line"))
+  expect run_program(plan) == refusal("ada's hours name a day, but there's no start line")
 }
 
 test "a weekend laptop holds no allowance on a school day" with scenarios {
@@ -578,7 +562,7 @@ test "a weekend laptop holds no allowance on a school day" with scenarios {
     ben           5.0 GB             0 B        0 B
 
     """
-  expect_run(plan, "", CommandResult { stdout: expected })
+  expect run_program(plan) == CommandResult { stdout: expected }
 }
 
 test "who is a bystander goes by the whole week" with scenarios {
@@ -612,7 +596,7 @@ test "who is a bystander goes by the whole week" with scenarios {
     mum              0 B             0 B        0 B
 
     """
-  expect_run(plan, "", CommandResult { stdout: expected })
+  expect run_program(plan) == CommandResult { stdout: expected }
 }
 
 test "a desktop fetches all week for a laptop that's only here on Saturdays" with scenarios {
@@ -648,7 +632,7 @@ test "a desktop fetches all week for a laptop that's only here on Saturdays" wit
     desktop        9.9 GB             0 B     9.9 GB
 
     """
-  expect_run(plan, "", CommandResult { stdout: expected })
+  expect run_program(plan) == CommandResult { stdout: expected }
 }
 
 test "a laptop that's due on Mondays and Thursdays is missing after four days" with scenarios {
@@ -685,7 +669,7 @@ test "a laptop that's due on Mondays and Thursdays is missing after four days" w
     desktop        7.0 GB             0 B        0 B
 
     """
-  expect_run(plan, "--days 6", CommandResult { exit_code: 1, stdout: expected })
+  expect run_program(plan, "plan --days 6") == CommandResult { exit_code: 1, stdout: expected }
 }
 
 test "a stream that's over the allowance is refused only if the run gets that far" with scenarios {
@@ -697,11 +681,9 @@ test "a stream that's over the allowance is refused only if the run gets that fa
     device ada free 60GB hours 16:00-19:00
     file update 2GB for ada
     """
-  scenarios.run(main, autostart: false, files: [("plan", plan.bytes)], () => {
-    expect run_command("plan --days 1").exit_code == 1
-    expect run_command("plan --story")
-      == refusal("the stream alone needs more than the allowance on day 2 Sat")
-  })
+  expect run_program(plan, "plan --days 1").exit_code == 1
+  expect run_program(plan, "plan --story")
+    == refusal("the stream alone needs more than the allowance on day 2 Sat")
 }
 
 test "a stream slows a download, and is counted until the run ends" with scenarios {
@@ -731,7 +713,7 @@ test "a stream slows a download, and is counted until the run ends" with scenari
     ada           6.0 GB             0 B        0 B
 
     """
-  expect_run(plan, "", CommandResult { stdout: expected })
+  expect run_program(plan) == CommandResult { stdout: expected }
 }
 
 test "a download speeds up again when the stream ends" with scenarios {
@@ -761,7 +743,7 @@ test "a download speeds up again when the stream ends" with scenarios {
     ada           9.0 GB             0 B        0 B
 
     """
-  expect_run(plan, "", CommandResult { stdout: expected })
+  expect run_program(plan) == CommandResult { stdout: expected }
 }
 
 test "a stream that runs past midnight counts on both days" with scenarios {
@@ -792,7 +774,7 @@ test "a stream that runs past midnight counts on both days" with scenarios {
     ada          15.0 GB             0 B        0 B
 
     """
-  expect_run(plan, "", CommandResult { stdout: expected })
+  expect run_program(plan) == CommandResult { stdout: expected }
 }
 
 test "a stream may have its own hours on some days" with scenarios {
@@ -826,7 +808,7 @@ test "a stream may have its own hours on some days" with scenarios {
     ada          21.0 GB             0 B        0 B
 
     """
-  expect_run(plan, "", CommandResult { stdout: expected })
+  expect run_program(plan) == CommandResult { stdout: expected }
 }
 
 test "the totals have a Streamed row even if nothing was streamed" with scenarios {
@@ -856,7 +838,7 @@ test "the totals have a Streamed row even if nothing was streamed" with scenario
     ada           3.0 GB             0 B        0 B
 
     """
-  expect_run(plan, "", CommandResult { stdout: expected })
+  expect run_program(plan) == CommandResult { stdout: expected }
 }
 
 test "a stream doesn't slow copies inside the house" with scenarios {
@@ -888,7 +870,7 @@ test "a stream doesn't slow copies inside the house" with scenarios {
     desktop        3.0 GB             0 B     3.0 GB
 
     """
-  expect_run(plan, "", CommandResult { stdout: expected })
+  expect run_program(plan) == CommandResult { stdout: expected }
 }
 
 test "a stream as fast as the internet is refused" with scenarios {
@@ -899,7 +881,7 @@ test "a stream as fast as the internet is refused" with scenarios {
     device ada free 60GB hours 16:00-19:00
     file update 3GB for ada
     """
-  expect_run(plan, "", refusal("the stream has to be slower than the internet"))
+  expect run_program(plan) == refusal("the stream has to be slower than the internet")
 }
 
 test "a stream's day words need a start line" with scenarios {
@@ -910,7 +892,7 @@ test "a stream's day words need a start line" with scenarios {
     device ada free 60GB hours 16:00-19:00
     file update 3GB for ada
     """
-  expect_run(plan, "", refusal("the stream's hours name a day, but there's no start line"))
+  expect run_program(plan) == refusal("the stream's hours name a day, but there's no start line")
 }
 
 test "a misspelt keyword's message lists every keyword" with scenarios {
@@ -922,7 +904,7 @@ test "a misspelt keyword's message lists every keyword" with scenarios {
     file game 3GB for ada
     """
   keywords = "start, allowance, internet, wifi, stream, device, file or close"
-  expect_run(plan, "", refusal("line 3: strem isn't {keywords}"))
+  expect run_program(plan) == refusal("line 3: strem isn't {keywords}")
 }
 
 test "a laptop that's on in the morning still has allowance for the evening" with scenarios {
@@ -954,7 +936,7 @@ test "a laptop that's on in the morning still has allowance for the evening" wit
     ben           1.5 GB             0 B        0 B
 
     """
-  expect_run(plan, "", CommandResult { stdout: expected })
+  expect run_program(plan) == CommandResult { stdout: expected }
 }
 
 test "a laptop that's back in the afternoon passes on what it can't use then" with scenarios {
@@ -986,7 +968,7 @@ test "a laptop that's back in the afternoon passes on what it can't use then" wi
     ben          17.0 GB             0 B        0 B
 
     """
-  expect_run(plan, "", CommandResult { stdout: expected })
+  expect run_program(plan) == CommandResult { stdout: expected }
 }
 
 test "a laptop fetches the piece that another went to bed without finishing" with scenarios {
@@ -1019,7 +1001,7 @@ test "a laptop fetches the piece that another went to bed without finishing" wit
     ben           3.0 GB          4.6 GB     3.0 GB
 
     """
-  expect_run(plan, "", CommandResult { stdout: expected })
+  expect run_program(plan) == CommandResult { stdout: expected }
 }
 
 test "a laptop copies at the wifi's speed, though the stream has made the pieces small"
@@ -1052,7 +1034,7 @@ test "a laptop copies at the wifi's speed, though the stream has made the pieces
     ada               0 B         15.0 GB        0 B
 
     """
-  expect_run(plan, "", CommandResult { stdout: expected })
+  expect run_program(plan) == CommandResult { stdout: expected }
 }
 
 test "Sunday's stream doesn't slow Monday's copy" with scenarios {
@@ -1085,7 +1067,7 @@ test "Sunday's stream doesn't slow Monday's copy" with scenarios {
     ada               0 B          1.6 GB        0 B
 
     """
-  expect_run(plan, "", CommandResult { stdout: expected })
+  expect run_program(plan) == CommandResult { stdout: expected }
 }
 
 test "a copy at 1Gbit takes six minutes for 45 GB" with scenarios {
@@ -1116,7 +1098,7 @@ test "a copy at 1Gbit takes six minutes for 45 GB" with scenarios {
     ada               0 B         45.0 GB        0 B
 
     """
-  expect_run(plan, "", CommandResult { stdout: expected })
+  expect run_program(plan) == CommandResult { stdout: expected }
 }
 
 test "a copy at 300Mbit loses no time to pieces that take part of a second" with scenarios {
@@ -1147,5 +1129,5 @@ test "a copy at 300Mbit loses no time to pieces that take part of a second" with
     ada               0 B         27.0 GB        0 B
 
     """
-  expect_run(plan, "", CommandResult { stdout: expected })
+  expect run_program(plan) == CommandResult { stdout: expected }
 }
