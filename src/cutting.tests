@@ -1,7 +1,6 @@
 import ./catalog { Catalog }
+import ./helpers { megabyte }
 import ./plan { parse }
-
-const megabyte = 1_000_000
 
 test piece_size_for {
   1, 1_000_000, 10_000_000, 99_000_000                 => 50_000_000

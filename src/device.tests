@@ -1,12 +1,12 @@
 // One device among three others, at any time of day. What it should ask for and send is worked out
 // from the generated numbers, and not with the device's code.
+import ./helpers { WholeHour }
 import ./hours { Window, hour, week }
 import ./house { House, Trouble }
 import ./payload { original }
 import ./plan { DevicePlan, FilePlan, FileSize, parse }
 import ./weeks { DayOfWeek, Laptop, plan_lines }
 
-type WholeHour = Int where 0 <= it < 24
 type HoursLeft = Int where 1 <= it <= 23
 type PieceNumber = Int where 0 <= it < 4
 

@@ -1,3 +1,5 @@
+import ./helpers { WholeHour }
+
 fn daily(text: Str) -> Hours {
   :daily(text.words().map(word => parse_window(word) else panic("not a window")))
 }
@@ -14,8 +16,6 @@ test "bedtime is where the last of the touching windows ends" {
   expect daily("0:00-12:00 11:00-24:00").time_left(hour) == day
   expect Hours.always.time_left(hour) == day
 }
-
-type WholeHour = Int where 0 <= it < 24
 
 test "the time to bed and to wake agree with counting the hours" (
   spans: List<(WholeHour, WholeHour)>,

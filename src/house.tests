@@ -1,8 +1,7 @@
+import ./helpers { clock, megabyte, window }
 import ./hours { hour, minute }
 import ./plan { parse }
 import ./tally { Progress }
-
-const megabyte = 1_000_000
 
 // The line brings in a megabyte a second.
 fn run(lines: Str, days: Size = 3, trouble: Trouble = Trouble {}) -> House {
@@ -18,13 +17,6 @@ fn run_with_large_pieces(lines: Str, days: Size = 3) -> House {
 }
 
 fn House.progress(self) -> List<Progress> { @tally.deliveries.map(delivery => delivery.progress) }
-
-fn clock(time: Int) -> Text { "{time % day / hour}:{(time % hour / minute).zero_pad(2)}" }
-
-// A window that's given in minutes from `start`, which may take it past noon or midnight.
-fn window(start: Int, from: Int, until: Int) -> Text {
-  "{clock(start + from * minute)}-{clock(start + until * minute)}"
-}
 
 // Scenes begin at midnight, before noon, in the evening and before midnight.
 const starts = [0, 11 * hour + 20 * minute, 19 * hour, 23 * hour + 20 * minute]

@@ -1,13 +1,12 @@
 // Generated households, with an onlooker who checks the rules as they run. It works out bedtimes,
 // closed lids, room and contents from the generated numbers, and not with the devices' code.
 import ./device { Device }
+import ./helpers { Chance, Span, megabyte }
 import ./hours { Time, day, hour, minute }
 import ./house { House, Trouble }
 import ./network { Faults }
 import ./payload { original }
 import ./plan { parse }
-
-const megabyte = 1_000_000
 
 // Every stay falls in the half hour after one of these times, so that stays often overlap.
 table PartOfDay | begins: Int {
@@ -21,7 +20,6 @@ const busy_time = 33 * minute
 
 type Minutes = Int where 0 <= it < 15
 type Megabytes = Int where 1 <= it <= 120
-type Chance = Int where 0 <= it <= 60
 
 data Stay { wakes: Minutes, extra: Minutes }
 
@@ -42,16 +40,13 @@ data Household {
   allowance: Megabytes,
   // A tight allowance is at most 50 MB, which is one piece of the usual size.
   is_tight: Bool,
-  drop: Chance,
-  repeat: Chance,
-  damage: Chance,
-  delay: Chance,
+  drop: Chance<60>,
+  repeat: Chance<60>,
+  damage: Chance<60>,
+  delay: Chance<60>,
   shutdowns: u8,
   seed: u8,
 }
-
-// In seconds from the start of the run.
-data Span { from: Int, until: Int }
 
 fn Stay.span(self, part: PartOfDay) -> Span {
   from = part.begins + @wakes * minute
@@ -84,8 +79,7 @@ fn Child.is_allowed_on(self, usual: PartOfDay, now: Int) -> Bool {
 }
 
 fn Child.is_closed(self, usual: PartOfDay, now: Int) -> Bool {
-  closed = (@lid else return false).span(usual)
-  closed.from <= now < closed.until
+  @lid is some(lid) and lid.span(usual).covers(now)
 }
 
 // Generated numbers tend to be small, and that should mean several pieces with room to spare.
@@ -103,13 +97,9 @@ fn Household.allowed_bytes(self) -> Int {
   megabyte * if @is_tight { 20 + @allowance / 4 } else { 100 + 4 * @allowance }
 }
 
-fn clock(time: Int) -> Text { "{time % day / hour}:{(time % hour / minute).zero_pad(2)}" }
-
-fn date(time: Int) -> Text { "day {time / day + 1} {clock(time)}" }
-
 fn Child.hours_text(self, usual: PartOfDay) -> Text {
   if @schedule is :always { return "always" }
-  @stays(usual).map(stay => "{clock(stay.from)}-{clock(stay.until)}").join(" ")
+  @stays(usual).map(stay => stay.window()).join(" ")
 }
 
 fn Household.start(self, last_line: Str = "") -> House {
@@ -117,11 +107,7 @@ fn Household.start(self, last_line: Str = "") -> House {
   var wanted_by = ["", ""].map(names => copy names)
   for number, child in @children() {
     text += "device d{number} free {child.free_bytes()}B hours {child.hours_text(@usual)}\n"
-    if child.lid is some(lid) {
-      closed = lid.span(@usual)
-      text += "close d{number} {date(closed.from)} until {date(closed.until)}\n"
-    }
-
+    if child.lid is some(lid) { text += lid.span(@usual).close_line("d{number}") }
     for file, is_wanted in child.wants {
       if is_wanted { wanted_by[file] += " d{number}" }
     }

@@ -1,17 +1,17 @@
 // Generated households whose pieces are large, as they are in an enormous download. One may take
 // minutes to copy and days to pay for, so it outlasts a stay.
-import ./hours { day, minute }
+import ./helpers { Chance, Span, clock, megabyte }
+import ./hours { day }
 import ./house { House, Trouble }
 import ./network { Faults }
 import ./plan { parse }
 
-const piece_size = 50_000_000
+const piece_size = 50 * megabyte
 
 type Minutes = Int where 0 <= it < 10
 type Pieces = Int where 1 <= it <= 2
 type Megabits = Int where 1 <= it <= 4
 type Megabytes = Int where 20 <= it <= 60
-type Chance = Int where 0 <= it <= 20
 
 // A break is a bedtime in each day, or a closed lid on the first.
 type Reason = bedtime | lid
@@ -27,27 +27,20 @@ data Household {
   sizes: [Pieces; 2],
   wifi: Megabits,
   tight_allowance: Megabytes?,
-  drop: Chance,
-  damage: Chance,
-  delay: Chance,
+  drop: Chance<20>,
+  damage: Chance<20>,
+  delay: Chance<20>,
   seed: u8,
 }
 
-// In minutes after midnight.
-data Span { from: Int, until: Int }
-
-fn Span.covers(self, time: Int) -> Bool { @from * minute <= time < @until * minute }
-
-fn clock(minutes: Int) -> Text { "0:{minutes.zero_pad(2)}" }
-
-fn Laptop.stay(self) -> Span { Span { from: 2 + @wakes, until: 12 + @wakes - @early } }
+fn Laptop.stay(self) -> Span { Span.of_minutes(2 + @wakes, 12 + @wakes - @early) }
 
 // It's none if the laptop's stay ends before it would be back.
 fn Laptop.break_for(self, reason: Reason) -> Span? {
   pause = try @pause
-  from = @stay().from + 1 + pause.after
-  until = from + 1 + pause.extra
-  if pause.reason == reason and until < @stay().until { Span { from, until } } else { none }
+  from = 1 + pause.after
+  away = Span.of_minutes(from, from + 1 + pause.extra, start: @stay().from)
+  if pause.reason == reason and away.until < @stay().until { away } else { none }
 }
 
 fn Laptop.is_on(self, now: Int) -> Bool {
@@ -60,7 +53,7 @@ fn Laptop.plan_lines(self, name: Str) -> Text {
   gap = @break_for(:bedtime).map(asleep => "{clock(asleep.from)} {clock(asleep.until)}-") else ""
   line = "device {name} free 1GB hours {clock(@stay().from)}-{gap}{clock(@stay().until)}\n"
   closed = @break_for(:lid) else return line
-  "{line}close {name} day 1 {clock(closed.from)} until day 1 {clock(closed.until)}\n"
+  line + closed.close_line(name)
 }
 
 fn Household.laptops(self) -> List<Laptop> {

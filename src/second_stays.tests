@@ -1,11 +1,10 @@
 // Generated households in which ada goes to bed before ben, and is on again later in the day. The
 // line brings in a megabyte a second, or half of that beside the stream.
-import ./hours { minute }
+import ./helpers { clock, megabyte, window }
+import ./hours { day, minute }
 import ./house { House, Trouble, simulate_plan }
 import ./network { Faults }
 import ./plan { parse }
-
-const megabyte = 1_000_000
 
 type Minutes = Int where 0 <= it < 20
 type Percent = Int where 1 <= it <= 100
@@ -20,20 +19,18 @@ data Household {
   stream_delay: Minutes?,
 }
 
-fn clock(minutes: Int) -> Text { "{minutes / 60}:{(minutes % 60).zero_pad(2)}" }
-
 fn Household.bedtime(self) -> Int { 2 + @first_stay }
 
 fn Household.ada_hours(self, back_at: Int) -> Text {
-  late = @late_stay.map(minutes => " {clock(24 * 60 - 1 - minutes)}-0:01") else ""
-  "0:00-{clock(@bedtime())} {clock(back_at)}-{clock(back_at + 10 + @second_stay)}{late}"
+  late = @late_stay.map(minutes => " {clock(day - (1 + minutes) * minute)}-0:01") else ""
+  "0:00-{clock(@bedtime() * minute)} {window(back_at * minute, 0, 10 + @second_stay)}{late}"
 }
 
 // The stream is on for ten minutes, and takes 300 MB.
 fn Household.run(self, allowance: Int, back_at: Int, lines: Str, trouble: Trouble) -> House {
   var text = "internet 8Mbit\n{lines}", streamed = 0
   if @stream_delay is some(delay) {
-    text += "\nstream 4Mbit hours {clock(back_at + delay)}-{clock(back_at + delay + 10)}"
+    text += "\nstream 4Mbit hours {window(back_at * minute, delay, delay + 10)}"
     streamed = 300 * megabyte
   }
 
@@ -56,7 +53,7 @@ test "a child with the time and the allowance has her file that day, whoever sta
   // Ben may be asleep when she's back, or share the line. Her extra hour leaves time for repeats.
   lines = """
     device ada free 1GB hours {household.ada_hours(back_at)} 2:00-3:00
-    device ben free {if ben == :idle { 0 } else { 10 }}GB hours 0:00-{clock(ben_sleeps)}
+    device ben free {if ben == :idle { 0 } else { 10 }}GB hours 0:00-{clock(ben_sleeps * minute)}
     file game {10 * size}MB for ada {if ben == :same_file { "ben" } else { "" }}
     {if ben == :own_file { "file film 10GB for ben" } else { "" }}
     """
@@ -76,7 +73,7 @@ test "what a laptop keeps for later is used, and the rest goes to one that can u
   back_at = ben_sleeps + household.gap
   lines = """
     device ada free {30 * size}MB hours {household.ada_hours(back_at)}
-    device ben free 7GB hours 0:00-{clock(ben_sleeps)}
+    device ben free 7GB hours 0:00-{clock(ben_sleeps * minute)}
     file game {30 * size}MB for ada
     file film 7GB for ben
     """

@@ -1,3 +1,4 @@
+import ./helpers { WholeHour }
 import ./hours { Stay, Window, hour }
 import ./plan { DevicePlan, FilePlan, parse }
 import ./weekdays { Weekday }
@@ -113,7 +114,6 @@ test speed_beside_stream {
   "5:00-8:00", "16:00-17:00"   => 1000
 }
 
-type WholeHour = Int where 0 <= it < 24
 type Length = Int where 1 <= it < 24
 
 data Laptop { wakes: WholeHour, length: Length, wants: Bool, has_room: Bool }

@@ -1,6 +1,7 @@
 // Generated households whose hours differ from day to day, with an onlooker who checks the rules as
 // they run. It works out the hours from the generated numbers, and not with the devices' code.
-import ./hours { day, hour, minute }
+import ./helpers { Chance, Span, megabyte }
+import ./hours { day, minute }
 import ./house { House, Trouble }
 import ./network { Faults }
 import ./plan { parse }
@@ -40,14 +41,12 @@ fn Visit.length(self) -> Int {
   if @kind == :all_day { day } else { (1 + @extra) * minute }
 }
 
-fn clock(time: Int) -> Text { "{time % day / hour}:{(time % hour / minute).zero_pad(2)}" }
-
 fn Visit.text(self) -> Text {
   range = if @more_days == 0 { "" } else { "-{day_names[(@first + @more_days) % 7]}" }
   window = if @kind == :all_day {
     "always"
   } else {
-    "{clock(@from())}-{clock(@from() + @length())}"
+    Span { from: @from(), until: @from() + @length() }.window()
   }
 
   "{day_names[@first]}{range} {window}"
@@ -73,7 +72,6 @@ pub fn plan_lines(start: DayOfWeek, laptops: [Laptop]) -> Text {
 }
 
 type Megabytes = Int where 1 <= it <= 100
-type Chance = Int where 0 <= it <= 40
 
 // The first two want the file.
 data Household {
@@ -81,14 +79,14 @@ data Household {
   laptops: [Laptop; 3],
   size: Megabytes,
   allowance: Megabytes,
-  drop: Chance,
-  damage: Chance,
-  delay: Chance,
-  shutdowns: Chance,
+  drop: Chance<40>,
+  damage: Chance<40>,
+  delay: Chance<40>,
+  shutdowns: Chance<40>,
   seed: u8,
 }
 
-fn Household.allowed_bytes(self) -> Int { (100 + @allowance) * 1_000_000 }
+fn Household.allowed_bytes(self) -> Int { (100 + @allowance) * megabyte }
 
 fn Household.house(self, allowance: Int, last_line: Str = "") -> House {
   lines = "allowance {allowance}B\nfile game {50 + @size}MB for d0 d1\n{last_line}"
