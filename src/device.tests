@@ -5,7 +5,31 @@ import ./hours { Window, hour, week }
 import ./house { House, Trouble }
 import ./payload { original }
 import ./plan { DevicePlan, FilePlan, FileSize, parse }
+import ./shares { WeekOfShares }
 import ./weeks { DayOfWeek, Laptop, plan_lines }
+
+const no_shares: WeekOfShares = [0; 7]
+
+// A report from another device, which has these pieces and no allowance.
+fn report_to(
+  device: Device,
+  from: Size,
+  sent_at: Time,
+  pieces: [Size] = [],
+  asks: Size? = none,
+  asks_for_help: Size? = none,
+) -> Message {
+  help = asks_for_help.map(piece => Ask { pieces: [piece], source: device.me })
+  report = Report {
+    sent_at,
+    holds: List.filled_by(device.shelf.slots.size, piece => pieces.has(piece)),
+    asking: asks.map(piece => Ask { pieces: [piece], source: device.me }),
+    also_asking: if help is some(request) { [request] } else { [] },
+    statement: Purse(from, List.filled(device.peers.size + 1, no_shares)).statement(),
+  }
+
+  Message { from, to: device.me, body: :report(Frozen.of(report)) }
+}
 
 type HoursLeft = Int where 1 <= it <= 23
 type PieceNumber = Int where 0 <= it < 4
@@ -23,15 +47,8 @@ fn Scene.device_plan(self, hours_left: HoursLeft) -> DevicePlan {
   DevicePlan { name: "", free: 4, hours: :daily([window]) }
 }
 
-fn report_of(other: Other, number: Size, sent_at: Time) -> Message {
-  report = Report {
-    sent_at,
-    holds: copy other.has,
-    asking: other.asks.map(piece => Ask { pieces: [piece], source: 0 }),
-    statement: Purse(number, [[0; 7]; 4]).statement(),
-  }
-
-  Message { from: number, to: 0, body: :report(Frozen.of(report)) }
+fn Other.pieces(self) -> List<Size> {
+  List.filled_by(4, piece => Size(piece)).filter(piece => @has[piece])
 }
 
 fn Scene.device(self) -> Device {
@@ -53,7 +70,7 @@ fn Scene.device(self) -> Device {
     heard_at = @now() - if is_silent { minute } else { 0 }
     for at, other in @others {
       if other.is_silent == is_silent {
-        _ = device.hear(heard_at, report_of(other, at + 1, heard_at))
+        _ = device.hear(heard_at, report_to(device, at + 1, heard_at, other.pieces(), other.asks))
       }
     }
   }
@@ -65,16 +82,14 @@ fn Scene.holders(self, piece: Size) -> List<Other> {
   @others.filter(other => not other.is_silent and other.has[piece])
 }
 
-fn Scene.is_missing_somewhere(self, piece: Size) -> Bool {
-  @others.any(other => not other.has[piece])
-}
+fn Scene.another_lacks(self, piece: Size) -> Bool { @others.any(other => not other.has[piece]) }
 
 // How soon the piece goes out of reach, and then how rare it is. It's none if the device wouldn't
 // ask for it: it only rescues a piece that someone lacks, from holders that all sleep before it.
 fn Scene.urgency(self, piece: Size) -> (Int, Int)? {
   holders = @holders(piece)
   hours_left = try holders.map(holder => Int(holder.hours_left)).max()
-  is_wanted = piece < 2 or (@is_missing_somewhere(piece) and hours_left < @hours_left)
+  is_wanted = piece < 2 or (@another_lacks(piece) and hours_left < @hours_left)
   if is_wanted and not @has[piece] { (hours_left, holders.size) } else { none }
 }
 
@@ -111,14 +126,11 @@ test "a device changes its request as soon as it hears of a more urgent piece" {
   expect ask_of(edit device, now) == Ask { pieces: [0], source: 2 }
   expect device.act(now + 1).is_empty()
 
-  _ = device.hear(
-    now + 2,
-    report_of(Other { ..early, has: [false, true, false, false] }, 1, now + 1),
-  )
+  _ = device.hear(now + 2, report_to(device, from: 1, sent_at: now + 1, pieces: [1]))
   expect ask_of(edit device, now + 2) == Ask { pieces: [1], source: 1 }
 
   // An older report that arrives late doesn't undo that.
-  _ = device.hear(now + 3, report_of(early, 1, now))
+  _ = device.hear(now + 3, report_to(device, from: 1, sent_at: now))
   for second in 3..7 { _ = device.act(now + second) }
   expect ask_of(edit device, now + 7) == Ask { pieces: [1], source: 1 }
 }
@@ -135,7 +147,7 @@ test "a device sends the rarest piece that it's asked for" (scene: Scene) {
   requested = scene.others
     .filter(other => not other.is_silent)
     .filter_map(other => other.asks)
-    .filter(piece => scene.has[piece] and (piece < 2 or scene.is_missing_somewhere(piece)))
+    .filter(piece => scene.has[piece] and (piece < 2 or scene.another_lacks(piece)))
 
   expect sent.map(((_, piece)) => scene.holders(piece).size).first()
     == requested.map(piece => scene.holders(piece).size).min()
@@ -160,8 +172,8 @@ test "the first to sleep waits for the next request for its own pieces, until th
   expect pieces_in(device.act(scene.now())) == [(2, 1)]
   expect pieces_in(device.act(scene.now() + 1)).is_empty()
 
-  done = Other { ..scene.others[1], has: [false, true, false, false], asks: none }
-  _ = device.hear(scene.now() + 2, report_of(done, 2, scene.now() + 1))
+  done = report_to(device, from: 2, sent_at: scene.now() + 1, pieces: [1])
+  _ = device.hear(scene.now() + 2, done)
   expect pieces_in(device.act(scene.now() + 2)) == [(1, 0)]
 }
 
@@ -178,22 +190,12 @@ test "a device that stays up later doesn't wait" {
   expect pieces_in(device.act(scene.now() + 1)) == [(1, 0)]
 }
 
-fn help_request(other: Other, number: Size, piece: Size, now: Time) -> Message {
-  :report(report) = report_of(other, number, now).body else panic("it makes a report")
-  also_asking: List<Ask> = [Ask { pieces: [piece], source: 0 }]
-  Message {
-    from: number,
-    to: 0,
-    body: :report(Frozen.of(Report { ..report.value, asking: none, also_asking })),
-  }
-}
-
 test "a request for help waits for another's main request, unless nobody else has the piece" {
   scene = two_requests(19, hours_left: each(1, 3))
   (piece, first_served) = each((0, 1), (1, 2))
   var device = scene.device()
   device.peer(1).served_at = scene.now() - 1
-  _ = device.hear(scene.now(), help_request(scene.others[1], 2, piece, scene.now()))
+  _ = device.hear(scene.now(), report_to(device, 2, scene.now(), asks_for_help: piece))
   expect pieces_in(device.act(scene.now())) == [(first_served, piece)]
 }
 
@@ -216,15 +218,12 @@ test "a copy isn't kept if the one who needs it has gone missing by the time it 
   expect device.hear(day, copy_of(1, from: 2)) == :unwanted
 }
 
-fn empty_report(sent_at: Time) -> Message {
-  report = Report { sent_at, holds: [false, false], statement: Purse(1, [[0; 7]; 3]).statement() }
-  Message { from: 1, to: 0, body: :report(Frozen.of(report)) }
-}
-
 test "any message starts the 24 hours again, even a piece or a report that was overtaken" {
   var device = carrier()
-  _ = device.hear(hour, empty_report(hour - 1))
-  _ = device.hear(2 * hour, each(empty_report(2 * hour - 1), empty_report(0), copy_of(0, from: 1)))
+  _ = device.hear(hour, report_to(device, from: 1, sent_at: hour - 1))
+  newer = report_to(device, from: 1, sent_at: 2 * hour - 1)
+  overtaken = report_to(device, from: 1, sent_at: 0)
+  _ = device.hear(2 * hour, each(newer, overtaken, copy_of(0, from: 1)))
   expect not device.peer(1).is_missing(26 * hour - 1) and device.peer(1).is_missing(26 * hour)
 }
 
@@ -240,15 +239,9 @@ fn full_carrier(carried: [FileSize], for_ada: FileSize, also_for_ada: Size? = no
   plan = Plan { allowance: 300, internet: 1, wifi: 100, devices, files }
   var device = Device(plan, Catalog(sizes, sizes), 0)
   for piece, size in carried { _ = device.shelf.store(piece, original(piece, 0, size)) }
-  _ = device.hear(day - 20, holding(device, [], from: 2, now: day - 20))
+  _ = device.hear(day - 20, report_to(device, from: 2, sent_at: day - 20))
   for now in day - 20..day { _ = device.act(now) }
   device
-}
-
-fn holding(device: Device, pieces: [Size], from: Size, now: Time) -> Message {
-  holds = List.filled_by(device.shelf.slots.size, piece => pieces.has(piece))
-  report = Report { sent_at: now, holds, statement: Purse(from, [[0; 7]; 3]).statement() }
-  Message { from, to: 0, body: :report(Frozen.of(report)) }
 }
 
 fn sent_by_ada(piece: Size, payload: Payload) -> Message {
@@ -287,7 +280,7 @@ test "of the pieces that would each make room, a carrier lets go of the smallest
 test "a carrier lets go of nothing for a damaged copy, or one that nobody needs" {
   var device = full_carrier([3], for_ada: 3)
   expect device.hear(day, sent_by_ada(1, original(1, 0, 3).damaged())) == :damaged
-  _ = device.hear(day, holding(device, [1], from: 2, now: day))
+  _ = device.hear(day, report_to(device, from: 2, sent_at: day, pieces: [1]))
   expect device.hear(day, sent_by_ada(1, original(1, 0, 3))) == :unwanted
   expect device.shelf.has(0)
 }
@@ -295,7 +288,7 @@ test "a carrier lets go of nothing for a damaged copy, or one that nobody needs"
 test "a carrier first uses room that it has just heard is free" {
   var device = full_carrier([3, 3], for_ada: 3, also_for_ada: 0)
   device.peer(1).report = Frozen.of(Report { sent_at: 0, holds: [true, false, false] })
-  _ = device.hear(day, holding(device, [0], from: 2, now: day))
+  _ = device.hear(day, report_to(device, from: 2, sent_at: day, pieces: [0]))
   expect device.hear(day, sent_by_ada(2, original(2, 0, 3))) == :stored
   expect device.shelf.holdings == [false, true, true]
 }
@@ -303,13 +296,13 @@ test "a carrier first uses room that it has just heard is free" {
 test "a carrier keeps a piece until the first byte of another comes, and its owner may be back" {
   is_back = each(false, true)
   var device = full_carrier([3], for_ada: 3)
-  _ = device.hear(day, holding(device, [], from: 2, now: day))
+  _ = device.hear(day, report_to(device, from: 2, sent_at: day))
   device.note_change()
   _ = device.act(day)
   expect device.fetch == 1 and device.shelf.has(0)
 
   if is_back {
-    _ = device.hear(day + 1, holding(device, [], from: 1, now: day))
+    _ = device.hear(day + 1, report_to(device, from: 1, sent_at: day))
   }
 
   for now in day + 1..=day + notice_time { _ = device.act(now) }
