@@ -1,35 +1,33 @@
+// Ways to run a house, and when a run ends. Each rule's own tests are in rules/.
 import ./helpers { clock, megabyte, window }
 import ./hours { hour, minute }
 import ./plan { parse }
 import ./tally { Progress }
 
 // The line brings in a megabyte a second.
-fn run(lines: Str, days: Size = 3, trouble: Trouble = Trouble {}) -> House {
+pub fn run(lines: Str, days: Size = 3, trouble: Trouble = Trouble {}) -> House {
   simulate_plan(parse("internet 8Mbit\n{lines}"), trouble, days, _ => {})
 }
 
 // Pieces are 50 MB whatever the allowance and the wifi, as they are in a download of 100 GB.
-fn run_with_large_pieces(lines: Str, days: Size = 3) -> House {
+pub fn run_with_large_pieces(lines: Str, days: Size = 3) -> House {
   plan = parse("internet 8Mbit\n{lines}")
   var house = House.with_piece_sizes(plan, Trouble {}, plan.files.map(_ => FileSize(50 * megabyte)))
   while house.now < days * day and house.tally.is_waiting() { house.tick() }
   house
 }
 
-fn House.progress(self) -> List<Progress> { @tally.deliveries.map(delivery => delivery.progress) }
+pub fn progress_in(house: House) -> List<Progress> {
+  house.tally.deliveries.map(delivery => delivery.progress)
+}
 
 // Scenes begin at midnight, before noon, in the evening and before midnight.
 const starts = [0, 11 * hour + 20 * minute, 19 * hour, 23 * hour + 20 * minute]
 
 test "a device alone listens for ten seconds, and then fetches at the line's speed" {
   house = run("allowance 1GB\ndevice ada free 1GB hours 1:00-2:00\nfile game 120MB for ada")
-  expect house.progress() == [:ready(hour + 129)]
+  expect progress_in(house) == [:ready(hour + 129)]
   expect house.meter == [120 * megabyte] and house.tally.fetched_twice == 0
-}
-
-test "a download stops at bedtime, and goes on from the same byte" {
-  house = run("allowance 1GB\ndevice ada free 1GB hours 0:00-0:02\nfile game 130MB for ada")
-  expect house.meter == [110 * megabyte, 20 * megabyte]
 }
 
 test "an allowance smaller than a piece is used in full each day" {
@@ -60,7 +58,7 @@ test "a file that doesn't fit isn't fetched, and one that's unfinished isn't rea
     file game 100MB for ada
     """
   house = run(plan, days: 1)
-  expect house.progress() == [:no_room, :waiting(50 * megabyte)]
+  expect progress_in(house) == [:no_room, :waiting(50 * megabyte)]
   expect house.meter == [99 * megabyte]
 }
 
@@ -73,7 +71,7 @@ test "if no device keeps a file, the run ends at once, whatever the allowance" {
     file huge 2GB for ada
     """
   house = run(plan)
-  expect house.progress() == [:no_room] and house.now == 0
+  expect progress_in(house) == [:no_room] and house.now == 0
 }
 
 test "devices that are never on together each fetch the file" {
@@ -109,7 +107,7 @@ test "three devices split a file evenly, and fetch nothing twice" {
     """
   house = run(plan)
   expect house.tally.traffic.all(traffic => traffic.fetched == 200 * megabyte)
-  expect house.progress().all(progress => progress is :ready(time) and time < 660)
+  expect progress_in(house).all(progress => progress is :ready(time) and time < 660)
 }
 
 test "devices that choose the same piece settle it before either fetches a byte" {
@@ -170,7 +168,7 @@ test "a device waits for a holder who is due back before its own bedtime" {
     """
   house = run(plan)
   expect not house.tally.is_waiting() and house.meter == [900 * megabyte]
-  expect house.progress()[1] is :ready(time) and time > start + 35 * minute
+  expect progress_in(house)[1] is :ready(time) and time > start + 35 * minute
 }
 
 test "the last piece that a device fetches is copied before it sleeps" {
@@ -182,7 +180,7 @@ test "the last piece that a device fetches is copied before it sleeps" {
     file game 1.5GB for ada ben
     """
   house = run(plan, days: 1)
-  expect house.progress()[1] is :ready(_) and house.meter == [1500 * megabyte]
+  expect progress_in(house)[1] is :ready(_) and house.meter == [1500 * megabyte]
 }
 
 test "a desktop rescues pieces from a laptop, for a child who comes on after it sleeps" {
@@ -307,7 +305,7 @@ test "with no time to save everything, the pieces of the first to sleep are save
     file second 300MB for ada cleo
     """
   house = run(plan)
-  [_, _, :ready(first), :ready(second)] = house.progress() else panic("cleo has both")
+  [_, _, :ready(first), :ready(second)] = progress_in(house) else panic("cleo has both")
   expect second <= 32 * 60 < first
   expect house.meter == [600 * megabyte]
 }
@@ -346,7 +344,7 @@ test "of two with the same bedtime, one doesn't take turns between its own piece
   house = run(plan)
 
   // Cleo and dan both ask ada, who has time to send five pieces. Only she has the four for dan.
-  expect house.progress()[4] is :ready(time) and time < start + 31 * minute
+  expect progress_in(house)[4] is :ready(time) and time < start + 31 * minute
   expect house.tally.traffic[3].fetched == 0
 }
 
@@ -361,8 +359,8 @@ test "when a laptop closes for good, the other takes over, and fetches its piece
   house = run(plan, days: 1)
 
   // Ada had passed on her first piece. Ben waits a quarter of an hour for her unfinished one.
-  expect house.progress()[0] == :waiting(100 * megabyte)
-  expect house.progress()[1] is :ready(time) and 18 * 60 < time < 20 * 60
+  expect progress_in(house)[0] == :waiting(100 * megabyte)
+  expect progress_in(house)[1] is :ready(time) and 18 * 60 < time < 20 * 60
   expect house.tally.fetched_twice == house.tally.traffic[0].fetched - 50 * megabyte
   expect house.tally.shutdowns == 1
 }
@@ -393,12 +391,6 @@ test "a piece that's on its way to a laptop when it closes doesn't arrive" {
   expect not house.tally.is_waiting() and house.meter == [300 * megabyte]
 }
 
-test "hours that run past midnight end at the bedtime after it" {
-  house = run("allowance 1GB\ndevice ada free 1GB hours 23:58-0:01\nfile game 250MB for ada")
-  expect house.meter == [(50 + 110) * megabyte, (60 + 30) * megabyte]
-  expect house.progress() == [:ready(2 * day - 2 * 60 + 39)]
-}
-
 test "bytes that a shutdown loses still count against the allowance" {
   plan = """
     allowance 150MB
@@ -414,7 +406,7 @@ test "bytes that a shutdown loses still count against the allowance" {
 test "damaged pieces are never counted, and their repeats never break the allowance" {
   plan = "allowance 400MB\ndevice ada free 1GB hours 0:00-0:20\nfile game 100MB for ada"
   house = run(plan, days: 1, trouble: Trouble { network: Faults { damage: 100 } })
-  expect house.progress() == [:waiting(0)] and house.tally.damaged_pieces == 8
+  expect progress_in(house) == [:waiting(0)] and house.tally.damaged_pieces == 8
   expect house.meter == [400 * megabyte] and house.tally.fetched_twice == 350 * megabyte
 }
 
@@ -441,7 +433,7 @@ test "a device doesn't get a piece that was sent while it was asleep or closed" 
   house = run_with_large_pieces(plan)
 
   // The piece takes 400 seconds, and ada's first minute is too short for it.
-  expect house.progress()[1] is :ready(time) and time >= 19 * hour + 6 * minute + 400
+  expect progress_in(house)[1] is :ready(time) and time >= 19 * hour + 6 * minute + 400
   expect house.meter == [50 * megabyte]
 }
 
@@ -472,7 +464,7 @@ test "a rescue that there's no time for doesn't keep a child from her own file" 
   house = run_with_large_pieces(plan, days: 10)
 
   // A piece takes 400 seconds. Ada has 180 with cleo, and 480 with the desktop.
-  expect house.progress()[2] is :ready(time) and time < day
+  expect progress_in(house)[2] is :ready(time) and time < day
 }
 
 test "a file that fits nowhere doesn't stop another from getting ready" {
@@ -485,7 +477,7 @@ test "a file that fits nowhere doesn't stop another from getting ready" {
     close ada day 2 19:05 until day 2 19:06
     """
   house = run(plan)
-  expect house.progress() is [:ready(_), :no_room] and house.tally.fetched_twice == 0
+  expect progress_in(house) is [:ready(_), :no_room] and house.tally.fetched_twice == 0
 }
 
 test "a laptop that's closed when its hours begin keeps its unfinished piece" {
@@ -563,7 +555,7 @@ test "a desktop doesn't rescue pieces that only a missing laptop needs" {
     close cleo day 1 0:00
     """
   house = run(plan)
-  expect house.progress() is [:ready(_), :waiting(0)] and house.meter.sum() == 500 * megabyte
+  expect progress_in(house) is [:ready(_), :waiting(0)] and house.meter.sum() == 500 * megabyte
   expect house.tally.traffic[2].received == rescued
 }
 
@@ -580,7 +572,7 @@ test "a desktop goes on carrying between two children when the third is gone for
   house = run(plan)
 
   // Cleo still holds her quarter of the allowance.
-  expect house.progress() is [:ready(_), :ready(_), :waiting(0)]
+  expect progress_in(house) is [:ready(_), :ready(_), :waiting(0)]
   expect house.meter == [150 * megabyte, 150 * megabyte, 100 * megabyte]
   expect house.tally.fetched_twice == 0
 }
@@ -622,7 +614,7 @@ test "a device fetches at the speed that the stream leaves, and then at the line
     device ada free 1GB hours 1:00-2:00
     file game 32.5MB for ada
     """)
-  expect house.progress() == [:ready(hour + 79)]
+  expect progress_in(house) == [:ready(hour + 79)]
   expect house.tally.streamed == 90 * megabyte and house.meter == [122_500_000]
 }
 
@@ -640,7 +632,7 @@ test "the devices leave room in the allowance for a stream before, during or aft
 test "a stream may take the whole allowance, and not a byte more" {
   lines = "stream 4Mbit hours 2:00-2:02\ndevice ada free 1GB hours 1:00-1:10\nfile game 1MB for ada"
   house = run("allowance 60MB\n{lines}")
-  expect house.meter == [60 * megabyte; 3] and house.progress() == [:waiting(0)]
+  expect house.meter == [60 * megabyte; 3] and progress_in(house) == [:waiting(0)]
   expect run("allowance 59999999B\n{lines}") fails StreamOverAllowance { days_gone: 0 }
 }
 
@@ -687,8 +679,8 @@ test "a carrier keeps allowance only for a child who will be on with it later" {
 // hour.
 fn is_ready_despite_shutdowns(plan: Str) -> Bool {
   var house = House(parse(plan), Trouble { shutdowns: 24 })
-  while house.now < 30 * day and house.progress()[0] is :waiting(_) { house.tick() }
-  house.progress()[0] is :ready(_)
+  while house.now < 30 * day and progress_in(house)[0] is :waiting(_) { house.tick() }
+  progress_in(house)[0] is :ready(_)
 }
 
 test "an album gets ready beside a stream that leaves almost nothing, with or without a huge game" {

@@ -1,4 +1,4 @@
-// These tests run the real main on a simulated machine.
+// The command: its summary, story, options and refusals. Each rule's own tests are in rules/.
 import server/scenarios { CommandResult, run_command }
 
 const apart = """
@@ -34,8 +34,8 @@ const eventful = """
   close ben day 1 0:02 until day 1 0:10
   """
 
-// Runs the program once, on a new machine whose only file is named "plan".
-fn run_program(plan: Str, arguments: Str = "plan") -> CommandResult {
+// Runs the real main once, on a new simulated machine whose only file is named "plan".
+pub fn run_program(plan: Str, arguments: Str = "plan") -> CommandResult {
   var outcome: CommandResult? = none
   scenarios.run(main, autostart: false, files: [("plan", plan.bytes)], () => {
     outcome = run_command(arguments)
@@ -44,7 +44,7 @@ fn run_program(plan: Str, arguments: Str = "plan") -> CommandResult {
   outcome else panic("the scene has run")
 }
 
-fn refusal(message: Str) -> CommandResult {
+pub fn refusal(message: Str) -> CommandResult {
   CommandResult { exit_code: 2, stderr: "household: {message}\n" }
 }
 
@@ -215,35 +215,6 @@ test "damaged pieces include those that were fetched for another device" with sc
     == CommandResult { exit_code: 1, stdout: expected }
 }
 
-test "a device whose window is 0:00-24:00 works through midnight" with scenarios {
-  plan = """
-    allowance 1GB
-    internet 8Mbit
-    device ada free 5GB hours 0:00-24:00
-    file game 1.5GB for ada
-    """
-  expected = """
-    For  File    Size  Ready
-    ada  game  1.5 GB  day 2 00:08
-
-    Delivered         1.5 GB
-    Downloaded        1.5 GB
-    Fetched twice        0 B
-    Messages dropped       0
-    Damaged pieces         0
-    Sudden shutdowns       0
-
-    Day  Downloaded  Allowance
-    1        1.0 GB     1.0 GB
-    2      500.0 MB     1.0 GB
-
-    Device  From outside  From the house  Passed on
-    ada           1.5 GB             0 B        0 B
-
-    """
-  expect run_program(plan) == CommandResult { stdout: expected }
-}
-
 test "parents' laptops that are never on with the child's take none of the allowance"
     with scenarios {
   plan = """
@@ -412,120 +383,6 @@ test "a start line puts the weekday in the story and the summary" with scenarios
     """
   expect run_program("start sun\n{tight}", "plan --story")
     == CommandResult { exit_code: 1, stdout: expected }
-}
-
-test "school nights and weekends have their own hours" with scenarios {
-  plan = """
-    start fri
-    allowance 30GB
-    internet 8Mbit
-    device ada free 100GB hours mon-fri 17:00-18:00 sat,sun 10:00-14:00
-    file update 20GB for ada
-    """
-  expected = """
-    For  File       Size  Ready
-    ada  update  20.0 GB  day 3 Sun 10:33
-
-    Delivered         20.0 GB
-    Downloaded        20.0 GB
-    Fetched twice         0 B
-    Messages dropped        0
-    Damaged pieces          0
-    Sudden shutdowns        0
-
-    Day    Downloaded  Allowance
-    1 Fri      3.5 GB    30.0 GB
-    2 Sat     14.3 GB    30.0 GB
-    3 Sun      2.0 GB    30.0 GB
-
-    Device  From outside  From the house  Passed on
-    ada          20.0 GB             0 B        0 B
-
-    """
-  expect run_program(plan) == CommandResult { stdout: expected }
-}
-
-test "day 1 may begin inside the previous night's window" with scenarios {
-  plan = """
-    start sat
-    allowance 30GB
-    internet 8Mbit
-    device ada free 100GB hours fri,sat 22:00-1:00
-    file update 15GB for ada
-    """
-  expected = """
-    day 1 Sat 00:00  ada comes on
-    day 1 Sat 01:00  ada goes to bed with 3.5 GB, of which 3.5 GB is on no other device
-    day 1 Sat 22:00  ada comes on
-    day 2 Sun 01:00  ada goes to bed with 14.3 GB, of which 14.3 GB is on no other device
-    day 7 Fri 22:00  ada comes on
-    day 7 Fri 22:10  update is ready for ada
-
-    For  File       Size  Ready
-    ada  update  15.0 GB  day 7 Fri 22:10
-
-    Delivered         15.0 GB
-    Downloaded        15.0 GB
-    Fetched twice         0 B
-    Messages dropped        0
-    Damaged pieces          0
-    Sudden shutdowns        0
-
-    Day    Downloaded  Allowance
-    1 Sat     10.7 GB    30.0 GB
-    2 Sun      3.6 GB    30.0 GB
-    3 Mon         0 B    30.0 GB
-    4 Tue         0 B    30.0 GB
-    5 Wed         0 B    30.0 GB
-    6 Thu         0 B    30.0 GB
-    7 Fri    620.0 MB    30.0 GB
-
-    Device  From outside  From the house  Passed on
-    ada          15.0 GB             0 B        0 B
-
-    """
-  expect run_program(plan, "plan --story") == CommandResult { stdout: expected }
-}
-
-test "windows before the first day word apply every day, and start may come last" with scenarios {
-  plan = """
-    allowance 100GB
-    internet 8Mbit
-    device ada free 200GB hours 7:00-7:30 sun-mon always
-    file update 90GB for ada
-    start sat
-    """
-  expected = """
-    For  File       Size  Ready
-    ada  update  90.0 GB  day 3 Mon 00:30
-
-    Delivered         90.0 GB
-    Downloaded        90.0 GB
-    Fetched twice         0 B
-    Messages dropped        0
-    Damaged pieces          0
-    Sudden shutdowns        0
-
-    Day    Downloaded  Allowance
-    1 Sat      1.7 GB   100.0 GB
-    2 Sun     86.3 GB   100.0 GB
-    3 Mon      1.8 GB   100.0 GB
-
-    Device  From outside  From the house  Passed on
-    ada          90.0 GB             0 B        0 B
-
-    """
-  expect run_program(plan) == CommandResult { stdout: expected }
-}
-
-test "a plan whose hours name a day is refused without a start line" with scenarios {
-  plan = """
-    allowance 30GB
-    internet 8Mbit
-    device ada free 100GB hours mon-fri 17:00-18:00
-    file update 20GB for ada
-    """
-  expect run_program(plan) == refusal("ada's hours name a day, but there's no start line")
 }
 
 test "a weekend laptop holds no allowance on a school day" with scenarios {
