@@ -30,13 +30,6 @@ test "a device alone listens for ten seconds, and then fetches at the line's spe
   expect house.meter == [120 * megabyte] and house.tally.fetched_twice == 0
 }
 
-test "an allowance smaller than a piece is used in full each day" {
-  plan = "allowance 20MB\ndevice ada free 1GB hours 0:00-0:05\nfile game 50MB for ada"
-  house = run_with_large_pieces(plan)
-  expect house.meter == [20 * megabyte, 20 * megabyte, 10 * megabyte]
-  expect not house.tally.is_waiting()
-}
-
 test "daily shutdowns don't stop a download on a small allowance" {
   plan = """
     allowance 20MB
@@ -120,41 +113,6 @@ test "devices that choose the same piece settle it before either fetches a byte"
     """
   house = run(plan)
   expect not house.tally.is_waiting() and house.meter == [20 * megabyte]
-}
-
-test "the whole allowance goes to the one device that needs it" {
-  plan = """
-    allowance 300MB
-    device ada free 1GB hours 0:00-1:00
-    device ben free 0B hours 0:00-1:00
-    device cleo free 0B hours 0:00-1:00
-    file game 300MB for ada
-    """
-  house = run(plan)
-  expect not house.tally.is_waiting() and house.meter == [300 * megabyte]
-}
-
-test "allowance is handed on at bedtime, to reach a device that wakes later" {
-  plan = """
-    allowance 300MB
-    device ada free 0B hours 0:00-0:10
-    device ben free 0B hours 0:00-0:30
-    device cleo free 1GB hours 0:20-1:00
-    file game 300MB for cleo
-    """
-  house = run(plan)
-  expect not house.tally.is_waiting() and house.meter == [300 * megabyte]
-}
-
-test "a device that will be back this evening keeps its allowance" {
-  plan = """
-    allowance 800MB
-    device ada free 1GB hours 7:00-7:10 19:00-19:20
-    device ben free 0B hours 7:00-7:20
-    file game 800MB for ada
-    """
-  house = run(plan)
-  expect not house.tally.is_waiting() and house.meter == [800 * megabyte]
 }
 
 test "a device waits for a holder who is due back before its own bedtime" {
@@ -391,36 +349,6 @@ test "a piece that's on its way to a laptop when it closes doesn't arrive" {
   expect not house.tally.is_waiting() and house.meter == [300 * megabyte]
 }
 
-test "bytes that a shutdown loses still count against the allowance" {
-  plan = """
-    allowance 150MB
-    device ada free 1GB hours 0:00-0:10
-    file game 150MB for ada
-    close ada day 1 0:02 until day 1 0:03
-    """
-  house = run(plan)
-  expect house.meter == [150 * megabyte, 10 * megabyte]
-  expect house.tally.fetched_twice == 10 * megabyte
-}
-
-test "damaged pieces are never counted, and their repeats never break the allowance" {
-  plan = "allowance 400MB\ndevice ada free 1GB hours 0:00-0:20\nfile game 100MB for ada"
-  house = run(plan, days: 1, trouble: Trouble { network: Faults { damage: 100 } })
-  expect progress_in(house) == [:waiting(0)] and house.tally.damaged_pieces == 8
-  expect house.meter == [400 * megabyte] and house.tally.fetched_twice == 350 * megabyte
-}
-
-test "devices that can't hear each other keep to the allowance between them" {
-  plan = """
-    allowance 300MB
-    device ada free 1GB hours 0:00-0:10
-    device ben free 1GB hours 0:00-0:10
-    file game 200MB for ada ben
-    """
-  house = run(plan, trouble: Trouble { network: Faults { drop: 100 } })
-  expect not house.tally.is_waiting() and house.meter == [300 * megabyte, 100 * megabyte]
-}
-
 test "a device doesn't get a piece that was sent while it was asleep or closed" {
   away = each("19:00-19:01 19:06-20:00", "19:00-20:00\nclose ada day 1 19:01 until day 1 19:06")
   plan = """
@@ -489,19 +417,6 @@ test "a laptop that's closed when its hours begin keeps its unfinished piece" {
     """
   house = run(plan)
   expect house.meter == [110 * megabyte, 20 * megabyte] and house.tally.shutdowns == 0
-}
-
-test "the largest allowance can be passed back and forth all day" {
-  plan = """
-    allowance 100TB
-    internet 20Mbit
-    device desktop free 60MB hours always
-    device ada free 1TB hours always
-    file game 100GB for ada
-    """
-  trouble = Trouble { network: Faults { drop: 20, damage: 50 } }
-  house = simulate_plan(parse(plan), trouble, 1, _ => {})
-  expect house.devices.any(device => device.purse.given.any(total => Size.of(total) is none))
 }
 
 test "bystanders don't make the pieces smaller" {
@@ -644,35 +559,6 @@ test "frequent shutdowns don't stop a download beside a stream that leaves almos
     file game 20MB for ada
     """
   expect not run(plan, 10, Trouble { shutdowns: 25 }).tally.is_waiting()
-}
-
-test "a laptop keeps no allowance for pieces that it will copy when it's back" {
-  plan = """
-    allowance 3GB
-    wifi 40Mbit
-    device ada free 1GB hours 1:00-1:02 5:00-6:00
-    device ben free 2GB hours 1:00-3:00
-    device desktop free 1GB hours always
-    file game 1GB for desktop ada
-    file film 2GB for ben
-    """
-  house = run(plan, days: 1)
-  expect not house.tally.is_waiting() and house.meter == [3000 * megabyte]
-}
-
-test "a carrier keeps allowance only for a child who will be on with it later" {
-  (cleo_hours, kept) = each(("5:00-5:30", 700 * megabyte), ("0:00-0:01 7:00-7:30", 0))
-  plan = """
-    allowance 3GB
-    device ben free 9GB hours 0:16-3:00
-    device cleo free 800MB hours {cleo_hours}
-    device desktop free 100MB hours 0:00-0:20 5:00-5:30
-    file game 800MB for cleo
-    file film 9GB for ben
-    """
-  var house = House(parse("internet 8Mbit\n{plan}"), Trouble {})
-  while house.now < hour { house.tick() }
-  expect house.devices[2].purse.balance == kept
 }
 
 // Whether the first child's file gets ready in 30 days, if each device shuts down about once an

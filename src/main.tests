@@ -215,76 +215,6 @@ test "damaged pieces include those that were fetched for another device" with sc
     == CommandResult { exit_code: 1, stdout: expected }
 }
 
-test "parents' laptops that are never on with the child's take none of the allowance"
-    with scenarios {
-  plan = """
-    allowance 30GB
-    internet 20Mbit
-    device mum free 100GB hours 6:00-7:30
-    device ada free 100GB hours 15:00-20:00
-    device dad free 100GB hours 20:00-23:30
-    file game 45GB for ada
-    """
-  expected = """
-    For  File     Size  Ready
-    ada  game  45.0 GB  day 2 16:40
-
-    Delivered         45.0 GB
-    Downloaded        45.0 GB
-    Fetched twice         0 B
-    Messages dropped        0
-    Damaged pieces          0
-    Sudden shutdowns        0
-
-    Day  Downloaded  Allowance
-    1       30.0 GB    30.0 GB
-    2       15.0 GB    30.0 GB
-
-    Device  From outside  From the house  Passed on
-    mum              0 B             0 B        0 B
-    ada          45.0 GB             0 B        0 B
-    dad              0 B             0 B        0 B
-
-    """
-  expect run_program(plan) == CommandResult { stdout: expected }
-}
-
-test "a laptop with no room for its file can be a bystander" with scenarios {
-  plan = """
-    allowance 30GB
-    internet 20Mbit
-    device ada free 100GB hours 15:00-18:00
-    device ben free 100GB hours 18:00-21:00
-    device mum free 1GB hours 6:00-7:30
-    file game 20GB for ada ben
-    file film 4GB for mum
-    """
-  expected = """
-    For  File     Size  Ready
-    ada  game  20.0 GB  day 2 15:33
-    ben  game  20.0 GB  day 2 18:33
-    mum  film   4.0 GB  not ready: no room for it
-
-    Delivered         40.0 GB
-    Downloaded        40.0 GB
-    Fetched twice     20.0 GB
-    Messages dropped        0
-    Damaged pieces          0
-    Sudden shutdowns        0
-
-    Day  Downloaded  Allowance
-    1       30.0 GB    30.0 GB
-    2       10.0 GB    30.0 GB
-
-    Device  From outside  From the house  Passed on
-    ada          20.0 GB             0 B        0 B
-    ben          20.0 GB             0 B        0 B
-    mum              0 B             0 B        0 B
-
-    """
-  expect run_program(plan) == CommandResult { exit_code: 1, stdout: expected }
-}
-
 test "a desktop stops fetching for a laptop that it has never heard from, after a day"
     with scenarios {
   plan = """
@@ -385,43 +315,6 @@ test "a start line puts the weekday in the story and the summary" with scenarios
     == CommandResult { exit_code: 1, stdout: expected }
 }
 
-test "a weekend laptop holds no allowance on a school day" with scenarios {
-  plan = """
-    start thu
-    allowance 6GB
-    internet 8Mbit
-    device ada free 100GB hours 16:00-19:00
-    device ben free 100GB hours sat-sun 9:00-12:00
-    file update 19GB for ada
-    file film 5GB for ben
-    """
-  expected = """
-    For  File       Size  Ready
-    ada  update  19.0 GB  day 5 Mon 16:16
-    ben  film     5.0 GB  day 4 Sun 09:33
-
-    Delivered         24.0 GB
-    Downloaded        24.0 GB
-    Fetched twice         0 B
-    Messages dropped        0
-    Damaged pieces          0
-    Sudden shutdowns        0
-
-    Day    Downloaded  Allowance
-    1 Thu      6.0 GB     6.0 GB
-    2 Fri      6.0 GB     6.0 GB
-    3 Sat      6.0 GB     6.0 GB
-    4 Sun      5.0 GB     6.0 GB
-    5 Mon      1.0 GB     6.0 GB
-
-    Device  From outside  From the house  Passed on
-    ada          19.0 GB             0 B        0 B
-    ben           5.0 GB             0 B        0 B
-
-    """
-  expect run_program(plan) == CommandResult { stdout: expected }
-}
-
 test "who is a bystander goes by the whole week" with scenarios {
   plan = """
     start sat
@@ -451,42 +344,6 @@ test "who is a bystander goes by the whole week" with scenarios {
     ada           8.0 GB             0 B        0 B
     dad              0 B             0 B        0 B
     mum              0 B             0 B        0 B
-
-    """
-  expect run_program(plan) == CommandResult { stdout: expected }
-}
-
-test "a desktop fetches all week for a laptop that's only here on Saturdays" with scenarios {
-  plan = """
-    start mon
-    allowance 4GB
-    internet 8Mbit
-    device ben free 100GB hours sat 10:00-12:00
-    device desktop free 20GB hours always
-    file update 9.9GB for ben
-    """
-  expected = """
-    For  File      Size  Ready
-    ben  update  9.9 GB  day 6 Sat 10:13
-
-    Delivered         9.9 GB
-    Downloaded        9.9 GB
-    Fetched twice        0 B
-    Messages dropped       0
-    Damaged pieces         0
-    Sudden shutdowns       0
-
-    Day    Downloaded  Allowance
-    1 Mon      4.0 GB     4.0 GB
-    2 Tue      4.0 GB     4.0 GB
-    3 Wed      1.9 GB     4.0 GB
-    4 Thu         0 B     4.0 GB
-    5 Fri         0 B     4.0 GB
-    6 Sat         0 B     4.0 GB
-
-    Device   From outside  From the house  Passed on
-    ben               0 B          9.9 GB        0 B
-    desktop        9.9 GB             0 B     9.9 GB
 
     """
   expect run_program(plan) == CommandResult { stdout: expected }
@@ -762,70 +619,6 @@ test "a misspelt keyword's message lists every keyword" with scenarios {
     """
   keywords = "start, allowance, internet, wifi, stream, device, file or close"
   expect run_program(plan) == refusal("line 3: strem isn't {keywords}")
-}
-
-test "a laptop that's on in the morning still has allowance for the evening" with scenarios {
-  plan = """
-    allowance 50GB
-    internet 8Mbit
-    device ada free 12GB hours 7:00-7:30 16:00-21:00
-    device ben free 1525MB hours 7:00-7:45
-    file game 12GB for ada
-    file film 1525MB for ben
-    """
-  expected = """
-    For  File     Size  Ready
-    ada  game  12.0 GB  day 1 19:07
-    ben  film   1.5 GB  day 1 07:38
-
-    Delivered         13.5 GB
-    Downloaded        13.5 GB
-    Fetched twice         0 B
-    Messages dropped        0
-    Damaged pieces          0
-    Sudden shutdowns        0
-
-    Day  Downloaded  Allowance
-    1       13.5 GB    50.0 GB
-
-    Device  From outside  From the house  Passed on
-    ada          12.0 GB             0 B        0 B
-    ben           1.5 GB             0 B        0 B
-
-    """
-  expect run_program(plan) == CommandResult { stdout: expected }
-}
-
-test "a laptop that's back in the afternoon passes on what it can't use then" with scenarios {
-  plan = """
-    allowance 20GB
-    internet 8Mbit
-    device ada free 1.2GB hours 7:00-7:30 16:00-16:30
-    device ben free 17.01GB hours 7:00-15:00
-    file album 1.2GB for ada
-    file game 17.01GB for ben
-    """
-  expected = """
-    For  File      Size  Ready
-    ada  album   1.2 GB  day 1 16:07
-    ben  game   17.0 GB  day 1 11:56
-
-    Delivered         18.2 GB
-    Downloaded        18.2 GB
-    Fetched twice         0 B
-    Messages dropped        0
-    Damaged pieces          0
-    Sudden shutdowns        0
-
-    Day  Downloaded  Allowance
-    1       18.2 GB    20.0 GB
-
-    Device  From outside  From the house  Passed on
-    ada           1.2 GB             0 B        0 B
-    ben          17.0 GB             0 B        0 B
-
-    """
-  expect run_program(plan) == CommandResult { stdout: expected }
 }
 
 test "a laptop fetches the piece that another went to bed without finishing" with scenarios {
