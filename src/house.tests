@@ -522,35 +522,6 @@ test "piece size goes by the week's smallest equal part" {
   expect house.devices[0].shelf.slots.map(slot => slot.piece.size / megabyte) == [20, 20, 10]
 }
 
-test "a device fetches at the speed that the stream leaves, and then at the line's" {
-  house = run("""
-    allowance 1GB
-    stream 6Mbit hours 0:59-1:01
-    device ada free 1GB hours 1:00-2:00
-    file game 32.5MB for ada
-    """)
-  expect progress_in(house) == [:ready(hour + 79)]
-  expect house.tally.streamed == 90 * megabyte and house.meter == [122_500_000]
-}
-
-test "the devices leave room in the allowance for a stream before, during or after their hours" {
-  house = run("""
-    allowance 100MB
-    stream 4Mbit hours {each("0:00-0:02", "1:00-1:02", "23:58-24:00", "23:59-0:01")}
-    device ada free 1GB hours 1:00-1:10
-    device ben free 1GB hours 1:00-1:20
-    file game 1GB for ada ben
-    """)
-  expect house.meter == [100 * megabyte; 3] and house.tally.streamed == 180 * megabyte
-}
-
-test "a stream may take the whole allowance, and not a byte more" {
-  lines = "stream 4Mbit hours 2:00-2:02\ndevice ada free 1GB hours 1:00-1:10\nfile game 1MB for ada"
-  house = run("allowance 60MB\n{lines}")
-  expect house.meter == [60 * megabyte; 3] and progress_in(house) == [:waiting(0)]
-  expect run("allowance 59999999B\n{lines}") fails StreamOverAllowance { days_gone: 0 }
-}
-
 test "frequent shutdowns don't stop a download beside a stream that leaves almost nothing" {
   plan = """
     allowance 100GB

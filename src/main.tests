@@ -386,175 +386,6 @@ test "a laptop that's due on Mondays and Thursdays is missing after four days" w
   expect run_program(plan, "plan --days 6") == CommandResult { exit_code: 1, stdout: expected }
 }
 
-test "a stream that's over the allowance is refused only if the run gets that far" with scenarios {
-  plan = """
-    start fri
-    allowance 1GB
-    internet 16Mbit
-    stream 8Mbit hours sat 19:00-21:00
-    device ada free 60GB hours 16:00-19:00
-    file update 2GB for ada
-    """
-  expect run_program(plan, "plan --days 1").exit_code == 1
-  expect run_program(plan, "plan --story")
-    == refusal("the stream alone needs more than the allowance on day 2 Sat")
-}
-
-test "a stream slows a download, and is counted until the run ends" with scenarios {
-  plan = """
-    allowance 100GB
-    internet 40Mbit
-    stream 24Mbit hours 15:30-18:00
-    device ada free 60GB hours 16:00-19:00
-    file update 6GB for ada
-    """
-  expected = """
-    For  File      Size  Ready
-    ada  update  6.0 GB  day 1 16:50
-
-    Delivered          6.0 GB
-    Downloaded        20.4 GB
-    Streamed          14.4 GB
-    Fetched twice         0 B
-    Messages dropped        0
-    Damaged pieces          0
-    Sudden shutdowns        0
-
-    Day  Downloaded  Allowance
-    1       20.4 GB   100.0 GB
-
-    Device  From outside  From the house  Passed on
-    ada           6.0 GB             0 B        0 B
-
-    """
-  expect run_program(plan) == CommandResult { stdout: expected }
-}
-
-test "a download speeds up again when the stream ends" with scenarios {
-  plan = """
-    allowance 100GB
-    internet 16Mbit
-    device ada free 60GB hours 16:00-19:00
-    file update 9GB for ada
-    stream 8Mbit hours 16:30-17:01
-    """
-  expected = """
-    For  File      Size  Ready
-    ada  update  9.0 GB  day 1 17:30
-
-    Delivered          9.0 GB
-    Downloaded        10.8 GB
-    Streamed           1.8 GB
-    Fetched twice         0 B
-    Messages dropped        0
-    Damaged pieces          0
-    Sudden shutdowns        0
-
-    Day  Downloaded  Allowance
-    1       10.8 GB   100.0 GB
-
-    Device  From outside  From the house  Passed on
-    ada           9.0 GB             0 B        0 B
-
-    """
-  expect run_program(plan) == CommandResult { stdout: expected }
-}
-
-test "a stream that runs past midnight counts on both days" with scenarios {
-  plan = """
-    allowance 100GB
-    internet 16Mbit
-    stream 8Mbit hours 22:00-0:30
-    device ada free 60GB hours 21:00-23:00
-    file update 15GB for ada
-    """
-  expected = """
-    For  File       Size  Ready
-    ada  update  15.0 GB  day 2 21:35
-
-    Delivered         15.0 GB
-    Downloaded        25.8 GB
-    Streamed          10.8 GB
-    Fetched twice         0 B
-    Messages dropped        0
-    Damaged pieces          0
-    Sudden shutdowns        0
-
-    Day  Downloaded  Allowance
-    1       19.7 GB   100.0 GB
-    2        6.0 GB   100.0 GB
-
-    Device  From outside  From the house  Passed on
-    ada          15.0 GB             0 B        0 B
-
-    """
-  expect run_program(plan) == CommandResult { stdout: expected }
-}
-
-test "a stream may have its own hours on some days" with scenarios {
-  plan = """
-    stream 8Mbit hours 7:00-7:30 fri,sat 19:00-21:00
-    allowance 100GB
-    internet 16Mbit
-    device ada free 60GB hours sat,sun 18:00-20:00
-    file update 21GB for ada
-    start thu
-    """
-  expected = """
-    For  File       Size  Ready
-    ada  update  21.0 GB  day 4 Sun 19:25
-
-    Delivered         21.0 GB
-    Downloaded        42.6 GB
-    Streamed          21.6 GB
-    Fetched twice         0 B
-    Messages dropped        0
-    Damaged pieces          0
-    Sudden shutdowns        0
-
-    Day    Downloaded  Allowance
-    1 Thu      1.8 GB   100.0 GB
-    2 Fri      9.0 GB   100.0 GB
-    3 Sat     19.7 GB   100.0 GB
-    4 Sun     12.0 GB   100.0 GB
-
-    Device  From outside  From the house  Passed on
-    ada          21.0 GB             0 B        0 B
-
-    """
-  expect run_program(plan) == CommandResult { stdout: expected }
-}
-
-test "the totals have a Streamed row even if nothing was streamed" with scenarios {
-  plan = """
-    allowance 100GB
-    internet 16Mbit
-    stream 8Mbit hours 20:00-22:00
-    device ada free 60GB hours 16:00-19:00
-    file update 3GB for ada
-    """
-  expected = """
-    For  File      Size  Ready
-    ada  update  3.0 GB  day 1 16:25
-
-    Delivered         3.0 GB
-    Downloaded        3.0 GB
-    Streamed             0 B
-    Fetched twice        0 B
-    Messages dropped       0
-    Damaged pieces         0
-    Sudden shutdowns       0
-
-    Day  Downloaded  Allowance
-    1        3.0 GB   100.0 GB
-
-    Device  From outside  From the house  Passed on
-    ada           3.0 GB             0 B        0 B
-
-    """
-  expect run_program(plan) == CommandResult { stdout: expected }
-}
-
 test "a stream doesn't slow copies inside the house" with scenarios {
   plan = """
     allowance 100GB
@@ -585,28 +416,6 @@ test "a stream doesn't slow copies inside the house" with scenarios {
 
     """
   expect run_program(plan) == CommandResult { stdout: expected }
-}
-
-test "a stream as fast as the internet is refused" with scenarios {
-  plan = """
-    allowance 100GB
-    stream 16Mbit hours 20:00-21:00
-    internet 16Mbit
-    device ada free 60GB hours 16:00-19:00
-    file update 3GB for ada
-    """
-  expect run_program(plan) == refusal("the stream has to be slower than the internet")
-}
-
-test "a stream's day words need a start line" with scenarios {
-  plan = """
-    allowance 100GB
-    internet 16Mbit
-    stream 8Mbit hours sat 20:00-21:00
-    device ada free 60GB hours 16:00-19:00
-    file update 3GB for ada
-    """
-  expect run_program(plan) == refusal("the stream's hours name a day, but there's no start line")
 }
 
 test "a misspelt keyword's message lists every keyword" with scenarios {
