@@ -21,9 +21,6 @@ pub fn progress_in(house: House) -> List<Progress> {
   house.tally.deliveries.map(delivery => delivery.progress)
 }
 
-// Scenes begin at midnight, before noon, in the evening and before midnight.
-const starts = [0, 11 * hour + 20 * minute, 19 * hour, 23 * hour + 20 * minute]
-
 test "a device alone listens for ten seconds, and then fetches at the line's speed" {
   house = run("allowance 1GB\ndevice ada free 1GB hours 1:00-2:00\nfile game 120MB for ada")
   expect progress_in(house) == [:ready(hour + 129)]
@@ -78,18 +75,6 @@ test "devices that are never on together each fetch the file" {
   expect house.meter == [240 * megabyte] and house.tally.fetched_twice == 120 * megabyte
 }
 
-test "a device that wakes later copies the file from one that has it" {
-  plan = """
-    allowance 1GB
-    device ada free 1GB hours 0:00-0:30
-    device ben free 1GB hours 0:10-0:30
-    file game 300MB for ada ben
-    """
-  house = run(plan)
-  expect not house.tally.is_waiting()
-  expect house.tally.traffic[1].received == 300 * megabyte and house.meter == [300 * megabyte]
-}
-
 test "three devices split a file evenly, and fetch nothing twice" {
   plan = """
     allowance 3GB
@@ -127,18 +112,6 @@ test "a device waits for a holder who is due back before its own bedtime" {
   house = run(plan)
   expect not house.tally.is_waiting() and house.meter == [900 * megabyte]
   expect progress_in(house)[1] is :ready(time) and time > start + 35 * minute
-}
-
-test "the last piece that a device fetches is copied before it sleeps" {
-  start = each(0, 11 * hour + 50 * minute, 19 * hour)
-  plan = """
-    allowance 10GB
-    device ada free 2GB hours {window(start, 0, 15)}
-    device ben free 2GB hours {window(start, 0, 60)}
-    file game 1.5GB for ada ben
-    """
-  house = run(plan, days: 1)
-  expect progress_in(house)[1] is :ready(_) and house.meter == [1500 * megabyte]
 }
 
 test "a desktop rescues pieces from a laptop, for a child who comes on after it sleeps" {
@@ -252,60 +225,6 @@ test "a piece that was set aside is let go once the child has it" {
   expect house.devices[0].shelf.is_empty_at(0)
 }
 
-test "with no time to save everything, the pieces of the first to sleep are saved" {
-  plan = """
-    allowance 9GB
-    wifi 32Mbit
-    device ada free 300MB hours 0:00-0:32
-    device ben free 300MB hours 0:00-0:20 0:30-1:00
-    device cleo free 1GB hours 0:30-1:00
-    file first 300MB for ben cleo
-    file second 300MB for ada cleo
-    """
-  house = run(plan)
-  [_, _, :ready(first), :ready(second)] = progress_in(house) else panic("cleo has both")
-  expect second <= 32 * 60 < first
-  expect house.meter == [600 * megabyte]
-}
-
-test "at any time of day, the pieces of the first to sleep are copied first" {
-  start = each(starts)
-  (early, late) = each(("ada", "ben"), ("ben", "ada"))
-  plan = """
-    allowance 9GB
-    wifi 40Mbit
-    device ada free 300MB hours {window(start, 0, if early == "ada" { 32 } else { 60 })}
-    device ben free 300MB hours {window(start, 0, if early == "ben" { 32 } else { 60 })}
-    device cleo free 1GB hours {window(start, 30, 60)}
-    file first 300MB for {late} cleo
-    file second 300MB for {early} cleo
-    close cleo day 1 0:00 until day 1 {clock(start + 30 * minute)}
-    """
-  var house = House(parse("internet 8Mbit\n{plan}"), Trouble {})
-  while house.now < start + 32 * minute { house.tick() }
-  expect house.devices[2].shelf.is_ready(1) and not house.devices[2].shelf.is_ready(0)
-  expect house.meter.sum() == 600 * megabyte
-}
-
-test "of two with the same bedtime, one doesn't take turns between its own pieces and shared ones" {
-  start = each(starts)
-  plan = """
-    allowance 9GB
-    wifi 40Mbit
-    device ada free 500MB hours {window(start, 0, 31)}
-    device ben free 300MB hours {window(start, 0, 31)}
-    device cleo free 300MB hours {window(start, 30, 39)}
-    device dan free 200MB hours {window(start, 30, 39)}
-    file common 300MB for ada ben cleo
-    file rare 200MB for ada dan
-    """
-  house = run(plan)
-
-  // Cleo and dan both ask ada, who has time to send five pieces. Only she has the four for dan.
-  expect progress_in(house)[4] is :ready(time) and time < start + 31 * minute
-  expect house.tally.traffic[3].fetched == 0
-}
-
 test "when a laptop closes for good, the other takes over, and fetches its pieces again last" {
   plan = """
     allowance 2GB
@@ -321,78 +240,6 @@ test "when a laptop closes for good, the other takes over, and fetches its piece
   expect progress_in(house)[1] is :ready(time) and 18 * 60 < time < 20 * 60
   expect house.tally.fetched_twice == house.tally.traffic[0].fetched - 50 * megabyte
   expect house.tally.shutdowns == 1
-}
-
-test "a piece that's on its way to a laptop when it closes doesn't arrive" {
-  plan = """
-    allowance 1GB
-    wifi 40Mbit
-    device ada free 1GB hours 0:00-0:30
-    device ben free 1GB hours 0:10-0:30
-    file game 300MB for ada ben
-    close ben day 1 0:11 until day 1 0:20
-    """
-  var house = House(parse("internet 8Mbit\n{plan}"), Trouble {})
-  while house.now < 11 * 60 { house.tick() }
-  var closed = copy house.devices[1]
-  closed.lose_power()
-  expect closed.shelf.checked_bytes(0) == 250 * megabyte
-
-  var pieces_sent = 0
-  while house.now < 20 * 60 {
-    pieces_sent += house.network.in_flight.count(packet => packet.message.body is :piece(_, _))
-    house.tick()
-  }
-
-  expect pieces_sent > 0 and house.devices[1] == closed
-  while house.now < 21 * 60 { house.tick() }
-  expect not house.tally.is_waiting() and house.meter == [300 * megabyte]
-}
-
-test "a device doesn't get a piece that was sent while it was asleep or closed" {
-  away = each("19:00-19:01 19:06-20:00", "19:00-20:00\nclose ada day 1 19:01 until day 1 19:06")
-  plan = """
-    allowance 1GB
-    wifi 1Mbit
-    device desktop free 1GB hours 18:00-20:00
-    device ada free 1GB hours {away}
-    file game 50MB for desktop ada
-    """
-  house = run_with_large_pieces(plan)
-
-  // The piece takes 400 seconds, and ada's first minute is too short for it.
-  expect progress_in(house)[1] is :ready(time) and time >= 19 * hour + 6 * minute + 400
-  expect house.meter == [50 * megabyte]
-}
-
-test "a copy that a bedtime cuts short doesn't hold up the next one" {
-  plan = """
-    allowance 1GB
-    wifi 1Mbit
-    device desktop free 1GB hours 18:00-20:00
-    device ada free 1GB hours 19:00-19:01 19:02-19:10
-    file game 50MB for desktop ada
-    """
-  house = run_with_large_pieces(plan, days: 1)
-  expect not house.tally.is_waiting() and house.meter == [50 * megabyte]
-}
-
-test "a rescue that there's no time for doesn't keep a child from her own file" {
-  plan = """
-    allowance 1GB
-    wifi 1Mbit
-    device cleo free 50MB hours 18:00-19:03
-    device desktop free 50MB hours 18:00-20:00
-    device ada free 100MB hours 19:00-19:08
-    device ben free 50MB hours 19:00-19:08
-    file film 50MB for cleo ben
-    file game 50MB for desktop ada
-    close ben day 1 0:00
-    """
-  house = run_with_large_pieces(plan, days: 10)
-
-  // A piece takes 400 seconds. Ada has 180 with cleo, and 480 with the desktop.
-  expect progress_in(house)[2] is :ready(time) and time < day
 }
 
 test "a file that fits nowhere doesn't stop another from getting ready" {

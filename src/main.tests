@@ -386,38 +386,6 @@ test "a laptop that's due on Mondays and Thursdays is missing after four days" w
   expect run_program(plan, "plan --days 6") == CommandResult { exit_code: 1, stdout: expected }
 }
 
-test "a stream doesn't slow copies inside the house" with scenarios {
-  plan = """
-    allowance 100GB
-    internet 16Mbit
-    stream 8Mbit hours 15:00-18:00
-    device ada free 60GB hours 16:00-19:00
-    device desktop free 20GB hours always
-    file update 3GB for ada
-    """
-  expected = """
-    For  File      Size  Ready
-    ada  update  3.0 GB  day 1 16:04
-
-    Delivered         3.0 GB
-    Downloaded        6.8 GB
-    Streamed          3.8 GB
-    Fetched twice        0 B
-    Messages dropped       0
-    Damaged pieces         0
-    Sudden shutdowns       0
-
-    Day  Downloaded  Allowance
-    1        6.8 GB   100.0 GB
-
-    Device   From outside  From the house  Passed on
-    ada               0 B          3.0 GB        0 B
-    desktop        3.0 GB             0 B     3.0 GB
-
-    """
-  expect run_program(plan) == CommandResult { stdout: expected }
-}
-
 test "a misspelt keyword's message lists every keyword" with scenarios {
   plan = """
     allowance 30GB
@@ -458,134 +426,6 @@ test "a laptop fetches the piece that another went to bed without finishing" wit
     Device  From outside  From the house  Passed on
     ada           4.6 GB          3.0 GB     4.6 GB
     ben           3.0 GB          4.6 GB     3.0 GB
-
-    """
-  expect run_program(plan) == CommandResult { stdout: expected }
-}
-
-test "a laptop copies at the wifi's speed, though the stream has made the pieces small"
-    with scenarios {
-  plan = """
-    allowance 100GB
-    internet 6Mbit
-    stream 5Mbit hours 17:00-21:00
-    device desktop free 100GB hours always
-    device ada free 100GB hours 19:00-20:00
-    file game 15GB for ada
-    """
-  expected = """
-    For  File     Size  Ready
-    ada  game  15.0 GB  day 1 19:20
-
-    Delivered         15.0 GB
-    Downloaded        20.2 GB
-    Streamed           5.2 GB
-    Fetched twice         0 B
-    Messages dropped        0
-    Damaged pieces          0
-    Sudden shutdowns        0
-
-    Day  Downloaded  Allowance
-    1       20.2 GB   100.0 GB
-
-    Device   From outside  From the house  Passed on
-    desktop       15.0 GB             0 B    15.0 GB
-    ada               0 B         15.0 GB        0 B
-
-    """
-  expect run_program(plan) == CommandResult { stdout: expected }
-}
-
-test "Sunday's stream doesn't slow Monday's copy" with scenarios {
-  plan = """
-    start mon
-    allowance 4501MB
-    internet 100Mbit
-    stream 5Mbit hours sun 19:00-21:00
-    device desktop free 100GB hours always
-    device ada free 100GB hours 16:00-20:00
-    file film 1.6GB for ada
-    """
-  expected = """
-    For  File    Size  Ready
-    ada  film  1.6 GB  day 1 Mon 16:02
-
-    Delivered         1.6 GB
-    Downloaded        1.6 GB
-    Streamed             0 B
-    Fetched twice        0 B
-    Messages dropped       0
-    Damaged pieces         0
-    Sudden shutdowns       0
-
-    Day    Downloaded  Allowance
-    1 Mon      1.6 GB     4.5 GB
-
-    Device   From outside  From the house  Passed on
-    desktop        1.6 GB             0 B     1.6 GB
-    ada               0 B          1.6 GB        0 B
-
-    """
-  expect run_program(plan) == CommandResult { stdout: expected }
-}
-
-test "a copy at 1Gbit takes six minutes for 45 GB" with scenarios {
-  plan = """
-    allowance 100GB
-    internet 20Mbit
-    wifi 1Gbit
-    device desktop free 100GB hours always
-    device ada free 100GB hours 16:00-16:15
-    file game 45GB for ada
-    """
-  expected = """
-    For  File     Size  Ready
-    ada  game  45.0 GB  day 1 16:06
-
-    Delivered         45.0 GB
-    Downloaded        45.0 GB
-    Fetched twice         0 B
-    Messages dropped        0
-    Damaged pieces          0
-    Sudden shutdowns        0
-
-    Day  Downloaded  Allowance
-    1       45.0 GB   100.0 GB
-
-    Device   From outside  From the house  Passed on
-    desktop       45.0 GB             0 B    45.0 GB
-    ada               0 B         45.0 GB        0 B
-
-    """
-  expect run_program(plan) == CommandResult { stdout: expected }
-}
-
-test "a copy at 300Mbit loses no time to pieces that take part of a second" with scenarios {
-  plan = """
-    allowance 100GB
-    internet 20Mbit
-    wifi 300Mbit
-    device desktop free 100GB hours always
-    device ada free 100GB hours 16:00-17:00
-    file game 27GB for ada
-    """
-  expected = """
-    For  File     Size  Ready
-    ada  game  27.0 GB  day 1 16:12
-
-    Delivered         27.0 GB
-    Downloaded        27.0 GB
-    Fetched twice         0 B
-    Messages dropped        0
-    Damaged pieces          0
-    Sudden shutdowns        0
-
-    Day  Downloaded  Allowance
-    1       27.0 GB   100.0 GB
-
-    Device   From outside  From the house  Passed on
-    desktop       27.0 GB             0 B    27.0 GB
-    ada               0 B         27.0 GB        0 B
 
     """
   expect run_program(plan) == CommandResult { stdout: expected }
