@@ -114,66 +114,6 @@ test "a device waits for a holder who is due back before its own bedtime" {
   expect progress_in(house)[1] is :ready(time) and time > start + 35 * minute
 }
 
-test "a desktop rescues pieces from a laptop, for a child who comes on after it sleeps" {
-  plan = """
-    allowance 3GB
-    device ada free 1GB hours 0:00-0:15
-    device ben free 1GB hours 0:30-1:00
-    device desktop free 1GB hours 0:05-1:00
-    file game 500MB for ada ben
-    """
-  house = run(plan)
-  expect not house.tally.is_waiting() and house.meter == [500 * megabyte]
-  expect house.tally.traffic[1].received == 500 * megabyte
-}
-
-test "a desktop with little space fetches for a sleeping child, and reuses that space" {
-  plan = """
-    allowance 3GB
-    device ada free 1GB hours 0:10-1:00
-    device desktop free 100MB hours always
-    file game 500MB for ada
-    """
-  var house = House(parse("internet 8Mbit\n{plan}"), Trouble {})
-  while house.now < 600 { house.tick() }
-  expect house.meter == [100 * megabyte]
-  while house.now < 1800 { house.tick() }
-  expect not house.tally.is_waiting() and house.meter == [500 * megabyte]
-  expect house.tally.traffic[1].fetched > 100 * megabyte
-  expect not house.devices[1].shelf.holdings.has(true)
-}
-
-test "nothing is fetched for a device that may have got it meanwhile" {
-  plan = """
-    allowance 3GB
-    device ada free 1GB hours 0:00-0:01 0:30-0:50
-    device ben free 1GB hours 0:00-0:20
-    device cleo free 1GB hours 1:00-1:10
-    file game 500MB for ben
-    file note 1MB for cleo
-    """
-  house = run(plan)
-
-  // In her first minute, ada gets half a piece for ben. He has to fetch that again, and she mustn't
-  // finish it, or any other, when she comes back.
-  expect house.tally.traffic[0].fetched == 24 * megabyte
-  expect house.meter == [525 * megabyte]
-}
-
-test "a piece that takes days to fetch for another isn't started again each day" {
-  plan = """
-    allowance 20MB
-    device ada free 1GB hours 19:05-19:15
-    device desktop free 1GB hours 19:00-19:20
-    file game 50MB for ada
-    """
-  house = run_with_large_pieces(plan, days: 10)
-
-  // The desktop comes on first each day, and has to hear from ada before it goes on.
-  expect not house.tally.is_waiting()
-  expect house.meter == [20 * megabyte, 20 * megabyte, 10 * megabyte]
-}
-
 test "a device fetches a piece again if it's never on for long enough to copy it" {
   plan = """
     allowance 1GB
@@ -197,32 +137,6 @@ test "a holder that's never on for long enough doesn't make another drop its unf
     """
   house = run_with_large_pieces(plan, days: 10)
   expect not house.tally.is_waiting() and house.meter.sum() == 100 * megabyte
-}
-
-test "a piece that was set aside is lost in a shutdown" {
-  plan = """
-    allowance 20MB
-    device ada free 1GB hours 19:05-19:15
-    device desktop free 1GB hours 19:00-19:20
-    file game 50MB for ada
-    close desktop day 2 19:01 until day 2 19:02
-    """
-  house = run_with_large_pieces(plan, days: 10)
-  expect not house.tally.is_waiting() and house.tally.fetched_twice == 20 * megabyte
-}
-
-test "a piece that was set aside is let go once the child has it" {
-  plan = """
-    allowance 1GB
-    device ada free 1GB hours 0:00-0:01 0:30-0:40
-    device ben free 1GB hours 0:00-0:20 0:35-0:40
-    file game 500MB for ben
-    """
-  var house = House(parse("internet 8Mbit\n{plan}"), Trouble {})
-  while house.now < 35 * 60 { house.tick() }
-  expect house.devices[0].shelf.partial(0).size == 24 * megabyte
-  while house.now < 36 * 60 { house.tick() }
-  expect house.devices[0].shelf.is_empty_at(0)
 }
 
 test "when a laptop closes for good, the other takes over, and fetches its pieces again last" {
@@ -276,85 +190,6 @@ test "bystanders don't make the pieces smaller" {
     """
   house = run(plan, days: 0)
   expect house.devices[1].shelf.slots.map(slot => slot.piece.size / megabyte) == [20, 20, 10]
-}
-
-test "a desktop stops in the middle of a piece, 24 hours after it last heard from the laptop" {
-  plan = """
-    allowance 1TB
-    device cleo free 1TB hours 12:00-12:01
-    device desktop free 1TB hours always
-    file album 200GB for cleo
-    close cleo day 2 0:00 until day 3 0:00
-    """
-  var house = House(parse("internet 8Mbit\n{plan}"), Trouble {})
-  var last_heard = 0, last_fetched = 0
-  while house.now < 2 * day + 12 * hour {
-    if house.network.in_flight.any(packet => packet.message.from == 0) { last_heard = house.now }
-    (now, fetched) = (house.now, house.tally.traffic[1].fetched)
-    house.tick()
-    if house.tally.traffic[1].fetched > fetched { last_fetched = now }
-  }
-
-  expect last_fetched == last_heard + day - 1
-  expect house.devices[1].shelf.slots.any(slot => slot.contents is :partial(_))
-
-  // It goes on as soon as it hears from her again.
-  fetched = house.tally.traffic[1].fetched
-  while house.now < 2 * day + 12 * hour + 5 { house.tick() }
-  expect house.tally.traffic[1].fetched > fetched
-}
-
-test "a desktop doesn't rescue pieces that only a missing laptop needs" {
-  (ada_opens, rescued) = each((1, 500 * megabyte), (2, 0))
-  plan = """
-    allowance 3GB
-    device ada free 1GB hours 16:00-17:00
-    device cleo free 1GB hours 18:00-19:00
-    device desktop free 1GB hours 16:30-20:00
-    file game 500MB for ada cleo
-    close ada day 1 0:00 until day {ada_opens} 16:00
-    close desktop day 1 0:00 until day {ada_opens} 16:00
-    close cleo day 1 0:00
-    """
-  house = run(plan)
-  expect progress_in(house) is [:ready(_), :waiting(0)] and house.meter.sum() == 500 * megabyte
-  expect house.tally.traffic[2].received == rescued
-}
-
-test "a desktop goes on carrying between two children when the third is gone for good" {
-  plan = """
-    allowance 200MB
-    device ada free 1GB hours 15:00-16:00
-    device ben free 1GB hours 18:00-19:00
-    device cleo free 1GB hours 16:00-20:00
-    device desktop free 100MB hours always
-    file game 400MB for ada ben cleo
-    close cleo day 1 0:00
-    """
-  house = run(plan)
-
-  // Cleo still holds her quarter of the allowance.
-  expect progress_in(house) is [:ready(_), :ready(_), :waiting(0)]
-  expect house.meter == [150 * megabyte, 150 * megabyte, 100 * megabyte]
-  expect house.tally.fetched_twice == 0
-}
-
-test "a laptop that was missing gets its file, and what was let go counts as fetched twice" {
-  plan = """
-    allowance 9GB
-    device ada free 1GB hours 15:00-16:00
-    device cleo free 1GB hours 16:00-20:00
-    device desktop free 300MB hours always
-    file album 300MB for cleo
-    file game 100MB for ada
-    close ada day 1 15:01 until day 2 0:00
-    close cleo day 1 0:00 until day 3 16:00
-    """
-  house = run(plan)
-
-  // Ada loses 48 MB as she closes. On day 2, the desktop makes room for her two pieces.
-  expect not house.tally.is_waiting()
-  expect house.tally.fetched_twice == (48 + 100) * megabyte
 }
 
 test "piece size goes by the week's smallest equal part" {

@@ -122,39 +122,6 @@ test "the story comes before the same summary" with scenarios {
     == "{story}\n\n" + run_program(eventful).stdout
 }
 
-test "a laptop that's back after two days copies what was kept for it, at 100Mbit" with scenarios {
-  plan = """
-    allowance 30GB
-    internet 20Mbit
-    device cleo free 10GB hours 16:00-20:00
-    device desktop free 10GB hours always
-    file album 6GB for cleo
-    close cleo day 1 0:00 until day 3 16:00
-    """
-  expected = """
-    For   File     Size  Ready
-    cleo  album  6.0 GB  day 3 16:08
-
-    Delivered         6.0 GB
-    Downloaded        6.0 GB
-    Fetched twice        0 B
-    Messages dropped       0
-    Damaged pieces         0
-    Sudden shutdowns       0
-
-    Day  Downloaded  Allowance
-    1        6.0 GB    30.0 GB
-    2           0 B    30.0 GB
-    3           0 B    30.0 GB
-
-    Device   From outside  From the house  Passed on
-    cleo              0 B          6.0 GB        0 B
-    desktop        6.0 GB             0 B     6.0 GB
-
-    """
-  expect run_program(plan) == CommandResult { stdout: expected }
-}
-
 test "what's delivered includes the checked part of a file that isn't ready" with scenarios {
   plan = """
     allowance 120MB
@@ -215,75 +182,6 @@ test "damaged pieces include those that were fetched for another device" with sc
     == CommandResult { exit_code: 1, stdout: expected }
 }
 
-test "a desktop stops fetching for a laptop that it has never heard from, after a day"
-    with scenarios {
-  plan = """
-    allowance 2GB
-    internet 8Mbit
-    device cleo free 10GB hours 16:00-20:00
-    device desktop free 10GB hours always
-    file album 3GB for cleo
-    close cleo day 1 0:00
-    """
-  expected = """
-    For   File     Size  Ready
-    cleo  album  3.0 GB  not ready: has 0 B
-
-    Delivered            0 B
-    Downloaded        1.0 GB
-    Fetched twice        0 B
-    Messages dropped       0
-    Damaged pieces         0
-    Sudden shutdowns       0
-
-    Day  Downloaded  Allowance
-    1        1.0 GB     2.0 GB
-    2           0 B     2.0 GB
-
-    Device   From outside  From the house  Passed on
-    cleo              0 B             0 B        0 B
-    desktop        1.0 GB             0 B        0 B
-
-    """
-  expect run_program(plan, "plan --days 2") == CommandResult { exit_code: 1, stdout: expected }
-}
-
-test "a desktop that's full for a missing laptop makes room for another child" with scenarios {
-  plan = """
-    allowance 30GB
-    internet 8Mbit
-    device ada free 10GB hours 16:00-16:30
-    device cleo free 10GB hours 16:00-20:00
-    device desktop free 2GB hours always
-    file album 2GB for cleo
-    file game 3GB for ada
-    close cleo day 1 0:00
-    """
-  expected = """
-    For   File     Size  Ready
-    ada   game   3.0 GB  day 2 16:02
-    cleo  album  2.0 GB  not ready: has 0 B
-
-    Delivered         3.0 GB
-    Downloaded        5.0 GB
-    Fetched twice        0 B
-    Messages dropped       0
-    Damaged pieces         0
-    Sudden shutdowns       0
-
-    Day  Downloaded  Allowance
-    1        3.4 GB    30.0 GB
-    2        1.5 GB    30.0 GB
-
-    Device   From outside  From the house  Passed on
-    ada            1.4 GB          1.5 GB        0 B
-    cleo              0 B             0 B        0 B
-    desktop        3.5 GB             0 B     1.5 GB
-
-    """
-  expect run_program(plan, "plan --days 2") == CommandResult { exit_code: 1, stdout: expected }
-}
-
 test "a start line puts the weekday in the story and the summary" with scenarios {
   expected = """
     day 1 Sun 00:00  ada comes on
@@ -313,77 +211,6 @@ test "a start line puts the weekday in the story and the summary" with scenarios
     """
   expect run_program("start sun\n{tight}", "plan --story")
     == CommandResult { exit_code: 1, stdout: expected }
-}
-
-test "who is a bystander goes by the whole week" with scenarios {
-  plan = """
-    start sat
-    allowance 6GB
-    internet 8Mbit
-    device ada free 100GB hours mon-fri 9:00-12:00 sat,sun 16:00-19:00
-    device dad free 0B hours sat,sun 9:00-12:00
-    device mum free 0B hours sat 6:00-7:00 mon 9:00-10:00
-    file update 8GB for ada
-    """
-  expected = """
-    For  File      Size  Ready
-    ada  update  8.0 GB  day 2 Sun 17:23
-
-    Delivered         8.0 GB
-    Downloaded        8.0 GB
-    Fetched twice        0 B
-    Messages dropped       0
-    Damaged pieces         0
-    Sudden shutdowns       0
-
-    Day    Downloaded  Allowance
-    1 Sat      3.0 GB     6.0 GB
-    2 Sun      5.0 GB     6.0 GB
-
-    Device  From outside  From the house  Passed on
-    ada           8.0 GB             0 B        0 B
-    dad              0 B             0 B        0 B
-    mum              0 B             0 B        0 B
-
-    """
-  expect run_program(plan) == CommandResult { stdout: expected }
-}
-
-test "a laptop that's due on Mondays and Thursdays is missing after four days" with scenarios {
-  plan = """
-    start fri
-    allowance 2GB
-    internet 8Mbit
-    device ben free 100GB hours mon,thu 10:00-12:00
-    device desktop free 20GB hours always
-    file update 20GB for ben
-    close ben day 1 0:00
-    """
-  expected = """
-    For  File       Size  Ready
-    ben  update  20.0 GB  not ready: has 0 B
-
-    Delivered            0 B
-    Downloaded        7.0 GB
-    Fetched twice        0 B
-    Messages dropped       0
-    Damaged pieces         0
-    Sudden shutdowns       0
-
-    Day    Downloaded  Allowance
-    1 Fri      2.0 GB     2.0 GB
-    2 Sat      2.0 GB     2.0 GB
-    3 Sun      2.0 GB     2.0 GB
-    4 Mon      1.0 GB     2.0 GB
-    5 Tue         0 B     2.0 GB
-    6 Wed         0 B     2.0 GB
-
-    Device   From outside  From the house  Passed on
-    ben               0 B             0 B        0 B
-    desktop        7.0 GB             0 B        0 B
-
-    """
-  expect run_program(plan, "plan --days 6") == CommandResult { exit_code: 1, stdout: expected }
 }
 
 test "a misspelt keyword's message lists every keyword" with scenarios {

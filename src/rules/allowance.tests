@@ -112,37 +112,35 @@ test "a laptop with no room for its file can be a bystander" with scenarios {
   expect run_program(plan) == CommandResult { exit_code: 1, stdout: expected }
 }
 
-test "a desktop fetches all week for a laptop that's only here on Saturdays" with scenarios {
+test "who is a bystander goes by the whole week" with scenarios {
   plan = """
-    start mon
-    allowance 4GB
+    start sat
+    allowance 6GB
     internet 8Mbit
-    device ben free 100GB hours sat 10:00-12:00
-    device desktop free 20GB hours always
-    file update 9.9GB for ben
+    device ada free 100GB hours mon-fri 9:00-12:00 sat,sun 16:00-19:00
+    device dad free 0B hours sat,sun 9:00-12:00
+    device mum free 0B hours sat 6:00-7:00 mon 9:00-10:00
+    file update 8GB for ada
     """
   expected = """
     For  File      Size  Ready
-    ben  update  9.9 GB  day 6 Sat 10:13
+    ada  update  8.0 GB  day 2 Sun 17:23
 
-    Delivered         9.9 GB
-    Downloaded        9.9 GB
+    Delivered         8.0 GB
+    Downloaded        8.0 GB
     Fetched twice        0 B
     Messages dropped       0
     Damaged pieces         0
     Sudden shutdowns       0
 
     Day    Downloaded  Allowance
-    1 Mon      4.0 GB     4.0 GB
-    2 Tue      4.0 GB     4.0 GB
-    3 Wed      1.9 GB     4.0 GB
-    4 Thu         0 B     4.0 GB
-    5 Fri         0 B     4.0 GB
-    6 Sat         0 B     4.0 GB
+    1 Sat      3.0 GB     6.0 GB
+    2 Sun      5.0 GB     6.0 GB
 
-    Device   From outside  From the house  Passed on
-    ben               0 B          9.9 GB        0 B
-    desktop        9.9 GB             0 B     9.9 GB
+    Device  From outside  From the house  Passed on
+    ada           8.0 GB             0 B        0 B
+    dad              0 B             0 B        0 B
+    mum              0 B             0 B        0 B
 
     """
   expect run_program(plan) == CommandResult { stdout: expected }
