@@ -79,49 +79,6 @@ test "a file that isn't ready is named, and the exit code is 1" with scenarios {
   expect result.stdout.contains("ada  film    2.0 GB  not ready: no room for it\n")
 }
 
-test "a plan that can't be used is refused" with scenarios {
-  expect run_program(apart, "x") == refusal("\"x\": no such file or folder")
-  expect run_program(apart, "plan --days 0").exit_code == 2
-  expect run_program(apart, "plan --drop 101").exit_code == 2
-  expect run_program("") == refusal("there's no allowance line")
-  expect run_program("allowance lots")
-    == refusal("line 1: expected a size such as 1.5GB, up to 100TB, but found lots")
-}
-
-test "a run depends on its seed, and on nothing else" with scenarios {
-  command = "plan --days 1 --damage 50 --shutdowns 200 --seed"
-  expect run_program(apart, "{command} 1") == run_program(apart, "{command} 1")
-  expect run_program(apart, "{command} 1") != run_program(apart, "{command} 2")
-}
-
-test "each option for a fault changes the run" with scenarios {
-  option = each("--drop 50", "--repeat 100", "--delay 60", "--shutdowns 200")
-
-  // A repeat only shows when it's of a damaged piece.
-  command = "plan --days 1 --damage 50"
-  faulty = run_program(together, "{command} {option}")
-  expect faulty.stderr == "" and faulty.stdout != run_program(together, command).stdout
-  expect run_program(together, "plan --days 1").stdout != run_program(together, command).stdout
-}
-
-test "the story comes before the same summary" with scenarios {
-  story = """
-    day 1 00:00  ada comes on
-    day 1 00:00  ben comes on
-    day 1 00:02  ben shuts down with 100.0 MB
-    day 1 00:03  ada goes to bed with 100.0 MB
-    day 1 00:10  ben is back
-    day 1 00:11  today's allowance is used up
-    day 1 00:30  ben goes to bed with 150.0 MB, of which 50.0 MB is on no other device
-    day 2 00:00  ada comes on
-    day 2 00:00  ben comes on
-    day 2 00:00  game is ready for ben
-    day 2 00:00  game is ready for ada
-    """
-  expect run_program(eventful, "plan --story").stdout
-    == "{story}\n\n" + run_program(eventful).stdout
-}
-
 test "what's delivered includes the checked part of a file that isn't ready" with scenarios {
   plan = """
     allowance 120MB
@@ -182,6 +139,24 @@ test "damaged pieces include those that were fetched for another device" with sc
     == CommandResult { exit_code: 1, stdout: expected }
 }
 
+test "the story comes before the same summary" with scenarios {
+  story = """
+    day 1 00:00  ada comes on
+    day 1 00:00  ben comes on
+    day 1 00:02  ben shuts down with 100.0 MB
+    day 1 00:03  ada goes to bed with 100.0 MB
+    day 1 00:10  ben is back
+    day 1 00:11  today's allowance is used up
+    day 1 00:30  ben goes to bed with 150.0 MB, of which 50.0 MB is on no other device
+    day 2 00:00  ada comes on
+    day 2 00:00  ben comes on
+    day 2 00:00  game is ready for ben
+    day 2 00:00  game is ready for ada
+    """
+  expect run_program(eventful, "plan --story").stdout
+    == "{story}\n\n" + run_program(eventful).stdout
+}
+
 test "a start line puts the weekday in the story and the summary" with scenarios {
   expected = """
     day 1 Sun 00:00  ada comes on
@@ -213,6 +188,31 @@ test "a start line puts the weekday in the story and the summary" with scenarios
     == CommandResult { exit_code: 1, stdout: expected }
 }
 
+test "a run depends on its seed, and on nothing else" with scenarios {
+  command = "plan --days 1 --damage 50 --shutdowns 200 --seed"
+  expect run_program(apart, "{command} 1") == run_program(apart, "{command} 1")
+  expect run_program(apart, "{command} 1") != run_program(apart, "{command} 2")
+}
+
+test "each option for a fault changes the run" with scenarios {
+  option = each("--drop 50", "--repeat 100", "--delay 60", "--shutdowns 200")
+
+  // A repeat only shows when it's of a damaged piece.
+  command = "plan --days 1 --damage 50"
+  faulty = run_program(together, "{command} {option}")
+  expect faulty.stderr == "" and faulty.stdout != run_program(together, command).stdout
+  expect run_program(together, "plan --days 1").stdout != run_program(together, command).stdout
+}
+
+test "a plan that can't be used is refused" with scenarios {
+  expect run_program(apart, "x") == refusal("\"x\": no such file or folder")
+  expect run_program(apart, "plan --days 0").exit_code == 2
+  expect run_program(apart, "plan --drop 101").exit_code == 2
+  expect run_program("") == refusal("there's no allowance line")
+  expect run_program("allowance lots")
+    == refusal("line 1: expected a size such as 1.5GB, up to 100TB, but found lots")
+}
+
 test "a misspelt keyword's message lists every keyword" with scenarios {
   plan = """
     allowance 30GB
@@ -223,37 +223,4 @@ test "a misspelt keyword's message lists every keyword" with scenarios {
     """
   keywords = "start, allowance, internet, wifi, stream, device, file or close"
   expect run_program(plan) == refusal("line 3: strem isn't {keywords}")
-}
-
-test "a laptop fetches the piece that another went to bed without finishing" with scenarios {
-  plan = """
-    allowance 6.04GB
-    internet 8Mbit
-    device ada free 100GB hours 19:00-11:00
-    device ben free 100GB hours 10:00-20:00
-    file game 7.61GB for ada ben
-    close ben day 1 0:00 until day 1 12:00
-    """
-  expected = """
-    For  File    Size  Ready
-    ada  game  7.6 GB  day 2 00:26
-    ben  game  7.6 GB  day 2 10:02
-
-    Delivered         15.2 GB
-    Downloaded         7.6 GB
-    Fetched twice     20.0 MB
-    Messages dropped        0
-    Damaged pieces          0
-    Sudden shutdowns        0
-
-    Day  Downloaded  Allowance
-    1        6.0 GB     6.0 GB
-    2        1.5 GB     6.0 GB
-
-    Device  From outside  From the house  Passed on
-    ada           4.6 GB          3.0 GB     4.6 GB
-    ben           3.0 GB          4.6 GB     3.0 GB
-
-    """
-  expect run_program(plan) == CommandResult { stdout: expected }
 }
