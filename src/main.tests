@@ -204,6 +204,47 @@ test "each option for a fault changes the run" with scenarios {
   expect run_program(together, "plan --days 1").stdout != run_program(together, command).stdout
 }
 
+test "a seed gives the same summary with every fault at once" with scenarios {
+  plan = """
+    allowance 30GB
+    internet 20Mbit
+    wifi 8Mbit
+    device desktop free 10GB hours always
+    device ada free 10GB hours 15:00-21:00
+    device ben free 10GB hours 16:00-20:00
+    device cleo free 10GB hours 16:00-19:00
+    file film 900MB for desktop ada ben cleo
+    """
+  expected = """
+    For      File      Size  Ready
+    desktop  film  900.0 MB  day 1 00:06
+    ada      film  900.0 MB  day 1 15:19
+    ben      film  900.0 MB  day 1 16:20
+    cleo     film  900.0 MB  day 1 16:19
+
+    Delivered           3.6 GB
+    Downloaded        930.0 MB
+    Fetched twice      30.0 MB
+    Messages dropped       876
+    Damaged pieces          16
+    Sudden shutdowns         4
+
+    Day  Downloaded  Allowance
+    1      930.0 MB    30.0 GB
+
+    Device   From outside  From the house  Passed on
+    desktop      930.0 MB             0 B     1.8 GB
+    ada               0 B        900.0 MB        0 B
+    ben               0 B        900.0 MB   420.0 MB
+    cleo              0 B        900.0 MB   430.0 MB
+
+    """
+  expect run_program(
+    plan,
+    "plan --drop 20 --repeat 10 --delay 3 --damage 5 --shutdowns 6 --seed 12",
+  ) == CommandResult { stdout: expected }
+}
+
 test "a plan that can't be used is refused" with scenarios {
   expect run_program(apart, "x") == refusal("\"x\": no such file or folder")
   expect run_program(apart, "plan --days 0").exit_code == 2

@@ -1,6 +1,8 @@
 // A device's spare space carries pieces for others.
+import server/scenarios { CommandResult }
 import ../helpers { megabyte }
 import ../house { House, Trouble, run, run_with_large_pieces }
+import ../main { run_program }
 import ../plan { parse }
 
 test "a desktop rescues pieces from a laptop, for a child who comes on after it sleeps" {
@@ -14,6 +16,39 @@ test "a desktop rescues pieces from a laptop, for a child who comes on after it 
   house = run(plan)
   expect not house.tally.is_waiting() and house.meter == [500 * megabyte]
   expect house.tally.traffic[1].received == 500 * megabyte
+}
+
+test "a parent's laptop carries a film between two children who never meet" with scenarios {
+  plan = """
+    allowance 30GB
+    internet 8Mbit
+    device ada free 10GB hours 15:00-17:00
+    device mum free 10GB hours 16:30-21:00
+    device ben free 10GB hours 19:00-20:00
+    file film 2GB for ada ben
+    """
+  expected = """
+    For  File    Size  Ready
+    ada  film  2.0 GB  day 1 15:33
+    ben  film  2.0 GB  day 1 19:02
+
+    Delivered         4.0 GB
+    Downloaded        2.0 GB
+    Fetched twice        0 B
+    Messages dropped       0
+    Damaged pieces         0
+    Sudden shutdowns       0
+
+    Day  Downloaded  Allowance
+    1        2.0 GB    30.0 GB
+
+    Device  From outside  From the house  Passed on
+    ada           2.0 GB             0 B     2.0 GB
+    mum              0 B          2.0 GB     2.0 GB
+    ben              0 B          2.0 GB        0 B
+
+    """
+  expect run_program(plan) == CommandResult { stdout: expected }
 }
 
 test "a desktop with little space fetches for a sleeping child, and reuses that space" {

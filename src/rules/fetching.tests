@@ -11,6 +11,40 @@ test "a device alone listens for ten seconds, and then fetches at the line's spe
   expect house.meter == [120 * megabyte] and house.tally.fetched_twice == 0
 }
 
+test "a lid that's closed in the middle of a piece loses just that piece" with scenarios {
+  plan = """
+    allowance 30GB
+    internet 8Mbit
+    device ada free 10GB hours 16:00-19:00
+    file update 1.52GB for ada
+    close ada day 1 16:10 until day 1 16:30
+    """
+  expected = """
+    day 1 16:00  ada comes on
+    day 1 16:10  ada shuts down with 550.0 MB, of which 550.0 MB is on no other device
+    day 1 16:30  ada is back
+    day 1 16:46  update is ready for ada
+
+    For  File      Size  Ready
+    ada  update  1.5 GB  day 1 16:46
+
+    Delivered          1.5 GB
+    Downloaded         1.5 GB
+    Fetched twice     40.0 MB
+    Messages dropped        0
+    Damaged pieces          0
+    Sudden shutdowns        1
+
+    Day  Downloaded  Allowance
+    1        1.5 GB    30.0 GB
+
+    Device  From outside  From the house  Passed on
+    ada           1.5 GB             0 B        0 B
+
+    """
+  expect run_program(plan, "plan --story") == CommandResult { stdout: expected }
+}
+
 test "a laptop that's closed when its hours begin keeps its unfinished piece" {
   plan = """
     allowance 1GB
@@ -33,6 +67,40 @@ test "three devices split a file evenly, and fetch nothing twice" {
   house = run(plan)
   expect house.tally.traffic.all(traffic => traffic.fetched == 200 * megabyte)
   expect progress_in(house).all(progress => progress is :ready(time) and time < 660)
+}
+
+test "three children each fetch a third of a file, and copy the rest" with scenarios {
+  plan = """
+    allowance 30GB
+    internet 8Mbit
+    device ada free 10GB hours 16:00-19:00
+    device ben free 10GB hours 16:00-19:00
+    device cleo free 10GB hours 16:00-19:00
+    file update 3GB for ada ben cleo
+    """
+  expected = """
+    For   File      Size  Ready
+    ada   update  3.0 GB  day 1 16:51
+    ben   update  3.0 GB  day 1 16:51
+    cleo  update  3.0 GB  day 1 16:51
+
+    Delivered         9.0 GB
+    Downloaded        3.0 GB
+    Fetched twice        0 B
+    Messages dropped       0
+    Damaged pieces         0
+    Sudden shutdowns       0
+
+    Day  Downloaded  Allowance
+    1        3.0 GB    30.0 GB
+
+    Device  From outside  From the house  Passed on
+    ada           1.0 GB          2.0 GB     2.0 GB
+    ben           1.0 GB          2.0 GB     1.9 GB
+    cleo          1.0 GB          2.0 GB     2.0 GB
+
+    """
+  expect run_program(plan) == CommandResult { stdout: expected }
 }
 
 test "devices that choose the same piece settle it before either fetches a byte" {

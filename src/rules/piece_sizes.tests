@@ -1,7 +1,9 @@
 // Pieces are small enough for a file to get ready, despite shutdowns.
+import server/scenarios { CommandResult }
 import ../helpers { megabyte }
 import ../hours { day }
 import ../house { House, Trouble, progress_in, run }
+import ../main { run_program }
 import ../plan { parse }
 
 test "bystanders don't make the pieces smaller" {
@@ -39,6 +41,37 @@ test "daily shutdowns don't stop a download on a small allowance" {
   house = run(plan)
   expect not house.tally.is_waiting() and house.tally.shutdowns == 2
   expect house.meter == [20 * megabyte, 20 * megabyte, 10 * megabyte]
+}
+
+test "beside a stream that leaves little, nearly all that's fetched is in whole pieces"
+    with scenarios {
+  plan = """
+    allowance 30GB
+    internet 8Mbit
+    stream 7.92Mbit hours 16:00-17:00
+    device ada free 10GB hours 16:00-17:00
+    file album 100MB for ada
+    """
+  expected = """
+    For  File       Size  Ready
+    ada  album  100.0 MB  not ready: has 35.4 MB
+
+    Delivered         35.4 MB
+    Downloaded         3.5 GB
+    Streamed           3.5 GB
+    Fetched twice         0 B
+    Messages dropped        0
+    Damaged pieces          0
+    Sudden shutdowns        0
+
+    Day  Downloaded  Allowance
+    1        3.5 GB    30.0 GB
+
+    Device  From outside  From the house  Passed on
+    ada          35.9 MB             0 B        0 B
+
+    """
+  expect run_program(plan, "plan --days 1") == CommandResult { exit_code: 1, stdout: expected }
 }
 
 test "frequent shutdowns don't stop a download beside a stream that leaves almost nothing" {

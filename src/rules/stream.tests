@@ -182,11 +182,85 @@ test "the devices leave room in the allowance for a stream before, during or aft
   expect house.meter == [100 * megabyte; 3] and house.tally.streamed == 180 * megabyte
 }
 
+test "an evening's stream takes part of the afternoon's allowance" with scenarios {
+  plan = """
+    allowance 5GB
+    internet 16Mbit
+    stream 8Mbit hours 20:00-21:00
+    device ada free 10GB hours 16:00-19:00
+    file update 2GB for ada
+    """
+  expected = """
+    For  File      Size  Ready
+    ada  update  2.0 GB  day 2 16:05
+
+    Delivered         2.0 GB
+    Downloaded        5.6 GB
+    Streamed          3.6 GB
+    Fetched twice        0 B
+    Messages dropped       0
+    Damaged pieces         0
+    Sudden shutdowns       0
+
+    Day  Downloaded  Allowance
+    1        5.0 GB     5.0 GB
+    2      600.0 MB     5.0 GB
+
+    Device  From outside  From the house  Passed on
+    ada           2.0 GB             0 B        0 B
+
+    """
+  expect run_program(plan) == CommandResult { stdout: expected }
+}
+
 test "a stream may take the whole allowance, and not a byte more" {
   lines = "stream 4Mbit hours 2:00-2:02\ndevice ada free 1GB hours 1:00-1:10\nfile game 1MB for ada"
   house = run("allowance 60MB\n{lines}")
   expect house.meter == [60 * megabyte; 3] and progress_in(house) == [:waiting(0)]
   expect run("allowance 59999999B\n{lines}") fails StreamOverAllowance { days_gone: 0 }
+}
+
+test "a stream that takes all of the allowance leaves the file unfetched" with scenarios {
+  plan = """
+    allowance 3.6GB
+    internet 16Mbit
+    stream 8Mbit hours 20:00-21:00
+    device ada free 10GB hours 16:00-19:00
+    file update 2GB for ada
+    """
+  expected = """
+    For  File      Size  Ready
+    ada  update  2.0 GB  not ready: has 0 B
+
+    Delivered            0 B
+    Downloaded        7.2 GB
+    Streamed          7.2 GB
+    Fetched twice        0 B
+    Messages dropped       0
+    Damaged pieces         0
+    Sudden shutdowns       0
+
+    Day  Downloaded  Allowance
+    1        3.6 GB     3.6 GB
+    2        3.6 GB     3.6 GB
+
+    Device  From outside  From the house  Passed on
+    ada              0 B             0 B        0 B
+
+    """
+  expect run_program(plan, "plan --days 2") == CommandResult { exit_code: 1, stdout: expected }
+}
+
+test "a run that reaches a stream that's over the allowance is refused" with scenarios {
+  plan = """
+    start fri
+    allowance 3GB
+    internet 16Mbit
+    stream 8Mbit hours sat 20:00-21:00
+    device ada free 10GB hours 16:00-19:00
+    file update 4GB for ada
+    """
+  expect run_program(plan) == refusal("the stream alone needs more than the allowance on day 2 Sat")
 }
 
 test "a stream that's over the allowance is refused only if the run gets that far" with scenarios {
