@@ -1,5 +1,4 @@
-// Which of the pieces that it's asked for a device sends, and how it spends each second of the
-// wifi.
+// Which of the pieces that it's asked for a device sends, in each second of the wifi.
 part of device
 
 data Upload { to: Size, piece: Size, bytes_sent: Size = 0, is_announced: Bool = false }
