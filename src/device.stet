@@ -22,7 +22,7 @@ import ./peer {
 import ./plan { Plan }
 import ./purse { Purse }
 import ./shares { weekly_shares }
-import ./sharing { Offer, Request, nobody_offers, only_soonest_offers, sleeps_soonest }
+import ./sharing { Offer, AskedPiece, nobody_offers, only_soonest_offers, sleeps_soonest }
 import ./shelf { Outcome, Shelf, keeps_own_pieces, only_loses_unfinished }
 import ./sources { Asker, is_unasked }
 

@@ -306,7 +306,7 @@ test "a carrier keeps a piece until the first byte of another comes, and its own
   }
 
   for now in day + 1..=day + notice_time { _ = device.act(now) }
-  if device.request(day + notice_time, 1) is some(range) {
+  if device.pay_for_range(day + notice_time, 1) is some(range) {
     expect not is_back
     expect device.receive(day + notice_time, range, original(1, 0, 1)) == :unfinished
   }

@@ -301,10 +301,10 @@ fn House.fetch(edit self, number: Size, capacity: Size) -> Size {
   // What comes down the line is what the device has just paid for, and so what the meter counts.
   claim Device.receive.calls.size <= 1
   claim before Device.receive(_, _, _, contents) {
-    last Device.request returned some(paid) and contents.size == paid.size
+    last Device.pay_for_range returned some(paid) and contents.size == paid.size
   }
 
-  range = @devices[number].request(@now, capacity) else return 0
+  range = @devices[number].pay_for_range(@now, capacity) else return 0
   @meter[@now / day] += range.size
   proof room_is_left(@devices, @plan, @now / day, @now % day)
   @tally.count_fetch(number, range)

@@ -122,21 +122,20 @@ pub fn best_offers_from(source: Neighbor, offers: [Offer]) -> List<Offer> {
   })
 }
 
-// `receivers` is how many neighbors the piece is already on its way to.
-pub data Request { from: Size, piece: Size, receivers: Int, served_at: Time }
+// One piece of a request, as its holder sees it. `receivers` is how many neighbors the piece is
+// already on its way to.
+pub data AskedPiece { from: Size, piece: Size, receivers: Int, served_at: Time }
 
-// The order in which to serve requests. Among equally rare pieces, the askers take turns.
-pub fn in_order(requests: [Request], neighbors: [Neighbor]) -> List<Request> {
-  claim is_permutation(result, requests)
-  claim every at, request in result {
-    if no_neighbor_has(request.piece, neighbors) {
+// The order in which to send the pieces. Among equally rare ones, the askers take turns.
+pub fn in_order(queue: [AskedPiece], neighbors: [Neighbor]) -> List<AskedPiece> {
+  claim is_permutation(result, queue)
+  claim every at, asked in result {
+    if no_neighbor_has(asked.piece, neighbors) {
       every earlier in result[..at] { no_neighbor_has(earlier.piece, neighbors) }
     }
   }
 
-  requests.sorted_by(
-    request => (copies(request.piece, neighbors), request.receivers, request.served_at)
-  )
+  queue.sorted_by(asked => (copies(asked.piece, neighbors), asked.receivers, asked.served_at))
 }
 
 // A request that ends with a piece that only this device has may be followed by another, which

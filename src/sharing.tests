@@ -37,10 +37,10 @@ test "a request stops where another neighbor has something more urgent" {
 
 test "a device first sends what nobody else can, and otherwise takes turns" {
   neighbors = [neighbor(1, 60, []), neighbor(2, 60, []), neighbor(3, 900, [0])]
-  common = Request { from: 1, piece: 0, receivers: 0, served_at: 1 }
-  on_its_way = Request { from: 1, piece: 3, receivers: 1, served_at: 1 }
-  rare = Request { from: 2, piece: 1, receivers: 0, served_at: 9 }
-  patient = Request { from: 3, piece: 2, receivers: 0, served_at: 5 }
+  common = AskedPiece { from: 1, piece: 0, receivers: 0, served_at: 1 }
+  on_its_way = AskedPiece { from: 1, piece: 3, receivers: 1, served_at: 1 }
+  rare = AskedPiece { from: 2, piece: 1, receivers: 0, served_at: 9 }
+  patient = AskedPiece { from: 3, piece: 2, receivers: 0, served_at: 5 }
   expect in_order([common, on_its_way, rare, patient], neighbors)
     == [patient, rare, on_its_way, common]
 }

@@ -28,13 +28,13 @@ fn Device.send_pieces(edit self, now: Time) -> List<Message> {
   }
 
   if capacity == 0 or not @peers.any(peer => peer.report.asks(@me)) { return messages }
-  for request in @choose_uploads(now) {
+  for asked in @choose_uploads(now) {
     invariant @session.upload is none
     invariant every message in messages { message.from == @me and message.body is :piece(_, _) }
     invariant bytes_in(messages) + capacity <= (old self).bytes_under_way() + @wifi
 
-    @peer(request.from).served_at = now
-    upload = Upload { to: request.from, piece: request.piece }
+    @peer(asked.from).served_at = now
+    upload = Upload { to: asked.from, piece: asked.piece }
     if @send(now, upload, edit capacity) is some(message) { messages.push(message) }
     if capacity == 0 { break }
   }
@@ -82,11 +82,11 @@ spec fn Device.is_only_holder(self, piece: Size, now: Time) -> Bool {
   @shelf.has(piece) and nobody_offers(piece, @peers, now)
 }
 
-// The requests to serve, in order.
-fn Device.choose_uploads(self, now: Time) -> List<Request> {
-  claim every request in result {
+// The pieces to send, in order.
+fn Device.choose_uploads(self, now: Time) -> List<AskedPiece> {
+  claim every asked in result {
     any peer in @peers {
-      peer.number == request.from and peer.asks_for(@me, request.piece, now)
+      peer.number == asked.from and peer.asks_for(@me, asked.piece, now)
     }
   }
 
@@ -94,13 +94,13 @@ fn Device.choose_uploads(self, now: Time) -> List<Request> {
   claim every peer in @peers {
     every piece in 0..@shelf.slots.size {
       if peer.asks_for(@me, piece, now) and @is_only_holder(piece, now) {
-        any request in result { request.from == peer.number and request.piece == piece }
+        any asked in result { asked.from == peer.number and asked.piece == piece }
       }
     }
   }
 
-  claim every at, request in result {
-    if nobody_offers(request.piece, @peers, now) {
+  claim every at, asked in result {
+    if nobody_offers(asked.piece, @peers, now) {
       every earlier in result[..at] { nobody_offers(earlier.piece, @peers, now) }
     }
   }
@@ -110,32 +110,32 @@ fn Device.choose_uploads(self, now: Time) -> List<Request> {
     every peer in @peers {
       every piece in 0..@shelf.slots.size {
         if peer.asks_last_for(@me, piece, now) and @is_only_holder(piece, now) {
-          every request in result { nobody_offers(request.piece, @peers, now) }
+          every asked in result { nobody_offers(asked.piece, @peers, now) }
         }
       }
     }
   }
 
-  var requests = @requests(now)
-  if requests.is_empty() { return [] }
+  var queue = @asked_pieces(now)
+  if queue.is_empty() { return [] }
   neighbors = peer.neighbors(@peers, now)
   prove every piece: Size {
     sharing.is_rare(piece, neighbors) == nobody_offers(piece, @peers, now)
   }
 
-  served = if @should_hold_back(now, neighbors) { [] } else { @askers_to_serve(now, requests) }
-  requests.retain(request => served.has(request.from) or sharing.is_rare(request.piece, neighbors))
-  sharing.in_order(requests, neighbors)
+  served = if @should_hold_back(now, neighbors) { [] } else { @askers_to_serve(now, queue) }
+  queue.retain(asked => served.has(asked.from) or sharing.is_rare(asked.piece, neighbors))
+  sharing.in_order(queue, neighbors)
 }
 
 // Those who have a main request with it, or else the first who asks it to help. Any others took it
 // to be free, and are about to move on.
-fn Device.askers_to_serve(self, now: Time, requests: [Request]) -> List<Size> {
+fn Device.askers_to_serve(self, now: Time, queue: [AskedPiece]) -> List<Size> {
   main = @peers.filter_map(peer => {
     if peer.main_request(@me, now).is_empty() { none } else { peer.number }
   })
 
-  if main.is_empty() { [requests[0].from] } else { main }
+  if main.is_empty() { [queue[0].from] } else { main }
 }
 
 fn Device.should_hold_back(self, now: Time, neighbors: [Neighbor]) -> Bool {
@@ -155,33 +155,33 @@ fn Device.should_hold_back(self, now: Time, neighbors: [Neighbor]) -> Bool {
 }
 
 // All that it's asked for and has.
-fn Device.requests(self, now: Time) -> List<Request> {
-  claim every request in result {
+fn Device.asked_pieces(self, now: Time) -> List<AskedPiece> {
+  claim every asked in result {
     any peer in @peers {
-      peer.number == request.from and peer.asks_for(@me, request.piece, now)
+      peer.number == asked.from and peer.asks_for(@me, asked.piece, now)
     }
   }
 
   claim every peer in @peers {
     every piece in 0..@shelf.slots.size {
       if peer.asks_for(@me, piece, now) and @shelf.has(piece) {
-        any request in result { request.from == peer.number and request.piece == piece }
+        any asked in result { asked.from == peer.number and asked.piece == piece }
       }
     }
   }
 
-  var requests = List<Request>()
+  var queue = List<AskedPiece>()
   for peer in @peers {
-    requests.append(@requests_from(peer, peer.main_request(@me, now), now))
-    requests.append(@requests_from(peer, peer.request_for_help(@me, now), now))
+    queue.append(@pieces_asked_by(peer, peer.main_request(@me, now), now))
+    queue.append(@pieces_asked_by(peer, peer.request_for_help(@me, now), now))
   }
 
-  requests
+  queue
 }
 
-fn Device.requests_from(self, peer: Peer, pieces: [Size], now: Time) -> List<Request> {
+fn Device.pieces_asked_by(self, peer: Peer, pieces: [Size], now: Time) -> List<AskedPiece> {
   pieces.filter(piece => @shelf.has(piece) and not peer.on_the_way.has(piece)).map(piece => {
     receivers = @peers.count(other => other.is_receiving(piece, now))
-    Request { from: peer.number, piece, receivers, served_at: peer.served_at }
+    AskedPiece { from: peer.number, piece, receivers, served_at: peer.served_at }
   })
 }

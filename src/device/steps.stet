@@ -86,7 +86,7 @@ pub fn Device.act(edit self, now: Time) -> List<Message> {
 }
 
 // Step 3 begins: it pays for as many of the bytes that the line can bring now as it can use.
-pub fn Device.request(edit self, now: Time, capacity: Size) -> Range? {
+pub fn Device.pay_for_range(edit self, now: Time, capacity: Size) -> Range? {
   claim if not permits(@hours, now) { result is none and identical(self, old self) }
 
   claim follows_alone(old @purse, @purse, now / day)
