@@ -14,15 +14,16 @@ import ./fetching
 import ./gifts { Later, Outlook }
 import ./hours { Hours, Time, day, minute, permits }
 import ./line { Line }
-import ./message { Ask, Fetching, Message, Report, Sending }
+import ./message { Fetching, Message, Report, Sending }
 import ./payload { Payload }
 import ./peer {
   Neighbor, Peer, are_neighbors, have_same_copies, report_interval, silence_until_missing,
 }
 import ./plan { Plan }
 import ./purse { Purse }
+import ./requests { Request, RequestKind, Requests }
 import ./shares { weekly_shares }
-import ./sharing { Offer, AskedPiece, nobody_offers, only_soonest_offers, sleeps_soonest }
+import ./sharing { AskedPiece, Offer, nobody_offers, only_soonest_offers, sleeps_soonest }
 import ./shelf { Outcome, Shelf, keeps_own_pieces, only_loses_unfinished }
 import ./sources { Asker, is_unasked }
 
@@ -38,9 +39,8 @@ data Session {
   report_at: Time = 0,
   is_hungry: Bool = false,
   // Since it last chose whom to ask, a neighbor may have become busy or free.
-  are_asks_stale: Bool = false,
-  asking: Ask? = none,
-  also_asking: List<Ask> = [],
+  are_requests_stale: Bool = false,
+  requests: Requests = Requests {},
   upload: Upload? = none,
 }
 

@@ -19,12 +19,12 @@ fn report_to(
   asks: Size? = none,
   asks_for_help: Size? = none,
 ) -> Message {
-  help = asks_for_help.map(piece => Ask { pieces: [piece], source: device.me })
+  main = asks.map(piece => Request { pieces: [piece], source: device.me })
+  help = asks_for_help.map(piece => Request { pieces: [piece], source: device.me })
   report = Report {
     sent_at,
     holds: List.filled_by(device.shelf.slots.size, piece => pieces.has(piece)),
-    asking: asks.map(piece => Ask { pieces: [piece], source: device.me }),
-    also_asking: if help is some(request) { [request] } else { [] },
+    requests: Requests { main, help: if help is some(request) { [request] } else { [] } },
     statement: Purse(from, List.filled(device.peers.size + 1, no_shares)).statement(),
   }
 
@@ -93,25 +93,25 @@ fn Scene.urgency(self, piece: Size) -> (Int, Int)? {
   if is_wanted and not @has[piece] { (hours_left, holders.size) } else { none }
 }
 
-// What the device asks for in the reports that it sends now.
-fn ask_of(edit device: Device, now: Time) -> Ask? {
+// It's taken from the reports that the device sends now.
+fn main_request_of(edit device: Device, now: Time) -> Request? {
   :report(report) = device.act(now)[0].body else panic("reports come first")
-  report.asking
+  report.requests.main
 }
 
 test "a device asks for the piece that goes out of reach soonest" (scene: Scene) {
   var device = scene.device()
-  asking = ask_of(edit device, scene.now())
+  main = main_request_of(edit device, scene.now())
   most_urgent = [0, 1, 2, 3].filter_map(piece => scene.urgency(piece)).min()
-  expect (asking is none) == (most_urgent is none)
-  if asking is some(ask) {
-    source = scene.others[ask.source - 1]
-    expect scene.urgency(ask.pieces[0]) == most_urgent
-    for at, piece in ask.pieces {
+  expect (main is none) == (most_urgent is none)
+  if main is some(request) {
+    source = scene.others[request.source - 1]
+    expect scene.urgency(request.pieces[0]) == most_urgent
+    for at, piece in request.pieces {
       urgency = scene.urgency(piece) else panic("it only asks for what it wants")
       expect scene.holders(piece).has(source) and source.hours_left == urgency.0
       expect [0, 1, 2, 3].all(other => {
-        (scene.urgency(other) else urgency) >= urgency or ask.pieces[..at].has(other)
+        (scene.urgency(other) else urgency) >= urgency or request.pieces[..at].has(other)
       })
     }
   }
@@ -123,16 +123,16 @@ test "a device changes its request as soon as it hears of a more urgent piece" {
   scene = Scene { starts: 19, hours_left: 3, has: [false; 4], others: [early, late, late] }
   now = scene.now()
   var device = scene.device()
-  expect ask_of(edit device, now) == Ask { pieces: [0], source: 2 }
+  expect main_request_of(edit device, now) == Request { pieces: [0], source: 2 }
   expect device.act(now + 1).is_empty()
 
   _ = device.hear(now + 2, report_to(device, from: 1, sent_at: now + 1, pieces: [1]))
-  expect ask_of(edit device, now + 2) == Ask { pieces: [1], source: 1 }
+  expect main_request_of(edit device, now + 2) == Request { pieces: [1], source: 1 }
 
   // An older report that arrives late doesn't undo that.
   _ = device.hear(now + 3, report_to(device, from: 1, sent_at: now))
   for second in 3..7 { _ = device.act(now + second) }
-  expect ask_of(edit device, now + 7) == Ask { pieces: [1], source: 1 }
+  expect main_request_of(edit device, now + 7) == Request { pieces: [1], source: 1 }
 }
 
 fn pieces_in(messages: [Message]) -> List<(Size, Size)> {

@@ -1,6 +1,7 @@
 // What a device knows about one of the others: its hours from the plan, and its latest report.
 import ./hours { Hours, Time, day, minute, permits }
 import ./message { Report }
+import ./requests { RequestKind }
 
 // A report is due this often, and sooner if there's news.
 pub const report_interval = 5
@@ -178,30 +179,24 @@ pub fn Peer.update(edit self, now: Time, report: Frozen<Report>) -> Bool {
 // It's on, and is asking device `source` for the piece, which isn't already on its way to it.
 pub spec fn Peer.asks_for(self, source: Size, piece: Size, now: Time) -> Bool {
   @is_on(now)
-    and ((@report.asking is some(ask) and ask.source == source and ask.pieces.has(piece))
-      or @report.help_asked_of(source).has(piece))
+    and ((@report.requests.main is some(main) and main.source == source and main.pieces.has(piece))
+      or @report.requests.asked_of(source, :help).has(piece))
     and not @on_the_way.has(piece)
 }
 
 // It's on, and the piece ends a request to device `source`, so it may ask for more like it.
 pub spec fn Peer.asks_last_for(self, source: Size, piece: Size, now: Time) -> Bool {
   @is_on(now)
-    and ((@report.asking is some(ask) and ask.source == source and ask.pieces.last() == piece)
-      or @report.help_asked_of(source).last() == piece)
+    and ((@report.requests.main is some(main)
+        and main.source == source
+        and main.pieces.last() == piece)
+      or @report.requests.asked_of(source, :help).last() == piece)
 }
 
-// The pieces that it last asked device `me` for, if it's still on.
-pub fn Peer.main_request(self, me: Size, now: Time) -> [Size] {
-  if @report.asking is some(ask) and ask.source == me and @is_present(now) {
-    ask.pieces
-  } else {
-    []
-  }
-}
-
-// The same, where it asked `me` as a helper.
-pub fn Peer.request_for_help(self, me: Size, now: Time) -> [Size] {
-  if @is_present(now) { @report.help_asked_of(me) } else { [] }
+// The pieces in its latest request of this kind to the holder, if it's still on.
+pub fn Peer.asked_of(self, holder: Size, kind: RequestKind, now: Time) -> [Size] {
+  pieces = @report.requests.asked_of(holder, kind)
+  if not pieces.is_empty() and @is_present(now) { pieces } else { [] }
 }
 
 // It's on, and has been sent the piece since its latest report.

@@ -2,7 +2,6 @@
 // piece that will be out of reach soonest, and sends first what only it can send.
 import ./amounts { Speed }
 import ./hours { Hours, Time }
-import ./message { Ask }
 import ./peer { Neighbor, Peer, are_neighbors, have_same_copies }
 
 // The rule's terms, in what a device has heard from its peers. Device's claims are stated in these.

@@ -1,4 +1,5 @@
-import ./message { Ask, Report }
+import ./message { Report }
+import ./requests { Request, Requests }
 import ./sources { Asker }
 
 fn neighbor(number: Size, time_left: Int, pieces: [Size]) -> Neighbor {
@@ -7,32 +8,35 @@ fn neighbor(number: Size, time_left: Int, pieces: [Size]) -> Neighbor {
 }
 
 // What a device with no pieces asks for, when nobody else is asking.
-fn uncontested_request(wanted: [Size], neighbors: [Neighbor]) -> Ask? {
+fn uncontested_request(wanted: [Size], neighbors: [Neighbor]) -> Request? {
   offers = rank_offers(wanted, neighbors)
   piece = (try offers.first()).piece
   holders = neighbors.filter(holder => holder.has(piece))
-  asker = Asker { me: 0, holds: [false; 4], asking: none, also_asking: [] }
+  asker = Asker { me: 0, holds: [false; 4], requests: Requests {} }
   source = try asker.choose_source(piece, holders, neighbors)
-  Ask { pieces: best_offers_from(source, offers).map(offer => offer.piece), source: source.number }
+  Request {
+    pieces: best_offers_from(source, offers).map(offer => offer.piece),
+    source: source.number,
+  }
 }
 
 test "pieces are asked for in the order that they'll go out of reach" {
   neighbors = [neighbor(1, 900, [0]), neighbor(2, 60, [0, 1, 2]), neighbor(3, 300, [1])]
-  expect uncontested_request([0, 1, 2, 3], neighbors) == Ask { pieces: [2], source: 2 }
-  expect uncontested_request([0, 1, 3], neighbors) == Ask { pieces: [1], source: 3 }
-  expect uncontested_request([0, 3], neighbors) == Ask { pieces: [0], source: 1 }
+  expect uncontested_request([0, 1, 2, 3], neighbors) == Request { pieces: [2], source: 2 }
+  expect uncontested_request([0, 1, 3], neighbors) == Request { pieces: [1], source: 3 }
+  expect uncontested_request([0, 3], neighbors) == Request { pieces: [0], source: 1 }
   expect uncontested_request([3], neighbors) is none
   expect uncontested_request([0], []) is none
 }
 
 test "when two go to sleep together, a piece that only one has comes first" {
   neighbors = [neighbor(1, 60, [0, 1, 2]), neighbor(2, 60, [0])]
-  expect uncontested_request([0, 2, 1], neighbors) == Ask { pieces: [2, 1, 0], source: 1 }
+  expect uncontested_request([0, 2, 1], neighbors) == Request { pieces: [2, 1, 0], source: 1 }
 }
 
 test "a request stops where another neighbor has something more urgent" {
   neighbors = [neighbor(1, 60, [0, 1, 2]), neighbor(2, 60, [0, 3])]
-  expect uncontested_request([0, 1, 3, 2], neighbors) == Ask { pieces: [1, 2], source: 1 }
+  expect uncontested_request([0, 1, 3, 2], neighbors) == Request { pieces: [1, 2], source: 1 }
 }
 
 test "a device first sends what nobody else can, and otherwise takes turns" {

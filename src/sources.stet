@@ -1,15 +1,11 @@
 // Which holders a device asks. Every report says whom its sender is asking and sending to, so each
 // device can tell who is busy, and who is ahead of it in a holder's queue.
-import ./message { Ask }
 import ./peer { Neighbor }
+import ./requests { Request, Requests }
 import ./sharing { copies }
 
 // The device that's choosing, and its requests so far.
-pub data Asker { me: Size, holds: [Bool], asking: Ask?, also_asking: [Ask] }
-
-fn Asker.is_helped_by(self, holder: Neighbor) -> Bool {
-  @also_asking.any(ask => ask.source == holder.number)
-}
+pub data Asker { me: Size, holds: [Bool], requests: read Requests }
 
 // The taker's report is the first to show that a copy has ended.
 fn is_sending_to(holder: Neighbor, taker: Neighbor) -> Bool {
@@ -21,16 +17,16 @@ fn is_sending_to(holder: Neighbor, taker: Neighbor) -> Bool {
 // The holder is sending to a neighbor, or has a neighbor's main request.
 pub fn is_busy(holder: Neighbor, neighbors: [Neighbor]) -> Bool {
   neighbors.any(
-    rival => rival.report.asking?.source == holder.number or is_sending_to(holder, rival)
+    rival => rival.report.requests.is_main_source(holder.number) or is_sending_to(holder, rival)
   )
 }
 
 // No neighbor is asking the holder for anything, or being sent anything by it.
 pub spec fn is_unasked(holder: Neighbor, neighbors: [Neighbor]) -> Bool {
   every rival in neighbors {
-    rival.report.asking?.source != holder.number
+    rival.report.requests.main?.source != holder.number
       and holder.report.sending?.to != rival.number
-      and every ask in rival.report.also_asking { ask.source != holder.number }
+      and every request in rival.report.requests.help { request.source != holder.number }
   }
 }
 
@@ -38,7 +34,8 @@ pub spec fn is_unasked(holder: Neighbor, neighbors: [Neighbor]) -> Bool {
 // stays.
 pub fn Asker.finds_free(self, holder: Neighbor, neighbors: [Neighbor]) -> Bool {
   not is_busy(holder, neighbors) and not neighbors.any(rival => {
-    rival.report.asks(holder.number) and (rival.number < @me or not @is_helped_by(holder))
+    rival.report.requests.is_source(holder.number)
+      and (rival.number < @me or not @requests.is_helper(holder.number))
   })
 }
 
@@ -51,7 +48,7 @@ spec fn Asker.is_outranked_at(
   neighbors: [Neighbor],
 ) -> Bool {
   any rival in rivals {
-    rival.report.next_from(holder.number) is some(next)
+    rival.report.requests.asked_of(holder.number, :main).first() is some(next)
       and @holder_count(next, neighbors) < @holder_count(piece, neighbors)
   }
 }
@@ -96,8 +93,9 @@ fn place(holder: Neighbor) -> (Int, Size) { (-holder.time_left, holder.number) }
 
 // How many may be leaving the queue ahead of it, in this same second. The first one stays.
 fn Asker.others_leaving(self, source: Neighbor, neighbors: [Neighbor]) -> Size {
-  ahead =
-    neighbors.count(rival => rival.number < @me and rival.report.asking?.source == source.number)
+  ahead = neighbors.count(
+    rival => rival.number < @me and rival.report.requests.is_main_source(source.number)
+  )
   max(ahead - 1, 0)
 }
 
@@ -118,16 +116,18 @@ fn Asker.rank(self, holder: Neighbor, piece: Size, neighbors: [Neighbor]) -> Ran
   claim (result.rarer > 0) == @is_outranked_at(holder, piece, neighbors, neighbors)
 
   var rank = Rank {
-    is_change: not @is_settled_with(holder, piece, neighbors) and not @is_helped_by(holder),
+    is_change: not @is_settled_with(holder, piece, neighbors)
+      and not @requests.is_helper(holder.number),
     is_shared: not @finds_free(holder, neighbors),
   }
 
   ours = @holder_count(piece, neighbors)
   for rival in neighbors {
-    theirs = rival.report.next_from(holder.number).map(next => @holder_count(next, neighbors))
+    asked = rival.report.requests.asked_of(holder.number, :main)
+    theirs = asked.first().map(next => @holder_count(next, neighbors))
 
     // Of those in one queue, the first in the plan counts as ahead, so that they don't all leave.
-    came_first = @asking?.source != holder.number or rival.number < @me
+    came_first = not @requests.is_main_source(holder.number) or rival.number < @me
     if theirs is some(count) and count < ours {
       rank.rarer += 1
     } else if (theirs == ours and came_first) or is_sending_to(holder, rival) {
@@ -140,9 +140,9 @@ fn Asker.rank(self, holder: Neighbor, piece: Size, neighbors: [Neighbor]) -> Ran
 
 // The holder has its main request, and not just for pieces that would go out of reach sooner.
 fn Asker.is_settled_with(self, holder: Neighbor, piece: Size, neighbors: [Neighbor]) -> Bool {
-  @asking is some(ask)
-    and ask.source == holder.number
-    and time_in_reach(piece, neighbors) <= time_in_reach(ask.pieces[0], neighbors)
+  @requests.main is some(main)
+    and main.source == holder.number
+    and time_in_reach(piece, neighbors) <= time_in_reach(main.pieces[0], neighbors)
 }
 
 fn time_in_reach(piece: Size, neighbors: [Neighbor]) -> Int {
@@ -154,11 +154,15 @@ fn Asker.holder_count(self, piece: Size, neighbors: [Neighbor]) -> Int {
 }
 
 // One of these free holders, and if possible not the main request's source.
-pub fn Asker.choose_helper(self, holders: [Neighbor], main: Ask) -> Neighbor {
+pub fn Asker.choose_helper(self, holders: [Neighbor], main: Request) -> Neighbor {
   claim holders.has(result)
 
   best = holders.min_by(
-    holder => (holder.number == main.source, not @is_helped_by(holder), -holder.time_left)
+    holder => (
+      holder.number == main.source,
+      not @requests.is_helper(holder.number),
+      -holder.time_left,
+    )
   )
   best else panic("a helper is chosen only for a piece that one has")
 }

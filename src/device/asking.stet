@@ -5,19 +5,19 @@ part of device
 // its next request arrives before the sender runs out.
 const time_asked_ahead = report_interval
 
-fn Device.review_asks(edit self, now: Time, neighbors: [Neighbor]) {
+fn Device.review_requests(edit self, now: Time, neighbors: [Neighbor]) {
   proved require are_neighbors(neighbors, @peers, now) and have_same_copies(neighbors, @peers, now)
 
-  (asking, also_asking) = @choose_asks(now, neighbors)
-  if asking != @session.asking or also_asking != @session.also_asking { @session.report_at = now }
-  @session.asking = asking
-  @session.also_asking = also_asking
-  @session.are_asks_stale = false
+  chosen = @choose_requests(now, neighbors)
+  if chosen != @session.requests { @session.report_at = now }
+  @session.requests = chosen
+  @session.are_requests_stale = false
 }
 
 // Who is busy matters only to a device that's asking, or that may have to ask for a copy again.
-fn Device.may_change_asks(self, before: Report, after: Report) -> Bool {
-  (@session.asking is not none or before.sending?.to == @me) and not after.has_same_partners(before)
+fn Device.may_change_requests(self, before: Report, after: Report) -> Bool {
+  (@session.requests.main is not none or before.sending?.to == @me)
+    and not after.has_same_partners(before)
 }
 
 // It lacks the piece, and either it's for its own child or it has to be rescued: there's room for
@@ -50,57 +50,54 @@ fn Device.can_arrive(self, piece: Size, holder: Neighbor, time_left: Int) -> Boo
       <= min(time_left, holder.time_left)
 }
 
-spec fn Device.can_be_met(self, ask: Ask, now: Time, neighbors: [Neighbor]) -> Bool {
+spec fn Device.can_be_met(self, request: Request, now: Time, neighbors: [Neighbor]) -> Bool {
   any source in neighbors {
-    source.number == ask.source and every piece in ask.pieces {
+    source.number == request.source and every piece in request.pieces {
       piece < @shelf.slots.size and @can_arrive(piece, source, @hours.time_left(now))
     }
   }
 }
 
 fn Device.asker(self) -> Asker {
-  Asker {
-    me: @me,
-    holds: @shelf.holdings,
-    asking: @session.asking,
-    also_asking: @session.also_asking,
-  }
+  Asker { me: @me, holds: @shelf.holdings, requests: @session.requests }
 }
 
-// Its main request, and any to helpers. No piece is in two of them.
-fn Device.choose_asks(self, now: Time, neighbors: [Neighbor]) -> (Ask?, List<Ask>) {
+// No piece is in two of the requests.
+fn Device.choose_requests(self, now: Time, neighbors: [Neighbor]) -> Requests {
   proved require are_neighbors(neighbors, @peers, now) and have_same_copies(neighbors, @peers, now)
 
   // If any piece is urgent it asks, and for no other kind ahead of that piece.
   claim every piece in 0..@shelf.slots.size {
     if @is_urgent(piece, now) {
-      result.0 is some(ask) and ask.pieces.size > 0 and every at, asked in ask.pieces {
-        only_soonest_offers(asked, @peers, now) or ask.pieces[..at].has(piece)
-      }
+      result.main is some(request)
+        and request.pieces.size > 0
+        and every at, asked in request.pieces {
+          only_soonest_offers(asked, @peers, now) or request.pieces[..at].has(piece)
+        }
     }
   }
 
-  claim if result.0 is some(ask) {
-    every piece in ask.pieces {
+  claim if result.main is some(request) {
+    every piece in request.pieces {
       @should_copy(piece, now)
-        and any peer in @peers { peer.number == ask.source and peer.offers(piece, now) }
+        and any peer in @peers { peer.number == request.source and peer.offers(piece, now) }
     }
   }
 
   // It never spends its turn on a piece that can't arrive.
-  claim if result.0 is some(ask) {
-    every piece in ask.pieces {
+  claim if result.main is some(request) {
+    every piece in request.pieces {
       any peer in @peers {
-        peer.number == ask.source and @has_time_to_copy(piece, peer, now)
+        peer.number == request.source and @has_time_to_copy(piece, peer, now)
       }
     }
   }
 
   // What it asks of helpers can arrive too, and takes no room that an urgent piece could need.
-  claim every ask in result.1 {
-    every piece in ask.pieces {
+  claim every request in result.help {
+    every piece in request.pieces {
       @shelf.is_own(piece) and any peer in @peers {
-        peer.number == ask.source
+        peer.number == request.source
           and peer.offers(piece, now)
           and @has_time_to_copy(piece, peer, now)
       }
@@ -116,11 +113,11 @@ fn Device.choose_asks(self, now: Time, neighbors: [Neighbor]) -> (Ask?, List<Ask
     sharing.same_rule(offer.piece, neighbors, @peers, now)
   }
 
-  var main = @main_ask(now, offers, neighbors) else return (none, [])
-  others = @ask_helpers(now, main, offers, neighbors)
-  overlap = main.pieces[1..].find_where(piece => others.any(ask => ask.pieces.has(piece)))
+  var main = @choose_main_request(now, offers, neighbors) else return Requests {}
+  help = @ask_helpers(now, main, offers, neighbors)
+  overlap = main.pieces[1..].find_where(piece => help.any(request => request.pieces.has(piece)))
   if overlap is some(at) { main.pieces.truncate(1 + at) }
-  (main, others)
+  Requests { main, help }
 }
 
 // All that it should copy and has time for, with the most urgent first.
@@ -170,7 +167,7 @@ fn Device.offers_to_take(self, now: Time, neighbors: [Neighbor]) -> List<Offer> 
 }
 
 // The main request goes to a holder of the most urgent piece.
-fn Device.main_ask(self, now: Time, offers: [Offer], neighbors: [Neighbor]) -> Ask? {
+fn Device.choose_main_request(self, now: Time, offers: [Offer], neighbors: [Neighbor]) -> Request? {
   proved require sharing.are_ranked(offers, neighbors)
   proved require every offer in offers { offer.piece < @shelf.slots.size }
   claim if offers.first() is some(first)
@@ -178,11 +175,11 @@ fn Device.main_ask(self, now: Time, offers: [Offer], neighbors: [Neighbor]) -> A
     result is not none
   }
 
-  claim if result is some(ask) {
-    ask.pieces.size > 0
-      and @can_be_met(ask, now, neighbors)
-      and sharing.puts_urgent_first(ask.pieces, offers, neighbors)
-      and every piece in ask.pieces {
+  claim if result is some(request) {
+    request.pieces.size > 0
+      and @can_be_met(request, now, neighbors)
+      and sharing.puts_urgent_first(request.pieces, offers, neighbors)
+      and every piece in request.pieces {
         any offer in offers { offer.piece == piece }
       }
   }
@@ -198,12 +195,12 @@ fn Device.main_ask(self, now: Time, offers: [Offer], neighbors: [Neighbor]) -> A
 fn Device.ask_helpers(
   self,
   now: Time,
-  main: Ask,
+  main: Request,
   offers: [Offer],
   neighbors: [Neighbor],
-) -> List<Ask> {
-  claim every ask in result {
-    @can_be_met(ask, now, neighbors) and every piece in ask.pieces { @shelf.is_own(piece) }
+) -> List<Request> {
+  claim every request in result {
+    @can_be_met(request, now, neighbors) and every piece in request.pieces { @shelf.is_own(piece) }
   }
 
   // It doesn't just wait at a busy source, if a free neighbor could give it another of its pieces.
@@ -222,9 +219,9 @@ fn Device.ask_helpers(
     }
   }
 
-  claim every ask in result {
+  claim every request in result {
     any helper in neighbors {
-      helper.number == ask.source and not sources.is_busy(helper, neighbors)
+      helper.number == request.source and not sources.is_busy(helper, neighbors)
     }
   }
 
@@ -244,7 +241,7 @@ fn Device.ask_helpers(
   rest.retain(piece => @shelf.is_own(piece) and not left_to_source.has(piece))
 
   time_left = @hours.time_left(now)
-  var asks = List<Ask>()
+  var help = List<Request>()
   spec at_first = (rest, free)
   while bytes_to_ask > 0 {
     invariant every piece in rest { piece < @shelf.slots.size and @shelf.is_own(piece) }
@@ -252,37 +249,38 @@ fn Device.ask_helpers(
       neighbors.has(helper) and not sources.is_busy(helper, neighbors)
     }
 
-    invariant every ask in asks {
+    invariant every request in help {
       any helper in neighbors {
-        helper.number == ask.source and not sources.is_busy(helper, neighbors)
+        helper.number == request.source and not sources.is_busy(helper, neighbors)
       }
     }
 
-    invariant asks.size > 0 or (rest == at_first.0 and free == at_first.1 and bytes_to_ask > 0)
-    invariant every ask in asks {
-      @can_be_met(ask, now, neighbors) and every piece in ask.pieces { @shelf.is_own(piece) }
+    invariant help.size > 0 or (rest == at_first.0 and free == at_first.1 and bytes_to_ask > 0)
+    invariant every request in help {
+      @can_be_met(request, now, neighbors)
+        and every piece in request.pieces { @shelf.is_own(piece) }
     }
 
     rest.retain(piece => free.any(helper => @can_arrive(piece, helper, time_left)))
     next = rest.first() else break
     helper = asker.choose_helper(free.filter(holder => @can_arrive(next, holder, time_left)), main)
-    ask = @ask_for(rest.filter(piece => @can_arrive(piece, helper, time_left)), helper, now)
-    rest.retain(piece => not ask.pieces.has(piece))
+    request = @ask_for(rest.filter(piece => @can_arrive(piece, helper, time_left)), helper, now)
+    rest.retain(piece => not request.pieces.has(piece))
     free.retain(other => other.number != helper.number)
 
     // The source itself may be holding back, so it isn't counted on for more.
-    if helper.number != main.source { bytes_to_ask -= @shelf.size_of(ask.pieces) }
-    asks.push(ask)
+    if helper.number != main.source { bytes_to_ask -= @shelf.size_of(request.pieces) }
+    help.push(request)
   }
 
-  asks
+  help
 }
 
 // It may not have heard yet from the one that sleeps soonest.
 fn Device.has_just_come_on(self, now: Time) -> Bool { now < @session.began_at + report_interval }
 
 // Enough of the pieces to keep the sender busy, as far as there's the time and the room for them.
-fn Device.ask_for(self, take pieces: List<Size>, source: Neighbor, now: Time) -> Ask {
+fn Device.ask_for(self, take pieces: List<Size>, source: Neighbor, now: Time) -> Request {
   claim result.source == source.number
   claim result.pieces.size <= (old pieces).size
     and result.pieces == (old pieces)[..result.pieces.size]
@@ -294,7 +292,7 @@ fn Device.ask_for(self, take pieces: List<Size>, source: Neighbor, now: Time) ->
   }
 
   pieces.truncate(@how_many_to_ask(pieces, min(@hours.time_left(now), source.time_left), now))
-  Ask { pieces, source: source.number }
+  Request { pieces, source: source.number }
 }
 
 fn Device.how_many_to_ask(self, pieces: [Size], time_left: Int, now: Time) -> Size {

@@ -5,7 +5,7 @@ fn Device.hear_report(edit self, now: Time, from: Size, report: Frozen<Report>) 
   balance = @purse.balance
   @purse.collect(from, report.statement)
   if @purse.balance != balance { @note_change() }
-  if @may_change_asks(@peer(from).report, report) { @session.are_asks_stale = true }
+  if @may_change_requests(@peer(from).report, report) { @session.are_requests_stale = true }
   if @peer(from).update(now, report) { @session.review_at = 0 }
 }
 

@@ -27,7 +27,10 @@ fn Device.send_pieces(edit self, now: Time) -> List<Message> {
     }
   }
 
-  if capacity == 0 or not @peers.any(peer => peer.report.asks(@me)) { return messages }
+  if capacity == 0 or not @peers.any(peer => peer.report.requests.is_source(@me)) {
+    return messages
+  }
+
   for asked in @choose_uploads(now) {
     invariant @session.upload is none
     invariant every message in messages { message.from == @me and message.body is :piece(_, _) }
@@ -60,7 +63,7 @@ fn Device.leaves_to_another(self, upload: Upload, now: Time) -> Bool {
   rival =
     @peers.first_where(peer => peer.report.sending == upload.sending() and peer.is_present(now))
   if upload.is_announced { return rival is some(other) and other.number < @me }
-  rival is not none or @peer(upload.to).report.asks_another_for(@me, upload.piece)
+  rival is not none or @peer(upload.to).report.requests.is_next_from_another(@me, upload.piece)
 }
 
 // Sends as much of the piece as it can. If that isn't all, it goes on in the next second.
@@ -132,7 +135,7 @@ fn Device.choose_uploads(self, now: Time) -> List<AskedPiece> {
 // to be free, and are about to move on.
 fn Device.askers_to_serve(self, now: Time, queue: [AskedPiece]) -> List<Size> {
   main = @peers.filter_map(peer => {
-    if peer.main_request(@me, now).is_empty() { none } else { peer.number }
+    if peer.asked_of(@me, :main, now).is_empty() { none } else { peer.number }
   })
 
   if main.is_empty() { [queue[0].from] } else { main }
@@ -148,9 +151,9 @@ fn Device.should_hold_back(self, now: Time, neighbors: [Neighbor]) -> Bool {
     }
   }
 
-  main_ends = @peers.filter_map(peer => peer.main_request(@me, now).last())
-  other_ends = @peers.filter_map(peer => peer.request_for_help(@me, now).last())
-  last_asked = (main_ends + other_ends).filter(piece => @shelf.has(piece))
+  main_ends = @peers.filter_map(peer => peer.asked_of(@me, :main, now).last())
+  help_ends = @peers.filter_map(peer => peer.asked_of(@me, :help, now).last())
+  last_asked = (main_ends + help_ends).filter(piece => @shelf.has(piece))
   sharing.should_hold_back(last_asked, @hours.time_left(now), neighbors)
 }
 
@@ -172,14 +175,15 @@ fn Device.asked_pieces(self, now: Time) -> List<AskedPiece> {
 
   var queue = List<AskedPiece>()
   for peer in @peers {
-    queue.append(@pieces_asked_by(peer, peer.main_request(@me, now), now))
-    queue.append(@pieces_asked_by(peer, peer.request_for_help(@me, now), now))
+    queue.append(@pieces_asked_by(peer, :main, now))
+    queue.append(@pieces_asked_by(peer, :help, now))
   }
 
   queue
 }
 
-fn Device.pieces_asked_by(self, peer: Peer, pieces: [Size], now: Time) -> List<AskedPiece> {
+fn Device.pieces_asked_by(self, peer: Peer, kind: RequestKind, now: Time) -> List<AskedPiece> {
+  pieces = peer.asked_of(@me, kind, now)
   pieces.filter(piece => @shelf.has(piece) and not peer.on_the_way.has(piece)).map(piece => {
     receivers = @peers.count(other => other.is_receiving(piece, now))
     AskedPiece { from: peer.number, piece, receivers, served_at: peer.served_at }

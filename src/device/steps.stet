@@ -77,7 +77,7 @@ pub fn Device.act(edit self, now: Time) -> List<Message> {
   if not @hours.is_awake(now) { return [] }
   @begin_second(now)
   if now >= @session.review_at { @review(now) }
-  if @session.are_asks_stale { @review_asks(now, peer.neighbors(@peers, now)) }
+  if @session.are_requests_stale { @review_requests(now, peer.neighbors(@peers, now)) }
 
   pieces = @send_pieces(now)
   var messages = if now >= @session.report_at { @report(now) } else { [] }
@@ -138,7 +138,7 @@ fn Device.review(edit self, now: Time) {
   @release_delivered()
 
   neighbors = peer.neighbors(@peers, now)
-  @review_asks(now, neighbors)
+  @review_requests(now, neighbors)
 
   listened_at = @session.began_at + listening_time
   if now < listened_at {
@@ -161,8 +161,7 @@ fn Device.report(edit self, now: Time) -> List<Message> {
   report = Frozen.of(Report {
     sent_at: now,
     holds: @shelf.holdings,
-    asking: @session.asking,
-    also_asking: @session.also_asking,
+    requests: @session.requests,
     sending: @session.upload.map(upload => upload.sending()),
     fetching: @progress(),
     is_hungry: @session.is_hungry,
