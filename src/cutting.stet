@@ -1,8 +1,9 @@
 // How large each file's pieces are. Every device works it out from the plan.
 import ./amounts { Speed }
 import ./hours { minute }
+import ./line { Line, dependable_speed_for_all }
 import ./plan { FileSize, Plan }
-import ./shares { dependable_speed, dependable_speed_for, smallest_share, weekly_shares }
+import ./shares { smallest_share, weekly_shares }
 
 const usual_piece = 50_000_000
 
@@ -21,7 +22,8 @@ fn piece_size_for(total_size: Int, internet: Speed, wifi: Speed, daily_share: In
 // has to be, since each piece costs a few seconds of the line's time.
 pub fn safe_piece_size(plan: Plan, device: Size) -> FileSize {
   best_share = weekly_shares(plan)[device].max() else panic("a week has days")
-  in_time = min(2 * minute * dependable_speed_for(plan, device), 10 * minute * plan.wifi)
+  speed = Line(plan).dependable_speed(plan.devices[device].hours)
+  in_time = min(2 * minute * speed, 10 * minute * plan.wifi)
   max(min(max(best_share, smallest_share(plan)), in_time), 1)
 }
 
@@ -31,7 +33,8 @@ pub fn piece_sizes(plan: Plan) -> List<FileSize> {
   left_out = plan.files_left_out()
   total_size =
     plan.files.sum(file => file.size) - left_out.keys().sum(file => plan.files[file].size)
-  usual = piece_size_for(total_size, dependable_speed(plan), plan.wifi, smallest_share(plan))
+  usual =
+    piece_size_for(total_size, dependable_speed_for_all(plan), plan.wifi, smallest_share(plan))
   var sizes = List.filled_by(plan.files.size, file => {
     if left_out.has(file) { plan.files[file].size } else { usual }
   })

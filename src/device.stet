@@ -132,7 +132,7 @@ pub fn Device.new(plan: Plan, catalog: Catalog, me: Size) -> Device {
     hours: plan.devices[me].hours,
     shelf: Shelf(catalog, own_files, plan.devices[me].free),
     purse: Purse(me, weekly_shares(plan)),
-    line: Line { speed: plan.internet, stream: plan.stream },
+    line: Line(plan),
     wifi: plan.wifi,
     order: fetching.preferred_order(catalog, me, plan.devices.size, Set.of(own_files), safe_size),
     peers,

@@ -194,6 +194,10 @@ pub fn Hours.time_shared(self, other: Hours, from: Time, until: Time) -> Int {
   total
 }
 
+// How many seconds it's awake for in all, from `from` until `until`. That's the time that it shares
+// with a device that never sleeps.
+pub fn Hours.time_awake(self, from: Time, until: Time) -> Int { @time_shared(:always, from, until) }
+
 // The longest gap between the times when both are awake. It's 0 if they never are, or always are.
 pub fn Hours.time_apart(self, other: Hours) -> Int {
   meetings = @meetings(other)

@@ -105,6 +105,8 @@ test "weekly hours agree with a timetable" (
   both = List.filled_by(table.size, at => table[at] and their_table[at])
   expect hours.time_together(other) == List.filled_by(168, at => run_of(true, both, at)).max()
   for at in 0..168 by 5 {
+    expect hours.time_awake(at * hour, (at + 20) * hour)
+      == table[at..at + 20].count(is_on => is_on) * hour
     expect hours.time_shared(other, at * hour, (at + 20) * hour)
       == both[at..at + 20].count(is_on => is_on) * hour
   }

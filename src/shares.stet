@@ -1,6 +1,6 @@
 // How each day's allowance is split. Every device works it out from the plan, with no messages.
-import ./amounts { ByteCount, Speed }
-import ./hours { day, minute }
+import ./amounts { ByteCount }
+import ./hours { day }
 import ./plan { Plan }
 
 // What a device starts the day with, for each of the run's first seven days. After that, it
@@ -11,7 +11,7 @@ pub spec fn share_on(week: WeekOfShares, today: Int) -> Int { week[today.floor_m
 
 // For each device, whether it takes part. A bystander doesn't: it keeps no file, and is never on
 // with a device that keeps one.
-fn members(plan: Plan) -> List<Bool> {
+pub fn members(plan: Plan) -> List<Bool> {
   keeps_a_file = List.filled_by(plan.devices.size, at => not plan.files_kept_by(at).is_empty())
   List.filled_by(plan.devices.size, number => {
     keeps_a_file[number] or any other, listed in plan.devices {
@@ -114,27 +114,4 @@ pub fn smallest_share(plan: Plan) -> ByteCount {
   }
 
   parts.min() else 0
-}
-
-// It's enough for a few pieces, which take up to a minute each at the line's full speed.
-const useful_time = 5 * minute
-
-// The line's speed that a device can count on. If it's hardly ever on without the stream, pieces
-// that were cut for the whole line could take it hours, and be lost in each day's shutdown.
-pub fn dependable_speed_for(plan: Plan, device: Size) -> Speed {
-  stream = plan.stream else return plan.internet
-  hours = plan.devices[device].hours
-  is_held_back =
-    hours.time_together(stream.hours) > 0 and hours.time_without(stream.hours) < useful_time
-  if is_held_back { plan.internet - stream.speed } else { plan.internet }
-}
-
-// The speed that every member can count on.
-pub fn dependable_speed(plan: Plan) -> Speed {
-  var speed = plan.internet
-  for device, is_member in members(plan) {
-    if is_member { speed = min(speed, dependable_speed_for(plan, device)) }
-  }
-
-  speed
 }
