@@ -1,5 +1,8 @@
 // How large each file's pieces are. Every device works it out from the plan.
-import ./amounts { Speed }
+//
+// A piece is as large as the time and the allowance permit, or larger if there would be too many.
+// That gives the house one size, and then a device's own files are cut smaller if it needs that.
+import ./amounts { ByteCount, Speed }
 import ./hours { minute }
 import ./line { Line, dependable_speed_for_all }
 import ./plan { FileSize, Plan }
@@ -10,33 +13,48 @@ const usual_piece = 50_000_000
 // Every report lists the pieces that its sender has, so huge downloads get larger pieces.
 const usual_most_pieces = 2_000
 
-// Slow connections get smaller pieces, so that one can be fetched and passed on before a bedtime.
-// So do small allowances: a piece that took days to pay for would be lost in any day's shutdown.
-// A piece is a byte at least, even with no allowance and nothing to fetch.
-fn piece_size_for(total_size: Int, internet: Speed, wifi: Speed, daily_share: Int) -> FileSize {
-  quick_piece = min(min(usual_piece, daily_share), min(60 * internet, 10 * wifi))
-  max(max(quick_piece, 1), total_size.ceil_div(usual_most_pieces))
+// The most seconds that a piece should take to fetch, and to copy.
+table Pace | to_fetch: Int | to_copy: Int {
+  // It can be fetched and passed on before a bedtime.
+  quick    | minute        | 10
+  // It can be got between shutdowns. It's no smaller than that calls for, since each piece costs a
+  // few seconds of the line's time.
+  safe     | 2 * minute    | 10 * minute
 }
 
-// The largest piece that a device can count on getting between shutdowns. It's no smaller than it
-// has to be, since each piece costs a few seconds of the line's time.
+// A piece that took days to pay for would be lost in any day's shutdown, so the allowance limits it
+// too. It's a byte at least, even with no allowance.
+fn Pace.largest_piece(self, internet: Speed, wifi: Speed, daily_share: ByteCount) -> FileSize {
+  in_time = min(@to_fetch * internet, @to_copy * wifi)
+  max(min(in_time, daily_share), 1)
+}
+
+fn enlarged_if_too_many(size: FileSize, total_size: Int, most_pieces: Int) -> FileSize {
+  max(size, total_size.ceil_div(most_pieces))
+}
+
+fn house_piece_size(total_size: Int, internet: Speed, wifi: Speed, share: ByteCount) -> FileSize {
+  quick = min(Pace.quick.largest_piece(internet, wifi, share), usual_piece)
+  enlarged_if_too_many(quick, total_size, usual_most_pieces)
+}
+
+// The largest piece that a device can count on getting between shutdowns.
 pub fn safe_piece_size(plan: Plan, device: Size) -> FileSize {
   best_share = weekly_shares(plan)[device].max() else panic("a week has days")
-  speed = Line(plan).dependable_speed(plan.devices[device].hours)
-  in_time = min(2 * minute * speed, 10 * minute * plan.wifi)
-  max(min(max(best_share, smallest_share(plan)), in_time), 1)
+  internet = Line(plan).dependable_speed(plan.devices[device].hours)
+  Pace.safe.largest_piece(internet, plan.wifi, max(best_share, smallest_share(plan)))
 }
 
-// A file's pieces go by the total of all files, unless that's too large for a device that keeps it.
-// A file that fits nowhere will never be fetched, so it's one piece.
+// A file has the house's size, unless that's too large for a device that keeps it. A file that fits
+// nowhere will never be fetched, so it's one piece.
 pub fn piece_sizes(plan: Plan) -> List<FileSize> {
   left_out = plan.files_left_out()
   total_size =
     plan.files.sum(file => file.size) - left_out.keys().sum(file => plan.files[file].size)
-  usual =
-    piece_size_for(total_size, dependable_speed_for_all(plan), plan.wifi, smallest_share(plan))
+  house_size =
+    house_piece_size(total_size, dependable_speed_for_all(plan), plan.wifi, smallest_share(plan))
   var sizes = List.filled_by(plan.files.size, file => {
-    if left_out.has(file) { plan.files[file].size } else { usual }
+    if left_out.has(file) { plan.files[file].size } else { house_size }
   })
 
   kept = List.filled_by(plan.devices.size, device => plan.files_kept_by(device))
@@ -60,7 +78,7 @@ fn sizes_to_suit(
   safe: FileSize,
   allowed: Int,
 ) -> List<(Size, FileSize)> {
-  larger = max(safe, files.sum(file => plan.files[file].size).ceil_div(allowed))
+  larger = enlarged_if_too_many(safe, files.sum(file => plan.files[file].size), allowed)
   var sizes = List<(Size, FileSize)>(), used = 0
   for file in files.sorted_by(file => plan.files[file].size) {
     used += plan.files[file].size / safe

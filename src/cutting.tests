@@ -2,7 +2,7 @@ import ./catalog { Catalog }
 import ./helpers { megabyte }
 import ./plan { parse }
 
-test piece_size_for {
+test house_piece_size {
   1, 1_000_000, 10_000_000, 99_000_000                 => 50_000_000
   1, 1_000, 10_000_000, 99_000_000                     => 60_000
   1, 1_000_000, 1_000, 99_000_000                      => 10_000
