@@ -1,6 +1,5 @@
 import ./hours { Hours, Stay, Window, day, hour, minute, week }
 import ./message { Report }
-import ./plan { FileSize }
 
 test "each device starts with different pieces, and finishes one file before the next" {
   catalog = Catalog([6, 2], [1, 1])
