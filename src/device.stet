@@ -2,8 +2,7 @@
 //
 // This file has its state. What it does in each second is in device/steps.stet, and each of the
 // other parts has one of its jobs.
-part device/steps
-part device/hearing, device/asking, device/sending, device/fetching, device/room, device/allowance
+part device/steps, device/asking, device/sending, device/fetching, device/storing, device/allowance
 
 import ./amounts { Speed }
 import ./audit { follows, follows_alone, is_honest, is_issued, received_on, spent_on }
@@ -20,7 +19,7 @@ import ./peer {
   Neighbor, Peer, are_neighbors, have_same_copies, report_interval, silence_until_missing,
 }
 import ./plan { Plan }
-import ./purse { Purse }
+import ./purse { Purse, Statement }
 import ./requests { Request, RequestKind, Requests }
 import ./shares { weekly_shares }
 import ./sharing { AskedPiece, Offer, nobody_offers, only_soonest_offers, sleeps_soonest }

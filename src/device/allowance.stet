@@ -1,8 +1,14 @@
-// When a device passes allowance on: while another has more use for it, and at bedtime.
+// A device collects allowance, and passes it on when another has more use for it, or at bedtime.
 part of device
 
 // If another will stay up later, a device spends its last minutes handing over what it has.
 const handover_time = 5 * minute
+
+fn Device.collect_allowance(edit self, from: Size, statement: Statement) {
+  balance = @purse.balance
+  @purse.collect(from, statement)
+  if @purse.balance != balance { @note_change() }
+}
 
 fn Device.review_allowance(edit self, outlook: Outlook, neighbors: [Neighbor]) {
   claim every today: Int { follows_alone(old @purse, @purse, today) }

@@ -52,10 +52,18 @@ pub fn Device.hear(edit self, now: Time, message: Message) -> Outcome? {
   @peer(message.from).silent_since = now
   match message.body {
     :report(report) => {
-      @hear_report(now, message.from, report)
+      @collect_allowance(message.from, report.statement)
+      if @may_change_requests(@peer(message.from).report, report) {
+        @session.are_requests_stale = true
+      }
+
+      if @peer(message.from).update(now, report) { @session.review_at = 0 }
       none
     }
-    :piece(piece, payload) => @hear_piece(now, piece, payload)
+    :piece(piece, payload) => {
+      @note_change()
+      @keep_copy(now, piece, payload)
+    }
   }
 }
 

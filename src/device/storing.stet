@@ -1,5 +1,21 @@
-// When a device lets go of the pieces that it carries for others.
+// Which copies a device keeps, and when it lets go of the pieces that it carries for others.
 part of device
+
+fn Device.keep_copy(edit self, now: Time, piece: Size, payload: Payload) -> Outcome {
+  claim keeps_awaited_pieces(old @shelf, @shelf, @peers, now)
+
+  // If it was off for part of the time that the piece took to send, it missed some.
+  if now - @session.began_at < payload.size.ceil_div(@wifi) { return :unwanted }
+  if carrying.is_only_for_missing(piece, @shelf, @peers, now) { return :unwanted }
+
+  // Room is made only for a copy that's sound.
+  if carrying.needs_room(piece, @order, @shelf, @peers, now) {
+    if not @shelf.slots[piece].piece.matches(payload) { return :damaged }
+    @make_room(now, piece)
+  }
+
+  @shelf.store(piece, payload)
+}
 
 fn Device.release_delivered(edit self) {
   claim every now: Int { keeps_awaited_pieces(old @shelf, @shelf, @peers, now) }
