@@ -1,3 +1,3 @@
 #!/bin/sh
 # More of the weekly plans than the gate has time for. Run it in an empty folder, with PROGRAM set.
-exec sh "$(dirname "$0")/../test/sweep.sh" 2017 2150
+exec sh "$(dirname "$0")/../test/sweep.sh" weekly --skip 16 --plans 134

@@ -1,8 +1,30 @@
 #!/bin/sh
 # Checks that every file that fits gets ready, in plans that take too many days for the generated
 # tests: stays of a minute, slow lines, tiny allowances, and files that fit nowhere.
-# To search longer, run it by hand with the first and last seed, and PROGRAM set.
+#
+#     sweep.sh [daily | missing | weekly | stream] [--plans COUNT] [--skip COUNT]
+#
+# To search longer, run it by hand in an empty folder, with PROGRAM set.
 set -eu
+
+kind=daily plans=150 skip=0
+while [ $# -gt 0 ]; do
+  case $1 in
+    --plans) plans=$2; shift ;;
+    --skip) skip=$2; shift ;;
+    *) kind=$1 ;;
+  esac
+  shift
+done
+
+# Each kind starts at a seed of its own, so that it doesn't repeat another's households.
+case $kind in
+  daily)   has_missing=false has_weekdays=false has_stream=false days=500  first_seed=1 ;;
+  missing) has_missing=true  has_weekdays=false has_stream=false days=500  first_seed=1001 ;;
+  weekly)  has_missing=true  has_weekdays=true  has_stream=false days=3500 first_seed=2001 ;;
+  stream)  has_missing=true  has_weekdays=true  has_stream=true  days=3500 first_seed=3001 ;;
+  *) echo "$kind isn't daily, missing, weekly or stream" >&2; exit 2 ;;
+esac
 
 # Sets $n to a number below $1. It's the same on every machine.
 below() {
@@ -26,18 +48,18 @@ print_window() {
   printf ' %s-%s' "$(clock $from)" "$(clock $(( from + choice )))"
 }
 
-# Past seed 2000, most hours are for some days of the week.
+# With weekdays, most hours are for some days of the week.
 print_days() {
-  if [ $seed -le 2000 ]; then return; fi
+  if ! $has_weekdays; then return; fi
   pick '' ' sat' ' sat' ' sun' ' sat,sun' ' mon-fri' ' fri-mon' ' tue,sat'
   printf '%s' "$choice"
 }
 
-# Past seed 3000 there's a stream, and the line and the allowance grow by just what it takes.
+# With a stream, the line and the allowance grow by just what it takes.
 print_connection() {
   pick 10 20 49 50 51 100 300 1000; allowance=$choice
   pick 1 8 16 100; internet=$choice
-  if [ $seed -gt 3000 ]; then
+  if $has_stream; then
     pick 8 80 8000; speed=$choice
     pick 0 420 710 1140 1425; from=$choice
     pick 10 60 720 1439; minutes=$choice
@@ -51,7 +73,7 @@ print_connection() {
 }
 
 print_plan() {
-  if [ $seed -gt 2000 ]; then pick mon tue wed thu fri sat sun; echo "start $choice"; fi
+  if $has_weekdays; then pick mon tue wed thu fri sat sun; echo "start $choice"; fi
   print_connection
   pick 1 10 40 100; echo "wifi ${choice}Mbit"
   pick 0 420 710 1140 1425; times=$choice
@@ -79,7 +101,7 @@ print_plan() {
   done
 }
 
-for seed in $(seq "${1:-1}" "${2:-150}"); do
+for seed in $(seq $(( first_seed + skip )) $(( first_seed + skip + plans - 1 ))); do
   state=$(( seed * 7919 ))
   print_plan > plan
   pick 0 20 60; options="--seed $seed --drop $choice"
@@ -90,8 +112,8 @@ for seed in $(seq "${1:-1}" "${2:-150}"); do
   # A file that fits nowhere mustn't hold up the others.
   if [ $(( seed % 3 )) = 0 ]; then echo "file huge 99GB for d0" >> plan; fi
 
-  # Past seed 1000, some devices go missing for a few days, and then keep coming back.
-  if [ $seed -gt 1000 ]; then
+  # Some devices go missing for a few days, and then keep coming back.
+  if $has_missing; then
     for device in $(seq 0 $last); do
       below 4; from=$(( 1 + n )); below 8
       if [ $n -ge 4 ]; then
@@ -99,9 +121,6 @@ for seed in $(seq "${1:-1}" "${2:-150}"); do
       fi
     done
   fi
-
-  days=500
-  if [ $seed -gt 2000 ]; then days=3500; fi
 
   # The exit code is also 1 when a file doesn't fit.
   code=0

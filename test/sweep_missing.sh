@@ -1,3 +1,3 @@
 #!/bin/sh
-# Runs the sweep on the seeds whose plans have devices that go missing for days.
-exec sh "$(dirname "$0")/sweep.sh" 1001 1060
+# Runs the sweep on plans with devices that go missing for days.
+exec sh "$(dirname "$0")/sweep.sh" missing --plans 60

@@ -1,3 +1,3 @@
 #!/bin/sh
-# Runs the sweep on the seeds whose plans have a stream.
-exec sh "$(dirname "$0")/sweep.sh" 3001 3012
+# Runs the sweep on plans with a stream.
+exec sh "$(dirname "$0")/sweep.sh" stream --plans 12
