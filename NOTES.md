@@ -41,8 +41,8 @@
   nothing. If it needs more, only a run that gets as far as the second in which it would go over is
   refused, with exit code 2 and no summary. The story says that the allowance is used up when the
   meter reaches it, so with streaming still to come, the devices stop before that.
-- The devices that get a part are those, other than bystanders, with some hours between that day's
-  midnights, even the end of last night's window. The first of them gets any remainder.
+- Even the end of last night's window earns a device a part of that day's allowance. The first
+  device with a part gets any remainder.
 - At a bedtime, a device that's due on again before midnight keeps what it could use then, unless
   the taker will still be on when it's back. It passes on the rest. What it could use is what it
   will have left to fetch, for itself or for those who'll be on with it, up to what the line can
@@ -73,8 +73,6 @@
 - A device that has just come on listens for ten seconds before it fetches.
 - It starts no new piece in its last five minutes (or the second half of a shorter stay) if another
   is staying up later. It passes on its allowance and its pieces instead.
-- It doesn't fetch a piece that a neighbor offers, however bad the wifi is. So very bad wifi can be
-  slower than none.
 - It waits for pieces that it's heard of, if their holder fell silent in its hours under 15 minutes
   ago. It also waits for a sleeping holder that isn't missing, and is due back within 24 hours and
   in time to copy them before either sleeps, but not for a piece that the holder took to bed
@@ -105,8 +103,8 @@
   has or is getting from another. That isn't counted as "Passed on".
 
 ### Carrying, and missing devices
-- Two devices that are never on together for long enough to copy a piece don't wait or carry for
-  each other.
+- Two devices that are never on together for long enough to copy the house's largest piece don't
+  wait or carry for each other.
 - A carried piece, whole or unfinished, is let go once everyone it could be passed to has it.
 - A device takes another as missing after a silence of the fewest whole days longer than the longest
   gap between the times when both are in their hours. So a gap of exactly 24 hours makes it two
